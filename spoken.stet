@@ -1,0 +1,3 @@
+// Reads spelled-out English numbers into exact values.
+
+pub module
