@@ -1,0 +1,16 @@
+// What each piece of a text can contribute to a number.
+
+pub type Small = Int where 0 <= it <= 99
+
+// A scale is ten to this power, so "hundred" has the exponent 2.
+pub type Exponent = Size where it >= 2
+
+pub type Amount = small(Small) | scale(Exponent)
+
+pub type Meaning =
+  | cardinal(Amount)  // "five", "thousand"
+  | conjunction       // "and"
+  | article           // "a"
+  | comma
+  | other_word
+  | boundary  // Any other punctuation, a blank line, or either end of the text

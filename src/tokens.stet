@@ -1,0 +1,90 @@
+// Splits a text into the tokens that numbers are read from.
+
+import ./meaning { Meaning }
+import ./vocabulary { Vocabulary }
+import ./words { char_at, word_end }
+
+// The bytes of a text from `start` up to, but not including, `end`.
+pub data Span { start: Size, end: Size }
+
+// A token is hyphenated if a hyphen ties it to the word before it.
+data Token { meaning: Meaning, span: Span, is_hyphenated: Bool }
+
+pub type Tokens { list: List<Token> }
+
+pub fn Tokens.new(text: Str, vocabulary: Vocabulary) -> Tokens {
+  var tokens = Tokens { list: [] }, at: Size = 0
+  while char_at(text, at) is some(c) {
+    end = word_end(text, at)
+    if end > at {
+      at = tokens.add_words(text, Span { start: at, end }, vocabulary)
+    } else if c.is_space() {
+      gap = Span { start: at, end: space_end(text, at) }
+      if ends_paragraph(text[gap.start..gap.end]) { tokens.add(:boundary, gap) }
+      at = gap.end
+    } else {
+      mark = Span { start: at, end: at + c.utf8_size() }
+      tokens.add(if c == ',' { :comma } else { :boundary }, mark)
+      at = mark.end
+    }
+  }
+
+  tokens
+}
+
+// Adds a word and those that hyphens tie to it, and returns where the last one ends.
+fn Tokens.add_words(edit self, text: Str, first: Span, vocabulary: Vocabulary) -> Size {
+  var word = first
+  loop {
+    meaning = vocabulary.meaning_of(text[word.start..word.end])
+    @add(meaning, word, is_hyphenated: word != first)
+    word = word_after_hyphen(text, word.end) else return word.end
+  }
+}
+
+fn Tokens.add(edit self, take meaning: Meaning, span: Span, is_hyphenated: Bool = false) {
+  // Most of a text isn't numbers, and one token is enough to keep two numbers apart.
+  if meaning is :other_word | :boundary and @at(@list.size - 1) == meaning { return }
+  @list.push(Token { meaning, span, is_hyphenated })
+}
+
+// A line may be wrapped after the hyphen.
+fn word_after_hyphen(text: Str, at: Size) -> Span? {
+  hyphen = try char_at(text, at)
+  if hyphen is not '-' | '\u{2010}' | '\u{2011}' { return none }
+
+  after = at + hyphen.utf8_size()
+  start = space_end(text, after)
+  if start > after and line_breaks(text[after..start]) != 1 { return none }
+  end = word_end(text, start)
+  if end > start { Span { start, end } } else { none }
+}
+
+pub fn space_end(text: Str, start: Size) -> Size {
+  var end = start
+  while char_at(text, end) is some(c) and c.is_space() { end += c.utf8_size() }
+  end
+}
+
+// A single line break is only wrapping, so a number carries on over it.
+fn ends_paragraph(gap: Str) -> Bool {
+  gap != " " and (line_breaks(gap) > 1 or gap.contains("\u{2029}"))
+}
+
+fn line_breaks(gap: Str) -> Int { max(gap.count("\n"), gap.count("\r")) }
+
+pub fn Tokens.size(self) -> Size { @list.size }
+
+// Any position may be asked for, since the text has a boundary on either side.
+pub fn Tokens.at(self, position: Int) -> Meaning { @list.get(position)?.meaning else :boundary }
+
+pub fn Tokens.is_hyphenated(self, position: Int) -> Bool {
+  @list.get(position) is some(token) and token.is_hyphenated
+}
+
+// Returns the span of the tokens from `start` up to, but not including, `end`.
+pub fn Tokens.span(self, start: Size, end: Size) -> Span {
+  require start < end <= @size()
+
+  Span { start: @list[start].span.start, end: @list[end - 1].span.end }
+}

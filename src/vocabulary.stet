@@ -1,0 +1,37 @@
+// The words that the parser knows.
+
+import unicode
+import ./english
+import ./meaning { Amount, Meaning }
+
+pub type Vocabulary { meanings: Map<Text, Meaning> }
+
+pub const standard = Vocabulary { meanings: english_meanings() }
+
+fn english_meanings() -> Map<Text, Meaning> {
+  var meanings = Map<Text, Meaning>.of_pairs([
+    ("and", :conjunction),
+    ("a", :article),
+    ("an", :article),
+    ("nought", :cardinal(:small(0))),
+  ])
+
+  for value, word in english.below_twenty { add_forms(edit meanings, word, :small(value)) }
+  for at, word in english.tens { add_forms(edit meanings, word, :small(20 + 10 * at)) }
+  add_forms(edit meanings, "hundred", :scale(2))
+  for at, word in english.scales { add_forms(edit meanings, word, :scale(3 + 3 * at)) }
+  meanings
+}
+
+fn add_forms(edit meanings: Map<Text, Meaning>, cardinal: Str, amount: Amount) {
+  meanings[cardinal] = :cardinal(amount)
+}
+
+internal fn Vocabulary.meaning_of(self, word: Str) -> Meaning {
+  @meanings.get(key_of(word)) else :other_word
+}
+
+// Words are compared without their case, or the soft hyphens that typesetting leaves in them.
+fn key_of(word: Str) -> Text {
+  if word.is_ascii() { word.lower_ascii() } else { unicode.name_key(word.replace("\u{ad}", "")) }
+}
