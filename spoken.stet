@@ -2,6 +2,64 @@
 
 pub module
 
+import unicode
 import ./src/fraction
+import ./src/ordinary { read_ordinary }
+import ./src/reading
+import ./src/tokens { Tokens, space_end }
+import ./src/vocabulary
 
 pub type Fraction = fraction.Fraction
+pub type Kind = reading.Kind
+pub type Span = tokens.Span
+
+// A number in a text. Its words are `text[span.start..span.end]`.
+pub data Number { value: Fraction, kind: Kind, span: Span }
+
+pub type ParseError =
+  | no_number
+  | second_number(Span)  // The "six" of "five six"
+  | extra_text(Span)     // The "apples" of "five apples"
+
+pub ParseError is Shown {
+  fn text(self) -> Text {
+    match self {
+      :no_number => "there's no number in the text"
+      :second_number(span) => "a second number begins at byte {span.start}"
+      :extra_text(span) => "the text at byte {span.start} isn't part of the number"
+    }
+  }
+}
+
+// Reads a text that is exactly one number, apart from any whitespace around it.
+pub fn parse(text: Str) -> Number fails ParseError {
+  numbers = scan(text)
+  number = numbers.first() else fail :no_number
+  if numbers.get(1) is some(second) { fail :second_number(second.span) }
+  refuse_extra_text(text, 0, number.span.start)
+  refuse_extra_text(text, number.span.end, text.size)
+  number
+}
+
+fn refuse_extra_text(text: Str, from: Size, end: Size) fails ParseError {
+  start = space_end(text, from)
+  if start < end {
+    fail :extra_text(Span { start, end: start + unicode.trim(text[start..end]).size })
+  }
+}
+
+// Finds the numbers in running text, from first to last.
+pub fn scan(text: Str) -> List<Number> {
+  words = Tokens(text, vocabulary.standard)
+  var numbers = List<Number>(), at: Size = 0
+  while at < words.size() {
+    if read_ordinary(words, at) is some(found) {
+      numbers.push(Number { value: found.value, kind: found.kind, span: words.span(at, found.end) })
+      at = found.end
+    } else {
+      at += 1
+    }
+  }
+
+  numbers
+}

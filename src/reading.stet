@@ -1,0 +1,10 @@
+// What a reader finds at one position in a text.
+
+import ./fraction { Fraction }
+
+// How a number was expressed.
+pub type Kind =
+  | cardinal  // "two hundred and five"
+
+// `end` is the position of the token after the number.
+pub data Reading { value: Fraction, kind: Kind, end: Size }

@@ -1,0 +1,94 @@
+// A whole number as it's spoken: a run of pieces, each in the room that the one before it leaves.
+// "Two thousand three hundred and forty" has the pieces 2000, 300 and 40.
+
+import big { Nat }
+
+// What comes between a piece and the one before it.
+pub type Joint = space | hyphen | conjunction | comma
+
+pub data Piece {
+  value: Nat,
+  room: Nat,  // The next piece must be below this: 1000 after "two thousand", and 10 after "forty".
+  joint: Joint,
+  start: Size,  // The position of the piece's first token, or of the "and" or comma before it
+}
+
+pub type Sum { pub readonly pieces: List<Piece> } where pieces.size > 0
+
+pub fn Sum.new(take first: Piece) -> Sum { Sum { pieces: [first] } }
+
+pub fn Sum.last(self) -> read Piece { @pieces[@pieces.size - 1] }
+
+pub fn Sum.value(self) -> Nat { total(@pieces) }
+
+// Returns false if the piece can't be part of this number.
+pub fn Sum.add(edit self, take piece: Piece) -> Bool {
+  if piece.value.is_zero() or @last().value.is_zero() { return false }
+  if piece.value.compare(@last().room) >= 0 { return false }
+  @pieces.push(piece)
+  true
+}
+
+// Multiplies the pieces that are below the scale, and leaves them as one piece. Returns false if
+// the scale can't be part of this number.
+pub fn Sum.multiply(edit self, scale: Nat) -> Bool {
+  first = @multiplier_start(scale)
+  if not can_multiply(@pieces[first..], scale) { return false }
+  value = total(@pieces[first..]).mul(scale)
+  if first > 0 and value.compare(@pieces[first - 1].room) >= 0 { return false }
+
+  @pieces[first] = Piece { ..@pieces[first], value, room: scale }
+  @pieces.truncate(first + 1)
+  true
+}
+
+// Keeps the first `count` pieces.
+pub fn Sum.truncate(edit self, count: Size) {
+  require count > 0
+
+  @pieces.truncate(count)
+}
+
+// Returns the first piece that a scale would multiply. That's at least the last piece.
+pub fn Sum.multiplier_start(self, scale: Nat) -> Size {
+  @pieces.find_where(piece => piece.room.compare(scale) < 0) else (@pieces.size - 1)
+}
+
+// Whether people say these pieces before this scale, as one number.
+pub fn can_multiply(pieces: [Piece], scale: Nat) -> Bool {
+  first = pieces.first() else return false
+  match first.room.compare(scale) {
+    -1 => every_gap_is_short(pieces)
+    // "A million million" is a number, but "a hundred hundred" and a third "million" aren't.
+    0 => is_at_least(scale, 1000) and is_within_a_thousand_times(first.value, scale)
+    else => false
+  }
+}
+
+// "Two thousand five hundred million" is one number, but "five hundred thousand one million" and
+// "five hundred thousand and two hundred million" are each two.
+fn every_gap_is_short(pieces: [Piece]) -> Bool {
+  for at in 1..pieces.size {
+    room = pieces[at - 1].room
+    if is_at_least(room, 1000) and pieces[at].is_set_off() { return false }
+    if not is_within_a_thousand_times(room, pieces[at].room) { return false }
+  }
+
+  true
+}
+
+pub fn Piece.is_set_off(self) -> Bool { @joint is :conjunction | :comma }
+
+pub fn total(pieces: [Piece]) -> Nat {
+  var sum = Nat.zero()
+  for piece in pieces { sum = sum.add(piece.value) }
+  sum
+}
+
+pub fn is_at_least(number: Nat, limit: u64) -> Bool { number.compare(Nat.from_u64(limit)) >= 0 }
+
+fn is_within_a_thousand_times(large: Nat, small: Nat) -> Bool {
+  large.compare(small.mul(Nat.from_u64(1000))) < 0
+}
+
+pub fn power_of_ten(exponent: Size) -> Nat { Nat.from_u64(10).pow(exponent) }
