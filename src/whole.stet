@@ -2,6 +2,7 @@
 
 import big { Nat }
 import ./meaning { Exponent, Small }
+import ./neighbors { find_cut }
 import ./sum { Joint, Piece, Sum, is_at_least, power_of_ten }
 import ./tokens { Tokens }
 
@@ -38,9 +39,19 @@ fn Whole.take_next_word(edit self, tokens: Tokens) -> Bool {
 }
 
 fn Whole.take_scale(edit self, exponent: Exponent) -> Bool {
-  if not @sum.multiply(power_of_ten(exponent)) { return false }
-  @end += 1
-  true
+  scale = power_of_ten(exponent)
+  if @sum.multiply(scale) {
+    @end += 1
+    return true
+  }
+
+  if find_cut(@sum, scale) is some(cut) { @end_before_piece(cut) }
+  false
+}
+
+fn Whole.end_before_piece(edit self, cut: Size) {
+  @end = @sum.pieces[cut].start
+  @sum.truncate(cut)
 }
 
 // Returns how another piece would be joined on, and the position of its first word.

@@ -1,0 +1,53 @@
+// Decides where a number ends when it has run on into the next one.
+//
+// "One hundred and two" is a number until another "hundred" follows. That scale can't be part of
+// it, so the "two" must have begun a second number, and has to be given back.
+
+import big { Nat }
+import ./sum { Sum, can_multiply, is_at_least, total }
+
+// The sizes of the two numbers that a cut would leave.
+data Pair { larger: Nat, smaller: Nat }
+
+// Given a scale that the sum has refused, returns the first piece that belongs to the next number.
+// Returns none if the next number begins with the scale itself.
+pub fn find_cut(sum: Sum, scale: Nat) -> Size? {
+  // People mostly say numbers of a similar size side by side, as the ends of a range or in a list.
+  cuts = possible_cuts(sum, scale)
+  var best = try cuts.first()
+  for cut in cuts[1..] {
+    if pair_at(sum, scale, cut).is_closer_than(pair_at(sum, scale, best)) { best = cut }
+  }
+
+  best
+}
+
+fn possible_cuts(sum: Sum, scale: Nat) -> List<Size> {
+  var cuts = List<Size>(), has_paused = false
+  for at in max(sum.multiplier_start(scale), 1)..sum.pieces.size {
+    if not can_multiply(sum.pieces[at..], scale) { continue }
+    before = sum.pieces[at - 1]
+    piece = sum.pieces[at]
+
+    // In "between ten thousand and twenty thousand", the "and" settles it.
+    if piece.joint == :conjunction and is_at_least(before.room, 1000) { return [at] }
+
+    // A cut never parts "twenty-five", and never passes over an "and" or a comma for a mere space.
+    if piece.joint == :hyphen and not is_at_least(before.room, 100) { continue }
+    if piece.is_set_off() or not has_paused { cuts.push(at) }
+    if piece.is_set_off() { has_paused = true }
+  }
+
+  cuts
+}
+
+fn pair_at(sum: Sum, scale: Nat, cut: Size) -> Pair {
+  a = total(sum.pieces[..cut])
+  b = total(sum.pieces[cut..]).mul(scale)
+  if a.compare(b) > 0 { Pair { larger: a, smaller: b } } else { Pair { larger: b, smaller: a } }
+}
+
+// Compares the two ratios.
+fn Pair.is_closer_than(self, other: Pair) -> Bool {
+  @larger.mul(other.smaller).compare(other.larger.mul(@smaller)) < 0
+}
