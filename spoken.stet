@@ -2,10 +2,12 @@
 
 pub module
 
+import big
 import unicode
 import ./src/fraction
 import ./src/ordinary { read_ordinary }
 import ./src/reading
+import ./src/spelling { in_words }
 import ./src/tokens { Tokens, space_end }
 import ./src/vocabulary
 
@@ -62,4 +64,21 @@ pub fn scan(text: Str) -> List<Number> {
   }
 
   numbers
+}
+
+// Spells a number, as in "minus two hundred five". `parse` reads it back as the same number.
+pub fn spell(number: Int) -> Text {
+  in_words(big.Integer.from_int(number)) else panic("English has a scale for every Int")
+}
+
+// English has no common name for a scale above vigintillion, which is 10^63.
+pub data TooLargeToSpell {}
+
+pub TooLargeToSpell is Shown {
+  fn text(self) -> Text { "a number of more than 66 digits can't be spelled" }
+}
+
+// Like `spell`, for a number of up to 66 digits.
+pub fn spell_big(number: big.Integer) -> Text fails TooLargeToSpell {
+  in_words(number) else fail TooLargeToSpell {}
 }

@@ -11,6 +11,7 @@ pub type Meaning =
   | cardinal(Amount)  // "five", "thousand"
   | conjunction       // "and"
   | article           // "a"
+  | minus
   | comma
   | other_word
   | boundary  // Any other punctuation, a blank line, or either end of the text

@@ -13,6 +13,8 @@ fn english_meanings() -> Map<Text, Meaning> {
     ("and", :conjunction),
     ("a", :article),
     ("an", :article),
+    ("minus", :minus),
+    ("negative", :minus),
     ("nought", :cardinal(:small(0))),
   ])
 

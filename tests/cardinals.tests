@@ -17,6 +17,8 @@ test parsed {
   "one million, twenty-two thousand, and five" => "1022005 cardinal"
   "two thousand five hundred million"          => "2500000000 cardinal"
   "a million million"                          => "1000000000000 cardinal"
+  "minus forty"                                => "-40 cardinal"
+  "negative zero"                              => "0 cardinal"
   "ten quintillion and one"                    => "10000000000000000001 cardinal"
 }
 
@@ -36,6 +38,7 @@ test marked {
   "million million million"           => "[1000000000000] [1000000]"
   "a hundred and counting"            => "[100] and counting"
   "a thousand and a hundred"          => "[1000] and [100]"
+  "five minus minus six"              => "[5] minus [-6]"
   "twenty, five"                      => "[20], [5]"
   "one hundred, five"                 => "[100], [5]"
   "in two thousand, five people left" => "in [2000], [5] people left"
