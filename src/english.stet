@@ -18,3 +18,16 @@ pub const scales: List<Text> = [
   "tredecillion", "quattuordecillion", "quindecillion", "sexdecillion", "septendecillion",
   "octodecillion", "novemdecillion", "vigintillion",
 ]
+
+pub fn ordinal_of(cardinal: Str) -> Text {
+  match cardinal {
+    "one" => "first"
+    "two" => "second"
+    "three" => "third"
+    "five" => "fifth"
+    "eight" => "eighth"
+    "nine" => "ninth"
+    "twelve" => "twelfth"
+    else => if cardinal.strip_suffix("y") is some(stem) { "{stem}ieth" } else { "{cardinal}th" }
+  }
+}

@@ -9,6 +9,7 @@ pub type Amount = small(Small) | scale(Exponent)
 
 pub type Meaning =
   | cardinal(Amount)  // "five", "thousand"
+  | ordinal(Amount)   // "fifth", "thousandth"
   | conjunction       // "and"
   | article           // "a"
   | minus

@@ -5,6 +5,7 @@ import ./fraction { Fraction }
 // How a number was expressed.
 pub type Kind =
   | cardinal  // "two hundred and five"
+  | ordinal   // "twenty-first"
 
 // `end` is the position of the token after the number.
 pub data Reading { value: Fraction, kind: Kind, end: Size }

@@ -27,6 +27,7 @@ fn english_meanings() -> Map<Text, Meaning> {
 
 fn add_forms(edit meanings: Map<Text, Meaning>, cardinal: Str, amount: Amount) {
   meanings[cardinal] = :cardinal(amount)
+  meanings[english.ordinal_of(cardinal)] = :ordinal(amount)
 }
 
 internal fn Vocabulary.meaning_of(self, word: Str) -> Meaning {

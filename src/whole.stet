@@ -1,38 +1,62 @@
 // Reads whole numbers.
 
 import big { Nat }
-import ./meaning { Exponent, Small }
+import ./meaning { Amount, Exponent, Meaning, Small }
 import ./neighbors { find_cut }
 import ./sum { Joint, Piece, Sum, is_at_least, power_of_ten }
 import ./tokens { Tokens }
 
+// The form of a number word. All but the last word of a number are cardinal.
+pub type Form = cardinal | ordinal
+
 // A whole number, and the position of the token after it.
 pub data Whole { sum: Sum, end: Size }
 
-// Reads the longest whole number that begins at `start`.
-pub fn read_whole(tokens: Tokens, start: Size) -> Whole? {
-  var whole = try read_first_piece(tokens, start)
-  while whole.take_next_word(tokens) {}
+// Reads the longest whole number that begins at `start`. Its last word may be cardinal, or have the
+// form `ending`.
+pub fn read_whole(tokens: Tokens, start: Size, ending: Form = :cardinal) -> Whole? {
+  var whole = try read_first_piece(tokens, start, ending)
+  while whole.ends_in(tokens, :cardinal) and whole.take_next_word(tokens, ending) {}
   whole
 }
 
-fn read_first_piece(tokens: Tokens, start: Size) -> Whole? {
-  (value, end) = match tokens.at(start) {
-    :cardinal(:small(value)) => (value, start + 1)
-    :cardinal(:scale(_)) => (1, start)  // "Hundred" by itself is one hundred.
-    :article if tokens.at(start + 1) is :cardinal(:scale(_)) => (1, start + 1)
-    else => return none
+pub fn Whole.ends_in(self, tokens: Tokens, form: Form) -> Bool {
+  amount_in_form(tokens.at(@end - 1), form) is not none
+}
+
+fn amount_in_form(meaning: Meaning, form: Form) -> Amount? {
+  match (meaning, form) {
+    (:cardinal(amount), :cardinal) | (:ordinal(amount), :ordinal) => amount
+    else => none
+  }
+}
+
+fn amount_at(tokens: Tokens, at: Size, ending: Form) -> Amount? {
+  meaning = tokens.at(at)
+  amount_in_form(meaning, :cardinal) else amount_in_form(meaning, ending)
+}
+
+fn read_first_piece(tokens: Tokens, start: Size, ending: Form) -> Whole? {
+  // "A hundred" and "hundred" are both one hundred.
+  has_article = tokens.at(start) is :article and is_scale(tokens, start + 1)
+  at = if has_article { start + 1 } else { start }
+  piece = match try amount_at(tokens, at, ending) {
+    :small(value) => small_piece(value, :space, start)
+    :scale(exponent) => {
+      scale = power_of_ten(exponent)
+      Piece { value: scale, room: scale, joint: :space, start }
+    }
   }
 
-  Whole { sum: Sum(small_piece(value, :space, start)), end }
+  Whole { sum: Sum(piece), end: at + 1 }
 }
 
 // Returns false when the number has ended.
-fn Whole.take_next_word(edit self, tokens: Tokens) -> Bool {
-  if tokens.at(@end) is :cardinal(:scale(exponent)) { return @take_scale(exponent) }
+fn Whole.take_next_word(edit self, tokens: Tokens, ending: Form) -> Bool {
+  if amount_at(tokens, @end, ending) is some(:scale(exponent)) { return @take_scale(exponent) }
 
-  (joint, at) = @next_joint(tokens) else return false
-  :cardinal(:small(value)) = tokens.at(at) else return false
+  (joint, at) = @next_joint(tokens, ending) else return false
+  some(:small(value)) = amount_at(tokens, at, ending) else return false
   if not @sum.add(small_piece(value, joint, @end)) { return false }
   @end = at + 1
   true
@@ -55,32 +79,35 @@ fn Whole.end_before_piece(edit self, cut: Size) {
 }
 
 // Returns how another piece would be joined on, and the position of its first word.
-fn Whole.next_joint(self, tokens: Tokens) -> (Joint, Size)? {
+fn Whole.next_joint(self, tokens: Tokens, ending: Form) -> (Joint, Size)? {
   room = @sum.last().room
   match tokens.at(@end) {
     :conjunction => if is_at_least(room, 100) { (:conjunction, @end + 1) } else { none }
-    :comma => if is_at_least(room, 1000) { (:comma, try @word_after_comma(tokens)) } else { none }
+    :comma => if is_at_least(room, 1000) {
+      (:comma, try @word_after_comma(tokens, ending))
+    } else {
+      none
+    }
     else => (if tokens.is_hyphenated(@end) { :hyphen } else { :space }, @end)
   }
 }
 
 // The comma in "in two thousand, five people left" ends a number. So a number's first comma has to
 // lead to a scale, as in "two thousand, five hundred".
-fn Whole.word_after_comma(self, tokens: Tokens) -> Size? {
+fn Whole.word_after_comma(self, tokens: Tokens, ending: Form) -> Size? {
   after = @end + 1
   if @sum.pieces.any(piece => piece.joint == :comma) {
     return if tokens.at(after) is :conjunction { after + 1 } else { after }
   }
 
-  if leads_to_scale(tokens, after) { after } else { none }
+  if leads_to_scale(tokens, after, ending) { after } else { none }
 }
 
-fn leads_to_scale(tokens: Tokens, at: Size) -> Bool {
-  match (tokens.at(at), tokens.at(at + 1)) {
-    (:cardinal(:small(tens)), :cardinal(:small(units))) if 0 < units < room_after(tens) =>
-      is_scale(tokens, at + 2)
-    else => is_scale(tokens, at + 1)
-  }
+fn leads_to_scale(tokens: Tokens, at: Size, ending: Form) -> Bool {
+  is_compound = tokens.at(at) is :cardinal(:small(tens))
+    and tokens.at(at + 1) is :cardinal(:small(units))
+    and 0 < units < room_after(tens)
+  amount_at(tokens, at + if is_compound { 2 } else { 1 }, ending) is some(:scale(_))
 }
 
 fn is_scale(tokens: Tokens, at: Size) -> Bool { tokens.at(at) is :cardinal(:scale(_)) }
