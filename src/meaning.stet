@@ -10,8 +10,12 @@ pub type Amount = small(Small) | scale(Exponent)
 pub type Meaning =
   | cardinal(Amount)  // "five", "thousand"
   | ordinal(Amount)   // "fifth", "thousandth"
-  | conjunction       // "and"
-  | article           // "a"
+  | ordinals(Amount)  // "fifths", "thousandths"
+  | portion(u64)      // "half" and "quarter", with their denominators
+  | portions(u64)     // "halves", "quarters"
+  | of
+  | conjunction  // "and"
+  | article      // "a"
   | minus
   | comma
   | other_word

@@ -1,9 +1,11 @@
 // Reads numbers as they're said in ordinary speech.
 
+import big { Integer, Nat }
 import ./fraction { Fraction }
-import ./reading { Kind, Reading }
+import ./ratios { read_ratio_of, read_unit_ratio }
+import ./reading { Reading }
 import ./tokens { Tokens }
-import ./whole { read_whole }
+import ./whole { Whole, read_whole }
 
 pub fn read_ordinary(tokens: Tokens, start: Size) -> Reading? {
   if is_plain_noun(tokens, start) { return none }
@@ -12,17 +14,49 @@ pub fn read_ordinary(tokens: Tokens, start: Size) -> Reading? {
   if reading.kind == :ordinal { none } else { Reading { ..reading, value: reading.value.neg() } }
 }
 
-// Whether the word before shows that this one has its everyday meaning.
+// Whether a neighbor shows that this word doesn't begin a number.
 fn is_plain_noun(tokens: Tokens, at: Size) -> Bool {
-  match (tokens.at(at - 1), tokens.at(at)) {
-    (:cardinal(_), :ordinal(:small(2))) => true  // "a five-second delay"
+  match (tokens.at(at - 1), tokens.at(at), tokens.at(at + 1)) {
+    (:cardinal(_), :ordinal(:small(2)), _) => true  // "a five-second delay"
+    (:ordinal(_), :portion(_), _) => true           // "the first half"
+    // "measured in sixty-fourths"
+    (_, :cardinal(:small(20..=90)), :ordinals(:small(3..=9))) => tokens.is_hyphenated(at + 1)
     else => false
   }
 }
 
 fn read_unsigned(tokens: Tokens, start: Size) -> Reading? {
-  whole = try read_whole(tokens, start, :ordinal)
-  value = Fraction.from_integer(whole.sum.value().to_integer())
-  kind: Kind = if whole.ends_in(tokens, :ordinal) { :ordinal } else { :cardinal }
-  Reading { value, kind, end: whole.end }
+  if tokens.at(start) is :portion(size) { return read_lone_portion(size, start) }
+  whole = read_whole(tokens, start, :ordinal)
+  if read_unit_ratio(tokens, start) is some(ratio) and is_meant(ratio, whole, tokens, start) {
+    return ratio
+  }
+
+  read_from_whole(tokens, try whole)
+}
+
+// "Half" is a number by itself, but "quarter" is more often three months or a coin.
+fn read_lone_portion(size: u64, start: Size) -> Reading? {
+  if size != 2 { return none }
+  value = try Fraction.of(Integer.from_int(1), Nat.from_u64(size))
+  Reading { value, kind: :fraction, end: start + 1 }
+}
+
+// Decides whether words that could be one part of something are that, and not an ordinal.
+fn is_meant(ratio: Reading, whole: Whole?, tokens: Tokens, start: Size) -> Bool {
+  (last, next) = (ratio.end - 1, tokens.at(ratio.end))
+  if tokens.at(last) is :portion(_) { return true }
+
+  // "The one hundredth day" has an ordinal. "One-hundredth" and "one hundredth of it" don't.
+  if whole is some(ordinal) and ordinal.ends_in(tokens, :ordinal) {
+    return ordinal.sum.pieces.size == 1 and (tokens.is_hyphenated(last) or next is :of)
+  }
+
+  // "A third party" has an ordinal.
+  tokens.at(start) is not :article or next is not :other_word
+}
+
+fn read_from_whole(tokens: Tokens, whole: Whole) -> Reading {
+  if whole.ends_in(tokens, :ordinal) { return whole.reading(:ordinal) }
+  read_ratio_of(whole.sum.value(), tokens, whole.end) else whole.reading(:cardinal)
 }

@@ -6,6 +6,7 @@ import ./fraction { Fraction }
 pub type Kind =
   | cardinal  // "two hundred and five"
   | ordinal   // "twenty-first"
+  | fraction  // "two thirds"
 
 // `end` is the position of the token after the number.
 pub data Reading { value: Fraction, kind: Kind, end: Size }

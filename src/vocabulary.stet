@@ -13,6 +13,11 @@ fn english_meanings() -> Map<Text, Meaning> {
     ("and", :conjunction),
     ("a", :article),
     ("an", :article),
+    ("of", :of),
+    ("half", :portion(2)),
+    ("halves", :portions(2)),
+    ("quarter", :portion(4)),
+    ("quarters", :portions(4)),
     ("minus", :minus),
     ("negative", :minus),
     ("nought", :cardinal(:small(0))),
@@ -26,8 +31,10 @@ fn english_meanings() -> Map<Text, Meaning> {
 }
 
 fn add_forms(edit meanings: Map<Text, Meaning>, cardinal: Str, amount: Amount) {
+  ordinal = english.ordinal_of(cardinal)
   meanings[cardinal] = :cardinal(amount)
-  meanings[english.ordinal_of(cardinal)] = :ordinal(amount)
+  meanings[ordinal] = :ordinal(amount)
+  meanings["{ordinal}s"] = :ordinals(amount)
 }
 
 internal fn Vocabulary.meaning_of(self, word: Str) -> Meaning {

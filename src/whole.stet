@@ -1,13 +1,15 @@
 // Reads whole numbers.
 
 import big { Nat }
+import ./fraction { Fraction }
 import ./meaning { Amount, Exponent, Meaning, Small }
 import ./neighbors { find_cut }
+import ./reading { Kind, Reading }
 import ./sum { Joint, Piece, Sum, is_at_least, power_of_ten }
 import ./tokens { Tokens }
 
 // The form of a number word. All but the last word of a number are cardinal.
-pub type Form = cardinal | ordinal
+pub type Form = cardinal | ordinal | plural
 
 // A whole number, and the position of the token after it.
 pub data Whole { sum: Sum, end: Size }
@@ -20,6 +22,10 @@ pub fn read_whole(tokens: Tokens, start: Size, ending: Form = :cardinal) -> Whol
   whole
 }
 
+pub fn Whole.reading(self, kind: Kind) -> Reading {
+  Reading { value: Fraction.from_integer(@sum.value().to_integer()), kind, end: @end }
+}
+
 pub fn Whole.ends_in(self, tokens: Tokens, form: Form) -> Bool {
   amount_in_form(tokens.at(@end - 1), form) is not none
 }
@@ -27,6 +33,7 @@ pub fn Whole.ends_in(self, tokens: Tokens, form: Form) -> Bool {
 fn amount_in_form(meaning: Meaning, form: Form) -> Amount? {
   match (meaning, form) {
     (:cardinal(amount), :cardinal) | (:ordinal(amount), :ordinal) => amount
+    (:ordinals(amount), :plural) => amount
     else => none
   }
 }
@@ -53,13 +60,29 @@ fn read_first_piece(tokens: Tokens, start: Size, ending: Form) -> Whole? {
 
 // Returns false when the number has ended.
 fn Whole.take_next_word(edit self, tokens: Tokens, ending: Form) -> Bool {
-  if amount_at(tokens, @end, ending) is some(:scale(exponent)) { return @take_scale(exponent) }
-
   (joint, at) = @next_joint(tokens, ending) else return false
-  some(:small(value)) = amount_at(tokens, at, ending) else return false
-  if not @sum.add(small_piece(value, joint, @end)) { return false }
-  @end = at + 1
-  true
+  if ending != :plural and begins_hyphenated_ratio(tokens, at) { return false }
+  amount = amount_at(tokens, at, ending) else return false
+  match amount {
+    :scale(exponent) => at == @end and @take_scale(exponent)
+    :small(value) => {
+      is_added = @sum.add(small_piece(value, joint, @end))
+      if is_added { @end = at + 1 }
+      is_added
+    }
+  }
+}
+
+// Hyphens tell "twenty one-hundredths" from "twenty-one hundredths".
+fn begins_hyphenated_ratio(tokens: Tokens, start: Size) -> Bool {
+  if tokens.is_hyphenated(start) { return false }
+  var at = start
+  while tokens.at(at) is :cardinal(_) and tokens.is_hyphenated(at + 1) { at += 1 }
+  match tokens.at(at) {
+    :ordinals(:small(2)) => tokens.at(at - 1) is :cardinal(:small(30))  // Else it's a time.
+    :ordinals(_) | :portion(_) | :portions(_) => true
+    else => false
+  }
 }
 
 fn Whole.take_scale(edit self, exponent: Exponent) -> Bool {
