@@ -53,6 +53,10 @@ pub fn Fraction.mul(self, other: Fraction) -> Fraction {
   reduced(@numerator.mul(other.numerator), @denominator.mul(other.denominator))
 }
 
+internal fn Fraction.times(self, factor: Nat) -> Fraction {
+  reduced(@numerator.mul(factor.to_integer()), @denominator)
+}
+
 pub fn Fraction.neg(self) -> Fraction {
   Fraction { numerator: @numerator.neg(), denominator: @denominator }
 }

@@ -2,7 +2,8 @@
 
 import big { Integer, Nat }
 import ./fraction { Fraction }
-import ./ratios { read_ratio_of, read_unit_ratio }
+import ./mixed { read_mixed, read_mixed_within, with_scales }
+import ./ratios { is_proper, read_ratio_of, read_unit_ratio }
 import ./reading { Reading }
 import ./tokens { Tokens }
 import ./whole { Whole, read_whole }
@@ -26,20 +27,20 @@ fn is_plain_noun(tokens: Tokens, at: Size) -> Bool {
 }
 
 fn read_unsigned(tokens: Tokens, start: Size) -> Reading? {
-  if tokens.at(start) is :portion(size) { return read_lone_portion(size, start) }
+  if tokens.at(start) is :portion(size) { return read_lone_portion(size, tokens, start) }
   whole = read_whole(tokens, start, :ordinal)
   if read_unit_ratio(tokens, start) is some(ratio) and is_meant(ratio, whole, tokens, start) {
-    return ratio
+    return with_scales(tokens, ratio)
   }
 
   read_from_whole(tokens, try whole)
 }
 
 // "Half" is a number by itself, but "quarter" is more often three months or a coin.
-fn read_lone_portion(size: u64, start: Size) -> Reading? {
-  if size != 2 { return none }
+fn read_lone_portion(size: u64, tokens: Tokens, start: Size) -> Reading? {
   value = try Fraction.of(Integer.from_int(1), Nat.from_u64(size))
-  Reading { value, kind: :fraction, end: start + 1 }
+  reading = with_scales(tokens, Reading { value, kind: :fraction, end: start + 1 })
+  if size == 2 or reading.end > start + 1 { reading } else { none }
 }
 
 // Decides whether words that could be one part of something are that, and not an ordinal.
@@ -58,5 +59,11 @@ fn is_meant(ratio: Reading, whole: Whole?, tokens: Tokens, start: Size) -> Bool 
 
 fn read_from_whole(tokens: Tokens, whole: Whole) -> Reading {
   if whole.ends_in(tokens, :ordinal) { return whole.reading(:ordinal) }
-  read_ratio_of(whole.sum.value(), tokens, whole.end) else whole.reading(:cardinal)
+
+  // "Two hundred and five thousandths" is a proper fraction, so its "and" is in the numerator.
+  ratio = read_ratio_of(whole.sum.value(), tokens, whole.end)
+  if ratio is some(proper) and is_proper(proper.value) { return with_scales(tokens, proper) }
+  if read_mixed_within(tokens, whole) is some(mixed) { return mixed }
+  if ratio is some(improper) { return with_scales(tokens, improper) }
+  read_mixed(tokens, whole) else whole.reading(:cardinal)
 }

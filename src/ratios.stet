@@ -9,6 +9,12 @@ import ./whole { Form, read_whole }
 
 data Denominator { value: Nat, is_plural: Bool, end: Size }
 
+pub fn read_ratio(tokens: Tokens, start: Size) -> Reading? {
+  if read_unit_ratio(tokens, start) is some(reading) { return reading }
+  numerator = try read_whole(tokens, start)
+  read_ratio_of(numerator.sum.value(), tokens, numerator.end)
+}
+
 // Reads "a" or "one" before a singular denominator. Those words may be an ordinal too.
 pub fn read_unit_ratio(tokens: Tokens, start: Size) -> Reading? {
   if tokens.at(start) is not :article | :cardinal(:small(1)) { return none }

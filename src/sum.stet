@@ -11,6 +11,7 @@ pub data Piece {
   room: Nat,  // The next piece must be below this: 1000 after "two thousand", and 10 after "forty".
   joint: Joint,
   start: Size,  // The position of the piece's first token, or of the "and" or comma before it
+  is_squared: Bool = false,  // Whether its scale was said twice, as in "a million million"
 }
 
 pub type Sum { pub readonly pieces: List<Piece> } where pieces.size > 0
@@ -37,7 +38,8 @@ pub fn Sum.multiply(edit self, scale: Nat) -> Bool {
   value = total(@pieces[first..]).mul(scale)
   if first > 0 and value.compare(@pieces[first - 1].room) >= 0 { return false }
 
-  @pieces[first] = Piece { ..@pieces[first], value, room: scale }
+  is_squared = @pieces[first].room == scale
+  @pieces[first] = Piece { ..@pieces[first], value, room: scale, is_squared }
   @pieces.truncate(first + 1)
   true
 }
@@ -60,7 +62,7 @@ pub fn can_multiply(pieces: [Piece], scale: Nat) -> Bool {
   match first.room.compare(scale) {
     -1 => every_gap_is_short(pieces)
     // "A million million" is a number, but "a hundred hundred" and a third "million" aren't.
-    0 => is_at_least(scale, 1000) and is_within_a_thousand_times(first.value, scale)
+    0 => is_at_least(scale, 1000) and not first.is_squared
     else => false
   }
 }

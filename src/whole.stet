@@ -85,7 +85,8 @@ fn begins_hyphenated_ratio(tokens: Tokens, start: Size) -> Bool {
   }
 }
 
-fn Whole.take_scale(edit self, exponent: Exponent) -> Bool {
+// Returns false if the scale belongs to the next number, and gives back any words that go with it.
+pub fn Whole.take_scale(edit self, exponent: Exponent) -> Bool {
   scale = power_of_ten(exponent)
   if @sum.multiply(scale) {
     @end += 1
@@ -96,7 +97,7 @@ fn Whole.take_scale(edit self, exponent: Exponent) -> Bool {
   false
 }
 
-fn Whole.end_before_piece(edit self, cut: Size) {
+pub fn Whole.end_before_piece(edit self, cut: Size) {
   @end = @sum.pieces[cut].start
   @sum.truncate(cut)
 }
@@ -133,7 +134,7 @@ fn leads_to_scale(tokens: Tokens, at: Size, ending: Form) -> Bool {
   amount_at(tokens, at + if is_compound { 2 } else { 1 }, ending) is some(:scale(_))
 }
 
-fn is_scale(tokens: Tokens, at: Size) -> Bool { tokens.at(at) is :cardinal(:scale(_)) }
+pub fn is_scale(tokens: Tokens, at: Size) -> Bool { tokens.at(at) is :cardinal(:scale(_)) }
 
 fn small_piece(value: Small, joint: Joint, start: Size) -> Piece {
   room = room_after(value)

@@ -1,0 +1,68 @@
+// Reads numbers that have a fraction and perhaps scales after it, as in "three and a half thousand"
+// and "a quarter of a million".
+
+import big { Nat }
+import ./ratios { is_proper, read_ratio }
+import ./reading { Reading }
+import ./sum { Piece, Sum, is_at_least, power_of_ten }
+import ./tokens { Tokens }
+import ./whole { Whole, is_scale }
+
+// Reads "and" and a proper fraction after a whole number.
+pub fn read_mixed(tokens: Tokens, whole: Whole) -> Reading? {
+  if tokens.at(whole.end) is not :conjunction { return none }
+  var tail = try read_ratio(tokens, whole.end + 1)
+  if not is_proper(tail.value) { return none }
+
+  room = whole.sum.last().room
+  if is_at_least(room, 1000) {
+    // "A million and a half million" is two numbers.
+    if is_scale(tokens, tail.end) { return none }
+    if is_a_portion(tokens, whole.end + 1) { tail.value = tail.value.times(room) }
+  }
+
+  with_tail(tokens, whole, tail)
+}
+
+// In "a million and a half", the half is half of a million.
+fn is_a_portion(tokens: Tokens, at: Size) -> Bool {
+  tokens.at(at) is :article and tokens.at(at + 1) is :portion(_)
+}
+
+// "One hundred and three quarters" begins with the whole number 103. This gives back the words
+// after its last "and", to be the numerator.
+pub fn read_mixed_within(tokens: Tokens, take whole: Whole) -> Reading? {
+  cut = try whole.sum.pieces.find_last_where(piece => piece.joint == :conjunction)
+  whole.end_before_piece(cut)
+  read_mixed(tokens, whole)
+}
+
+// Adds a fraction to a whole number, and multiplies by any scales that follow the fraction.
+pub fn with_tail(tokens: Tokens, take whole: Whole, take tail: Reading) -> Reading {
+  whole.end = tail.end
+  while tokens.at(whole.end) is :cardinal(:scale(exponent)) and whole.take_scale(exponent) {
+    // A scale always multiplies the last piece, and the fraction goes with that.
+    tail.value = tail.value.times(power_of_ten(exponent))
+  }
+
+  reading = whole.reading(:cardinal)
+  if whole.end < tail.end { return reading }  // The fraction was given back to the next number.
+  Reading { value: reading.value.add(tail.value), kind: tail.kind, end: whole.end }
+}
+
+// Multiplies a fraction by any scales after it, as in "half a million".
+pub fn with_scales(tokens: Tokens, take share: Reading) -> Reading {
+  after = after_of_a(tokens, share.end)
+  if is_scale(tokens, after) { share.end = after }
+  zero = Piece { value: Nat.zero(), room: Nat.from_u64(1), joint: :space, start: share.end }
+  with_tail(tokens, Whole { sum: Sum(zero), end: share.end }, share)
+}
+
+// Skips "of a" or "a".
+fn after_of_a(tokens: Tokens, at: Size) -> Size {
+  match (tokens.at(at), tokens.at(at + 1)) {
+    (:of, :article) => at + 2
+    (:article, _) => at + 1
+    else => at
+  }
+}

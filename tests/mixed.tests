@@ -1,0 +1,46 @@
+import big { Integer, Nat }
+import spoken { Fraction, parse, spell }
+import ./helpers { marked, parsed }
+
+test parsed {
+  "two and a half"                                  => "5/2 fraction"
+  "two-and-a-half"                                  => "5/2 fraction"
+  "minus one and two thirds"                        => "-5/3 fraction"
+  "two and one hundredth"                           => "201/100 fraction"
+  "one hundred and a half"                          => "201/2 fraction"
+  "one hundred and one third"                       => "301/3 fraction"
+  "one hundred and three quarters"                  => "403/4 fraction"
+  "one hundred and five halves"                     => "105/2 fraction"
+  "two and one hundred and twenty-five thousandths" => "17/8 fraction"
+  "three and a half thousand"                       => "3500 fraction"
+  "two and three quarter million"                   => "2750000 fraction"
+  "one hundred and two and a half thousand"         => "102500 fraction"
+  "two million three and a half thousand"           => "2003500 fraction"
+  "a million and a half"                            => "1500000 fraction"
+  "one thousand and one half"                       => "2001/2 fraction"
+  "half a million"                                  => "500000 fraction"
+  "quarter million"                                 => "250000 fraction"
+  "a third of a million"                            => "1000000/3 fraction"
+  "three quarters of a hundred thousand"            => "75000 fraction"
+}
+
+test marked {
+  "two and five halves"                           => "[2] and [5/2]"
+  "one half and three quarters"                   => "[1/2] and [3/4]"
+  "two and a half and a half"                     => "[5/2] and [1/2]"
+  "two and a half three"                          => "[5/2] [3]"
+  "half a cup"                                    => "[1/2] a cup"
+  "half a million five"                           => "[500000] [5]"
+  "a million half a million"                      => "[1000000] [500000]"
+  "a million and a half million"                  => "[1000000] and [500000]"
+  "one million and two and a half million"        => "[1000000] and [2500000]"
+  "one and a half million two and a half million" => "[1500000] [2500000]"
+  "half a million million million"                => "[500000000000] [1000000]"
+}
+
+type Eighths = Int where 2 <= it <= 7
+
+test "any whole number can have a fraction after it" (whole: u32, eighths: Eighths) {
+  expected = Fraction.of(Integer.from_int(8 * Int(whole) + eighths), Nat.from_u64(8))
+  expect parse("{spell(whole)} and {spell(eighths)} eighths").value == expected
+}
