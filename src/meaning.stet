@@ -16,6 +16,9 @@ pub type Meaning =
   | of
   | conjunction  // "and"
   | article      // "a"
+  | point
+  | oh          // This is zero only among other digits.
+  | determiner  // "this" and other words that make "point" a noun
   | minus
   | comma
   | other_word

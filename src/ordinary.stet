@@ -1,8 +1,9 @@
 // Reads numbers as they're said in ordinary speech.
 
 import big { Integer, Nat }
+import ./decimals { read_decimals }
 import ./fraction { Fraction }
-import ./mixed { read_mixed, read_mixed_within, with_scales }
+import ./mixed { read_mixed, read_mixed_within, with_scales, with_tail }
 import ./ratios { is_proper, read_ratio_of, read_unit_ratio }
 import ./reading { Reading }
 import ./tokens { Tokens }
@@ -20,6 +21,7 @@ fn is_plain_noun(tokens: Tokens, at: Size) -> Bool {
   match (tokens.at(at - 1), tokens.at(at), tokens.at(at + 1)) {
     (:cardinal(_), :ordinal(:small(2)), _) => true  // "a five-second delay"
     (:ordinal(_), :portion(_), _) => true           // "the first half"
+    (:determiner, :point, _) => true                // "at that point five people left"
     // "measured in sixty-fourths"
     (_, :cardinal(:small(20..=90)), :ordinals(:small(3..=9))) => tokens.is_hyphenated(at + 1)
     else => false
@@ -27,7 +29,16 @@ fn is_plain_noun(tokens: Tokens, at: Size) -> Bool {
 }
 
 fn read_unsigned(tokens: Tokens, start: Size) -> Reading? {
-  if tokens.at(start) is :portion(size) { return read_lone_portion(size, tokens, start) }
+  match tokens.at(start) {
+    :portion(size) => read_lone_portion(size, tokens, start)
+    :point => with_scales(tokens, try read_decimals(tokens, start, follows_whole: false))
+    :oh => with_scales(tokens, try read_decimals(tokens, start + 1, follows_whole: true))
+    else => read_counted(tokens, start)
+  }
+}
+
+// Reads a number that begins with a whole number or with "a".
+fn read_counted(tokens: Tokens, start: Size) -> Reading? {
   whole = read_whole(tokens, start, :ordinal)
   if read_unit_ratio(tokens, start) is some(ratio) and is_meant(ratio, whole, tokens, start) {
     return with_scales(tokens, ratio)
@@ -54,11 +65,14 @@ fn is_meant(ratio: Reading, whole: Whole?, tokens: Tokens, start: Size) -> Bool 
   }
 
   // "A third party" has an ordinal.
-  tokens.at(start) is not :article or next is not :other_word
+  tokens.at(start) is not :article or next is not :other_word | :determiner
 }
 
 fn read_from_whole(tokens: Tokens, whole: Whole) -> Reading {
   if whole.ends_in(tokens, :ordinal) { return whole.reading(:ordinal) }
+  if read_decimals(tokens, whole.end, follows_whole: true) is some(decimals) {
+    return with_tail(tokens, whole, decimals)
+  }
 
   // "Two hundred and five thousandths" is a proper fraction, so its "and" is in the numerator.
   ratio = read_ratio_of(whole.sum.value(), tokens, whole.end)

@@ -6,7 +6,8 @@ import ./fraction { Fraction }
 pub type Kind =
   | cardinal  // "two hundred and five"
   | ordinal   // "twenty-first"
-  | fraction  // "two thirds"
+  | fraction  // "two thirds", "three and a half thousand"
+  | decimal   // "two point five million"
 
 // `end` is the position of the token after the number.
 pub data Reading { value: Fraction, kind: Kind, end: Size }

@@ -94,3 +94,6 @@ fn is_within_a_thousand_times(large: Nat, small: Nat) -> Bool {
 }
 
 pub fn power_of_ten(exponent: Size) -> Nat { Nat.from_u64(10).pow(exponent) }
+
+// Returns none unless the text is one or more digits.
+pub fn from_digits(digits: Str) -> Nat? { Nat.parse_decimal(digits, max_digits: digits.size) }

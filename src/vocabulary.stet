@@ -18,11 +18,15 @@ fn english_meanings() -> Map<Text, Meaning> {
     ("halves", :portions(2)),
     ("quarter", :portion(4)),
     ("quarters", :portions(4)),
+    ("point", :point),
+    ("oh", :oh),
+    ("o", :oh),
     ("minus", :minus),
     ("negative", :minus),
     ("nought", :cardinal(:small(0))),
   ])
 
+  for word in ["this", "that", "which", "some", "any"] { meanings[word] = :determiner }
   for value, word in english.below_twenty { add_forms(edit meanings, word, :small(value)) }
   for at, word in english.tens { add_forms(edit meanings, word, :small(20 + 10 * at)) }
   add_forms(edit meanings, "hundred", :scale(2))

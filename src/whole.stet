@@ -142,6 +142,6 @@ fn small_piece(value: Small, joint: Joint, start: Size) -> Piece {
 }
 
 // Only "twenty" to "ninety" leave room for another word.
-fn room_after(value: Small) -> Small {
+pub fn room_after(value: Small) -> Small {
   if value >= 20 and value % 10 == 0 { 10 } else { 1 }
 }
