@@ -1,9 +1,8 @@
 // Reads the digits after "point".
 
-import ./fraction { Fraction }
 import ./meaning { Small }
+import ./numerals { decimal_value }
 import ./reading { Reading }
-import ./sum { from_digits, power_of_ten }
 import ./tokens { Tokens }
 import ./whole { room_after }
 
@@ -11,6 +10,10 @@ import ./whole { room_after }
 pub fn read_decimals(tokens: Tokens, point: Size, follows_whole: Bool) -> Reading? {
   if tokens.at(point) is not :point { return none }
   start = point + 1
+  if follows_whole and tokens.at(start) is :cardinal(:numeral(figures)) {
+    return decimal(figures, start + 1)
+  }
+
   if tokens.at(start) is :cardinal(:small(value)) and value >= 10 {
     if digit_at(tokens, start + 1) is some(units) and 0 < units < room_after(value) {
       return decimal("{value + units}", start + 2)
@@ -43,6 +46,5 @@ pub fn digit_at(tokens: Tokens, at: Size) -> Small? {
 }
 
 fn decimal(digits: Str, end: Size) -> Reading? {
-  value = try Fraction.of((try from_digits(digits)).to_integer(), power_of_ten(digits.size))
-  Reading { value, kind: :decimal, end }
+  Reading { value: try decimal_value("0", digits), kind: :decimal, end }
 }

@@ -1,18 +1,24 @@
 // What each piece of a text can contribute to a number.
 
+import ./fraction { Fraction }
+
 pub type Small = Int where 0 <= it <= 99
 
 // A scale is ten to this power, so "hundred" has the exponent 2.
 pub type Exponent = Size where it >= 2
 
-pub type Amount = small(Small) | scale(Exponent)
+pub type Digits = Text where it.size > 0 and it.bytes.all(byte => byte.is_digit())
+
+pub type Amount = small(Small) | scale(Exponent) | numeral(Digits)
 
 pub type Meaning =
-  | cardinal(Amount)  // "five", "thousand"
-  | ordinal(Amount)   // "fifth", "thousandth"
-  | ordinals(Amount)  // "fifths", "thousandths"
-  | portion(u64)      // "half" and "quarter", with their denominators
-  | portions(u64)     // "halves", "quarters"
+  | cardinal(Amount)           // "five", "thousand"
+  | ordinal(Amount)            // "fifth", "thousandth"
+  | ordinals(Amount)           // "fifths", "thousandths"
+  | portion(u64)               // "half" and "quarter", with their denominators
+  | portions(u64)              // "halves", "quarters"
+  | decimal_numeral(Fraction)  // "2.5"
+  | ratio_numeral(Fraction)    // "3/4", "½"
   | of
   | conjunction  // "and"
   | article      // "a"

@@ -8,17 +8,22 @@ import ./sum { Piece, Sum, is_at_least, power_of_ten }
 import ./tokens { Tokens }
 import ./whole { Whole, is_scale }
 
-// Reads "and" and a proper fraction after a whole number.
+// Reads a proper fraction after a whole number, as in "one and a half" and "1 1/2".
 pub fn read_mixed(tokens: Tokens, whole: Whole) -> Reading? {
-  if tokens.at(whole.end) is not :conjunction { return none }
-  var tail = try read_ratio(tokens, whole.end + 1)
+  start = match (tokens.at(whole.end - 1), tokens.at(whole.end)) {
+    (_, :conjunction) => whole.end + 1
+    (:cardinal(:numeral(_)), :ratio_numeral(_)) => whole.end
+    else => return none
+  }
+
+  var tail = try read_ratio(tokens, start)
   if not is_proper(tail.value) { return none }
 
   room = whole.sum.last().room
   if is_at_least(room, 1000) {
     // "A million and a half million" is two numbers.
     if is_scale(tokens, tail.end) { return none }
-    if is_a_portion(tokens, whole.end + 1) { tail.value = tail.value.times(room) }
+    if is_a_portion(tokens, start) { tail.value = tail.value.times(room) }
   }
 
   with_tail(tokens, whole, tail)
@@ -58,11 +63,11 @@ pub fn with_scales(tokens: Tokens, take share: Reading) -> Reading {
   with_tail(tokens, Whole { sum: Sum(zero), end: share.end }, share)
 }
 
-// Skips "of a" or "a".
+// Skips "of a", or the "a" of "half a million". In "2.50 a hundred", the "a" means "per".
 fn after_of_a(tokens: Tokens, at: Size) -> Size {
   match (tokens.at(at), tokens.at(at + 1)) {
     (:of, :article) => at + 2
-    (:article, _) => at + 1
+    (:article, _) if tokens.at(at - 1) is :portion(_) => at + 1
     else => at
   }
 }

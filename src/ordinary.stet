@@ -31,6 +31,9 @@ fn is_plain_noun(tokens: Tokens, at: Size) -> Bool {
 fn read_unsigned(tokens: Tokens, start: Size) -> Reading? {
   match tokens.at(start) {
     :portion(size) => read_lone_portion(size, tokens, start)
+    :ratio_numeral(value) => with_scales(tokens, Reading { value, kind: :fraction, end: start + 1 })
+    :decimal_numeral(value) =>
+      with_scales(tokens, Reading { value, kind: :decimal, end: start + 1 })
     :point => with_scales(tokens, try read_decimals(tokens, start, follows_whole: false))
     :oh => with_scales(tokens, try read_decimals(tokens, start + 1, follows_whole: true))
     else => read_counted(tokens, start)

@@ -10,6 +10,10 @@ import ./whole { Form, read_whole }
 data Denominator { value: Nat, is_plural: Bool, end: Size }
 
 pub fn read_ratio(tokens: Tokens, start: Size) -> Reading? {
+  if tokens.at(start) is :ratio_numeral(value) {
+    return Reading { value, kind: :fraction, end: start + 1 }
+  }
+
   if read_unit_ratio(tokens, start) is some(reading) { return reading }
   numerator = try read_whole(tokens, start)
   read_ratio_of(numerator.sum.value(), tokens, numerator.end)
@@ -48,7 +52,8 @@ fn read_denominator(tokens: Tokens, start: Size) -> Denominator? {
   match tokens.at(start) {
     :portion(size) => Denominator { value: Nat.from_u64(size), is_plural: false, end: start + 1 }
     :portions(size) => Denominator { value: Nat.from_u64(size), is_plural: true, end: start + 1 }
-    :article => none
+    // "2-5th May" is a range.
+    :article | :cardinal(:numeral(_)) | :ordinal(:numeral(_)) => none
     else => read_ordinal(tokens, start, :ordinal) else read_ordinal(tokens, start, :plural)
   }
 }

@@ -1,8 +1,9 @@
 // Splits a text into the tokens that numbers are read from.
 
 import ./meaning { Meaning }
+import ./numerals { is_list, numeral_meaning, split_figures }
 import ./vocabulary { Vocabulary }
-import ./words { char_at, word_end }
+import ./words { char_at, is_minus_sign, word_end }
 
 // The bytes of a text from `start` up to, but not including, `end`.
 pub data Span { start: Size, end: Size }
@@ -24,7 +25,7 @@ pub fn Tokens.new(text: Str, vocabulary: Vocabulary) -> Tokens {
       at = gap.end
     } else {
       mark = Span { start: at, end: at + c.utf8_size() }
-      tokens.add(if c == ',' { :comma } else { :boundary }, mark)
+      tokens.add(mark_meaning(text, at, c), mark)
       at = mark.end
     }
   }
@@ -32,13 +33,53 @@ pub fn Tokens.new(text: Str, vocabulary: Vocabulary) -> Tokens {
   tokens
 }
 
+fn mark_meaning(text: Str, at: Size, c: Char) -> Meaning {
+  if c == ',' { :comma } else if is_minus_sign(text, at, c) { :minus } else { :boundary }
+}
+
 // Adds a word and those that hyphens tie to it, and returns where the last one ends.
 fn Tokens.add_words(edit self, text: Str, first: Span, vocabulary: Vocabulary) -> Size {
   var word = first
   loop {
-    meaning = vocabulary.meaning_of(text[word.start..word.end])
-    @add(meaning, word, is_hyphenated: word != first)
+    spelling = text[word.start..word.end]
+    if is_list(spelling) {
+      @add_list(spelling, word.start, vocabulary)
+    } else {
+      @add_word(spelling, word.start, word != first, vocabulary)
+    }
+
     word = word_after_hyphen(text, word.end) else return word.end
+  }
+}
+
+fn Tokens.add_list(edit self, items: Str, start: Size, vocabulary: Vocabulary) {
+  var at = start
+  for item in items.split(',') {
+    if at > start { @add(:comma, Span { start: at - 1, end: at }) }
+    @add_word(item, at, false, vocabulary)
+    at += item.size + 1
+  }
+}
+
+fn Tokens.add_word(edit self, word: Str, start: Size, is_hyphenated: Bool, vocabulary: Vocabulary) {
+  span = Span { start, end: start + word.size }
+  (figures, suffix) = split_figures(word)
+  if figures.is_empty() {
+    return @add(vocabulary.meaning_of(word), span, is_hyphenated)
+  }
+
+  if numeral_meaning(figures, suffix) is some(meaning) { return @add(meaning, span, is_hyphenated) }
+
+  // "2½" and "2.5million" are two tokens. Other suffixes, as in "5k" and "1e5", may change the
+  // value in ways that the vocabulary doesn't know, so those words aren't numbers.
+  second = vocabulary.meaning_of(suffix)
+  if second is :cardinal(:scale(_)) | :ratio_numeral(_)
+      and numeral_meaning(figures, "") is some(first) {
+    middle = start + figures.size
+    @add(first, Span { ..span, end: middle }, is_hyphenated)
+    @add(second, Span { ..span, start: middle })
+  } else {
+    @add(:other_word, span, is_hyphenated)
   }
 }
 

@@ -1,7 +1,9 @@
 // The words that the parser knows.
 
+import big { Integer, Nat }
 import unicode
 import ./english
+import ./fraction { Fraction }
 import ./meaning { Amount, Meaning }
 
 pub type Vocabulary { meanings: Map<Text, Meaning> }
@@ -31,6 +33,11 @@ fn english_meanings() -> Map<Text, Meaning> {
   for at, word in english.tens { add_forms(edit meanings, word, :small(20 + 10 * at)) }
   add_forms(edit meanings, "hundred", :scale(2))
   for at, word in english.scales { add_forms(edit meanings, word, :scale(3 + 3 * at)) }
+  for (sign, numerator, denominator) in english.fraction_signs {
+    value = Fraction.of(Integer.from_int(numerator), Nat.from_u64(denominator))
+    meanings[sign] = :ratio_numeral(value else panic("no sign divides by zero"))
+  }
+
   meanings
 }
 

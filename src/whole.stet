@@ -2,10 +2,10 @@
 
 import big { Nat }
 import ./fraction { Fraction }
-import ./meaning { Amount, Exponent, Meaning, Small }
+import ./meaning { Amount, Digits, Exponent, Meaning, Small }
 import ./neighbors { find_cut }
 import ./reading { Kind, Reading }
-import ./sum { Joint, Piece, Sum, is_at_least, power_of_ten }
+import ./sum { Joint, Piece, Sum, from_digits, is_at_least, power_of_ten }
 import ./tokens { Tokens }
 
 // The form of a number word. All but the last word of a number are cardinal.
@@ -49,6 +49,7 @@ fn read_first_piece(tokens: Tokens, start: Size, ending: Form) -> Whole? {
   at = if has_article { start + 1 } else { start }
   piece = match try amount_at(tokens, at, ending) {
     :small(value) => small_piece(value, :space, start)
+    :numeral(digits) => numeral_piece(digits, :space, start)
     :scale(exponent) => {
       scale = power_of_ten(exponent)
       Piece { value: scale, room: scale, joint: :space, start }
@@ -65,12 +66,19 @@ fn Whole.take_next_word(edit self, tokens: Tokens, ending: Form) -> Bool {
   amount = amount_at(tokens, at, ending) else return false
   match amount {
     :scale(exponent) => at == @end and @take_scale(exponent)
-    :small(value) => {
-      is_added = @sum.add(small_piece(value, joint, @end))
-      if is_added { @end = at + 1 }
-      is_added
-    }
+    :small(value) => @take_piece(small_piece(value, joint, @end), at)
+    // "3 million 200 thousand" is one number, but "3 million 20 years ago" has two.
+    :numeral(digits) => is_at_least(@sum.last().room, 100)
+      and tokens.at(at) is :cardinal(_)
+      and is_scale(tokens, at + 1)
+      and @take_piece(numeral_piece(digits, joint, @end), at)
   }
+}
+
+fn Whole.take_piece(edit self, take piece: Piece, at: Size) -> Bool {
+  is_added = @sum.add(piece)
+  if is_added { @end = at + 1 }
+  is_added
 }
 
 // Hyphens tell "twenty one-hundredths" from "twenty-one hundredths".
@@ -139,6 +147,12 @@ pub fn is_scale(tokens: Tokens, at: Size) -> Bool { tokens.at(at) is :cardinal(:
 fn small_piece(value: Small, joint: Joint, start: Size) -> Piece {
   room = room_after(value)
   Piece { value: Nat.from_u64(u64(value)), room: Nat.from_u64(u64(room)), joint, start }
+}
+
+// A numeral is complete, so "20 five" is two numbers.
+fn numeral_piece(digits: Digits, joint: Joint, start: Size) -> Piece {
+  value = from_digits(digits) else panic("Digits has only digits")
+  Piece { value, room: Nat.from_u64(1), joint, start }
 }
 
 // Only "twenty" to "ninety" leave room for another word.

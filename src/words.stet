@@ -1,31 +1,67 @@
-// Finds where a word begins and ends.
+// Finds where a word begins and ends. A numeral counts as a word.
 
 import unicode
 
 // Returns the character that starts at this byte, or none at the end of the text.
 pub fn char_at(text: Str, at: Int) -> Char? { (try text.bytes.decode_char(at)).0 }
 
-pub fn is_word_char(c: Char) -> Bool {
+fn is_word_char(c: Char) -> Bool {
   if Int(c) < 128 { return c is 'a'..='z' | 'A'..='Z' | '0'..='9' }
+  if c is '¼'..='¾' | '⅐'..='⅞' { return true }
   unicode.is_letter(c) or unicode.is_digit(c) or unicode.category(c) == :nonspacing_mark
 }
 
 // Returns the end of the word that begins at `start`, or `start` if none does.
 pub fn word_end(text: Str, start: Size) -> Size {
   var end = start
+  if is_leading_point(text, start) { end += 1 }
   while char_at(text, end) is some(c) {
-    after = end + c.utf8_size()
-    if not is_word_char(c) and not (end > start and is_inside_word(c, char_at(text, after))) {
-      break
-    }
-
-    end = after
+    if not is_word_char(c) and not (end > start and is_inside_word(text, end, c)) { break }
+    end += c.utf8_size()
   }
 
   end
 }
 
-// Keeps "one's", "line_two" and a word with a soft hyphen whole, so that a part isn't read alone.
-fn is_inside_word(c: Char, next: Char?) -> Bool {
-  c is '\'' | '’' | '_' | '\u{ad}' and next is some(following) and is_word_char(following)
+// Keeps "one's", "line_two" and "1.2.3" whole, so that a part of one isn't read alone.
+fn is_inside_word(text: Str, at: Size, c: Char) -> Bool {
+  match c {
+    '\'' | '’' | '_' | '\u{ad}' =>
+      char_at(text, at + c.utf8_size()) is some(next) and is_word_char(next)
+    ',' | '.' | '/' => is_digit_at(text, at - 1) and is_digit_at(text, at + 1)
+    else => false
+  }
 }
+
+// The point of ".5" is, but not that of "No.5".
+fn is_leading_point(text: Str, at: Size) -> Bool {
+  text.get(at) == '.'
+    and is_digit_at(text, at + 1)
+    and (follows_opening(text, at) or char_before(text, at) is some(c) and is_dash(c))
+}
+
+// The dash of "-5" is, but not that of "3-5" or "3%-5%".
+pub fn is_minus_sign(text: Str, at: Size, c: Char) -> Bool {
+  after = at + c.utf8_size()
+  is_dash(c) and follows_opening(text, at) and begins_numeral(text, after)
+}
+
+fn begins_numeral(text: Str, at: Size) -> Bool {
+  char_at(text, at) is some('0'..='9' | '¼'..='¾' | '⅐'..='⅞') or is_leading_point(text, at)
+}
+
+fn is_dash(c: Char) -> Bool { c is '-' | '\u{2013}' | '\u{2212}' }
+
+fn follows_opening(text: Str, at: Size) -> Bool {
+  c = char_before(text, at) else return true
+  c.is_space()
+    or c is '(' | '[' | '{' | '<' | '>' | '=' | '~' | ':' | ';' | ',' | '|' | '"' | '“' | '‘' | '$'
+      | '£' | '€'
+}
+
+fn char_before(text: Str, at: Size) -> Char? {
+  var before = try text.slice(0, at)
+  before.next_back()
+}
+
+fn is_digit_at(text: Str, at: Int) -> Bool { text.get(at) is some('0'..='9') }

@@ -1,0 +1,70 @@
+// Reads numbers that are written in figures, such as 1,200, 2.5, 3/4 and 21st.
+
+import ./fraction { Fraction }
+import ./meaning { Digits, Meaning }
+import ./sum { from_digits, power_of_ten }
+
+const digit_set = ascii_set("0123456789")
+const figure_set = ascii_set("0123456789,./")
+
+// Splits "2.5bn" into "2.5" and "bn".
+pub fn split_figures(word: Str) -> (Str, Str) {
+  end = word.skip(0, figure_set)
+  (word[..end], word[end..])
+}
+
+// Returns none for figures that aren't one number, such as 1.2.3, 12/25/2020 and 1/0, and for any
+// suffix but an ordinal's.
+pub fn numeral_meaning(figures: Str, suffix: Str) -> Meaning? {
+  if figures.cut('/') is (numerator, some(denominator)) {
+    if not suffix.is_empty() and not is_ordinal_suffix(suffix.lower_ascii().trim_suffix("s")) {
+      return none
+    }
+
+    top = try from_digits(try without_commas(numerator))
+    bottom = try from_digits(try without_commas(denominator))
+    return :ratio_numeral(try Fraction.of(top.to_integer(), bottom))
+  }
+
+  if figures.cut('.') is (whole, some(decimals)) {
+    if not suffix.is_empty() { return none }
+    digits = if whole.is_empty() { "0" } else { try without_commas(whole) }
+    return :decimal_numeral(try decimal_value(digits, decimals))
+  }
+
+  digits = try without_commas(figures)
+  if suffix.is_empty() { return :cardinal(:numeral(digits)) }
+  if is_ordinal_suffix(suffix.lower_ascii()) { :ordinal(:numeral(digits)) } else { none }
+}
+
+// Returns the value of the digits on each side of a decimal point.
+pub fn decimal_value(whole: Str, decimals: Str) -> Fraction? {
+  if decimals.is_empty() { return none }
+  Fraction.of((try from_digits(whole + decimals)).to_integer(), power_of_ten(decimals.size))
+}
+
+fn is_ordinal_suffix(suffix: Str) -> Bool { suffix is "st" | "nd" | "rd" | "th" }
+
+// Commas have to mark thousands.
+fn without_commas(figures: Str) -> Digits? {
+  groups = figures.split(',').list()
+  if not groups.all(group => is_digits(group)) { return none }
+  if groups is [first, _, ..] {
+    if first.size > 3 or first.starts_with("0") { return none }
+    if groups[1..].any(group => group.size != 3) { return none }
+  }
+
+  groups.join("")
+}
+
+fn is_digits(text: Str) -> Bool { not text.is_empty() and text.skip(0, digit_set) == text.size }
+
+// Whether the commas of a word such as "1,2,3" can only be those of a list. Those in "1,00,000" and
+// "1,234,5" may be meant to group digits, so splitting there could give wrong values.
+pub fn is_list(word: Str) -> Bool {
+  (_, some(rest)) = word.cut(',') else return false
+  rest.split(',').all(item => {
+    size = item.skip(0, digit_set)
+    size != 3 and not (size > 1 and item.starts_with("0"))
+  })
+}

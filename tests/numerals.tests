@@ -1,0 +1,62 @@
+import spoken { parse }
+import ./helpers { marked, parsed }
+
+test parsed {
+  "42"                     => "42 cardinal"
+  "-1,234,567"             => "-1234567 cardinal"
+  "21st"                   => "21 ordinal"
+  "1,000TH"                => "1000 ordinal"
+  "0.1"                    => "1/10 decimal"
+  "−.25"                   => "-1/4 decimal"
+  "1,000.50"               => "2001/2 decimal"
+  "2 point 05"             => "41/20 decimal"
+  "3/4"                    => "3/4 fraction"
+  "3/16ths"                => "3/16 fraction"
+  "1 1/2"                  => "3/2 fraction"
+  "-1-1/2"                 => "-3/2 fraction"
+  "2½"                     => "5/2 fraction"
+  "two and ¾"              => "11/4 fraction"
+  "2 thirds"               => "2/3 fraction"
+  "2.5 million"            => "2500000 decimal"
+  "2.5million"             => "2500000 decimal"
+  "1½ thousand"            => "1500 fraction"
+  "1,500 million"          => "1500000000 cardinal"
+  "3 million 200 thousand" => "3200000 cardinal"
+  "5 hundred and six"      => "506 cardinal"
+  "10 millionth"           => "10000000 ordinal"
+}
+
+test marked {
+  "5 6"                                 => "[5] [6]"
+  "20 five twenty 5"                    => "[20] [5] [20] [5]"
+  "twenty 5 thousand"                   => "[20] [5000]"
+  "3 million 20 years ago"              => "[3000000] [20] years ago"
+  "2 million 3 million"                 => "[2000000] [3000000]"
+  "1.5 million 2.5 million"             => "[1500000] [2500000]"
+  "1 3/2"                               => "[1] [3/2]"
+  "3-5, 3%-5% and (-5)"                 => "[3]-[5], [3]%-[5]% and ([-5])"
+  "2-5th May"                           => "[2]-[5] May"
+  "No.5 costs $.50, or 2.50 a hundred." => "No.[5] costs $[1/2], or [5/2] [100]."
+  "1,2,30,4.5"                          => "[1],[2],[30],[9/2]"
+}
+
+test "figures that aren't one number give no value" {
+  text =
+    each("1.2.3", "12/25/2020", "1/0", "1,00,000", "1,234,5", "0,123", "B12", "5k", "1e5", "2.5th")
+  expect marked(text) == text
+}
+
+test "each fraction sign has its value" {
+  expect marked("½ ⅓ ⅔ ¼ ¾ ⅕ ⅖ ⅗ ⅘") == "[1/2] [1/3] [2/3] [1/4] [3/4] [1/5] [2/5] [3/5] [4/5]"
+  expect marked("⅙ ⅚ ⅐ ⅛ ⅜ ⅝ ⅞ ⅑ ⅒") == "[1/6] [5/6] [1/7] [1/8] [3/8] [5/8] [7/8] [1/9] [1/10]"
+}
+
+test "a numeral may be of any length" {
+  digits = "123456789".repeat(1000)
+  expect parsed("{digits} thousand") == "{digits}000 cardinal"
+}
+
+test "any Int reads from its figures" (number: Int) {
+  expect parse("{number}").value.to_int() == number
+  expect parse(number.with_commas()).value.to_int() == number
+}
