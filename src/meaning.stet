@@ -7,6 +7,8 @@ pub type Small = Int where 0 <= it <= 99
 // A scale is ten to this power, so "hundred" has the exponent 2.
 pub type Exponent = Size where it >= 2
 
+pub type GroupSize = Int where it >= 2
+
 pub type Digits = Text where it.size > 0 and it.bytes.all(byte => byte.is_digit())
 
 pub type Amount = small(Small) | scale(Exponent) | numeral(Digits)
@@ -19,6 +21,7 @@ pub type Meaning =
   | portions(u64)              // "halves", "quarters"
   | decimal_numeral(Fraction)  // "2.5"
   | ratio_numeral(Fraction)    // "3/4", "½"
+  | group(GroupSize)           // "dozen"
   | of
   | conjunction  // "and"
   | article      // "a"

@@ -30,7 +30,7 @@ pub fn read_mixed(tokens: Tokens, whole: Whole) -> Reading? {
 }
 
 // In "a million and a half", the half is half of a million.
-fn is_a_portion(tokens: Tokens, at: Size) -> Bool {
+pub fn is_a_portion(tokens: Tokens, at: Size) -> Bool {
   tokens.at(at) is :article and tokens.at(at + 1) is :portion(_)
 }
 
@@ -64,7 +64,7 @@ pub fn with_scales(tokens: Tokens, take share: Reading) -> Reading {
 }
 
 // Skips "of a", or the "a" of "half a million". In "2.50 a hundred", the "a" means "per".
-fn after_of_a(tokens: Tokens, at: Size) -> Size {
+pub fn after_of_a(tokens: Tokens, at: Size) -> Size {
   match (tokens.at(at), tokens.at(at + 1)) {
     (:of, :article) => at + 2
     (:article, _) if tokens.at(at - 1) is :portion(_) => at + 1

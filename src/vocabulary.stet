@@ -20,6 +20,7 @@ fn english_meanings() -> Map<Text, Meaning> {
     ("halves", :portions(2)),
     ("quarter", :portion(4)),
     ("quarters", :portions(4)),
+    ("dozen", :group(12)),
     ("point", :point),
     ("oh", :oh),
     ("o", :oh),

@@ -1,0 +1,50 @@
+// Reads numbers that are counted in groups, as in "two dozen" and "four score and seven".
+
+import big { Nat }
+import ./fraction { Fraction }
+import ./mixed { after_of_a, is_a_portion, with_scales }
+import ./quantity { read_quantity }
+import ./reading { Reading }
+import ./tokens { Tokens }
+import ./whole { is_scale }
+
+// Reads an unsigned number, and multiplies it by the group that follows it, if there is one.
+pub fn read_grouped(tokens: Tokens, start: Size) -> Reading? {
+  count = if tokens.at(start) is :article and tokens.at(start + 1) is :group(_) {
+    Reading { value: Fraction.from_int(1), kind: :cardinal, end: start + 1 }
+  } else {
+    try read_quantity(tokens, start)
+  }
+
+  at = group_position(tokens, count)
+  :group(size) = tokens.at(at) else return count
+  if count.kind == :ordinal { return count }
+  group = Nat.from_u64(u64(size))
+  groups = Reading { ..count, value: count.value.times(group), end: at + 1 }
+  if is_scale(tokens, groups.end) { return with_scales(tokens, groups) }
+  if count.kind != :cardinal { return groups }
+
+  rest = read_remainder(tokens, groups.end, group) else return groups
+  Reading { ..rest, value: groups.value.add(rest.value) }
+}
+
+// Returns where a group would be if this number counted it.
+fn group_position(tokens: Tokens, count: Reading) -> Size {
+  if count.kind == :fraction { after_of_a(tokens, count.end) } else { count.end }
+}
+
+// Reads "and" and less than one more group. In "a dozen and a half", that's half of a dozen.
+fn read_remainder(tokens: Tokens, at: Size, group: Nat) -> Reading? {
+  if tokens.at(at) is not :conjunction { return none }
+  var rest = try read_quantity(tokens, at + 1)
+  if rest.kind is not :cardinal | :fraction { return none }
+  if tokens.at(group_position(tokens, rest)) is :group(_) { return none }
+  if is_a_portion(tokens, at + 1) { rest.value = rest.value.times(group) }
+
+  numerator = rest.value.numerator.magnitude
+  if numerator.is_zero() or numerator.compare(group.mul(rest.value.denominator)) >= 0 {
+    return none
+  }
+
+  rest
+}

@@ -1,0 +1,69 @@
+// Reads one unsigned number, by choosing among the things that its words could be.
+
+import big { Integer, Nat }
+import ./decimals { read_decimals }
+import ./fraction { Fraction }
+import ./mixed { after_of_a, read_mixed, read_mixed_within, with_scales, with_tail }
+import ./ratios { is_proper, read_ratio_of, read_unit_ratio }
+import ./reading { Reading }
+import ./tokens { Tokens }
+import ./whole { Whole, read_whole }
+
+pub fn read_quantity(tokens: Tokens, start: Size) -> Reading? {
+  match tokens.at(start) {
+    :portion(size) => read_lone_portion(size, tokens, start)
+    :ratio_numeral(value) => with_scales(tokens, Reading { value, kind: :fraction, end: start + 1 })
+    :decimal_numeral(value) =>
+      with_scales(tokens, Reading { value, kind: :decimal, end: start + 1 })
+    :point => with_scales(tokens, try read_decimals(tokens, start, follows_whole: false))
+    :oh => with_scales(tokens, try read_decimals(tokens, start + 1, follows_whole: true))
+    else => read_counted(tokens, start)
+  }
+}
+
+// Reads a number that begins with a whole number or with "a".
+fn read_counted(tokens: Tokens, start: Size) -> Reading? {
+  whole = read_whole(tokens, start, :ordinal)
+  if read_unit_ratio(tokens, start) is some(ratio) and is_meant(ratio, whole, tokens, start) {
+    return with_scales(tokens, ratio)
+  }
+
+  read_from_whole(tokens, try whole)
+}
+
+// "Half" is a number by itself, but "quarter" is more often three months or a coin.
+fn read_lone_portion(size: u64, tokens: Tokens, start: Size) -> Reading? {
+  value = try Fraction.of(Integer.from_int(1), Nat.from_u64(size))
+  reading = with_scales(tokens, Reading { value, kind: :fraction, end: start + 1 })
+  is_of_something =
+    reading.end > start + 1 or tokens.at(after_of_a(tokens, reading.end)) is :group(_)
+  if size == 2 or is_of_something { reading } else { none }
+}
+
+// Decides whether words that could be one part of something are that, and not an ordinal.
+fn is_meant(ratio: Reading, whole: Whole?, tokens: Tokens, start: Size) -> Bool {
+  (last, next) = (ratio.end - 1, tokens.at(ratio.end))
+  if tokens.at(last) is :portion(_) { return true }
+
+  // "The one hundredth day" has an ordinal. "One-hundredth" and "one hundredth of it" don't.
+  if whole is some(ordinal) and ordinal.ends_in(tokens, :ordinal) {
+    return ordinal.sum.pieces.size == 1 and (tokens.is_hyphenated(last) or next is :of)
+  }
+
+  // "A third party" has an ordinal.
+  tokens.at(start) is not :article or next is not :other_word | :determiner
+}
+
+fn read_from_whole(tokens: Tokens, whole: Whole) -> Reading {
+  if whole.ends_in(tokens, :ordinal) { return whole.reading(:ordinal) }
+  if read_decimals(tokens, whole.end, follows_whole: true) is some(decimals) {
+    return with_tail(tokens, whole, decimals)
+  }
+
+  // "Two hundred and five thousandths" is a proper fraction, so its "and" is in the numerator.
+  ratio = read_ratio_of(whole.sum.value(), tokens, whole.end)
+  if ratio is some(proper) and is_proper(proper.value) { return with_scales(tokens, proper) }
+  if read_mixed_within(tokens, whole) is some(mixed) { return mixed }
+  if ratio is some(improper) { return with_scales(tokens, improper) }
+  read_mixed(tokens, whole) else whole.reading(:cardinal)
+}
