@@ -10,10 +10,16 @@ import ./src/reading
 import ./src/spelling { in_words }
 import ./src/tokens { Tokens, space_end }
 import ./src/vocabulary
+import ./src/years { read_year }
 
 pub type Fraction = fraction.Fraction
 pub type Kind = reading.Kind
 pub type Span = tokens.Span
+
+// What the caller expects a text to have.
+pub type Mode =
+  | ordinary  // "Nineteen eighty-four" is 19 and 84.
+  | year      // It's 1984. Words that aren't a year are read as in ordinary mode.
 
 // A number in a text. Its words are `text[span.start..span.end]`.
 pub data Number { value: Fraction, kind: Kind, span: Span }
@@ -34,8 +40,8 @@ pub ParseError is Shown {
 }
 
 // Reads a text that is exactly one number, apart from any whitespace around it.
-pub fn parse(text: Str) -> Number fails ParseError {
-  numbers = scan(text)
+pub fn parse(text: Str, mode: Mode = :ordinary) -> Number fails ParseError {
+  numbers = scan(text, mode)
   number = numbers.first() else fail :no_number
   if numbers.get(1) is some(second) { fail :second_number(second.span) }
   refuse_extra_text(text, 0, number.span.start)
@@ -51,11 +57,11 @@ fn refuse_extra_text(text: Str, from: Size, end: Size) fails ParseError {
 }
 
 // Finds the numbers in running text, from first to last.
-pub fn scan(text: Str) -> List<Number> {
+pub fn scan(text: Str, mode: Mode = :ordinary) -> List<Number> {
   words = Tokens(text, vocabulary.standard)
   var numbers = List<Number>(), at: Size = 0
   while at < words.size() {
-    if read_ordinary(words, at) is some(found) {
+    if read_number(words, at, mode) is some(found) {
       numbers.push(Number { value: found.value, kind: found.kind, span: words.span(at, found.end) })
       at = found.end
     } else {
@@ -64,6 +70,13 @@ pub fn scan(text: Str) -> List<Number> {
   }
 
   numbers
+}
+
+fn read_number(words: Tokens, at: Size, mode: Mode) -> reading.Reading? {
+  match mode {
+    :ordinary => read_ordinary(words, at)
+    :year => read_year(words, at)
+  }
 }
 
 // Spells a number, as in "minus two hundred five". `parse` reads it back as the same number.

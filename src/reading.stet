@@ -8,6 +8,7 @@ pub type Kind =
   | ordinal   // "twenty-first"
   | fraction  // "two thirds", "three and a half thousand"
   | decimal   // "two point five million"
+  | year      // "nineteen eighty-four"
 
 // `end` is the position of the token after the number.
 pub data Reading { value: Fraction, kind: Kind, end: Size }

@@ -1,15 +1,15 @@
-import spoken
+import spoken { Mode }
 
 // Returns the value and kind of a text that is one number, as in "205 cardinal".
-pub fn parsed(text: Str) -> Text {
-  number = spoken.parse(text) catch e { return "{e}" }
+pub fn parsed(text: Str, mode: Mode = :ordinary) -> Text {
+  number = spoken.parse(text, mode) catch e { return "{e}" }
   "{number.value} {number.kind}"
 }
 
 // Returns the text with each number's words replaced by its value in brackets.
-pub fn marked(text: Str) -> Text {
+pub fn marked(text: Str, mode: Mode = :ordinary) -> Text {
   var out = "", at: Size = 0
-  for number in spoken.scan(text) {
+  for number in spoken.scan(text, mode) {
     out.add("{text[at..number.span.start]}[{number.value}]")
     at = number.span.end
   }

@@ -1,0 +1,75 @@
+// Reads years that are said in two halves, as in "nineteen eighty-four".
+
+import ./decimals { digit_at }
+import ./fraction { Fraction }
+import ./meaning { Small }
+import ./ordinary { read_ordinary }
+import ./reading { Reading }
+import ./tokens { Tokens }
+import ./whole { room_after }
+
+data Half { value: Small, end: Size }
+data Pair { century: Half, rest: Half }
+
+// Reads a paired year if there is one, and otherwise an ordinary number.
+pub fn read_year(tokens: Tokens, start: Size) -> Reading? {
+  if read_pair(tokens, start) is some(pair) and not is_day_then_year(tokens, pair) {
+    value = Fraction.from_int(100 * pair.century.value + pair.rest.value)
+    return Reading { value, kind: :year, end: pair.rest.end }
+  }
+
+  reading = try read_ordinary(tokens, start)
+  is_year = reading.kind == :cardinal and reading.value.to_int() is some(1000..=9999)
+  if is_year { Reading { ..reading, kind: :year } } else { reading }
+}
+
+// Of the three halves in "June twelve nineteen eighty-four", the last two make the year.
+fn is_day_then_year(tokens: Tokens, pair: Pair) -> Bool {
+  later = read_pair(tokens, pair.century.end) else return false
+  15 <= later.century.value <= 20 and read_rest(tokens, later.rest.end) is none
+}
+
+fn read_pair(tokens: Tokens, start: Size) -> Pair? {
+  century = try read_half(tokens, start)
+  if century.value == 0 { return none }
+  Pair { century, rest: try read_rest(tokens, century.end) }
+}
+
+// The second half always has two digits, so "five six" isn't a year.
+fn read_rest(tokens: Tokens, start: Size) -> Half? {
+  if digit_at(tokens, start) == 0 {
+    half = if tokens.at(start + 1) is :oh {
+      Half { value: 0, end: start + 2 }
+    } else {
+      try read_half(tokens, start + 1)
+    }
+
+    return if half.value < 10 { half } else { none }
+  }
+
+  // "Nineteen ninety two thousand" is two years, and not 19 and 92,000.
+  if tokens.at(start) is :cardinal(:small(tens))
+      and room_after(tens) == 10
+      and begins_two_thousand(tokens, start + 1) {
+    return Half { value: tens, end: start + 1 }
+  }
+
+  half = try read_half(tokens, start)
+  if half.value >= 10 { half } else { none }
+}
+
+fn begins_two_thousand(tokens: Tokens, at: Size) -> Bool {
+  (tokens.at(at), tokens.at(at + 1)) is (:cardinal(:small(2)), :cardinal(:scale(3)))
+    and not tokens.is_hyphenated(at)
+}
+
+// Reads a number below 100 that isn't just the start of another, such as "eighty-four million".
+fn read_half(tokens: Tokens, start: Size) -> Half? {
+  if tokens.at(start) is not :cardinal(:small(_)) { return none }
+  reading = try read_ordinary(tokens, start)
+  for at in start..reading.end {
+    if tokens.at(at) is not :cardinal(:small(_)) { return none }
+  }
+
+  Half { value: try Small.of(try reading.value.to_int()), end: reading.end }
+}

@@ -1,0 +1,51 @@
+import spoken { spell }
+import ./helpers { marked, parsed }
+
+fn parsed_year(text: Str) -> Text { parsed(text, :year) }
+fn marked_years(text: Str) -> Text { marked(text, :year) }
+
+test parsed_year {
+  "nineteen eighty-four"      => "1984 year"
+  "twenty twenty"             => "2020 year"
+  "twenty twenty one"         => "2021 year"
+  "twenty-one twelve"         => "2112 year"
+  "nineteen oh five"          => "1905 year"
+  "nineteen zero five"        => "1905 year"
+  "nineteen oh oh"            => "1900 year"
+  "four seventy-six"          => "476 year"
+  "nineteen hundred and five" => "1905 year"
+  "two thousand one"          => "2001 year"
+  "1984"                      => "1984 year"
+  "twenty one"                => "21 cardinal"
+  "three million"             => "3000000 cardinal"
+  "two thousandth"            => "2000 ordinal"
+}
+
+test marked_years {
+  "five six"                           => "[5] [6]"
+  "nineteen five"                      => "[19] [5]"
+  "nineteen, eighty"                   => "[19], [80]"
+  "19 84"                              => "[19] [84]"
+  "nineteen eighty-fourth"             => "[19] [84]"
+  "nineteen eighty-four million"       => "[19] [84000000]"
+  "nineteen two dozen"                 => "[19] [24]"
+  "nineteen ninety two thousand ten"   => "[1990] [2010]"
+  "nineteen twenty nineteen oh five"   => "[1920] [1905]"
+  "June twelve nineteen eighty-four"   => "June [12] [1984]"
+  "nineteen eighty-four twelve people" => "[1984] [12] people"
+  "twenty twenty twenty twenty"        => "[2020] [2020]"
+}
+
+test "ordinary mode never pairs" { expect marked("nineteen eighty-four") == "[19] [84]" }
+
+test "every year reads from its halves" {
+  for year in 100..=9999 {
+    rest = match year % 100 {
+      0 => "oh oh"
+      1..=9 => "oh {spell(year % 100)}"
+      else => spell(year % 100)
+    }
+
+    expect parsed_year("{spell(year / 100)} {rest}") == "{year} year"
+  }
+}
