@@ -25,9 +25,12 @@ pub fn read_year(tokens: Tokens, start: Size) -> Reading? {
 
 // Of the three halves in "June twelve nineteen eighty-four", the last two make the year.
 fn is_day_then_year(tokens: Tokens, pair: Pair) -> Bool {
+  if pair.is_modern() { return false }
   later = read_pair(tokens, pair.century.end) else return false
-  15 <= later.century.value <= 20 and read_rest(tokens, later.rest.end) is none
+  later.is_modern() and read_rest(tokens, later.rest.end) is none
 }
+
+fn Pair.is_modern(self) -> Bool { 15 <= @century.value <= 20 }
 
 fn read_pair(tokens: Tokens, start: Size) -> Pair? {
   century = try read_half(tokens, start)

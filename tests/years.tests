@@ -33,6 +33,7 @@ test marked_years {
   "nineteen twenty nineteen oh five"   => "[1920] [1905]"
   "June twelve nineteen eighty-four"   => "June [12] [1984]"
   "nineteen eighty-four twelve people" => "[1984] [12] people"
+  "in twenty twenty fifty people left" => "in [2020] [50] people left"
   "twenty twenty twenty twenty"        => "[2020] [2020]"
 }
 
