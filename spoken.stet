@@ -4,6 +4,7 @@ pub module
 
 import big
 import unicode
+import ./src/digit_strings { read_digits }
 import ./src/fraction
 import ./src/ordinary { read_ordinary }
 import ./src/reading
@@ -11,6 +12,9 @@ import ./src/spelling { in_words }
 import ./src/tokens { Tokens, space_end }
 import ./src/vocabulary
 import ./src/years { read_year }
+import ./src/meaning
+
+pub type Digits = meaning.Digits
 
 pub type Fraction = fraction.Fraction
 pub type Kind = reading.Kind
@@ -20,6 +24,7 @@ pub type Span = tokens.Span
 pub type Mode =
   | ordinary  // "Nineteen eighty-four" is 19 and 84.
   | year      // It's 1984. Words that aren't a year are read as in ordinary mode.
+  | digits    // It's the string "1984". Only strings of digits are read.
 
 // A number in a text. Its words are `text[span.start..span.end]`.
 pub data Number { value: Fraction, kind: Kind, span: Span }
@@ -76,6 +81,7 @@ fn read_number(words: Tokens, at: Size, mode: Mode) -> reading.Reading? {
   match mode {
     :ordinary => read_ordinary(words, at)
     :year => read_year(words, at)
+    :digits => read_digits(words, at)
   }
 }
 

@@ -28,6 +28,7 @@ pub type Meaning =
   | point
   | oh          // This is zero only among other digits.
   | determiner  // "this" and other words that make "point" a noun
+  | repeat(u8)  // "double", "triple"
   | minus
   | comma
   | other_word

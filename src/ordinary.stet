@@ -1,14 +1,28 @@
 // Reads numbers as they're said in ordinary speech.
 
+import ./digit_strings { digit_string }
 import ./groups { read_grouped }
 import ./reading { Reading }
 import ./tokens { Tokens }
 
 pub fn read_ordinary(tokens: Tokens, start: Size) -> Reading? {
   if is_plain_noun(tokens, start) { return none }
-  if tokens.at(start) is not :minus { return read_grouped(tokens, start) }
+  if tokens.at(start) is not :minus { return read_unsigned(tokens, start) }
   reading = try read_grouped(tokens, start + 1)
   if reading.kind == :ordinal { none } else { Reading { ..reading, value: reading.value.neg() } }
+}
+
+// A numeral such as 007 is a string of digits in any mode, so that its zeros aren't lost.
+fn read_unsigned(tokens: Tokens, start: Size) -> Reading? {
+  reading = try read_grouped(tokens, start)
+  if reading.end == start + 1
+      and tokens.at(start) is :cardinal(:numeral(digits))
+      and digits.size > 1
+      and digits.starts_with("0") {
+    return digit_string(digits, reading.end)
+  }
+
+  reading
 }
 
 // Whether a neighbor shows that this word doesn't begin a number.

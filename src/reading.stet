@@ -1,14 +1,16 @@
 // What a reader finds at one position in a text.
 
 import ./fraction { Fraction }
+import ./meaning { Digits }
 
 // How a number was expressed.
 pub type Kind =
-  | cardinal  // "two hundred and five"
-  | ordinal   // "twenty-first"
-  | fraction  // "two thirds", "three and a half thousand"
-  | decimal   // "two point five million"
-  | year      // "nineteen eighty-four"
+  | cardinal        // "two hundred and five"
+  | ordinal         // "twenty-first"
+  | fraction        // "two thirds", "three and a half thousand"
+  | decimal         // "two point five million"
+  | year            // "nineteen eighty-four"
+  | digits(Digits)  // "oh oh seven", which holds "007"
 
 // `end` is the position of the token after the number.
 pub data Reading { value: Fraction, kind: Kind, end: Size }

@@ -24,6 +24,9 @@ fn english_meanings() -> Map<Text, Meaning> {
     ("point", :point),
     ("oh", :oh),
     ("o", :oh),
+    ("double", :repeat(2)),
+    ("triple", :repeat(3)),
+    ("treble", :repeat(3)),
     ("minus", :minus),
     ("negative", :minus),
     ("nought", :cardinal(:small(0))),

@@ -1,0 +1,66 @@
+// Reads strings of digits, such as phone numbers and codes.
+
+import ./decimals { digit_at }
+import ./fraction { Fraction }
+import ./meaning { Digits }
+import ./reading { Reading }
+import ./sum { from_digits, is_at_least }
+import ./tokens { Tokens }
+import ./whole { Whole, is_scale, read_whole }
+
+// The digits of one word or one whole number, and the position of the token after it.
+data Chunk { digits: Text, end: Size }
+
+// Writes the digits of each word or number one after another, so nothing is ever added up.
+pub fn read_digits(tokens: Tokens, start: Size) -> Reading? {
+  if is_scale(tokens, start) { return none }  // There's no digit in "a few hundred".
+  var digits = "", end = start
+  while read_chunk(tokens, end) is some(chunk) {
+    digits.add(chunk.digits)
+    end = chunk.end
+  }
+
+  // Among other words, "oh" by itself is an exclamation.
+  if end == start + 1 and tokens.at(start) is :oh and tokens.size() > 1 { return none }
+  digit_string(try Digits.of(digits), end)
+}
+
+pub fn digit_string(digits: Digits, end: Size) -> Reading {
+  value = from_digits(digits) else panic("Digits has only digits")
+  Reading { value: Fraction.from_integer(value.to_integer()), kind: :digits(digits), end }
+}
+
+fn read_chunk(tokens: Tokens, at: Size) -> Chunk? {
+  match tokens.at(at) {
+    :oh | :cardinal(:small(0)) => Chunk { digits: "0", end: at + 1 }
+    :cardinal(:numeral(digits)) if digits.starts_with("0") => Chunk { digits, end: at + 1 }
+    :cardinal(:scale(exponent)) => Chunk { digits: "0".repeat(exponent), end: at + 1 }
+    :repeat(count) => Chunk { digits: (try one_digit(tokens, at + 1)).repeat(count), end: at + 2 }
+    else => read_whole_chunk(tokens, at)
+  }
+}
+
+fn one_digit(tokens: Tokens, at: Size) -> Text? {
+  if tokens.at(at) is :cardinal(:numeral(digits)) and digits.size == 1 { return digits }
+  "{try digit_at(tokens, at)}"
+}
+
+fn read_whole_chunk(tokens: Tokens, at: Size) -> Chunk? {
+  var whole = try read_whole(tokens, at, :ordinal)
+  if whole.ends_in(tokens, :ordinal) { return none }
+  if ends_with_next_digit(whole, tokens) { whole.end_before_piece(whole.sum.pieces.size - 1) }
+  Chunk { digits: whole.sum.value().decimal(), end: whole.end }
+}
+
+// "Eight hundred five" is 805, but in "eight hundred five five five" the 800 is complete.
+fn ends_with_next_digit(whole: Whole, tokens: Tokens) -> Bool {
+  [.., before, last] = whole.sum.pieces else return false
+  is_at_least(before.room, 100)
+    and not is_at_least(last.value, 10)
+    and not last.is_set_off()
+    and is_digit_word(tokens, whole.end)
+}
+
+fn is_digit_word(tokens: Tokens, at: Size) -> Bool {
+  tokens.at(at) is :oh | :repeat(_) | :cardinal(_)
+}
