@@ -6,19 +6,25 @@ import big
 import unicode
 import ./src/digit_strings { read_digits }
 import ./src/fraction
+import ./src/meaning
 import ./src/ordinary { read_ordinary }
 import ./src/reading
 import ./src/spelling { in_words }
 import ./src/tokens { Tokens, space_end }
-import ./src/vocabulary
+import ./src/vocabulary as lexicon
 import ./src/years { read_year }
-import ./src/meaning
-
-pub type Digits = meaning.Digits
 
 pub type Fraction = fraction.Fraction
 pub type Kind = reading.Kind
+pub type Digits = meaning.Digits
 pub type Span = tokens.Span
+
+pub type Vocabulary = lexicon.Vocabulary
+pub type Definition = lexicon.Definition
+pub type DefinitionError = lexicon.DefinitionError
+pub type Small = meaning.Small
+pub type Exponent = meaning.Exponent
+pub type GroupSize = meaning.GroupSize
 
 // What the caller expects a text to have.
 pub type Mode =
@@ -45,8 +51,9 @@ pub ParseError is Shown {
 }
 
 // Reads a text that is exactly one number, apart from any whitespace around it.
-pub fn parse(text: Str, mode: Mode = :ordinary) -> Number fails ParseError {
-  numbers = scan(text, mode)
+pub fn parse(text: Str, mode: Mode = :ordinary, vocabulary: Vocabulary = lexicon.standard) -> Number
+    fails ParseError {
+  numbers = scan(text, mode, vocabulary)
   number = numbers.first() else fail :no_number
   if numbers.get(1) is some(second) { fail :second_number(second.span) }
   refuse_extra_text(text, 0, number.span.start)
@@ -62,8 +69,12 @@ fn refuse_extra_text(text: Str, from: Size, end: Size) fails ParseError {
 }
 
 // Finds the numbers in running text, from first to last.
-pub fn scan(text: Str, mode: Mode = :ordinary) -> List<Number> {
-  words = Tokens(text, vocabulary.standard)
+pub fn scan(
+  text: Str,
+  mode: Mode = :ordinary,
+  vocabulary: Vocabulary = lexicon.standard,
+) -> List<Number> {
+  words = Tokens(text, vocabulary)
   var numbers = List<Number>(), at: Size = 0
   while at < words.size() {
     if read_number(words, at, mode) is some(found) {

@@ -4,11 +4,60 @@ import big { Integer, Nat }
 import unicode
 import ./english
 import ./fraction { Fraction }
-import ./meaning { Amount, Meaning }
+import ./meaning { Amount, Exponent, GroupSize, Meaning, Small }
+import ./numerals { split_figures }
+import ./words { word_end }
 
+// The English number words, and any that the caller has added.
 pub type Vocabulary { meanings: Map<Text, Meaning> }
 
 pub const standard = Vocabulary { meanings: english_meanings() }
+
+// What a new word means.
+pub type Definition =
+  | cardinal(Small)   // "niner" is :cardinal(9).
+  | ordinal(Small)    // "noughth" is :ordinal(0).
+  | scale(Exponent)   // "lakh" is 10^5, so it's :scale(5).
+  | group(GroupSize)  // "score" is :group(20), and works as "dozen" does.
+  | same_as(Text)     // "dot" is :same_as("point").
+
+pub type DefinitionError =
+  | not_a_word(Text)  // A text would never have it as one word, as with "baker's dozen" or "2k".
+  | already_defined(Text)  // It has a different meaning.
+  | unknown_word(Text)  // The word that :same_as names isn't in the vocabulary.
+
+pub DefinitionError is Shown {
+  fn text(self) -> Text {
+    match self {
+      :not_a_word(word) => "\"{word}\" isn't a single word"
+      :already_defined(word) => "\"{word}\" already has another meaning"
+      :unknown_word(word) => "\"{word}\" isn't in the vocabulary"
+    }
+  }
+}
+
+pub fn Vocabulary.english() -> Vocabulary { standard }
+
+// Adds a word, which then matches in upper or lower case. A word can't be given a second meaning,
+// since numbers that were spelled with it would no longer read back.
+pub fn Vocabulary.add(edit self, word: Str, definition: Definition) fails DefinitionError {
+  if not is_one_word(word) { fail :not_a_word(word) }
+  meaning: Meaning = match definition {
+    :cardinal(value) => :cardinal(:small(value))
+    :ordinal(value) => :ordinal(:small(value))
+    :scale(exponent) => :cardinal(:scale(exponent))
+    :group(size) => :group(size)
+    :same_as(known) => @meanings.get(key_of(known)) else fail :unknown_word(known)
+  }
+
+  key = key_of(word)
+  if @meanings.get(key) is some(earlier) and earlier != meaning { fail :already_defined(word) }
+  @meanings[key] = meaning
+}
+
+fn is_one_word(word: Str) -> Bool {
+  not word.is_empty() and word_end(word, 0) == word.size and split_figures(word).0.is_empty()
+}
 
 fn english_meanings() -> Map<Text, Meaning> {
   var meanings = Map<Text, Meaning>.of_pairs([

@@ -1,0 +1,66 @@
+import spoken { Definition, Vocabulary, parse, spell }
+import ./helpers { marked }
+
+fn extended() -> Vocabulary {
+  var vocabulary = Vocabulary.english()
+  vocabulary.add("lakh", :scale(5))
+  vocabulary.add("Crore", :scale(7))
+  vocabulary.add("googol", :scale(100))
+  vocabulary.add("score", :group(20))
+  vocabulary.add("niner", :cardinal(9))
+  vocabulary.add("Zéro", :cardinal(0))
+  vocabulary.add("nineth", :ordinal(9))
+  vocabulary.add("bn", :same_as("Billion"))
+  vocabulary.add("dot", :same_as("point"))
+  vocabulary
+}
+
+fn marked_with_more_words(text: Str) -> Text { marked(text, vocabulary: extended()) }
+
+test marked_with_more_words {
+  "one crore twenty lakh fifty thousand" => "[12050000]"
+  "two lakh fifty thousand crore"        => "[2500000000000]"
+  "one lakh two lakh"                    => "[100000] [200000]"
+  "four score and seven years ago"       => "[87] years ago"
+  "the score was twenty niner"           => "the score was [29]"
+  "ZÉRO dot five"                        => "[1/2]"
+  "twenty-nineth"                        => "[29]"
+  "£2.5bn"                               => "£[2500000000]"
+}
+
+test "a scale may be larger than any in English" {
+  expect marked_with_more_words("a googol and one") == "[1{"0".repeat(99)}1]"
+}
+
+test "added words work in every mode" {
+  expect marked("nineteen oh niner", :year, extended()) == "[1909]"
+  expect parse("zéro niner", :digits, extended()).kind == :digits("09")
+}
+
+test "adding a word leaves the standard vocabulary alone" {
+  _ = extended()
+  expect marked("two lakh") == "[2] lakh"
+}
+
+test "a word that couldn't be found in a text is refused" {
+  var vocabulary = Vocabulary.english()
+  word = each("", "baker's dozen", "half-dozen", "2k", "12", " k", "%")
+  expect vocabulary.add(word, :group(13)) fails :not_a_word(_)
+}
+
+test "a word has one meaning" {
+  var vocabulary = extended()
+  vocabulary.add("LAKH", :scale(5))
+  expect vocabulary.add("Billion", :scale(12)) fails :already_defined("Billion")
+  expect vocabulary.add("lac", :same_as("lack")) fails :unknown_word("lack")
+  expect marked("a billion lac", vocabulary: vocabulary) == "[1000000000] lac"
+}
+
+test "spelled numbers read back whatever is added" (number: Int, definition: Definition) {
+  var vocabulary = Vocabulary.english()
+  for word in spell(number).replace("-", " ").words() {
+    vocabulary.add(word, definition) catch _ {}
+  }
+
+  expect parse(spell(number), vocabulary: vocabulary).value.to_int() == number
+}
