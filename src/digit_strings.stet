@@ -6,7 +6,7 @@ import ./meaning { Digits }
 import ./reading { Reading }
 import ./sum { from_digits, is_at_least }
 import ./tokens { Tokens }
-import ./whole { Whole, is_scale, read_whole }
+import ./whole { Whole, begins_hyphenated_ratio, is_scale, read_whole }
 
 // The digits of one word or one whole number, and the position of the token after it.
 data Chunk { digits: Text, end: Size }
@@ -31,12 +31,26 @@ pub fn digit_string(digits: Digits, end: Size) -> Reading {
 }
 
 fn read_chunk(tokens: Tokens, at: Size) -> Chunk? {
+  if read_fixed_digits(tokens, at) is some(chunk) { return chunk }
+  var whole = try read_cardinal(tokens, at)
+
+  // "Eight hundred five" is 805, but in "eight hundred five five five" the 800 is complete.
+  if ends_in_loose_digit(whole) and begins_chunk(tokens, whole.end) {
+    whole.end_before_piece(whole.sum.pieces.size - 1)
+  }
+
+  Chunk { digits: whole.sum.value().decimal(), end: whole.end }
+}
+
+// Reads the words whose digits don't depend on what follows them.
+fn read_fixed_digits(tokens: Tokens, at: Size) -> Chunk? {
+  if begins_hyphenated_ratio(tokens, at) { return none }
   match tokens.at(at) {
     :oh | :cardinal(:small(0)) => Chunk { digits: "0", end: at + 1 }
     :cardinal(:numeral(digits)) if digits.starts_with("0") => Chunk { digits, end: at + 1 }
     :cardinal(:scale(exponent)) => Chunk { digits: "0".repeat(exponent), end: at + 1 }
     :repeat(count) => Chunk { digits: (try one_digit(tokens, at + 1)).repeat(count), end: at + 2 }
-    else => read_whole_chunk(tokens, at)
+    else => none
   }
 }
 
@@ -45,22 +59,18 @@ fn one_digit(tokens: Tokens, at: Size) -> Text? {
   "{try digit_at(tokens, at)}"
 }
 
-fn read_whole_chunk(tokens: Tokens, at: Size) -> Chunk? {
-  var whole = try read_whole(tokens, at, :ordinal)
-  if whole.ends_in(tokens, :ordinal) { return none }
-  if ends_with_next_digit(whole, tokens) { whole.end_before_piece(whole.sum.pieces.size - 1) }
-  Chunk { digits: whole.sum.value().decimal(), end: whole.end }
+// The "twenty" of "twenty-first" and the "two" of "two-thirds" aren't digits.
+fn read_cardinal(tokens: Tokens, at: Size) -> Whole? {
+  if begins_hyphenated_ratio(tokens, at) { return none }
+  whole = try read_whole(tokens, at, :ordinal)
+  if whole.ends_in(tokens, :cardinal) { whole } else { none }
 }
 
-// "Eight hundred five" is 805, but in "eight hundred five five five" the 800 is complete.
-fn ends_with_next_digit(whole: Whole, tokens: Tokens) -> Bool {
+fn begins_chunk(tokens: Tokens, at: Size) -> Bool {
+  read_fixed_digits(tokens, at) is not none or read_cardinal(tokens, at) is not none
+}
+
+fn ends_in_loose_digit(whole: Whole) -> Bool {
   [.., before, last] = whole.sum.pieces else return false
-  is_at_least(before.room, 100)
-    and not is_at_least(last.value, 10)
-    and not last.is_set_off()
-    and is_digit_word(tokens, whole.end)
-}
-
-fn is_digit_word(tokens: Tokens, at: Size) -> Bool {
-  tokens.at(at) is :oh | :repeat(_) | :cardinal(_)
+  is_at_least(before.room, 100) and not is_at_least(last.value, 10) and not last.is_set_off()
 }

@@ -19,7 +19,19 @@ pub data Whole { sum: Sum, end: Size }
 pub fn read_whole(tokens: Tokens, start: Size, ending: Form = :cardinal) -> Whole? {
   var whole = try read_first_piece(tokens, start, ending)
   while whole.ends_in(tokens, :cardinal) and whole.take_next_word(tokens, ending) {}
+  if whole.unscaled_piece(tokens) is some(cut) { whole.end_before_piece(cut) }
   whole
+}
+
+// Some pieces only belong to a number if a scale multiplies them. Returns one that had none.
+fn Whole.unscaled_piece(self, tokens: Tokens) -> Size? {
+  // "Two thousand, five hundred" is one number, but "in two thousand, five people left" has two.
+  first_comma = @sum.pieces.find_where(piece => piece.joint == :comma)
+  if first_comma is some(at) and not is_at_least(@sum.pieces[at].room, 100) { return at }
+
+  // So is "3 million 200 thousand", but not "3 million 20 years ago".
+  ends_in_numeral = tokens.at(@end - 1) is :cardinal(:numeral(_)) | :ordinal(:numeral(_))
+  if ends_in_numeral and @sum.pieces.size > 1 { @sum.pieces.size - 1 } else { none }
 }
 
 pub fn Whole.reading(self, kind: Kind) -> Reading {
@@ -61,17 +73,16 @@ fn read_first_piece(tokens: Tokens, start: Size, ending: Form) -> Whole? {
 
 // Returns false when the number has ended.
 fn Whole.take_next_word(edit self, tokens: Tokens, ending: Form) -> Bool {
-  (joint, at) = @next_joint(tokens, ending) else return false
+  (joint, at) = @next_joint(tokens) else return false
   if ending != :plural and begins_hyphenated_ratio(tokens, at) { return false }
   amount = amount_at(tokens, at, ending) else return false
   match amount {
     :scale(exponent) => at == @end and @take_scale(exponent)
     :small(value) => @take_piece(small_piece(value, joint, @end), at)
-    // "3 million 200 thousand" is one number, but "3 million 20 years ago" has two.
-    :numeral(digits) => is_at_least(@sum.last().room, 100)
-      and tokens.at(at) is :cardinal(_)
-      and is_scale(tokens, at + 1)
-      and @take_piece(numeral_piece(digits, joint, @end), at)
+    :numeral(digits) => {
+      may_join = is_at_least(@sum.last().room, 100) and not digits.starts_with("0")
+      may_join and @take_piece(numeral_piece(digits, joint, @end), at)
+    }
   }
 }
 
@@ -82,7 +93,7 @@ fn Whole.take_piece(edit self, take piece: Piece, at: Size) -> Bool {
 }
 
 // Hyphens tell "twenty one-hundredths" from "twenty-one hundredths".
-fn begins_hyphenated_ratio(tokens: Tokens, start: Size) -> Bool {
+pub fn begins_hyphenated_ratio(tokens: Tokens, start: Size) -> Bool {
   if tokens.is_hyphenated(start) { return false }
   var at = start
   while tokens.at(at) is :cardinal(_) and tokens.is_hyphenated(at + 1) { at += 1 }
@@ -111,35 +122,19 @@ pub fn Whole.end_before_piece(edit self, cut: Size) {
 }
 
 // Returns how another piece would be joined on, and the position of its first word.
-fn Whole.next_joint(self, tokens: Tokens, ending: Form) -> (Joint, Size)? {
+fn Whole.next_joint(self, tokens: Tokens) -> (Joint, Size)? {
   room = @sum.last().room
   match tokens.at(@end) {
     :conjunction => if is_at_least(room, 100) { (:conjunction, @end + 1) } else { none }
-    :comma => if is_at_least(room, 1000) {
-      (:comma, try @word_after_comma(tokens, ending))
-    } else {
-      none
-    }
+    :comma => if is_at_least(room, 1000) { (:comma, @word_after_comma(tokens)) } else { none }
     else => (if tokens.is_hyphenated(@end) { :hyphen } else { :space }, @end)
   }
 }
 
-// The comma in "in two thousand, five people left" ends a number. So a number's first comma has to
-// lead to a scale, as in "two thousand, five hundred".
-fn Whole.word_after_comma(self, tokens: Tokens, ending: Form) -> Size? {
-  after = @end + 1
-  if @sum.pieces.any(piece => piece.joint == :comma) {
-    return if tokens.at(after) is :conjunction { after + 1 } else { after }
-  }
-
-  if leads_to_scale(tokens, after, ending) { after } else { none }
-}
-
-fn leads_to_scale(tokens: Tokens, at: Size, ending: Form) -> Bool {
-  is_compound = tokens.at(at) is :cardinal(:small(tens))
-    and tokens.at(at + 1) is :cardinal(:small(units))
-    and 0 < units < room_after(tens)
-  amount_at(tokens, at + if is_compound { 2 } else { 1 }, ending) is some(:scale(_))
+// Only a number that already has a comma may go on with ", and".
+fn Whole.word_after_comma(self, tokens: Tokens) -> Size {
+  has_comma = @sum.pieces.any(piece => piece.joint == :comma)
+  if has_comma and tokens.at(@end + 1) is :conjunction { @end + 2 } else { @end + 1 }
 }
 
 pub fn is_scale(tokens: Tokens, at: Size) -> Bool { tokens.at(at) is :cardinal(:scale(_)) }

@@ -27,6 +27,10 @@ test strings {
   "oh eight hundred"                  => "0800"
   "zero hundred"                      => "000"
   "007 thousand"                      => "007000"
+  "twenty one-thirds"                 => "20"
+  "one hundred one one hundredth"     => "101"
+  "one hundred-one-thirds"            => "1 1"
+  "one million 007 thousand"          => "1000000007000"
   "oh, dial oh one, then oh two"      => "01 02"
   "a double room on the twenty-first for a few hundred" => ""
 }

@@ -31,6 +31,7 @@ test marked {
   "20 five twenty 5"                    => "[20] [5] [20] [5]"
   "twenty 5 thousand"                   => "[20] [5000]"
   "3 million 20 years ago"              => "[3000000] [20] years ago"
+  "hundred 7 hundred-hundredths"        => "[100] [7] [1]"
   "2 million 3 million"                 => "[2000000] [3000000]"
   "1.5 million 2.5 million"             => "[1500000] [2500000]"
   "1 3/2"                               => "[1] [3/2]"

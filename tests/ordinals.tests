@@ -21,6 +21,7 @@ test marked {
   "twenty-first thousand"     => "[21] [1000]"
   "twenty tenth"              => "[20] [10]"
   "one hundred two hundredth" => "[100] [200]"
+  "a thousand, first hundred" => "[1000], [1] [100]"
   "minus first"               => "minus [1]"
   "a five-second delay"       => "a [5]-second delay"
 }
