@@ -2,6 +2,9 @@
 
 pub module
 
+// Any text may be passed in, so every index and sum has to be proved safe.
+must only panic explicitly
+
 import big
 import unicode
 import ./src/digit_strings { read_digits }
@@ -62,6 +65,8 @@ pub fn parse(text: Str, mode: Mode = :ordinary, vocabulary: Vocabulary = lexicon
 }
 
 fn refuse_extra_text(text: Str, from: Size, end: Size) fails ParseError {
+  require text.is_boundary(from) and text.is_boundary(end)
+
   start = space_end(text, from)
   if start < end {
     fail :extra_text(Span { start, end: start + unicode.trim(text[start..end]).size })
@@ -74,6 +79,10 @@ pub fn scan(
   mode: Mode = :ordinary,
   vocabulary: Vocabulary = lexicon.standard,
 ) -> List<Number> {
+  claim terminates
+  claim every number in result { number.span.is_in(text) }
+  claim every at in 1..result.size { result[at - 1].span.end <= result[at].span.start }
+
   words = Tokens(text, vocabulary)
   var numbers = List<Number>(), at: Size = 0
   while at < words.size() {

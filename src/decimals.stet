@@ -2,12 +2,14 @@
 
 import ./meaning { Small }
 import ./numerals { decimal_value }
-import ./reading { Reading }
+import ./reading { Reading, is_within }
 import ./tokens { Tokens }
 import ./whole { room_after }
 
 // Reads "point one four" or "point twenty-five", which is always below one.
 pub fn read_decimals(tokens: Tokens, point: Size, follows_whole: Bool) -> Reading? {
+  claim is_within(result, tokens, point)
+
   if tokens.at(point) is not :point { return none }
   start = point + 1
   if follows_whole and tokens.at(start) is :cardinal(:numeral(figures)) {

@@ -3,7 +3,7 @@
 import ./decimals { digit_at }
 import ./fraction { Fraction }
 import ./meaning { Digits }
-import ./reading { Reading }
+import ./reading { Reading, is_within }
 import ./sum { from_digits, is_at_least }
 import ./tokens { Tokens }
 import ./whole { Whole, begins_hyphenated_ratio, is_scale, read_whole }
@@ -13,6 +13,8 @@ data Chunk { digits: Text, end: Size }
 
 // Writes the digits of each word or number one after another, so nothing is ever added up.
 pub fn read_digits(tokens: Tokens, start: Size) -> Reading? {
+  claim is_within(result, tokens, start)
+
   if is_scale(tokens, start) { return none }  // There's no digit in "a few hundred".
   var digits = "", end = start
   while read_chunk(tokens, end) is some(chunk) {

@@ -4,12 +4,14 @@ import big { Nat }
 import ./fraction { Fraction }
 import ./mixed { after_of_a, is_a_portion, with_scales }
 import ./quantity { read_quantity }
-import ./reading { Reading }
+import ./reading { Reading, is_within }
 import ./tokens { Tokens }
 import ./whole { is_scale }
 
 // Reads an unsigned number, and multiplies it by the group that follows it, if there is one.
 pub fn read_grouped(tokens: Tokens, start: Size) -> Reading? {
+  claim is_within(result, tokens, start)
+
   count = if tokens.at(start) is :article and tokens.at(start + 1) is :group(_) {
     Reading { value: Fraction.from_int(1), kind: :cardinal, end: start + 1 }
   } else {
@@ -35,6 +37,8 @@ fn group_position(tokens: Tokens, count: Reading) -> Size {
 
 // Reads "and" and less than one more group. In "a dozen and a half", that's half of a dozen.
 fn read_remainder(tokens: Tokens, at: Size, group: Nat) -> Reading? {
+  claim is_within(result, tokens, at)
+
   if tokens.at(at) is not :conjunction { return none }
   var rest = try read_quantity(tokens, at + 1)
   if rest.kind is not :cardinal | :fraction { return none }

@@ -3,13 +3,16 @@
 
 import big { Nat }
 import ./ratios { is_proper, read_ratio }
-import ./reading { Reading }
+import ./reading { Reading, is_within }
 import ./sum { Piece, Sum, is_at_least, power_of_ten }
 import ./tokens { Tokens }
 import ./whole { Whole, is_scale }
 
 // Reads a proper fraction after a whole number, as in "one and a half" and "1 1/2".
 pub fn read_mixed(tokens: Tokens, whole: Whole) -> Reading? {
+  proved require whole.is_in_order(tokens)
+  claim is_within(result, tokens, whole.start())
+
   start = match (tokens.at(whole.end - 1), tokens.at(whole.end)) {
     (_, :conjunction) => whole.end + 1
     (:cardinal(:numeral(_)), :ratio_numeral(_)) => whole.end
@@ -37,15 +40,26 @@ pub fn is_a_portion(tokens: Tokens, at: Size) -> Bool {
 // "One hundred and three quarters" begins with the whole number 103. This gives back the words
 // after its last "and", to be the numerator.
 pub fn read_mixed_within(tokens: Tokens, take whole: Whole) -> Reading? {
-  cut = try whole.sum.pieces.find_last_where(piece => piece.joint == :conjunction)
+  proved require whole.is_in_order(tokens)
+  claim is_within(result, tokens, (old whole).start())
+
+  cut = 1 + try whole.sum.pieces[1..].find_last_where(piece => piece.joint == :conjunction)
   whole.end_before_piece(cut)
   read_mixed(tokens, whole)
 }
 
 // Adds a fraction to a whole number, and multiplies by any scales that follow the fraction.
 pub fn with_tail(tokens: Tokens, take whole: Whole, take tail: Reading) -> Reading {
+  proved require whole.is_in_order(tokens) and whole.end <= tail.end <= tokens.size()
+  claim (old whole).start() < result.end <= tokens.size()
+
   whole.end = tail.end
-  while tokens.at(whole.end) is :cardinal(:scale(exponent)) and whole.take_scale(exponent) {
+  while tokens.at(whole.end) is :cardinal(:scale(exponent)) {
+    invariant whole.start() == (old whole).start() and whole.is_in_order(tokens)
+    decreases tokens.size() - whole.end
+
+    if not whole.take_scale(exponent) { break }
+
     // A scale always multiplies the last piece, and the fraction goes with that.
     tail.value = tail.value.times(power_of_ten(exponent))
   }
@@ -57,9 +71,12 @@ pub fn with_tail(tokens: Tokens, take whole: Whole, take tail: Reading) -> Readi
 
 // Multiplies a fraction by any scales after it, as in "half a million".
 pub fn with_scales(tokens: Tokens, take share: Reading) -> Reading {
+  require 0 < share.end <= tokens.size()
+  claim (old share).end <= result.end <= tokens.size()
+
   after = after_of_a(tokens, share.end)
   if is_scale(tokens, after) { share.end = after }
-  zero = Piece { value: Nat.zero(), room: Nat.from_u64(1), joint: :space, start: share.end }
+  zero = Piece { value: Nat.zero(), room: Nat.from_u64(1), joint: :space, start: share.end - 1 }
   with_tail(tokens, Whole { sum: Sum(zero), end: share.end }, share)
 }
 

@@ -12,6 +12,8 @@ data Pair { larger: Nat, smaller: Nat }
 // Given a scale that the sum has refused, returns the first piece that belongs to the next number.
 // Returns none if the next number begins with the scale itself.
 pub fn find_cut(sum: Sum, scale: Nat) -> Size? {
+  claim if result is some(cut) { 0 < cut < sum.pieces.size }
+
   // People mostly say numbers of a similar size side by side, as the ends of a range or in a list.
   cuts = possible_cuts(sum, scale)
   var best = try cuts.first()
@@ -23,6 +25,8 @@ pub fn find_cut(sum: Sum, scale: Nat) -> Size? {
 }
 
 fn possible_cuts(sum: Sum, scale: Nat) -> List<Size> {
+  claim every cut in result { 0 < cut < sum.pieces.size }
+
   var cuts = List<Size>(), has_paused = false
   for at in max(sum.multiplier_start(scale), 1)..sum.pieces.size {
     if not can_multiply(sum.pieces[at..], scale) { continue }
@@ -42,6 +46,8 @@ fn possible_cuts(sum: Sum, scale: Nat) -> List<Size> {
 }
 
 fn pair_at(sum: Sum, scale: Nat, cut: Size) -> Pair {
+  require cut < sum.pieces.size
+
   a = total(sum.pieces[..cut])
   b = total(sum.pieces[cut..]).mul(scale)
   if a.compare(b) > 0 { Pair { larger: a, smaller: b } } else { Pair { larger: b, smaller: a } }

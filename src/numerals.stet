@@ -48,16 +48,13 @@ fn is_ordinal_suffix(suffix: Str) -> Bool { suffix is "st" | "nd" | "rd" | "th" 
 // Commas have to mark thousands.
 fn without_commas(figures: Str) -> Digits? {
   groups = figures.split(',').list()
-  if not groups.all(group => is_digits(group)) { return none }
   if groups is [first, _, ..] {
-    if first.size > 3 or first.starts_with("0") { return none }
+    if first.size is not 1..=3 or first.starts_with("0") { return none }
     if groups[1..].any(group => group.size != 3) { return none }
   }
 
-  groups.join("")
+  Digits.of(groups.join(""))
 }
-
-fn is_digits(text: Str) -> Bool { not text.is_empty() and text.skip(0, digit_set) == text.size }
 
 // Whether the commas of a word such as "1,2,3" can only be those of a list. Those in "1,00,000" and
 // "1,234,5" may be meant to group digits, so splitting there could give wrong values.

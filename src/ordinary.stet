@@ -2,10 +2,12 @@
 
 import ./digit_strings { digit_string }
 import ./groups { read_grouped }
-import ./reading { Reading }
+import ./reading { Reading, is_within }
 import ./tokens { Tokens }
 
 pub fn read_ordinary(tokens: Tokens, start: Size) -> Reading? {
+  claim is_within(result, tokens, start)
+
   if is_plain_noun(tokens, start) { return none }
   if tokens.at(start) is not :minus { return read_unsigned(tokens, start) }
   reading = try read_grouped(tokens, start + 1)

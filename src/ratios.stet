@@ -2,7 +2,7 @@
 
 import big { Nat }
 import ./fraction { Fraction }
-import ./reading { Reading }
+import ./reading { Reading, is_within }
 import ./sum { is_at_least }
 import ./tokens { Tokens }
 import ./whole { Form, read_whole }
@@ -10,6 +10,8 @@ import ./whole { Form, read_whole }
 data Denominator { value: Nat, is_plural: Bool, end: Size }
 
 pub fn read_ratio(tokens: Tokens, start: Size) -> Reading? {
+  claim is_within(result, tokens, start)
+
   if tokens.at(start) is :ratio_numeral(value) {
     return Reading { value, kind: :fraction, end: start + 1 }
   }
@@ -21,6 +23,8 @@ pub fn read_ratio(tokens: Tokens, start: Size) -> Reading? {
 
 // Reads "a" or "one" before a singular denominator. Those words may be an ordinal too.
 pub fn read_unit_ratio(tokens: Tokens, start: Size) -> Reading? {
+  claim is_within(result, tokens, start)
+
   if tokens.at(start) is not :article | :cardinal(:small(1)) { return none }
   denominator = try read_denominator(tokens, start + 1)
   if denominator.is_plural { none } else { ratio(Nat.from_u64(1), denominator) }
@@ -28,6 +32,8 @@ pub fn read_unit_ratio(tokens: Tokens, start: Size) -> Reading? {
 
 // Reads a denominator at `start`, for the numerator that ends there.
 pub fn read_ratio_of(numerator: Nat, tokens: Tokens, start: Size) -> Reading? {
+  claim is_within(result, tokens, start)
+
   denominator = try read_denominator(tokens, start)
   reading = try ratio(numerator, denominator)
   if denominator.is_plural { return reading }

@@ -2,6 +2,7 @@
 
 import ./fraction { Fraction }
 import ./meaning { Digits }
+import ./tokens { Tokens }
 
 // How a number was expressed.
 pub type Kind =
@@ -14,3 +15,8 @@ pub type Kind =
 
 // `end` is the position of the token after the number.
 pub data Reading { value: Fraction, kind: Kind, end: Size }
+
+// Whether a reader that began at `start` took at least one token, and none that isn't there.
+pub spec fn is_within(reading: Reading?, tokens: Tokens, start: Int) -> Bool {
+  if reading is some(found) { start < found.end <= tokens.size() }
+}

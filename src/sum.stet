@@ -15,6 +15,8 @@ pub data Piece {
 }
 
 pub type Sum { pub readonly pieces: List<Piece> } where pieces.size > 0
+  // No piece is added into a place that an earlier piece has filled.
+  claim every at in 1..@pieces.size { @pieces[at].value.value() < @pieces[at - 1].room.value() }
 
 pub fn Sum.new(take first: Piece) -> Sum { Sum { pieces: [first] } }
 

@@ -8,14 +8,32 @@ import ./words { char_at, is_minus_sign, word_end }
 // The bytes of a text from `start` up to, but not including, `end`.
 pub data Span { start: Size, end: Size }
 
+// Whether the span has one or more whole characters of the text.
+pub spec fn Span.is_in(self, text: Str) -> Bool {
+  @start < @end <= text.size and text.is_boundary(@start) and text.is_boundary(@end)
+}
+
 // A token is hyphenated if a hyphen ties it to the word before it.
 data Token { meaning: Meaning, span: Span, is_hyphenated: Bool }
 
 pub type Tokens { list: List<Token> }
+  claim every token in @list { token.span.start < token.span.end }
+  claim every later in 0..@list.size {
+    every earlier in 0..later { @list[earlier].span.end <= @list[later].span.start }
+  }
+
+// Whether the tokens all lie in the text before this byte.
+pub spec fn Tokens.end_by(self, text: Str, byte: Int) -> Bool {
+  every token in @list { token.span.is_in(text) and token.span.end <= byte }
+}
 
 pub fn Tokens.new(text: Str, vocabulary: Vocabulary) -> Tokens {
+  claim result.end_by(text, text.size)
+
   var tokens = Tokens { list: [] }, at: Size = 0
   while char_at(text, at) is some(c) {
+    invariant tokens.end_by(text, at) and at <= text.size
+
     end = word_end(text, at)
     if end > at {
       at = tokens.add_words(text, Span { start: at, end }, vocabulary)
@@ -34,35 +52,53 @@ pub fn Tokens.new(text: Str, vocabulary: Vocabulary) -> Tokens {
 }
 
 fn mark_meaning(text: Str, at: Size, c: Char) -> Meaning {
+  require at < text.size
+
   if c == ',' { :comma } else if is_minus_sign(text, at, c) { :minus } else { :boundary }
 }
 
 // Adds a word and those that hyphens tie to it, and returns where the last one ends.
 fn Tokens.add_words(edit self, text: Str, first: Span, vocabulary: Vocabulary) -> Size {
+  proved require @end_by(text, first.start) and first.is_in(text)
+  claim @end_by(text, result) and first.start < result <= text.size
+
   var word = first
   loop {
-    spelling = text[word.start..word.end]
-    if is_list(spelling) {
-      @add_list(spelling, word.start, vocabulary)
+    invariant @end_by(text, word.start) and first.start <= word.start and word.is_in(text)
+    decreases text.size - word.end
+
+    if is_list(text[word.start..word.end]) {
+      @add_list(text, word, vocabulary)
     } else {
-      @add_word(spelling, word.start, word != first, vocabulary)
+      @add_word(text, word, word != first, vocabulary)
     }
 
     word = word_after_hyphen(text, word.end) else return word.end
   }
 }
 
-fn Tokens.add_list(edit self, items: Str, start: Size, vocabulary: Vocabulary) {
-  var at = start
-  for item in items.split(',') {
-    if at > start { @add(:comma, Span { start: at - 1, end: at }) }
-    @add_word(item, at, false, vocabulary)
-    at += item.size + 1
+fn Tokens.add_list(edit self, text: Str, list: Span, vocabulary: Vocabulary) {
+  proved require @end_by(text, list.start) and list.is_in(text)
+  claim @end_by(text, list.end)
+
+  var start = list.start
+  for at in list.start..list.end {
+    invariant @end_by(text, start) and start <= at and text.is_boundary(start)
+
+    if text[at] != ',' { continue }
+    if start < at { @add_word(text, Span { start, end: at }, false, vocabulary) }
+    start = at + 1
+    @add(:comma, Span { start: at, end: start })
   }
+
+  if start < list.end { @add_word(text, Span { ..list, start }, false, vocabulary) }
 }
 
-fn Tokens.add_word(edit self, word: Str, start: Size, is_hyphenated: Bool, vocabulary: Vocabulary) {
-  span = Span { start, end: start + word.size }
+fn Tokens.add_word(edit self, text: Str, span: Span, is_hyphenated: Bool, vocabulary: Vocabulary) {
+  proved require @end_by(text, span.start) and span.is_in(text)
+  claim @end_by(text, span.end)
+
+  word = text[span.start..span.end]
   (figures, suffix) = split_figures(word)
   if figures.is_empty() {
     return @add(vocabulary.meaning_of(word), span, is_hyphenated)
@@ -73,9 +109,10 @@ fn Tokens.add_word(edit self, word: Str, start: Size, is_hyphenated: Bool, vocab
   // "2½" and "2.5million" are two tokens. Other suffixes, as in "5k" and "1e5", may change the
   // value in ways that the vocabulary doesn't know, so those words aren't numbers.
   second = vocabulary.meaning_of(suffix)
-  if second is :cardinal(:scale(_)) | :ratio_numeral(_)
+  if not suffix.is_empty()
+      and second is :cardinal(:scale(_)) | :ratio_numeral(_)
       and numeral_meaning(figures, "") is some(first) {
-    middle = start + figures.size
+    middle = span.start + figures.size
     @add(first, Span { ..span, end: middle }, is_hyphenated)
     @add(second, Span { ..span, start: middle })
   } else {
@@ -84,6 +121,8 @@ fn Tokens.add_word(edit self, word: Str, start: Size, is_hyphenated: Bool, vocab
 }
 
 fn Tokens.add(edit self, take meaning: Meaning, span: Span, is_hyphenated: Bool = false) {
+  proved require span.start < span.end and every token in @list { token.span.end <= span.start }
+
   // Most of a text isn't numbers, and one token is enough to keep two numbers apart.
   if meaning is :other_word | :boundary and @at(@list.size - 1) == meaning { return }
   @list.push(Token { meaning, span, is_hyphenated })
@@ -91,6 +130,8 @@ fn Tokens.add(edit self, take meaning: Meaning, span: Span, is_hyphenated: Bool 
 
 // A line may be wrapped after the hyphen.
 fn word_after_hyphen(text: Str, at: Size) -> Span? {
+  claim if result is some(word) { at < word.start and word.is_in(text) }
+
   hyphen = try char_at(text, at)
   if hyphen is not '-' | '\u{2010}' | '\u{2011}' { return none }
 
@@ -102,6 +143,8 @@ fn word_after_hyphen(text: Str, at: Size) -> Span? {
 }
 
 pub fn space_end(text: Str, start: Size) -> Size {
+  claim start <= result and (result == start or Span { start, end: result }.is_in(text))
+
   var end = start
   while char_at(text, end) is some(c) and c.is_space() { end += c.utf8_size() }
   end
@@ -117,7 +160,11 @@ fn line_breaks(gap: Str) -> Int { max(gap.count("\n"), gap.count("\r")) }
 pub fn Tokens.size(self) -> Size { @list.size }
 
 // Any position may be asked for, since the text has a boundary on either side.
-pub fn Tokens.at(self, position: Int) -> Meaning { @list.get(position)?.meaning else :boundary }
+pub fn Tokens.at(self, position: Int) -> Meaning {
+  claim result == :boundary or 0 <= position < @size()
+
+  @list.get(position)?.meaning else :boundary
+}
 
 pub fn Tokens.is_hyphenated(self, position: Int) -> Bool {
   @list.get(position) is some(token) and token.is_hyphenated

@@ -14,11 +14,29 @@ pub type Form = cardinal | ordinal | plural
 // A whole number, and the position of the token after it.
 pub data Whole { sum: Sum, end: Size }
 
+pub spec fn Whole.start(self) -> Int { @sum.pieces[0].start }
+
+// Whether each piece has tokens of its own, so that the number can end before any but the first.
+pub spec fn Whole.is_in_order(self, tokens: Tokens) -> Bool {
+  @end <= tokens.size() and every later in 0..@sum.pieces.size {
+    @sum.pieces[later].start < @end
+      and every earlier in 0..later { @sum.pieces[earlier].start < @sum.pieces[later].start }
+  }
+}
+
 // Reads the longest whole number that begins at `start`. Its last word may be cardinal, or have the
 // form `ending`.
 pub fn read_whole(tokens: Tokens, start: Size, ending: Form = :cardinal) -> Whole? {
+  claim if result is some(found) { found.start() == start and found.is_in_order(tokens) }
+
   var whole = try read_first_piece(tokens, start, ending)
-  while whole.ends_in(tokens, :cardinal) and whole.take_next_word(tokens, ending) {}
+  while whole.ends_in(tokens, :cardinal) {
+    invariant whole.start() == start and whole.is_in_order(tokens)
+    decreases tokens.size() - whole.end
+
+    if not whole.take_next_word(tokens, ending) { break }
+  }
+
   if whole.unscaled_piece(tokens) is some(cut) { whole.end_before_piece(cut) }
   whole
 }
@@ -27,7 +45,7 @@ pub fn read_whole(tokens: Tokens, start: Size, ending: Form = :cardinal) -> Whol
 fn Whole.unscaled_piece(self, tokens: Tokens) -> Size? {
   // "Two thousand, five hundred" is one number, but "in two thousand, five people left" has two.
   first_comma = @sum.pieces.find_where(piece => piece.joint == :comma)
-  if first_comma is some(at) and not is_at_least(@sum.pieces[at].room, 100) { return at }
+  if first_comma is some(at) and at > 0 and not is_at_least(@sum.pieces[at].room, 100) { return at }
 
   // So is "3 million 200 thousand", but not "3 million 20 years ago".
   ends_in_numeral = tokens.at(@end - 1) is :cardinal(:numeral(_)) | :ordinal(:numeral(_))
@@ -73,22 +91,26 @@ fn read_first_piece(tokens: Tokens, start: Size, ending: Form) -> Whole? {
 
 // Returns false when the number has ended.
 fn Whole.take_next_word(edit self, tokens: Tokens, ending: Form) -> Bool {
+  proved require @is_in_order(tokens)
+  claim @start() == (old self).start() and @is_in_order(tokens)
+  claim if result { @end > old @end }
+
   (joint, at) = @next_joint(tokens) else return false
   if ending != :plural and begins_hyphenated_ratio(tokens, at) { return false }
   amount = amount_at(tokens, at, ending) else return false
   match amount {
     :scale(exponent) => at == @end and @take_scale(exponent)
-    :small(value) => @take_piece(small_piece(value, joint, @end), at)
+    :small(value) => @take_piece(small_piece(value, joint, @end), at + 1)
     :numeral(digits) => {
       may_join = is_at_least(@sum.last().room, 100) and not digits.starts_with("0")
-      may_join and @take_piece(numeral_piece(digits, joint, @end), at)
+      may_join and @take_piece(numeral_piece(digits, joint, @end), at + 1)
     }
   }
 }
 
-fn Whole.take_piece(edit self, take piece: Piece, at: Size) -> Bool {
+fn Whole.take_piece(edit self, take piece: Piece, end: Size) -> Bool {
   is_added = @sum.add(piece)
-  if is_added { @end = at + 1 }
+  if is_added { @end = end }
   is_added
 }
 
@@ -96,7 +118,12 @@ fn Whole.take_piece(edit self, take piece: Piece, at: Size) -> Bool {
 pub fn begins_hyphenated_ratio(tokens: Tokens, start: Size) -> Bool {
   if tokens.is_hyphenated(start) { return false }
   var at = start
-  while tokens.at(at) is :cardinal(_) and tokens.is_hyphenated(at + 1) { at += 1 }
+  while tokens.at(at) is :cardinal(_) and tokens.is_hyphenated(at + 1) {
+    decreases tokens.size() - at
+
+    at += 1
+  }
+
   match tokens.at(at) {
     :ordinals(:small(2)) => tokens.at(at - 1) is :cardinal(:small(30))  // Else it's a time.
     :ordinals(_) | :portion(_) | :portions(_) => true
@@ -117,6 +144,8 @@ pub fn Whole.take_scale(edit self, exponent: Exponent) -> Bool {
 }
 
 pub fn Whole.end_before_piece(edit self, cut: Size) {
+  require 0 < cut < @sum.pieces.size
+
   @end = @sum.pieces[cut].start
   @sum.truncate(cut)
 }
@@ -133,6 +162,8 @@ fn Whole.next_joint(self, tokens: Tokens) -> (Joint, Size)? {
 
 // Only a number that already has a comma may go on with ", and".
 fn Whole.word_after_comma(self, tokens: Tokens) -> Size {
+  require @end < tokens.size()
+
   has_comma = @sum.pieces.any(piece => piece.joint == :comma)
   if has_comma and tokens.at(@end + 1) is :conjunction { @end + 2 } else { @end + 1 }
 }

@@ -3,7 +3,17 @@
 import unicode
 
 // Returns the character that starts at this byte, or none at the end of the text.
-pub fn char_at(text: Str, at: Int) -> Char? { (try text.bytes.decode_char(at)).0 }
+pub fn char_at(text: Str, at: Int) -> Char? {
+  claim if result is some(c) {
+    0 <= at
+      and at + c.utf8_size() <= text.size
+      and text.is_boundary(at)
+      and text.is_boundary(at + c.utf8_size())
+  }
+
+  var rest = try text.slice(at, text.size)
+  rest.next_char()
+}
 
 fn is_word_char(c: Char) -> Bool {
   if Int(c) < 128 { return c is 'a'..='z' | 'A'..='Z' | '0'..='9' }
@@ -13,6 +23,11 @@ fn is_word_char(c: Char) -> Bool {
 
 // Returns the end of the word that begins at `start`, or `start` if none does.
 pub fn word_end(text: Str, start: Size) -> Size {
+  claim start <= result
+  claim if start < result {
+    result <= text.size and text.is_boundary(start) and text.is_boundary(result)
+  }
+
   var end = start
   if is_leading_point(text, start) { end += 1 }
   while char_at(text, end) is some(c) {
@@ -42,6 +57,8 @@ fn is_leading_point(text: Str, at: Size) -> Bool {
 
 // The dash of "-5" is, but not that of "3-5" or "3%-5%".
 pub fn is_minus_sign(text: Str, at: Size, c: Char) -> Bool {
+  require at < text.size
+
   after = at + c.utf8_size()
   is_dash(c) and follows_opening(text, at) and begins_numeral(text, after)
 }

@@ -4,7 +4,7 @@ import ./decimals { digit_at }
 import ./fraction { Fraction }
 import ./meaning { Small }
 import ./ordinary { read_ordinary }
-import ./reading { Reading }
+import ./reading { Reading, is_within }
 import ./tokens { Tokens }
 import ./whole { room_after }
 
@@ -13,6 +13,8 @@ data Pair { century: Half, rest: Half }
 
 // Reads a paired year if there is one, and otherwise an ordinary number.
 pub fn read_year(tokens: Tokens, start: Size) -> Reading? {
+  claim is_within(result, tokens, start)
+
   if read_pair(tokens, start) is some(pair) and not is_day_then_year(tokens, pair) {
     value = Fraction.from_int(100 * pair.century.value + pair.rest.value)
     return Reading { value, kind: :year, end: pair.rest.end }
