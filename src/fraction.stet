@@ -15,6 +15,11 @@ pub Fraction is Shown {
   }
 }
 
+// Whether the fraction is exactly top / bottom.
+pub spec fn Fraction.equals_ratio(self, top: Int, bottom: Int) -> Bool {
+  @numerator.value() * bottom == top * @denominator.value()
+}
+
 pub fn Fraction.from_int(whole: Int) -> Fraction { Fraction.from_integer(Integer.from_int(whole)) }
 
 pub fn Fraction.from_integer(take whole: Integer) -> Fraction {
@@ -23,11 +28,17 @@ pub fn Fraction.from_integer(take whole: Integer) -> Fraction {
 
 // Returns numerator / denominator in lowest terms, or none if the denominator is zero.
 pub fn Fraction.of(numerator: Integer, denominator: Nat) -> Fraction? {
+  claim (result is none) == (denominator.value() == 0)
+  claim if result is some(fraction) {
+    fraction.equals_ratio(numerator.value(), denominator.value())
+  }
+
   if denominator.is_zero() { none } else { reduced(numerator, denominator) }
 }
 
 fn reduced(numerator: Integer, denominator: Nat) -> Fraction {
   require not denominator.is_zero()
+  claim result.equals_ratio(numerator.value(), denominator.value())
 
   common = numerator.magnitude.gcd(denominator)
   magnitude = divide_exactly(numerator.magnitude, common)
@@ -38,22 +49,36 @@ fn reduced(numerator: Integer, denominator: Nat) -> Fraction {
 }
 
 fn divide_exactly(number: Nat, divisor: Nat) -> Nat {
+  claim result.value() * divisor.value() == number.value() and divisor.value() > 0
+
   division = number.div_rem(divisor) else panic("a common divisor is never zero")
   if not division.remainder.is_zero() { panic("a common divisor leaves no remainder") }
   division.quotient
 }
 
 pub fn Fraction.add(self, other: Fraction) -> Fraction {
+  claim result.equals_ratio(
+    @numerator.value() * other.denominator.value() + other.numerator.value() * @denominator.value(),
+    @denominator.value() * other.denominator.value(),
+  )
+
   left = @numerator.mul(other.denominator.to_integer())
   right = other.numerator.mul(@denominator.to_integer())
   reduced(left.add(right), @denominator.mul(other.denominator))
 }
 
 pub fn Fraction.mul(self, other: Fraction) -> Fraction {
+  claim result.equals_ratio(
+    @numerator.value() * other.numerator.value(),
+    @denominator.value() * other.denominator.value(),
+  )
+
   reduced(@numerator.mul(other.numerator), @denominator.mul(other.denominator))
 }
 
 internal fn Fraction.times(self, factor: Nat) -> Fraction {
+  claim result.equals_ratio(@numerator.value() * factor.value(), @denominator.value())
+
   reduced(@numerator.mul(factor.to_integer()), @denominator)
 }
 

@@ -84,6 +84,8 @@ fn every_gap_is_short(pieces: [Piece]) -> Bool {
 pub fn Piece.is_set_off(self) -> Bool { @joint is :conjunction | :comma }
 
 pub fn total(pieces: [Piece]) -> Nat {
+  claim result.value() == pieces.sum(piece => piece.value.value())
+
   var sum = Nat.zero()
   for piece in pieces { sum = sum.add(piece.value) }
   sum

@@ -41,6 +41,10 @@ pub fn Vocabulary.english() -> Vocabulary { standard }
 // Adds a word, which then matches in upper or lower case. A word can't be given a second meaning,
 // since numbers that were spelled with it would no longer read back.
 pub fn Vocabulary.add(edit self, word: Str, definition: Definition) fails DefinitionError {
+  claim every key, known in old @meanings { @meanings.get(key) == known }
+  claim every key, _ in @meanings { (old @meanings).has(key) or key == key_of(word) }
+  claim if succeeds { @meanings.has(key_of(word)) } else { identical(self, old self) }
+
   if not is_one_word(word) { fail :not_a_word(word) }
   meaning: Meaning = match definition {
     :cardinal(value) => :cardinal(:small(value))

@@ -24,14 +24,41 @@ pub spec fn Whole.is_in_order(self, tokens: Tokens) -> Bool {
   }
 }
 
+spec fn small_value(meaning: Meaning) -> Int? {
+  match meaning {
+    :cardinal(:small(value)) | :ordinal(:small(value)) | :ordinals(:small(value)) => value
+    else => none
+  }
+}
+
+// Whether two words below a hundred are only ever side by side as in "twenty five".
+spec fn has_no_run_on(tokens: Tokens, start: Int, end: Int) -> Bool {
+  every at in start + 1..end {
+    if small_value(tokens.at(at - 1)) is some(first)
+        and small_value(tokens.at(at)) is some(second) {
+      first is 20 | 30 | 40 | 50 | 60 | 70 | 80 | 90 and 1 <= second <= 9
+    }
+  }
+}
+
+spec fn Whole.has_room_of_last_word(self, tokens: Tokens) -> Bool {
+  if small_value(tokens.at(@end - 1)) is some(value) {
+    0 <= value <= 99 and @sum.last().room.value() == room_after(value)
+  }
+}
+
 // Reads the longest whole number that begins at `start`. Its last word may be cardinal, or have the
 // form `ending`.
 pub fn read_whole(tokens: Tokens, start: Size, ending: Form = :cardinal) -> Whole? {
   claim if result is some(found) { found.start() == start and found.is_in_order(tokens) }
 
+  // "Five six", "twenty twelve" and "twenty zero" are never part of one whole number.
+  claim if result is some(found) { has_no_run_on(tokens, start, found.end) }
+
   var whole = try read_first_piece(tokens, start, ending)
   while whole.ends_in(tokens, :cardinal) {
     invariant whole.start() == start and whole.is_in_order(tokens)
+    invariant has_no_run_on(tokens, start, whole.end) and whole.has_room_of_last_word(tokens)
     decreases tokens.size() - whole.end
 
     if not whole.take_next_word(tokens, ending) { break }
@@ -91,9 +118,11 @@ fn read_first_piece(tokens: Tokens, start: Size, ending: Form) -> Whole? {
 
 // Returns false when the number has ended.
 fn Whole.take_next_word(edit self, tokens: Tokens, ending: Form) -> Bool {
-  proved require @is_in_order(tokens)
+  proved require @is_in_order(tokens) and @has_room_of_last_word(tokens)
+  proved require has_no_run_on(tokens, @start(), @end)
   claim @start() == (old self).start() and @is_in_order(tokens)
-  claim if result { @end > old @end }
+  claim has_no_run_on(tokens, @start(), @end)
+  claim if result { @end > old @end and @has_room_of_last_word(tokens) }
 
   (joint, at) = @next_joint(tokens) else return false
   if ending != :plural and begins_hyphenated_ratio(tokens, at) { return false }
