@@ -18,6 +18,10 @@ pub fn read_digits(tokens: Tokens, start: Size) -> Reading? {
   if is_scale(tokens, start) { return none }  // There's no digit in "a few hundred".
   var digits = "", end = start
   while read_chunk(tokens, end) is some(chunk) {
+    invariant digits.is_empty() or start < end <= tokens.size()
+    invariant start <= end
+    decreases tokens.size() - end
+
     digits.add(chunk.digits)
     end = chunk.end
   }
@@ -33,6 +37,8 @@ pub fn digit_string(digits: Digits, end: Size) -> Reading {
 }
 
 fn read_chunk(tokens: Tokens, at: Size) -> Chunk? {
+  claim if result is some(chunk) { at < chunk.end <= tokens.size() }
+
   if read_fixed_digits(tokens, at) is some(chunk) { return chunk }
   var whole = try read_cardinal(tokens, at)
 
