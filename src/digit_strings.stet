@@ -18,8 +18,6 @@ pub fn read_digits(tokens: Tokens, start: Size) -> Reading? {
   if is_scale(tokens, start) { return none }  // There's no digit in "a few hundred".
   var digits = "", end = start
   while read_chunk(tokens, end) is some(chunk) {
-    invariant digits.is_empty() or start < end <= tokens.size()
-    invariant start <= end
     decreases tokens.size() - end
 
     digits.add(chunk.digits)

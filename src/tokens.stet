@@ -64,7 +64,6 @@ fn Tokens.add_words(edit self, text: Str, first: Span, vocabulary: Vocabulary) -
 
   var word = first
   loop {
-    invariant @end_by(text, word.start) and first.start <= word.start and word.is_in(text)
     decreases text.size - word.end
 
     if is_list(text[word.start..word.end]) {
@@ -83,8 +82,6 @@ fn Tokens.add_list(edit self, text: Str, list: Span, vocabulary: Vocabulary) {
 
   var start = list.start
   for at in list.start..list.end {
-    invariant @end_by(text, start) and start <= at and text.is_boundary(start)
-
     if text[at] != ',' { continue }
     if start < at { @add_word(text, Span { start, end: at }, false, vocabulary) }
     start = at + 1

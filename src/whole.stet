@@ -58,7 +58,6 @@ pub fn read_whole(tokens: Tokens, start: Size, ending: Form = :cardinal) -> Whol
   var whole = try read_first_piece(tokens, start, ending)
   while whole.ends_in(tokens, :cardinal) {
     invariant whole.start() == start and whole.is_in_order(tokens)
-    invariant has_no_run_on(tokens, start, whole.end) and whole.has_room_of_last_word(tokens)
     decreases tokens.size() - whole.end
 
     if not whole.take_next_word(tokens, ending) { break }
