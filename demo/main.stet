@@ -20,10 +20,8 @@ fn main() -> u8 {
 
   for number in spoken.scan(text, mode, vocabulary) {
     words = text[number.span.start..number.span.end]
-    Console.print(match number.kind {
-      :digits(digits) => "{words} = {digits} (digits)"
-      else => "{words} = {number.value} ({number.kind})"
-    })
+    value = if number.kind is :digits(digits) { digits } else { "{number.value}" }
+    Console.print("{words} = {value} ({number.kind})")
   }
 
   0

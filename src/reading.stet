@@ -13,6 +13,20 @@ pub type Kind =
   | year            // "nineteen eighty-four"
   | digits(Digits)  // "oh oh seven", which holds "007"
 
+// Prints the kind's name, without any digits.
+pub Kind is Shown {
+  fn text(self) -> Text {
+    match self {
+      :cardinal => "cardinal"
+      :ordinal => "ordinal"
+      :fraction => "fraction"
+      :decimal => "decimal"
+      :year => "year"
+      :digits(_) => "digits"
+    }
+  }
+}
+
 // `end` is the position of the token after the number.
 pub data Reading { value: Fraction, kind: Kind, end: Size }
 

@@ -54,3 +54,9 @@ test "parse takes one number and nothing else" {
   expect spoken.parse(" about five") fails :extra_text(Span { start: 1, end: 6 })
   expect spoken.parse("one hundred and") fails :extra_text(Span { start: 12, end: 15 })
 }
+
+test "a refusal says where the trouble is" {
+  expect parsed("apples") == "there's no number in the text"
+  expect parsed("five six") == "a second number begins at byte 5"
+  expect parsed("five apples") == "the text at byte 5 isn't part of the number"
+}

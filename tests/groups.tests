@@ -20,6 +20,7 @@ test marked {
   "a dozen and half a dozen" => "[12] and [6]"
   "half a dozen and two"     => "[6] and [2]"
   "a dozen and two hundred"  => "[12] and [200]"
+  "a dozen and first"        => "[12] and [1]"
   "the first dozen"          => "the [1] dozen"
   "2.50 a dozen"             => "[5/2] [12]"
 }

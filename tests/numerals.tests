@@ -42,8 +42,19 @@ test marked {
 }
 
 test "figures that aren't one number give no value" {
-  text =
-    each("1.2.3", "12/25/2020", "1/0", "1,00,000", "1,234,5", "0,123", "B12", "5k", "1e5", "2.5th")
+  text = each(
+    "1.2.3",
+    "12/25/2020",
+    "1/0",
+    "1,00,000",
+    "1,234,5",
+    "0,123",
+    "B12",
+    "5k",
+    "1e5",
+    "2.5th",
+    "1/2in",
+  )
   expect marked(text) == text
 }
 
