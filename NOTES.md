@@ -1,6 +1,13 @@
 # Notes
 
 ## Open questions
+- Is "two hundred and five thousandths" 0.205 or 200.005? It's read as 0.205, since the spec's own
+  numbers have an "and" in them. The "and" only begins a fraction if the whole phrase would otherwise
+  be improper, as in "one hundred and three quarters".
+- Is "one hundredth" an ordinal or a fraction? It's 100th, unless it has a hyphen or "of" follows.
+  "A hundredth" is 1/100.
+- Should "2.5 million" have a kind of its own? It's a decimal, and "three and a half thousand" is a
+  fraction.
 - How large a number should the package spell? English dictionaries stop at vigintillion, so it
   refuses 10^66 and above. Reading has no limit.
 
@@ -12,3 +19,52 @@
 5. A span points at the number's own words. Spans come in order, and never overlap.
 6. No text makes the parser crash or hang.
 7. Adding a word to a vocabulary never changes what another word means.
+
+## Other rules
+
+### Where a number ends
+- Case doesn't matter. A number carries on over spaces, hyphens and one line break. A blank line or
+  any other punctuation ends it, apart from the commas below.
+- Words that can be one number are: "between one hundred and two thousand" has 102,000.
+- When a scale can't join a number, the words before it may begin the next one. The cut is at an
+  "and" after thousand or more if there is one, and otherwise where the two are closest in size.
+- A comma is inside a number only after thousand or more, and the first one has to lead to a scale.
+  "Two thousand, five hundred" is one number, and "two thousand, five" is two.
+- Scales stack in "two thousand five hundred million" and "a million million", but "five hundred
+  thousand one million" is two numbers. A billion is 10^9.
+- A scale by itself, as in "a few hundred", counts as one of it. "Dozen" and "hundreds" don't count.
+- "Minus" or "negative" before a number is always its sign, so "ten minus five" is 10 and -5. An
+  ordinal has no sign.
+
+### Fractions and decimals
+- Hyphens decide: "twenty-one hundredths" is 21/100, and "twenty one-hundredths" is 20/100.
+- "A third" is 1/3, unless a word other than "of" or a number word follows, as in "a third party".
+- "A million and a half" and "a dozen and a half" add half of the million or the dozen, and so on
+  for any scale from thousand up. "A hundred and a half" is 100.5.
+- Nothing is added after a fraction's scale: "2.5 million three" is two numbers.
+- "Half" is a number by itself, and "quarter" isn't.
+- These aren't numbers: "second" after a cardinal, "half" after an ordinal, "seconds" outside
+  "thirty-seconds" and the like, and "point" after this, that, which, some or any.
+- After "point" come single digits, or one number from ten to ninety-nine.
+
+### Figures
+- 1,200, -2.5, .5, 3/4, 1 1/2, 2½ and 21st are numbers. A numeral such as 007 is a string of digits
+  in every mode, unless it has a sign or is part of a longer number.
+- A numeral is only added to a scale if another scale follows it, as in "3 million 200 thousand".
+- Figures that aren't clearly one number are skipped, as 1.2.3, 12/25/2020, 1,00,000, B12 and 5k are.
+  A suffix counts if the vocabulary has it as a scale. "1,2,3" is a list.
+
+### Years
+- A year is a number from 1 to 99, and then one from 10 to 99 or "oh" and a digit. Any other cardinal
+  from 1000 to 9999 has the kind year too, and everything else is read as in ordinary mode.
+- Halves pair from the left. But of three, the last two pair if only they make a year from 1500 to
+  2099, as in "June twelve nineteen eighty-four".
+
+### Digits
+- "Oh", "o", "double", "triple", numerals and whole numbers such as "twelve" all give digits. Signs,
+  ordinals and fraction words give none, and a comma ends the string.
+- "Eight hundred five" is 805, but "eight hundred five five five" is 800555.
+- "Oh" by itself is a digit only if it's the whole text.
+
+### Spelling
+- Numbers are spelled in the American style, with no "and" and no commas.

@@ -161,6 +161,8 @@ pub fn begins_hyphenated_ratio(tokens: Tokens, start: Size) -> Bool {
 
 // Returns false if the scale belongs to the next number, and gives back any words that go with it.
 pub fn Whole.take_scale(edit self, exponent: Exponent) -> Bool {
+  require @end < Size.largest()
+
   scale = power_of_ten(exponent)
   if @sum.multiply(scale) {
     @end += 1
