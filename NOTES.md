@@ -10,6 +10,8 @@
   fraction.
 - How large a number should the package spell? English dictionaries stop at vigintillion, so it
   refuses 10^66 and above. Reading has no limit.
+- How large may an added scale be? The spec gives no limit, but without one "two huge" could take
+  hours. `add` refuses a scale above 10^1000, which leaves room for every scale in a dictionary.
 
 ## Rules that must always hold
 1. Words that can't form one number are never added together: "five six" is two numbers.

@@ -45,7 +45,7 @@ The demo lists the numbers on its standard input, and takes a mode as its argume
 | `scan(text, mode, vocabulary)` | Lists the numbers in running text. |
 | `spell(number)` | Spells an Int. |
 | `spell_big(number)` | Spells a `big.Integer` of up to 66 digits, and fails for a larger one. |
-| `vocabulary.add(word, definition)` | Adds a word as `:cardinal(n)`, `:ordinal(n)`, `:scale(exponent)`, `:group(size)` or `:same_as("word")`. It fails if the word already means something else. |
+| `vocabulary.add(word, definition)` | Adds a word as `:cardinal(n)`, `:ordinal(n)`, `:scale(exponent)`, `:group(size)` or `:same_as("word")`. It fails if the word already means something else, or is a scale above 10^1000. |
 
 The mode and the vocabulary are optional. A `Number` has three fields:
 
@@ -69,8 +69,7 @@ in "no one". [NOTES.md](NOTES.md) says how it settles phrases that could be read
 It scans about 20 MB of prose a second. Time grows in step with the text, except within one very
 long number: a decimal of 100,000 digits takes 0.3 s, and one of a million takes 20 s. Memory is
 about 20 times the size of the text for prose with many numbers, and up to 180 times for a text such
-as "1,1,1". So limit the size of a text that you don't trust, and the exponent of a scale that you
-let someone else define.
+as "1,1,1". So limit the size of a text that you don't trust.
 
 ## What's proved
 

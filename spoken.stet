@@ -29,6 +29,9 @@ pub type Small = meaning.Small
 pub type Exponent = meaning.Exponent
 pub type GroupSize = meaning.GroupSize
 
+// The largest exponent that an added scale may have.
+pub const largest_exponent = meaning.largest_exponent
+
 // What the caller expects a text to have.
 pub type Mode =
   | ordinary  // "Nineteen eighty-four" is 19 and 84.

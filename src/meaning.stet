@@ -7,11 +7,17 @@ pub type Small = Int where 0 <= it <= 99
 // A scale is ten to this power, so "hundred" has the exponent 2.
 pub type Exponent = Size where it >= 2
 
+// One word stands for this many digits at most, so a short text can't ask for a number that takes
+// hours to work out. The largest scale in dictionaries, centillion, is 10^303 or 10^600.
+pub const largest_exponent = 1000
+
+pub type ScaleExponent = Exponent where it <= largest_exponent
+
 pub type GroupSize = Int where it >= 2
 
 pub type Digits = Text where it.size > 0 and it.bytes.all(byte => byte.is_digit())
 
-pub type Amount = small(Small) | scale(Exponent) | numeral(Digits)
+pub type Amount = small(Small) | scale(ScaleExponent) | numeral(Digits)
 
 pub type Meaning =
   | cardinal(Amount)           // "five", "thousand"

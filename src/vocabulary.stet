@@ -4,7 +4,7 @@ import big { Integer, Nat }
 import unicode
 import ./english
 import ./fraction { Fraction }
-import ./meaning { Amount, Exponent, GroupSize, Meaning, Small }
+import ./meaning { Amount, Exponent, GroupSize, Meaning, ScaleExponent, Small, largest_exponent }
 import ./numerals { split_figures }
 import ./words { word_end }
 
@@ -25,6 +25,7 @@ pub type DefinitionError =
   | not_a_word(Text)  // A text would never have it as one word, as with "baker's dozen" or "2k".
   | already_defined(Text)  // It has a different meaning.
   | unknown_word(Text)  // The word that :same_as names isn't in the vocabulary.
+  | scale_too_large(Text)  // Its exponent is above `largest_exponent`.
 
 pub DefinitionError is Shown {
   fn text(self) -> Text {
@@ -32,6 +33,7 @@ pub DefinitionError is Shown {
       :not_a_word(word) => "\"{word}\" isn't a single word"
       :already_defined(word) => "\"{word}\" already has another meaning"
       :unknown_word(word) => "\"{word}\" isn't in the vocabulary"
+      :scale_too_large(word) => "\"{word}\" is a scale above 10^{largest_exponent}"
     }
   }
 }
@@ -49,7 +51,8 @@ pub fn Vocabulary.add(edit self, word: Str, definition: Definition) fails Defini
   meaning: Meaning = match definition {
     :cardinal(value) => :cardinal(:small(value))
     :ordinal(value) => :ordinal(:small(value))
-    :scale(exponent) => :cardinal(:scale(exponent))
+    :scale(exponent) =>
+      :cardinal(:scale(ScaleExponent.of(exponent) else fail :scale_too_large(word)))
     :group(size) => :group(size)
     :same_as(known) => @meanings.get(key_of(known)) else fail :unknown_word(known)
   }

@@ -1,4 +1,4 @@
-import spoken { Definition, Vocabulary, parse, spell }
+import spoken { Definition, Mode, Vocabulary, parse, spell }
 import ./helpers { marked }
 
 fn extended() -> Vocabulary {
@@ -30,6 +30,16 @@ test marked_with_more_words {
 
 test "a scale may be larger than any in English" {
   expect marked_with_more_words("a googol and one") == "[1{"0".repeat(99)}1]"
+}
+
+test "a scale that would take too long to work out is refused" {
+  var vocabulary = Vocabulary.english()
+  exponent = each(1001, 1_000_000_000_000)
+  expect vocabulary.add("huge", :scale(exponent)) fails :scale_too_large("huge")
+  expect marked("two huge", vocabulary: vocabulary) == "[2] huge"
+
+  vocabulary.add("huge", :scale(1000))
+  expect marked("two huge", each(Mode.all), vocabulary) == "[2{"0".repeat(1000)}]"
 }
 
 test "added words work in every mode" {
