@@ -53,19 +53,21 @@ pub fn with_tail(tokens: Tokens, take whole: Whole, take tail: Reading) -> Readi
   proved require whole.is_in_order(tokens) and whole.end <= tail.end <= tokens.size()
   claim (old whole).start() < result.end <= tokens.size()
 
+  // A scale always multiplies the last piece, and the fraction goes with that. It's multiplied just
+  // once, since reducing a long fraction is slow.
+  var factor = Nat.from_u64(1)
   whole.end = tail.end
   while tokens.at(whole.end) is :cardinal(:scale(exponent)) {
     invariant whole.start() == (old whole).start() and whole.is_in_order(tokens)
     decreases tokens.size() - whole.end
 
     if not whole.take_scale(exponent) { break }
-
-    // A scale always multiplies the last piece, and the fraction goes with that.
-    tail.value = tail.value.times(power_of_ten(exponent))
+    factor = factor.mul(power_of_ten(exponent))
   }
 
   reading = whole.reading(:cardinal)
   if whole.end < tail.end { return reading }  // The fraction was given back to the next number.
+  if whole.end > tail.end { tail.value = tail.value.times(factor) }
   Reading { value: reading.value.add(tail.value), kind: tail.kind, end: whole.end }
 }
 

@@ -1,11 +1,30 @@
 // Scans texts of about a megabyte, including those that would be slow if a reader looked over the
 // same words again and again.
 
+import big
+import random
 import spoken { Mode }
 
 fn check(name: Str, text: Str, mode: Mode, expected: Int) {
   count = spoken.scan(text, mode).size
   if count != expected { panic("{name}: found {count} numbers, and not {expected}") }
+}
+
+// Digits with no pattern, which make the fraction that takes longest to reduce.
+fn scattered_digits(count: Size) -> Text {
+  var rng = random.new(1)
+  List.filled_by(count, _ => "{rng.below(10)}").join("")
+}
+
+// " thousand thousand million million" and so on, which is the most scales that one number can
+// have.
+fn every_scale() -> Text {
+  List
+    .filled_by(21, at => {
+      words = spoken.spell_big(big.Integer.from_int(1000).pow(at + 1)).trim_prefix("one")
+      "{words}{words}"
+    })
+    .join("")
 }
 
 fn main() {
@@ -19,5 +38,11 @@ fn main() {
   check("years", "twelve ".repeat(150_000), :year, 75_000)
   check("digit words", "oh one ".repeat(150_000), :digits, 1)
   check("decimal words", "one point " + "one two ".repeat(25_000), :ordinary, 1)
+  check(
+    "scales after a long decimal",
+    "0." + scattered_digits(100_000) + every_scale(),
+    :ordinary,
+    1,
+  )
   check("a long numeral", "1234567890".repeat(100_000), :ordinary, 1)
 }
