@@ -1,10 +1,39 @@
 // Exact fractions of any size.
 
+part proofs/fraction
+
 import big { Integer, Nat }
+import ./gcd { Weights, combination_by, gcd, is_combination }
 
 // A fraction in lowest terms, so `==` compares values.
 pub type Fraction { pub readonly numerator: Integer, pub readonly denominator: Nat }
   where not denominator.is_zero()
+  claim are_coprime(@numerator.value(), @denominator.value())
+
+// Whether no number above 1 divides both, since it would then have to divide 1.
+pub spec fn are_coprime(a: Int, b: Int) -> Bool { is_combination(1, a, b) }
+
+// Two fractions are `==` exactly when their values are equal.
+pub proof fn Fraction.equals_by_value(self, other: Fraction) {
+  claim (self == other) == @equals_ratio(other.numerator.value(), other.denominator.value())
+
+  if @equals_ratio(other.numerator.value(), other.denominator.value()) {
+    denominator_is_least(
+      @numerator.value(),
+      @denominator.value(),
+      other.numerator.value(),
+      other.denominator.value(),
+    )
+    denominator_is_least(
+      other.numerator.value(),
+      other.denominator.value(),
+      @numerator.value(),
+      @denominator.value(),
+    )
+    @numerator.equals_by_value(other.numerator)
+    @denominator.equals_by_value(other.denominator)
+  }
+}
 
 pub Fraction is Equal
 
@@ -20,9 +49,21 @@ pub spec fn Fraction.equals_ratio(self, top: Int, bottom: Int) -> Bool {
   @numerator.value() * bottom == top * @denominator.value()
 }
 
-pub fn Fraction.from_int(whole: Int) -> Fraction { Fraction.from_integer(Integer.from_int(whole)) }
+// Whether the fraction is exactly this whole number.
+pub spec fn Fraction.equals_int(self, whole: Int) -> Bool {
+  @numerator.value() == whole and @denominator.value() == 1
+}
+
+pub fn Fraction.from_int(whole: Int) -> Fraction {
+  claim result.equals_int(whole)
+
+  Fraction.from_integer(Integer.from_int(whole))
+}
 
 pub fn Fraction.from_integer(take whole: Integer) -> Fraction {
+  claim result.equals_int((old whole).value())
+
+  proof combination_by(1, whole.value(), 1, Weights { first: 0, second: 1 })
   Fraction { numerator: whole, denominator: Nat.from_u64(1) }
 }
 
@@ -40,19 +81,22 @@ fn reduced(numerator: Integer, denominator: Nat) -> Fraction {
   require not denominator.is_zero()
   claim result.equals_ratio(numerator.value(), denominator.value())
 
-  common = numerator.magnitude.gcd(denominator)
+  common = gcd(numerator.magnitude, denominator)
   magnitude = divide_exactly(numerator.magnitude, common)
+  lowest = divide_exactly(denominator, common)
+  proof coprime_once_divided(common.value(), magnitude.value(), lowest.value())
+  proof coprime_with_either_sign(magnitude.value(), lowest.value())
   Fraction {
     numerator: Integer.from_sign_and_magnitude(numerator.negative, magnitude),
-    denominator: divide_exactly(denominator, common),
+    denominator: lowest,
   }
 }
 
 fn divide_exactly(number: Nat, divisor: Nat) -> Nat {
-  claim result.value() * divisor.value() == number.value() and divisor.value() > 0
+  proved require divisor.value() > 0 and number.value() % divisor.value() == 0
+  claim result.value() * divisor.value() == number.value()
 
   division = number.div_rem(divisor) else panic("a common divisor is never zero")
-  if not division.remainder.is_zero() { panic("a common divisor leaves no remainder") }
   division.quotient
 }
 
@@ -83,13 +127,31 @@ internal fn Fraction.times(self, factor: Nat) -> Fraction {
 }
 
 pub fn Fraction.neg(self) -> Fraction {
+  claim result.numerator.value() == -@numerator.value() and result.denominator == @denominator
+
+  proof coprime_with_either_sign(@numerator.value(), @denominator.value())
   Fraction { numerator: @numerator.neg(), denominator: @denominator }
 }
 
-pub fn Fraction.is_whole(self) -> Bool { @denominator.to_u64() == 1 }
+pub fn Fraction.is_whole(self) -> Bool {
+  claim result == (@numerator.value() % @denominator.value() == 0)
+
+  proof if @numerator.value() % @denominator.value() == 0 {
+    denominator_is_least(
+      @numerator.value(),
+      @denominator.value(),
+      @numerator.value() / @denominator.value(),
+      1,
+    )
+  }
+
+  @denominator.to_u64() == 1
+}
 
 // Returns none if the value isn't whole, or doesn't fit in an Int.
 pub fn Fraction.to_int(self) -> Int? {
+  claim every whole: Int { (result == whole) == @equals_int(whole) }
+
   if @is_whole() { @numerator.to_int() } else { none }
 }
 
