@@ -24,6 +24,8 @@ pub fn Sum.last(self) -> read Piece { @pieces[@pieces.size - 1] }
 
 pub fn Sum.value(self) -> Nat { total(@pieces) }
 
+pub spec fn total_of(pieces: [Piece]) -> Int { pieces.sum(piece => piece.value.value()) }
+
 // Returns false if the piece can't be part of this number.
 pub fn Sum.add(edit self, take piece: Piece) -> Bool {
   if piece.value.is_zero() or @last().value.is_zero() { return false }
@@ -35,6 +37,8 @@ pub fn Sum.add(edit self, take piece: Piece) -> Bool {
 // Multiplies the pieces that are below the scale, and leaves them as one piece. Returns false if
 // the scale can't be part of this number.
 pub fn Sum.multiply(edit self, scale: Nat) -> Bool {
+  claim if result { is_multiplied(old @pieces, @pieces, scale.value()) } else { self == old self }
+
   first = @multiplier_start(scale)
   if not can_multiply(@pieces[first..], scale) { return false }
   value = total(@pieces[first..]).mul(scale)
@@ -44,6 +48,18 @@ pub fn Sum.multiply(edit self, scale: Nat) -> Bool {
   @pieces[first] = Piece { ..@pieces[first], value, room: scale, is_squared }
   @pieces.truncate(first + 1)
   true
+}
+
+// Whether the last pieces of `before` were multiplied by the scale, to make the last of `after`.
+pub spec fn is_multiplied(before: [Piece], after: [Piece], scale: Int) -> Bool {
+  first = after.size - 1
+  0 <= first < before.size
+    and after[..first] == before[..first]
+    and before[first].room.value() <= scale
+    and after[first].start == before[first].start
+    and after[first].value.value() == total_of(before[first..]) * scale
+    and after[first].room.value() == scale
+    and (first == 0 or after[first].value.value() < before[first - 1].room.value())
 }
 
 // Keeps the first `count` pieces.
@@ -84,7 +100,7 @@ fn every_gap_is_short(pieces: [Piece]) -> Bool {
 pub fn Piece.is_set_off(self) -> Bool { @joint is :conjunction | :comma }
 
 pub fn total(pieces: [Piece]) -> Nat {
-  claim result.value() == pieces.sum(piece => piece.value.value())
+  claim result.value() == total_of(pieces)
 
   var sum = Nat.zero()
   for piece in pieces { sum = sum.add(piece.value) }

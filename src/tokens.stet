@@ -156,9 +156,19 @@ fn line_breaks(gap: Str) -> Int { max(gap.count("\n"), gap.count("\r")) }
 
 pub fn Tokens.size(self) -> Size { @list.size }
 
+// What each token means, from first to last.
+pub spec fn Tokens.words(self) -> [Meaning] {
+  opaque
+
+  claim result.size == @list.size
+
+  @list.map(token => token.meaning)
+}
+
 // Any position may be asked for, since the text has a boundary on either side.
 pub fn Tokens.at(self, position: Int) -> Meaning {
   claim result == :boundary or 0 <= position < @size()
+  claim result == if 0 <= position < @size() { @words()[position] } else { :boundary }
 
   @list.get(position)?.meaning else :boundary
 }

@@ -1,12 +1,16 @@
 // Reads whole numbers.
 
-import big { Nat }
+part proofs/whole
+
+import big { Nat, power }
 import ./fraction { Fraction }
 import ./meaning { Amount, Digits, Exponent, Meaning, Small }
 import ./neighbors { find_cut }
+import ./pieces { are_pieces }
 import ./reading { Kind, Reading }
-import ./sum { Joint, Piece, Sum, from_digits, is_at_least, power_of_ten }
+import ./sum { Joint, Piece, Sum, from_digits, is_at_least, is_multiplied, power_of_ten, total_of }
 import ./tokens { Tokens }
+import ./whole_grammar { amount_of, cardinal_value, has_no_ordinal, ordinal_value, places_of }
 
 // The form of a number word. All but the last word of a number are cardinal.
 pub type Form = cardinal | ordinal | plural
@@ -22,6 +26,33 @@ pub spec fn Whole.is_in_order(self, tokens: Tokens) -> Bool {
     @sum.pieces[later].start < @end
       and every earlier in 0..later { @sum.pieces[earlier].start < @sum.pieces[later].start }
   }
+}
+
+// Whether each piece has the value of its own tokens, and only the last token may be an ordinal.
+pub spec fn Whole.is_read_from(self, tokens: Tokens) -> Bool {
+  @is_in_order(tokens)
+    and are_pieces(@sum.pieces, tokens.words()[..@end])
+    and every at in @start()..@end - 1 { tokens.words()[at] is not :ordinal(_) | :ordinals(_) }
+}
+
+// Whether the number has the value that the grammar gives its words.
+pub spec fn Whole.has_value_of_words(self, tokens: Tokens) -> Bool {
+  if not @start() < @end <= tokens.size() { return false }
+  words = tokens.words()[@start()..@end]
+  match tokens.words()[@end - 1] {
+    :cardinal(_) => cardinal_value(words) == total_of(@sum.pieces)
+    :ordinal(_) | :ordinals(_) => ordinal_value(words) == total_of(@sum.pieces)
+    else => false
+  }
+}
+
+// Whether this is the other number, or is what's left when that gives back some pieces.
+pub spec fn Whole.is_cut_from(self, other: Whole) -> Bool {
+  count = @sum.pieces.size
+  count <= other.sum.pieces.size
+    and @sum.pieces == other.sum.pieces[..count]
+    and @end
+      == if count < other.sum.pieces.size { other.sum.pieces[count].start } else { other.end }
 }
 
 spec fn small_value(meaning: Meaning) -> Int? {
@@ -41,29 +72,35 @@ spec fn has_no_run_on(tokens: Tokens, start: Int, end: Int) -> Bool {
   }
 }
 
-spec fn Whole.has_room_of_last_word(self, tokens: Tokens) -> Bool {
-  if small_value(tokens.at(@end - 1)) is some(value) {
-    0 <= value <= 99 and @sum.last().room.value() == room_after(value)
-  }
-}
-
 // Reads the longest whole number that begins at `start`. Its last word may be cardinal, or have the
 // form `ending`.
 pub fn read_whole(tokens: Tokens, start: Size, ending: Form = :cardinal) -> Whole? {
-  claim if result is some(found) { found.start() == start and found.is_in_order(tokens) }
+  claim if result is some(found) { found.start() == start and found.is_read_from(tokens) }
+  claim if result is some(found) { found.has_value_of_words(tokens) }
+  claim if result is some(found) {
+    found.ends_in(tokens, :cardinal) or found.ends_in(tokens, ending)
+  }
 
   // "Five six", "twenty twelve" and "twenty zero" are never part of one whole number.
   claim if result is some(found) { has_no_run_on(tokens, start, found.end) }
 
   var whole = try read_first_piece(tokens, start, ending)
   while whole.ends_in(tokens, :cardinal) {
-    invariant whole.start() == start and whole.is_in_order(tokens)
+    invariant whole.start() == start and whole.is_read_from(tokens)
+    invariant whole.ends_in(tokens, :cardinal) or whole.ends_in(tokens, ending)
+    invariant has_no_run_on(tokens, start, whole.end)
     decreases tokens.size() - whole.end
 
     if not whole.take_next_word(tokens, ending) { break }
   }
 
-  if whole.unscaled_piece(tokens) is some(cut) { whole.end_before_piece(cut) }
+  if whole.unscaled_piece(tokens) is some(cut) {
+    spec longer = whole
+    whole.end_before_piece(cut)
+    proof whole.cut_is_read(longer, tokens)
+  }
+
+  proof whole.adds_up(tokens)
   whole
 }
 
@@ -100,6 +137,8 @@ fn amount_at(tokens: Tokens, at: Size, ending: Form) -> Amount? {
 }
 
 fn read_first_piece(tokens: Tokens, start: Size, ending: Form) -> Whole? {
+  claim if result is some(found) { found.start() == start and found.is_read_from(tokens) }
+
   // "A hundred" and "hundred" are both one hundred.
   has_article = tokens.at(start) is :article and is_scale(tokens, start + 1)
   at = if has_article { start + 1 } else { start }
@@ -112,21 +151,25 @@ fn read_first_piece(tokens: Tokens, start: Size, ending: Form) -> Whole? {
     }
   }
 
+  proof first_word_is_piece(piece, tokens.words()[..at + 1])
   Whole { sum: Sum(piece), end: at + 1 }
 }
 
 // Returns false when the number has ended.
 fn Whole.take_next_word(edit self, tokens: Tokens, ending: Form) -> Bool {
-  proved require @is_in_order(tokens) and @has_room_of_last_word(tokens)
+  proved require @is_read_from(tokens) and @ends_in(tokens, :cardinal)
   proved require has_no_run_on(tokens, @start(), @end)
-  claim @start() == (old self).start() and @is_in_order(tokens)
+  claim @start() == (old self).start() and @is_read_from(tokens)
+  claim @ends_in(tokens, :cardinal) or @ends_in(tokens, ending)
   claim has_no_run_on(tokens, @start(), @end)
-  claim if result { @end > old @end and @has_room_of_last_word(tokens) }
+  claim if result { @end > old @end }
 
+  spec before = self
+  proof before.has_room_of_last_word(tokens)
   (joint, at) = @next_joint(tokens) else return false
   if ending != :plural and begins_hyphenated_ratio(tokens, at) { return false }
   amount = amount_at(tokens, at, ending) else return false
-  match amount {
+  is_taken = match amount {
     :scale(exponent) => at == @end and @take_scale(exponent)
     :small(value) => @take_piece(small_piece(value, joint, @end), at + 1)
     :numeral(digits) => {
@@ -134,6 +177,16 @@ fn Whole.take_next_word(edit self, tokens: Tokens, ending: Form) -> Bool {
       may_join and @take_piece(numeral_piece(digits, joint, @end), at + 1)
     }
   }
+
+  proof if not is_taken {
+    @cut_is_read(before, tokens)
+  } else if amount is :scale(_) {
+    @scale_is_read(before, tokens)
+  } else {
+    @piece_is_read(before, tokens)
+  }
+
+  is_taken
 }
 
 fn Whole.take_piece(edit self, take piece: Piece, end: Size) -> Bool {
@@ -162,6 +215,11 @@ pub fn begins_hyphenated_ratio(tokens: Tokens, start: Size) -> Bool {
 // Returns false if the scale belongs to the next number, and gives back any words that go with it.
 pub fn Whole.take_scale(edit self, exponent: Exponent) -> Bool {
   require @end < Size.largest()
+  claim if result {
+    is_multiplied(old @sum.pieces, @sum.pieces, power(10, exponent)) and @end == old @end + 1
+  } else {
+    @is_cut_from(old self)
+  }
 
   scale = power_of_ten(exponent)
   if @sum.multiply(scale) {
