@@ -1,5 +1,9 @@
 // Reads the digits after "point".
 
+part proofs/decimals
+
+import big { power }
+import ./grammar { digits_value, is_decimal_part, small_value }
 import ./meaning { Small }
 import ./numerals { decimal_value }
 import ./reading { Reading, is_within }
@@ -9,6 +13,9 @@ import ./whole { room_after }
 // Reads "point one four" or "point twenty-five", which is always below one.
 pub fn read_decimals(tokens: Tokens, point: Size, follows_whole: Bool) -> Reading? {
   claim is_within(result, tokens, point)
+  claim if result is some(found) {
+    found.kind == :decimal and is_decimal_part(found.words(tokens, point), found.value)
+  }
 
   if tokens.at(point) is not :point { return none }
   start = point + 1
@@ -18,20 +25,31 @@ pub fn read_decimals(tokens: Tokens, point: Size, follows_whole: Bool) -> Readin
 
   if tokens.at(start) is :cardinal(:small(value)) and value >= 10 {
     if digit_at(tokens, start + 1) is some(units) and 0 < units < room_after(value) {
+      proof two_digits(value + units)
+      proof small_words(tokens.words()[start..start + 2])
+      proof after_point(tokens.words(), point, start + 2)
       return decimal("{value + units}", start + 2)
     }
 
+    proof two_digits(value)
+    proof small_words(tokens.words()[start..start + 1])
+    proof after_point(tokens.words(), point, start + 1)
     return decimal("{value}", start + 1)
   }
 
   var digits = "", end = start
   while digit_at(tokens, end) is some(digit) {
+    invariant start <= end <= tokens.size() and digits.size == end - start
+    invariant digits_value(tokens.words()[start..end]) == value_of_digits(digits, 10)
+
     // In "one point five two point five", the "two" begins the next number.
     if follows_whole and end > start and is_decimal_point(tokens, end + 1) { break }
+    proof one_more_digit(tokens.words(), start, end, digits, digit)
     digits.add_int(digit)
     end += 1
   }
 
+  proof after_point(tokens.words(), point, end)
   decimal(digits, end)
 }
 
@@ -48,5 +66,13 @@ pub fn digit_at(tokens: Tokens, at: Size) -> Small? {
 }
 
 fn decimal(digits: Str, end: Size) -> Reading? {
+  claim if result is some(found) {
+    digits.size > 0
+      and found.kind == :decimal
+      and found.end == end
+      and found.value.equals_ratio(value_of_digits(digits, 10), power(10, digits.size))
+  }
+
+  proof leading_zero(digits)
   Reading { value: try decimal_value("0", digits), kind: :decimal, end }
 }

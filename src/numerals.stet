@@ -1,5 +1,6 @@
 // Reads numbers that are written in figures, such as 1,200, 2.5, 3/4 and 21st.
 
+import big { power }
 import ./fraction { Fraction }
 import ./meaning { Digits, Meaning }
 import ./sum { from_digits, power_of_ten }
@@ -39,6 +40,11 @@ pub fn numeral_meaning(figures: Str, suffix: Str) -> Meaning? {
 
 // Returns the value of the digits on each side of a decimal point.
 pub fn decimal_value(whole: Str, decimals: Str) -> Fraction? {
+  claim if result is some(value) {
+    decimals.size > 0
+      and value.equals_ratio(value_of_digits(whole + decimals, 10), power(10, decimals.size))
+  }
+
   if decimals.is_empty() { return none }
   Fraction.of((try from_digits(whole + decimals)).to_integer(), power_of_ten(decimals.size))
 }

@@ -127,7 +127,7 @@ proof fn scale_multiplies(words: [Meaning], value: Int, scale: Meaning) {
   unfold whole_value(words + [scale])
 }
 
-proof fn rest_is_added(head: [Meaning], value: Int, after: [Meaning], rest: Int) {
+pub proof fn rest_is_added(head: [Meaning], value: Int, after: [Meaning], rest: Int) {
   require is_round(head, value), value > 0
 
   spec places = places_of(head[head.size - 1])

@@ -61,7 +61,8 @@ fn is_meant(ratio: Reading, whole: Whole?, tokens: Tokens, start: Size) -> Bool 
 }
 
 fn read_from_whole(tokens: Tokens, whole: Whole) -> Reading {
-  proved require whole.is_in_order(tokens)
+  proved require whole.is_read_from(tokens) and whole.has_value_of_words(tokens)
+  proved require whole.ends_in(tokens, :cardinal) or whole.ends_in(tokens, :ordinal)
   claim whole.start() < result.end <= tokens.size()
 
   if whole.ends_in(tokens, :ordinal) { return whole.reading(:ordinal) }
@@ -70,7 +71,7 @@ fn read_from_whole(tokens: Tokens, whole: Whole) -> Reading {
   }
 
   // "Two hundred and five thousandths" is a proper fraction, so its "and" is in the numerator.
-  ratio = read_ratio_of(whole.sum.value(), tokens, whole.end)
+  ratio = read_ratio_of(whole, tokens)
   if ratio is some(proper) and is_proper(proper.value) { return with_scales(tokens, proper) }
   if read_mixed_within(tokens, whole) is some(mixed) { return mixed }
   if ratio is some(improper) { return with_scales(tokens, improper) }

@@ -1,7 +1,7 @@
 // What a reader finds at one position in a text.
 
 import ./fraction { Fraction }
-import ./meaning { Digits }
+import ./meaning { Digits, Meaning }
 import ./tokens { Tokens }
 
 // How a number was expressed.
@@ -33,4 +33,9 @@ pub data Reading { value: Fraction, kind: Kind, end: Size }
 // Whether a reader that began at `start` took at least one token, and none that isn't there.
 pub spec fn is_within(reading: Reading?, tokens: Tokens, start: Int) -> Bool {
   if reading is some(found) { start < found.end <= tokens.size() }
+}
+
+// The words of a reading that began at `start`.
+pub spec fn Reading.words(self, tokens: Tokens, start: Int) -> [Meaning] {
+  if 0 <= start <= @end <= tokens.size() { tokens.words()[start..@end] } else { [] }
 }

@@ -81,6 +81,8 @@ pub fn read_whole(tokens: Tokens, start: Size, ending: Form = :cardinal) -> Whol
     found.ends_in(tokens, :cardinal) or found.ends_in(tokens, ending)
   }
 
+  claim if result is not none and tokens.at(start) is :article { is_scale(tokens, start + 1) }
+
   // "Five six", "twenty twelve" and "twenty zero" are never part of one whole number.
   claim if result is some(found) { has_no_run_on(tokens, start, found.end) }
 
@@ -138,6 +140,7 @@ fn amount_at(tokens: Tokens, at: Size, ending: Form) -> Amount? {
 
 fn read_first_piece(tokens: Tokens, start: Size, ending: Form) -> Whole? {
   claim if result is some(found) { found.start() == start and found.is_read_from(tokens) }
+  claim if result is not none and tokens.at(start) is :article { is_scale(tokens, start + 1) }
 
   // "A hundred" and "hundred" are both one hundred.
   has_article = tokens.at(start) is :article and is_scale(tokens, start + 1)
