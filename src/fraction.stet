@@ -54,6 +54,18 @@ pub spec fn Fraction.equals_int(self, whole: Int) -> Bool {
   @numerator.value() == whole and @denominator.value() == 1
 }
 
+// Whether the fraction is exactly whole + part * factor.
+pub spec fn Fraction.equals_mixed(self, whole: Int, part: Fraction, factor: Int) -> Bool {
+  opaque
+
+  bottom = part.denominator.value()
+  @equals_ratio(whole * bottom + part.numerator.value() * factor, bottom)
+}
+
+pub spec fn Fraction.is_below(self, limit: Int) -> Bool {
+  @numerator.value() < limit * @denominator.value()
+}
+
 pub fn Fraction.from_int(whole: Int) -> Fraction {
   claim result.equals_int(whole)
 

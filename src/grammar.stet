@@ -7,7 +7,8 @@
 import big { power }
 import ./fraction { Fraction }
 import ./meaning { Meaning }
-import ./whole_grammar { cardinal_value, ordinal_value }
+import ./reading { Kind }
+import ./whole_grammar { cardinal_value, ordinal_value, places_of }
 
 // ## Ratios
 
@@ -64,4 +65,99 @@ pub spec fn is_decimal_part(words: [Meaning], value: Fraction) -> Bool {
     or (small_value(rest) is some(top) and 10 <= top <= 99 and value.equals_ratio(top, 100))
     or (rest is [:cardinal(:numeral(digits))]
       and value.equals_ratio(value_of_digits(digits, 10), power(10, digits.size)))
+}
+
+// ## Fractions with whole numbers or scales
+
+// What these words multiply by, if they're all scales.
+pub spec fn scales_value(words: [Meaning]) -> Int? {
+  last = words.last() else return 1
+  :cardinal(:scale(exponent)) = last else return none
+  (try scales_value(words[..words.size - 1])) * power(10, exponent)
+}
+
+// The words without the "of a" of "a third of a million", or the "a" of "half a dozen".
+pub spec fn without_of_a(words: [Meaning]) -> [Meaning] {
+  match words {
+    [:of, :article, _, ..] => words[2..]
+    [:article, _, ..] => words[1..]
+    else => words
+  }
+}
+
+// Whether the words are any scales that multiply `part`.
+pub spec fn is_scaled(words: [Meaning], part: Fraction, value: Fraction) -> Bool {
+  scales_value(without_of_a(words)) is some(factor) and value.equals_mixed(0, part, factor)
+}
+
+// A fraction or a decimal with no whole number before it.
+pub spec fn is_part(words: [Meaning], value: Fraction, kind: Kind) -> Bool {
+  match (kind, words) {
+    (:fraction, _) => is_ratio(words, value)
+    (:decimal, [:decimal_numeral(written)]) => value == written
+    (:decimal, [:oh, ..]) => is_decimal_part(words[1..], value)
+    (:decimal, _) => is_decimal_part(words, value)
+    else => false
+  }
+}
+
+// "Two thirds", "half a million", or "2.5 million"
+pub spec fn is_share(words: [Meaning], value: Fraction, kind: Kind) -> Bool {
+  opaque
+
+  any at in 1..=words.size {
+    any part: Fraction {
+      is_part(words[..at], part, kind) and is_scaled(words[at..], part, value)
+    }
+  }
+}
+
+// Whether these words may be added to a whole number that ends in the word `last`.
+pub spec fn is_tail(last: Meaning, words: [Meaning], value: Fraction, kind: Kind) -> Bool {
+  opaque
+
+  match (kind, words) {
+    (:decimal, _) => is_decimal_part(words, value)
+    // "A million and a half"
+    (:fraction, [:conjunction, :article, :portion(size)]) if places_of(last) >= 3 =>
+      value.equals_ratio(power(10, places_of(last)), size)
+    (:fraction, [:conjunction, ..]) => is_ratio(words[1..], value) and value.is_below(1)
+    // "1 1/2"
+    (:fraction, [:ratio_numeral(written)]) =>
+      last is :cardinal(:numeral(_)) and value == written and value.is_below(1)
+    else => false
+  }
+}
+
+// "Three and a half thousand" is "three thousand", plus "a half" times "thousand".
+pub spec fn is_mixed(words: [Meaning], value: Fraction, kind: Kind) -> Bool {
+  opaque
+
+  any end in 2..=words.size {
+    any start in 1..end {
+      any tail: Fraction {
+        is_tail(words[start - 1], words[start..end], tail, kind)
+          and is_sum(words[..start], tail, words[end..], value)
+      }
+    }
+  }
+}
+
+pub spec fn is_sum(head: [Meaning], tail: Fraction, scales: [Meaning], value: Fraction) -> Bool {
+  cardinal_value(head) is not none
+    and cardinal_value(head + scales) is some(whole)
+    and scales_value(scales) is some(factor)
+    and value.equals_mixed(whole, tail, factor)
+}
+
+// A number with no sign, and no word such as "dozen".
+pub spec fn is_quantity(words: [Meaning], value: Fraction, kind: Kind) -> Bool {
+  match kind {
+    :cardinal => cardinal_value(words) is some(whole) and value.equals_int(whole)
+    :ordinal => words.last() is some(:ordinal(_))
+      and ordinal_value(words) is some(whole)
+      and value.equals_int(whole)
+    :fraction | :decimal => is_share(words, value, kind) or is_mixed(words, value, kind)
+    :year | :digits(_) => false
+  }
 }

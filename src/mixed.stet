@@ -1,17 +1,36 @@
 // Reads numbers that have a fraction and perhaps scales after it, as in "three and a half thousand"
 // and "a quarter of a million".
 
-import big { Nat }
+part proofs/mixed
+
+import big { Nat, power }
+import ./fraction { Fraction }
+import ./grammar { is_part, is_quantity, is_scaled, is_sum, is_tail, scales_value }
+import ./meaning { Meaning }
+import ./pieces { are_pieces, powers_grow }
 import ./ratios { is_proper, read_ratio }
 import ./reading { Reading, is_within }
-import ./sum { Piece, Sum, is_at_least, power_of_ten }
+import ./sum { Piece, Sum, is_at_least, is_plain_count, power_of_ten, total_of }
 import ./tokens { Tokens }
 import ./whole { Whole, is_scale }
 
+// Whether a reading that began at `start` has a value and a kind that its words can have.
+pub spec fn is_quantity_at(reading: Reading?, tokens: Tokens, start: Int) -> Bool {
+  opaque
+
+  if reading is some(found) {
+    is_quantity(found.words(tokens, start), found.value, found.kind)
+  }
+}
+
+pub spec fn is_part_at(reading: Reading, tokens: Tokens, start: Int) -> Bool {
+  is_part(reading.words(tokens, start), reading.value, reading.kind)
+}
+
 // Reads a proper fraction after a whole number, as in "one and a half" and "1 1/2".
 pub fn read_mixed(tokens: Tokens, whole: Whole) -> Reading? {
-  proved require whole.is_in_order(tokens)
-  claim is_within(result, tokens, whole.start())
+  proved require whole.is_read_from(tokens) and whole.ends_in(tokens, :cardinal)
+  claim is_within(result, tokens, whole.start()) and is_quantity_at(result, tokens, whole.start())
 
   start = match (tokens.at(whole.end - 1), tokens.at(whole.end)) {
     (_, :conjunction) => whole.end + 1
@@ -22,11 +41,23 @@ pub fn read_mixed(tokens: Tokens, whole: Whole) -> Reading? {
   var tail = try read_ratio(tokens, start)
   if not is_proper(tail.value) { return none }
 
+  spec ratio = tail.value
   room = whole.sum.last().room
   if is_at_least(room, 1000) {
     // "A million and a half million" is two numbers.
     if is_scale(tokens, tail.end) { return none }
     if is_a_portion(tokens, start) { tail.value = tail.value.times(room) }
+  }
+
+  proof {
+    whole.has_room_of_last_word(tokens)
+    if room.value() >= 1000
+        and tokens.at(start) is :article
+        and tokens.at(start + 1) is :portion(size) {
+      tail.value.portion_in_steps(ratio, size, room.value())
+    }
+
+    ratio_is_tail(tokens.words(), whole.end, start, tail.end, ratio, tail.value)
   }
 
   with_tail(tokens, whole, tail)
@@ -40,46 +71,113 @@ pub fn is_a_portion(tokens: Tokens, at: Size) -> Bool {
 // "One hundred and three quarters" begins with the whole number 103. This gives back the words
 // after its last "and", to be the numerator.
 pub fn read_mixed_within(tokens: Tokens, take whole: Whole) -> Reading? {
-  proved require whole.is_in_order(tokens)
+  proved require whole.is_read_from(tokens)
   claim is_within(result, tokens, (old whole).start())
+  claim is_quantity_at(result, tokens, (old whole).start())
 
   cut = 1 + try whole.sum.pieces[1..].find_last_where(piece => piece.joint == :conjunction)
+  spec longer = whole
   whole.end_before_piece(cut)
+  proof whole.cut_is_read(longer, tokens)
   read_mixed(tokens, whole)
 }
 
 // Adds a fraction to a whole number, and multiplies by any scales that follow the fraction.
 pub fn with_tail(tokens: Tokens, take whole: Whole, take tail: Reading) -> Reading {
-  proved require whole.is_in_order(tokens) and whole.end <= tail.end <= tokens.size()
+  proved require whole.is_read_from(tokens) and whole.ends_in(tokens, :cardinal)
+  proved require whole.end < tail.end <= tokens.size()
+  proved require is_tail(
+    tokens.at(whole.end - 1),
+    tail.words(tokens, whole.end),
+    tail.value,
+    tail.kind,
+  )
   claim (old whole).start() < result.end <= tokens.size()
+  claim is_quantity_at(result, tokens, (old whole).start())
 
-  // A scale always multiplies the last piece, and the fraction goes with that. It's multiplied just
-  // once, since reducing a long fraction is slow.
+  spec head = whole
+  spec part = tail.value
+  factor = take_scales(edit whole, tokens, tail.end)
+  reading = whole.reading(:cardinal)
+  if whole.end < tail.end {  // The fraction was given back to the next number.
+    proof whole.cut_is_read(head, tokens)
+    proof whole_is_quantity(whole, reading, tokens)
+    return reading
+  }
+
+  if whole.end > tail.end { tail.value = tail.value.times(factor) }
+  value = reading.value.add(tail.value)
+  proof value.mixed_in_steps(total_of(whole.sum.pieces), part, factor.value(), tail.value)
+  proof mixed_from_parts(head, whole, tokens, tail.end, part, Reading {
+    value,
+    kind: tail.kind,
+    end: whole.end,
+  })
+
+  Reading { value, kind: tail.kind, end: whole.end }
+}
+
+// Takes the scales that begin at `first`, after a fraction, and returns their product. A scale
+// always multiplies the last piece, and so the fraction too. That's left for the caller to do just
+// once, since reducing a long fraction is slow.
+fn take_scales(edit whole: Whole, tokens: Tokens, first: Size) -> Nat {
+  spec head = old whole
+  proved require whole.is_in_order(tokens) and whole.end <= first <= tokens.size()
+  claim whole.start() == head.start() and whole.is_in_order(tokens)
+  claim if whole.end < first {
+    whole.is_cut_from(head) and whole.sum.pieces.size < head.sum.pieces.size
+  } else {
+    has_scales_after(whole, head, tokens, first)
+      and scales_value(tokens.words()[first..whole.end]) == result.value()
+  }
+
+  claim if is_placeholder(head) and is_scale(tokens, first) { whole.end > first }
+
   var factor = Nat.from_u64(1)
-  whole.end = tail.end
+  whole.end = first
+  proof no_scales_yet(whole, head, tokens)
   while tokens.at(whole.end) is :cardinal(:scale(exponent)) {
-    invariant whole.start() == (old whole).start() and whole.is_in_order(tokens)
+    invariant whole.start() == head.start() and whole.is_in_order(tokens) and first <= whole.end
+    invariant has_scales_after(whole, head, tokens, first)
+    invariant scales_value(tokens.words()[first..whole.end]) == factor.value()
+    invariant whole.end > first or whole.sum == head.sum
     decreases tokens.size() - whole.end
 
+    spec before = whole
+    proof powers_grow(0, exponent)
+    prove if is_placeholder(before) { is_plain_count(before.sum.pieces, 0, power(10, exponent)) }
     if not whole.take_scale(exponent) { break }
+    proof one_more_scale(whole, before, head, tokens, first)
     factor = factor.mul(power_of_ten(exponent))
   }
 
-  reading = whole.reading(:cardinal)
-  if whole.end < tail.end { return reading }  // The fraction was given back to the next number.
-  if whole.end > tail.end { tail.value = tail.value.times(factor) }
-  Reading { value: reading.value.add(tail.value), kind: tail.kind, end: whole.end }
+  factor
 }
 
 // Multiplies a fraction by any scales after it, as in "half a million".
 pub fn with_scales(tokens: Tokens, take share: Reading) -> Reading {
   require 0 < share.end <= tokens.size()
-  claim (old share).end <= result.end <= tokens.size()
+  claim (old share).end <= result.end <= tokens.size() and result.kind == old share.kind
+  claim is_scaled(result.words(tokens, old share.end), old share.value, result.value)
+  claim every start in 0..old share.end {
+    if is_part_at(old share, tokens, start) { is_quantity_at(result, tokens, start) }
+  } by {
+    share_from_parts(old share, result, tokens, start)
+  }
 
   after = after_of_a(tokens, share.end)
-  if is_scale(tokens, after) { share.end = after }
-  zero = Piece { value: Nat.zero(), room: Nat.from_u64(1), joint: :space, start: share.end - 1 }
-  with_tail(tokens, Whole { sum: Sum(zero), end: share.end }, share)
+  first = if is_scale(tokens, after) { after } else { share.end }
+
+  // The scales have to stack as they would after a whole number.
+  zero = Piece { value: Nat.zero(), room: Nat.from_u64(1), joint: :space, start: first - 1 }
+  var whole = Whole { sum: Sum(zero), end: first }
+  factor = take_scales(edit whole, tokens, first)
+
+  spec part = share.value
+  if whole.end > first { share.value = share.value.times(factor) }
+  proof share.value.mixed_in_steps(0, part, factor.value(), share.value)
+  proof scales_after_of_a(tokens.words(), share.end, first, whole.end)
+  Reading { ..share, end: whole.end }
 }
 
 // Skips "of a", or the "a" of "half a million". In "2.50 a hundred", the "a" means "per".

@@ -3,14 +3,14 @@
 import big { Integer, Nat }
 import ./decimals { read_decimals }
 import ./fraction { Fraction }
-import ./mixed { after_of_a, read_mixed, read_mixed_within, with_scales, with_tail }
+import ./mixed { is_quantity_at, after_of_a, read_mixed, read_mixed_within, with_scales, with_tail }
 import ./ratios { is_proper, read_ratio_of, read_unit_ratio }
 import ./reading { Reading, is_within }
 import ./tokens { Tokens }
 import ./whole { Whole, read_whole }
 
 pub fn read_quantity(tokens: Tokens, start: Size) -> Reading? {
-  claim is_within(result, tokens, start)
+  claim is_within(result, tokens, start) and is_quantity_at(result, tokens, start)
 
   match tokens.at(start) {
     :portion(size) => read_lone_portion(size, tokens, start)
@@ -25,7 +25,7 @@ pub fn read_quantity(tokens: Tokens, start: Size) -> Reading? {
 
 // Reads a number that begins with a whole number or with "a".
 fn read_counted(tokens: Tokens, start: Size) -> Reading? {
-  claim is_within(result, tokens, start)
+  claim is_within(result, tokens, start) and is_quantity_at(result, tokens, start)
 
   whole = read_whole(tokens, start, :ordinal)
   if read_unit_ratio(tokens, start) is some(ratio) and is_meant(ratio, whole, tokens, start) {
@@ -38,6 +38,8 @@ fn read_counted(tokens: Tokens, start: Size) -> Reading? {
 // "Half" is a number by itself, but "quarter" is more often three months or a coin.
 fn read_lone_portion(size: u64, tokens: Tokens, start: Size) -> Reading? {
   require start < tokens.size()
+  proved require tokens.at(start) == :portion(size)
+  claim is_within(result, tokens, start) and is_quantity_at(result, tokens, start)
 
   value = try Fraction.of(Integer.from_int(1), Nat.from_u64(size))
   reading = with_scales(tokens, Reading { value, kind: :fraction, end: start + 1 })
@@ -64,7 +66,9 @@ fn read_from_whole(tokens: Tokens, whole: Whole) -> Reading {
   proved require whole.is_read_from(tokens) and whole.has_value_of_words(tokens)
   proved require whole.ends_in(tokens, :cardinal) or whole.ends_in(tokens, :ordinal)
   claim whole.start() < result.end <= tokens.size()
+    and is_quantity_at(result, tokens, whole.start())
 
+  proof whole.adds_up(tokens)
   if whole.ends_in(tokens, :ordinal) { return whole.reading(:ordinal) }
   if read_decimals(tokens, whole.end, follows_whole: true) is some(decimals) {
     return with_tail(tokens, whole, decimals)

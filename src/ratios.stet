@@ -22,6 +22,10 @@ pub spec fn is_ratio_at(reading: Reading?, tokens: Tokens, start: Int) -> Bool {
 
 pub fn read_ratio(tokens: Tokens, start: Size) -> Reading? {
   claim is_within(result, tokens, start) and is_ratio_at(result, tokens, start)
+  claim if result is some(found) and tokens.at(start) is :ratio_numeral(_) {
+    found.end == start + 1
+  }
+
   claim if result is some(found)
       and tokens.at(start) is :article
       and tokens.at(start + 1) is :portion(size) {

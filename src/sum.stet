@@ -38,6 +38,9 @@ pub fn Sum.add(edit self, take piece: Piece) -> Bool {
 // the scale can't be part of this number.
 pub fn Sum.multiply(edit self, scale: Nat) -> Bool {
   claim if result { is_multiplied(old @pieces, @pieces, scale.value()) } else { self == old self }
+  claim every first in 0..old @pieces.size {
+    if is_plain_count(old @pieces, first, scale.value()) { result }
+  }
 
   first = @multiplier_start(scale)
   if not can_multiply(@pieces[first..], scale) { return false }
@@ -60,6 +63,15 @@ pub spec fn is_multiplied(before: [Piece], after: [Piece], scale: Int) -> Bool {
     and after[first].value.value() == total_of(before[first..]) * scale
     and after[first].room.value() == scale
     and (first == 0 or after[first].value.value() < before[first - 1].room.value())
+}
+
+// Whether the pieces from `first` on are the usual count of this scale, as "two hundred five" is in
+// "one million two hundred five thousand".
+pub spec fn is_plain_count(pieces: [Piece], first: Int, scale: Int) -> Bool {
+  0 <= first < pieces.size
+    and (every at in 0..first { pieces[at].room.value() >= scale })
+    and (every at in first..pieces.size { 0 < pieces[at].room.value() < min(scale, 1000) })
+    and (first == 0 or total_of(pieces[first..]) * scale < pieces[first - 1].room.value())
 }
 
 // Keeps the first `count` pieces.
@@ -88,6 +100,8 @@ pub fn can_multiply(pieces: [Piece], scale: Nat) -> Bool {
 // "Two thousand five hundred million" is one number, but "five hundred thousand one million" and
 // "five hundred thousand and two hundred million" are each two.
 fn every_gap_is_short(pieces: [Piece]) -> Bool {
+  claim if every piece in pieces { 0 < piece.room.value() < 1000 } { result }
+
   for at in 1..pieces.size {
     room = pieces[at - 1].room
     if is_at_least(room, 1000) and pieces[at].is_set_off() { return false }

@@ -8,7 +8,10 @@ import ./meaning { Amount, Digits, Exponent, Meaning, Small }
 import ./neighbors { find_cut }
 import ./pieces { are_pieces }
 import ./reading { Kind, Reading }
-import ./sum { Joint, Piece, Sum, from_digits, is_at_least, is_multiplied, power_of_ten, total_of }
+import ./sum {
+  Joint, Piece, Sum, from_digits, is_at_least, is_multiplied, is_plain_count, power_of_ten,
+  total_of,
+}
 import ./tokens { Tokens }
 import ./whole_grammar { amount_of, cardinal_value, has_no_ordinal, ordinal_value, places_of }
 
@@ -118,6 +121,10 @@ fn Whole.unscaled_piece(self, tokens: Tokens) -> Size? {
 }
 
 pub fn Whole.reading(self, kind: Kind) -> Reading {
+  claim result.value.equals_int(total_of(@sum.pieces))
+    and result.kind == kind
+    and result.end == @end
+
   Reading { value: Fraction.from_integer(@sum.value().to_integer()), kind, end: @end }
 }
 
@@ -222,6 +229,10 @@ pub fn Whole.take_scale(edit self, exponent: Exponent) -> Bool {
     is_multiplied(old @sum.pieces, @sum.pieces, power(10, exponent)) and @end == old @end + 1
   } else {
     @is_cut_from(old self)
+  }
+
+  claim every first in 0..old @sum.pieces.size {
+    if is_plain_count(old @sum.pieces, first, power(10, exponent)) { result }
   }
 
   scale = power_of_ten(exponent)

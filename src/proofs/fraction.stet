@@ -35,3 +35,33 @@ proof fn denominator_is_least(a: Int, b: Int, c: Int, d: Int) {
     prove d == b * weights.total(c, d)
   }
 }
+
+// Ties what `times` and then `add` claim to `equals_mixed`.
+pub proof fn Fraction.mixed_in_steps(
+  self,
+  whole: Int,
+  part: Fraction,
+  factor: Int,
+  product: Fraction,
+) {
+  require product.equals_ratio(part.numerator.value() * factor, part.denominator.value())
+  require @equals_ratio(
+    whole * product.denominator.value() + product.numerator.value(),
+    product.denominator.value(),
+  )
+  claim @equals_mixed(whole, part, factor)
+
+  (top, bottom) = (part.numerator.value(), part.denominator.value())
+  prove product.denominator.value() * (@numerator.value() * bottom)
+    == product.denominator.value() * ((whole * bottom + top * factor) * @denominator.value())
+  unfold @equals_mixed(whole, part, factor)
+}
+
+pub proof fn Fraction.portion_in_steps(self, portion: Fraction, size: Int, unit: Int) {
+  require portion.equals_ratio(1, size)
+  require @equals_ratio(portion.numerator.value() * unit, portion.denominator.value())
+  claim @equals_ratio(unit, size)
+
+  prove portion.denominator.value() * (@numerator.value() * size)
+    == portion.denominator.value() * (unit * @denominator.value())
+}
