@@ -62,6 +62,21 @@ pub spec fn Fraction.equals_mixed(self, whole: Int, part: Fraction, factor: Int)
   @equals_ratio(whole * bottom + part.numerator.value() * factor, bottom)
 }
 
+pub spec fn Fraction.equals_product(self, other: Fraction, factor: Int) -> Bool {
+  @equals_ratio(other.numerator.value() * factor, other.denominator.value())
+}
+
+pub spec fn Fraction.equals_sum(self, a: Fraction, b: Fraction) -> Bool {
+  @equals_ratio(
+    a.numerator.value() * b.denominator.value() + b.numerator.value() * a.denominator.value(),
+    a.denominator.value() * b.denominator.value(),
+  )
+}
+
+pub spec fn Fraction.is_opposite_of(self, other: Fraction) -> Bool {
+  @numerator.value() == -other.numerator.value() and @denominator == other.denominator
+}
+
 pub spec fn Fraction.is_below(self, limit: Int) -> Bool {
   @numerator.value() < limit * @denominator.value()
 }
@@ -113,10 +128,7 @@ fn divide_exactly(number: Nat, divisor: Nat) -> Nat {
 }
 
 pub fn Fraction.add(self, other: Fraction) -> Fraction {
-  claim result.equals_ratio(
-    @numerator.value() * other.denominator.value() + other.numerator.value() * @denominator.value(),
-    @denominator.value() * other.denominator.value(),
-  )
+  claim result.equals_sum(self, other)
 
   left = @numerator.mul(other.denominator.to_integer())
   right = other.numerator.mul(@denominator.to_integer())
@@ -133,13 +145,13 @@ pub fn Fraction.mul(self, other: Fraction) -> Fraction {
 }
 
 internal fn Fraction.times(self, factor: Nat) -> Fraction {
-  claim result.equals_ratio(@numerator.value() * factor.value(), @denominator.value())
+  claim result.equals_product(self, factor.value())
 
   reduced(@numerator.mul(factor.to_integer()), @denominator)
 }
 
 pub fn Fraction.neg(self) -> Fraction {
-  claim result.numerator.value() == -@numerator.value() and result.denominator == @denominator
+  claim result.is_opposite_of(self)
 
   proof coprime_with_either_sign(@numerator.value(), @denominator.value())
   Fraction { numerator: @numerator.neg(), denominator: @denominator }

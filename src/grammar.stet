@@ -7,7 +7,7 @@
 import big { power }
 import ./fraction { Fraction }
 import ./meaning { Meaning }
-import ./reading { Kind }
+import ./reading { Kind, Reading }
 import ./whole_grammar { cardinal_value, ordinal_value, places_of }
 
 // ## Ratios
@@ -160,4 +160,70 @@ pub spec fn is_quantity(words: [Meaning], value: Fraction, kind: Kind) -> Bool {
     :fraction | :decimal => is_share(words, value, kind) or is_mixed(words, value, kind)
     :year | :digits(_) => false
   }
+}
+
+// ## Groups
+
+// "A", "two", "half a", or "a third of a", before a word such as "dozen"
+pub spec fn is_count(words: [Meaning], count: Fraction, kind: Kind) -> Bool {
+  opaque
+
+  if words == [:article] { return kind == :cardinal and count.equals_int(1) }
+  kind != :ordinal and any at in 1..=words.size {
+    is_quantity(words[..at], count, kind) and words[at..] is [] | [:article] | [:of, :article]
+  }
+}
+
+// "And five", or "and a half" of the group. It's always less than one more group.
+pub spec fn is_remainder(words: [Meaning], size: Int, value: Fraction, kind: Kind) -> Bool {
+  opaque
+
+  words is [:conjunction, ..]
+    and kind is :cardinal | :fraction
+    and value.numerator.value() != 0
+    and value.is_below(size)
+    and if words is [_, :article, :portion(_), ..] {
+      any part: Fraction {
+        is_quantity(words[1..], part, kind) and value.equals_product(part, size)
+      }
+    } else {
+      is_quantity(words[1..], value, kind)
+    }
+}
+
+// Whether the words are what may come after `groups`, which have the kind `counted`: nothing, some
+// scales, or a remainder.
+pub spec fn follows_groups(
+  words: [Meaning],
+  groups: Fraction,
+  counted: Kind,
+  size: Int,
+  value: Fraction,
+  kind: Kind,
+) -> Bool {
+  opaque
+
+  (kind == counted and (words.size == 0 and value == groups or is_scaled(words, groups, value)))
+    or (counted == :cardinal and any rest: Fraction {
+      is_remainder(words, size, rest, kind) and value.equals_sum(groups, rest)
+    })
+}
+
+// "Two dozen", "two dozen million", or "two dozen and five"
+pub spec fn is_grouped(words: [Meaning], value: Fraction, kind: Kind) -> Bool {
+  opaque
+
+  any at in 1..words.size {
+    words[at] is :group(size) and any count: Reading {
+      any groups: Fraction {
+        is_count(words[..at], count.value, count.kind)
+          and groups.equals_product(count.value, size)
+          and follows_groups(words[at + 1..], groups, count.kind, size, value, kind)
+      }
+    }
+  }
+}
+
+pub spec fn is_unsigned(words: [Meaning], value: Fraction, kind: Kind) -> Bool {
+  is_quantity(words, value, kind) or is_grouped(words, value, kind)
 }
