@@ -1,6 +1,11 @@
 // Reads strings of digits, such as phone numbers and codes.
 
+part proofs/digit_strings
+
 import ./decimals { digit_at }
+import ./digit_grammar {
+  are_plain_digits, chunk_digits, is_digit_string, is_digits_number, plain_digits,
+}
 import ./fraction { Fraction }
 import ./meaning { Digits }
 import ./reading { Reading, is_within }
@@ -11,15 +16,39 @@ import ./whole { Whole, begins_hyphenated_ratio, is_scale, read_whole }
 // The digits of one word or one whole number, and the position of the token after it.
 data Chunk { digits: Text, end: Size }
 
+spec fn Chunk.is_read_from(self, tokens: Tokens, start: Int) -> Bool {
+  0 <= start < @end <= tokens.size()
+    and chunk_digits(tokens.words()[start..@end]) == @digits.bytes
+    and every byte in @digits.bytes { '0' <= byte <= '9' }
+}
+
 // Writes the digits of each word or number one after another, so nothing is ever added up.
 pub fn read_digits(tokens: Tokens, start: Size) -> Reading? {
   claim is_within(result, tokens, start)
+  claim if result is some(found) {
+    is_digits_number(found.words(tokens, start), found.value, found.kind)
+  }
+
+  // A text that has nothing but digits is one string.
+  claim if start == 0 and tokens.size() > 0 and are_plain_digits(tokens.words()) {
+    result is some(found) and found.end == tokens.size()
+  }
 
   if is_scale(tokens, start) { return none }  // There's no digit in "a few hundred".
   var digits = "", end = start
   while read_chunk(tokens, end) is some(chunk) {
+    invariant start <= end and (end == start or end <= tokens.size())
+    invariant if end == start {
+      digits.size == 0
+    } else {
+      is_digit_string(tokens.words()[start..end], digits)
+    }
+
+    invariant every byte in digits.bytes { '0' <= byte <= '9' }
+    invariant if are_plain_digits(tokens.words()) { digits.size >= end - start or digits.size > 0 }
     decreases tokens.size() - end
 
+    proof one_more_chunk(tokens.words(), start, end, chunk.end, digits, chunk.digits)
     digits.add(chunk.digits)
     end = chunk.end
   }
@@ -30,26 +59,37 @@ pub fn read_digits(tokens: Tokens, start: Size) -> Reading? {
 }
 
 pub fn digit_string(digits: Digits, end: Size) -> Reading {
+  claim result.kind == :digits(digits) and result.end == end
+  claim result.value.equals_int(value_of_digits(digits, 10))
+
   value = from_digits(digits) else panic("Digits has only digits")
   Reading { value: Fraction.from_integer(value.to_integer()), kind: :digits(digits), end }
 }
 
 fn read_chunk(tokens: Tokens, at: Size) -> Chunk? {
-  claim if result is some(chunk) { at < chunk.end <= tokens.size() }
+  claim if result is some(chunk) { chunk.is_read_from(tokens, at) }
+  claim if at < tokens.size() and are_plain_digits(tokens.words()) {
+    result is some(chunk) and chunk.digits.size > 0
+  }
 
   if read_fixed_digits(tokens, at) is some(chunk) { return chunk }
   var whole = try read_cardinal(tokens, at)
 
   // "Eight hundred five" is 805, but in "eight hundred five five five" the 800 is complete.
   if ends_in_loose_digit(whole) and begins_chunk(tokens, whole.end) {
+    spec longer = whole
     whole.end_before_piece(whole.sum.pieces.size - 1)
+    proof whole.cut_is_read(longer, tokens)
   }
 
+  proof whole_is_chunk(whole, tokens)
   Chunk { digits: whole.sum.value().decimal(), end: whole.end }
 }
 
 // Reads the words whose digits don't depend on what follows them.
 fn read_fixed_digits(tokens: Tokens, at: Size) -> Chunk? {
+  claim if result is some(chunk) { chunk.is_read_from(tokens, at) }
+
   if begins_hyphenated_ratio(tokens, at) { return none }
   match tokens.at(at) {
     :oh | :cardinal(:small(0)) => Chunk { digits: "0", end: at + 1 }

@@ -84,6 +84,7 @@ pub fn read_whole(tokens: Tokens, start: Size, ending: Form = :cardinal) -> Whol
     found.ends_in(tokens, :cardinal) or found.ends_in(tokens, ending)
   }
 
+  claim if tokens.at(start) is :cardinal(_) { result is not none }
   claim if result is not none and tokens.at(start) is :article { is_scale(tokens, start + 1) }
 
   // "Five six", "twenty twelve" and "twenty zero" are never part of one whole number.
@@ -148,6 +149,7 @@ fn amount_at(tokens: Tokens, at: Size, ending: Form) -> Amount? {
 fn read_first_piece(tokens: Tokens, start: Size, ending: Form) -> Whole? {
   claim if result is some(found) { found.start() == start and found.is_read_from(tokens) }
   claim if result is not none and tokens.at(start) is :article { is_scale(tokens, start + 1) }
+  claim if tokens.at(start) is :cardinal(_) { result is some(found) and found.end == start + 1 }
 
   // "A hundred" and "hundred" are both one hundred.
   has_article = tokens.at(start) is :article and is_scale(tokens, start + 1)
@@ -207,6 +209,12 @@ fn Whole.take_piece(edit self, take piece: Piece, end: Size) -> Bool {
 
 // Hyphens tell "twenty one-hundredths" from "twenty-one hundredths".
 pub fn begins_hyphenated_ratio(tokens: Tokens, start: Size) -> Bool {
+  claim if result {
+    any at in 0..tokens.size() {
+      tokens.words()[at] is :ordinals(_) | :portion(_) | :portions(_)
+    }
+  }
+
   if tokens.is_hyphenated(start) { return false }
   var at = start
   while tokens.at(at) is :cardinal(_) and tokens.is_hyphenated(at + 1) {
