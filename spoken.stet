@@ -7,8 +7,10 @@ must only panic explicitly
 
 import big
 import unicode
+import ./src/digit_grammar { is_digits_number }
 import ./src/digit_strings { read_digits }
 import ./src/fraction
+import ./src/grammar { is_ordinary, is_year_or_ordinary }
 import ./src/meaning
 import ./src/ordinary { read_ordinary }
 import ./src/reading
@@ -40,6 +42,28 @@ pub type Mode =
 
 // A number in a text. Its words are `text[span.start..span.end]`.
 pub data Number { value: Fraction, kind: Kind, span: Span }
+
+// Whether the words can form one number in this mode, with this value and kind.
+spec fn is_number(words: [meaning.Meaning], mode: Mode, value: Fraction, kind: Kind) -> Bool {
+  opaque
+
+  match mode {
+    :ordinary => is_ordinary(words, value, kind)
+    :year => is_year_or_ordinary(words, value, kind)
+    :digits => is_digits_number(words, value, kind)
+  }
+}
+
+// Whether the number's span is that of some tokens which can form just this number.
+spec fn Number.is_said_in(self, words: Tokens, mode: Mode) -> Bool {
+  opaque
+
+  any end in 1..=words.size() {
+    any start in 0..end {
+      @span == words.span(start, end) and is_number(words.words()[start..end], mode, @value, @kind)
+    }
+  }
+}
 
 pub type ParseError =
   | no_number
@@ -86,9 +110,15 @@ pub fn scan(
   claim every number in result { number.span.is_in(text) }
   claim every at in 1..result.size { result[at - 1].span.end <= result[at].span.start }
 
+  // Words that can't form one number are never added together, and every value is that of its
+  // words.
+  claim every number in result { number.is_said_in(Tokens(text, vocabulary), mode) }
+
   words = Tokens(text, vocabulary)
   var numbers = List<Number>(), at: Size = 0
   while at < words.size() {
+    invariant every number in numbers { number.is_said_in(words, mode) }
+
     if read_number(words, at, mode) is some(found) {
       numbers.push(Number { value: found.value, kind: found.kind, span: words.span(at, found.end) })
       at = found.end
@@ -101,6 +131,11 @@ pub fn scan(
 }
 
 fn read_number(words: Tokens, at: Size, mode: Mode) -> reading.Reading? {
+  claim reading.is_within(result, words, at)
+  claim if result is some(found) {
+    is_number(found.words(words, at), mode, found.value, found.kind)
+  }
+
   match mode {
     :ordinary => read_ordinary(words, at)
     :year => read_year(words, at)

@@ -5,6 +5,7 @@
 // it's the tests that say which one the readers choose.
 
 import big { power }
+import ./digit_grammar { is_digits_number }
 import ./fraction { Fraction }
 import ./meaning { Meaning }
 import ./reading { Kind, Reading }
@@ -226,4 +227,53 @@ pub spec fn is_grouped(words: [Meaning], value: Fraction, kind: Kind) -> Bool {
 
 pub spec fn is_unsigned(words: [Meaning], value: Fraction, kind: Kind) -> Bool {
   is_quantity(words, value, kind) or is_grouped(words, value, kind)
+}
+
+// ## Ordinary numbers
+
+pub spec fn is_ordinary(words: [Meaning], value: Fraction, kind: Kind) -> Bool {
+  opaque
+
+  match words {
+    [:minus, ..] => kind != :ordinal and any magnitude: Fraction {
+      is_unsigned(words[1..], magnitude, kind) and value.is_opposite_of(magnitude)
+    }
+    // "007"
+    [:cardinal(:numeral(digits))] if digits.size > 1 and digits[0] == '0' =>
+      is_digits_number(words, value, kind)
+    else => is_unsigned(words, value, kind)
+  }
+}
+
+// ## Years
+
+// "Eighty-four", "oh five", or "oh oh"
+pub spec fn last_two_digits(words: [Meaning]) -> Int? {
+  if words is [first, _, ..] and spoken_digit(first) == 0 {
+    units = if words[1..] == [:oh] { 0 } else { try small_value(words[1..]) }
+    return if units <= 9 { units } else { none }
+  }
+
+  if small_value(words) is some(value) and 10 <= value <= 99 { value } else { none }
+}
+
+pub spec fn is_paired_year(words: [Meaning], value: Fraction) -> Bool {
+  opaque
+
+  any at in 1..words.size {
+    small_value(words[..at]) is some(century)
+      and 1 <= century <= 99
+      and last_two_digits(words[at..]) is some(rest)
+      and value.equals_int(100 * century + rest)
+  }
+}
+
+pub spec fn is_year_or_ordinary(words: [Meaning], value: Fraction, kind: Kind) -> Bool {
+  has_four_digits = value.denominator.value() == 1 and 1000 <= value.numerator.value() <= 9999
+  match kind {
+    :year =>
+      is_paired_year(words, value) or has_four_digits and is_ordinary(words, value, :cardinal)
+    :cardinal => is_ordinary(words, value, kind) and not has_four_digits
+    else => is_ordinary(words, value, kind)
+  }
 }

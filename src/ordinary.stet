@@ -1,26 +1,42 @@
 // Reads numbers as they're said in ordinary speech.
 
-import ./digit_strings { digit_string }
+part proofs/ordinary
+
+import ./digit_strings { digit_string, one_more_chunk }
+import ./grammar { is_ordinary }
 import ./groups { read_grouped }
 import ./reading { Reading, is_within }
 import ./tokens { Tokens }
 
 pub fn read_ordinary(tokens: Tokens, start: Size) -> Reading? {
   claim is_within(result, tokens, start)
+  claim if result is some(found) {
+    is_ordinary(found.words(tokens, start), found.value, found.kind)
+  }
 
   if is_plain_noun(tokens, start) { return none }
   if tokens.at(start) is not :minus { return read_unsigned(tokens, start) }
   reading = try read_grouped(tokens, start + 1)
-  if reading.kind == :ordinal { none } else { Reading { ..reading, value: reading.value.neg() } }
+  if reading.kind == :ordinal { return none }
+  value = reading.value.neg()
+  proof signed_is_ordinary(reading, value, tokens, start)
+  Reading { ..reading, value }
 }
 
 // A numeral such as 007 is a string of digits in any mode, so that its zeros aren't lost.
 fn read_unsigned(tokens: Tokens, start: Size) -> Reading? {
+  proved require tokens.at(start) is not :minus
+  claim is_within(result, tokens, start)
+  claim if result is some(found) {
+    is_ordinary(found.words(tokens, start), found.value, found.kind)
+  }
+
   reading = try read_grouped(tokens, start)
   if reading.end == start + 1
       and tokens.at(start) is :cardinal(:numeral(digits))
       and digits.size > 1
       and digits.starts_with("0") {
+    proof one_more_chunk(tokens.words(), start, start, start + 1, [], digits)
     return digit_string(digits, reading.end)
   }
 

@@ -1,7 +1,10 @@
 // Reads years that are said in two halves, as in "nineteen eighty-four".
 
-import ./decimals { digit_at }
+part proofs/years
+
+import ./decimals { digit_at, small_words }
 import ./fraction { Fraction }
+import ./grammar { is_year_or_ordinary, last_two_digits, small_value }
 import ./meaning { Small }
 import ./ordinary { read_ordinary }
 import ./reading { Reading, is_within }
@@ -14,9 +17,13 @@ data Pair { century: Half, rest: Half }
 // Reads a paired year if there is one, and otherwise an ordinary number.
 pub fn read_year(tokens: Tokens, start: Size) -> Reading? {
   claim is_within(result, tokens, start)
+  claim if result is some(found) {
+    is_year_or_ordinary(found.words(tokens, start), found.value, found.kind)
+  }
 
   if read_pair(tokens, start) is some(pair) and not is_day_then_year(tokens, pair) {
     value = Fraction.from_int(100 * pair.century.value + pair.rest.value)
+    proof year_from_halves(pair, value, tokens, start)
     return Reading { value, kind: :year, end: pair.rest.end }
   }
 
@@ -42,6 +49,11 @@ fn read_pair(tokens: Tokens, start: Size) -> Pair? {
 
 // The second half always has two digits, so "five six" isn't a year.
 fn read_rest(tokens: Tokens, start: Size) -> Half? {
+  claim if result is some(half) {
+    start < half.end <= tokens.size()
+      and last_two_digits(tokens.words()[start..half.end]) == half.value
+  }
+
   if digit_at(tokens, start) == 0 {
     half = if tokens.at(start + 1) is :oh {
       Half { value: 0, end: start + 2 }
@@ -49,6 +61,7 @@ fn read_rest(tokens: Tokens, start: Size) -> Half? {
       try read_half(tokens, start + 1)
     }
 
+    prove tokens.words()[start..half.end][1..] == tokens.words()[start + 1..half.end]
     return if half.value < 10 { half } else { none }
   }
 
@@ -56,6 +69,7 @@ fn read_rest(tokens: Tokens, start: Size) -> Half? {
   if tokens.at(start) is :cardinal(:small(tens))
       and room_after(tens) == 10
       and begins_two_thousand(tokens, start + 1) {
+    proof small_words(tokens.words()[start..start + 1])
     return Half { value: tens, end: start + 1 }
   }
 
@@ -70,11 +84,16 @@ fn begins_two_thousand(tokens: Tokens, at: Size) -> Bool {
 
 // Reads a number below 100 that isn't just the start of another, such as "eighty-four million".
 fn read_half(tokens: Tokens, start: Size) -> Half? {
+  claim if result is some(half) {
+    start < half.end <= tokens.size() and small_value(tokens.words()[start..half.end]) == half.value
+  }
+
   if tokens.at(start) is not :cardinal(:small(_)) { return none }
   reading = try read_ordinary(tokens, start)
   for at in start..reading.end {
     if tokens.at(at) is not :cardinal(:small(_)) { return none }
   }
 
+  proof small_words_are_cardinal(reading.words(tokens, start), reading.value, reading.kind)
   Half { value: try Small.of(try reading.value.to_int()), end: reading.end }
 }

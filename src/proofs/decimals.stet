@@ -16,7 +16,7 @@ proof fn two_digits(number: Int) {
   first_powers(2)
 }
 
-proof fn small_words(words: [Meaning]) {
+pub proof fn small_words(words: [Meaning]) {
   claim if words is [:cardinal(:small(value))] { small_value(words) == value }
   claim if words is [:cardinal(:small(tens)), :cardinal(:small(units))]
       and 0 < units < room_after(tens) {
