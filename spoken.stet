@@ -17,6 +17,7 @@ import ./src/reading
 import ./src/spelling { in_words }
 import ./src/tokens { Tokens, space_end }
 import ./src/vocabulary as lexicon
+import ./src/words { is_all_space }
 import ./src/years { read_year }
 
 pub type Fraction = fraction.Fraction
@@ -83,6 +84,18 @@ pub ParseError is Shown {
 // Reads a text that is exactly one number, apart from any whitespace around it.
 pub fn parse(text: Str, mode: Mode = :ordinary, vocabulary: Vocabulary = lexicon.standard) -> Number
     fails ParseError {
+  spec found = scan(text, mode, vocabulary)
+  claim succeeds == (found is [only] and is_alone(only.span, text))
+  claim if succeeds {
+    found == [result] and result.is_said_in(Tokens(text, vocabulary), mode)
+  }
+
+  claim match found {
+    [] => fails :no_number
+    [_] => succeeds or fails :extra_text(_)
+    [_, second, ..] => fails :second_number(span) and span == second.span
+  }
+
   numbers = scan(text, mode, vocabulary)
   number = numbers.first() else fail :no_number
   if numbers.get(1) is some(second) { fail :second_number(second.span) }
@@ -91,8 +104,13 @@ pub fn parse(text: Str, mode: Mode = :ordinary, vocabulary: Vocabulary = lexicon
   number
 }
 
+spec fn is_alone(span: Span, text: Str) -> Bool {
+  is_all_space(text, 0, span.start) and is_all_space(text, span.end, text.size)
+}
+
 fn refuse_extra_text(text: Str, from: Size, end: Size) fails ParseError {
   require text.is_boundary(from) and text.is_boundary(end)
+  claim if is_all_space(text, from, end) { succeeds } else { fails :extra_text(_) }
 
   start = space_end(text, from)
   if start < end {

@@ -3,7 +3,7 @@
 import ./meaning { Meaning }
 import ./numerals { is_list, numeral_meaning, split_figures }
 import ./vocabulary { Vocabulary }
-import ./words { char_at, is_minus_sign, word_end }
+import ./words { char_at, is_all_space, is_minus_sign, word_end }
 
 // The bytes of a text from `start` up to, but not including, `end`.
 pub data Span { start: Size, end: Size }
@@ -141,6 +141,8 @@ fn word_after_hyphen(text: Str, at: Size) -> Span? {
 
 pub fn space_end(text: Str, start: Size) -> Size {
   claim start <= result and (result == start or Span { start, end: result }.is_in(text))
+  claim is_all_space(text, start, result)
+  claim if char_at(text, result) is some(c) { not c.is_space() }
 
   var end = start
   while char_at(text, end) is some(c) and c.is_space() { end += c.utf8_size() }

@@ -11,8 +11,22 @@ pub fn char_at(text: Str, at: Int) -> Char? {
       and text.is_boundary(at + c.utf8_size())
   }
 
+  claim (result is not none) == (at < text.size and text.is_boundary(at))
+  claim if result is some(c) {
+    utf8_whole(text, at)
+      and Int(c) == utf8_point(text, at)
+      and c.utf8_size() == utf8_width(text[at])
+  }
+
   var rest = try text.slice(at, text.size)
   rest.next_char()
+}
+
+// Whether every character that begins in these bytes is whitespace.
+pub spec fn is_all_space(text: Str, start: Int, end: Int) -> Bool {
+  every at in max(start, 0)..min(end, text.size) {
+    if text.is_boundary(at) { char_at(text, at) is some(c) and c.is_space() }
+  }
 }
 
 fn is_word_char(c: Char) -> Bool {
