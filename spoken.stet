@@ -7,7 +7,7 @@ must only panic explicitly
 
 import big
 import unicode
-import ./src/digit_grammar { is_digits_number }
+import ./src/digit_grammar { are_plain_digits, is_digits_number }
 import ./src/digit_strings { read_digits }
 import ./src/fraction
 import ./src/grammar { is_ordinary, is_year_or_ordinary }
@@ -15,6 +15,7 @@ import ./src/meaning
 import ./src/ordinary { read_ordinary }
 import ./src/reading
 import ./src/spelling { in_words }
+import ./src/standard { signed_value, standard_value }
 import ./src/tokens { Tokens, space_end }
 import ./src/vocabulary as lexicon
 import ./src/words { is_all_space }
@@ -63,6 +64,31 @@ spec fn Number.is_said_in(self, words: Tokens, mode: Mode) -> Bool {
     any start in 0..end {
       @span == words.span(start, end) and is_number(words.words()[start..end], mode, @value, @kind)
     }
+  }
+}
+
+// The value of words as `spell` spells them. Strings of digits have no sign.
+spec fn spelled_value(words: Tokens, mode: Mode) -> Int? {
+  if mode == :digits { standard_value(words.words()) } else { signed_value(words.words()) }
+}
+
+spec fn is_one_number(words: Tokens, mode: Mode) -> Bool {
+  words.size() > 0
+    and (spelled_value(words, mode) is not none
+      or mode == :digits and are_plain_digits(words.words()))
+}
+
+spec fn is_expected(words: Tokens, mode: Mode, value: Fraction, kind: Kind) -> Bool {
+  if spelled_value(words, mode) is some(whole) {
+    value.equals_int(whole) and (mode != :ordinary or kind == :cardinal)
+  }
+}
+
+spec fn is_read_whole(numbers: [Number], words: Tokens, mode: Mode) -> Bool {
+  if is_one_number(words, mode) {
+    numbers is [only]
+      and only.span == words.span(0, words.size())
+      and is_expected(words, mode, only.value, only.kind)
   }
 }
 
@@ -132,10 +158,23 @@ pub fn scan(
   // words.
   claim every number in result { number.is_said_in(Tokens(text, vocabulary), mode) }
 
-  words = Tokens(text, vocabulary)
+  // A number as `spell` spells it, or a text that's all digits, is found as one number.
+  claim is_read_whole(result, Tokens(text, vocabulary), mode)
+
+  numbers_in(Tokens(text, vocabulary), mode)
+}
+
+fn numbers_in(words: Tokens, mode: Mode) -> List<Number> {
+  claim terminates
+  claim every number in result { number.is_said_in(words, mode) }
+  claim every at in 1..result.size { result[at - 1].span.end <= result[at].span.start }
+  claim is_read_whole(result, words, mode)
+
   var numbers = List<Number>(), at: Size = 0
   while at < words.size() {
     invariant every number in numbers { number.is_said_in(words, mode) }
+    invariant if at == 0 { numbers.size == 0 } else { is_read_whole(numbers, words, mode) }
+    invariant if at > 0 and is_one_number(words, mode) { at == words.size() }
 
     if read_number(words, at, mode) is some(found) {
       numbers.push(Number { value: found.value, kind: found.kind, span: words.span(at, found.end) })
@@ -152,6 +191,12 @@ fn read_number(words: Tokens, at: Size, mode: Mode) -> reading.Reading? {
   claim reading.is_within(result, words, at)
   claim if result is some(found) {
     is_number(found.words(words, at), mode, found.value, found.kind)
+  }
+
+  claim if at == 0 and is_one_number(words, mode) {
+    result is some(found)
+      and found.end == words.size()
+      and is_expected(words, mode, found.value, found.kind)
   }
 
   match mode {

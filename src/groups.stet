@@ -7,7 +7,7 @@ import ./fraction { Fraction }
 import ./grammar { follows_groups, is_count, is_remainder, is_unsigned }
 import ./mixed { after_of_a, is_quantity_at, is_a_portion, with_scales }
 import ./quantity { read_quantity }
-import ./reading { Reading, is_within }
+import ./reading { Reading, is_within, reads_back }
 import ./tokens { Tokens }
 import ./whole { is_scale }
 
@@ -17,6 +17,8 @@ pub fn read_grouped(tokens: Tokens, start: Size) -> Reading? {
   claim if result is some(found) {
     is_unsigned(found.words(tokens, start), found.value, found.kind)
   }
+
+  claim reads_back(result, tokens, start)
 
   count = if tokens.at(start) is :article and tokens.at(start + 1) is :group(_) {
     Reading { value: Fraction.from_int(1), kind: :cardinal, end: start + 1 }

@@ -31,6 +31,7 @@ pub spec fn is_part_at(reading: Reading, tokens: Tokens, start: Int) -> Bool {
 pub fn read_mixed(tokens: Tokens, whole: Whole) -> Reading? {
   proved require whole.is_read_from(tokens) and whole.ends_in(tokens, :cardinal)
   claim is_within(result, tokens, whole.start()) and is_quantity_at(result, tokens, whole.start())
+  claim if whole.end == tokens.size() { result is none }
 
   start = match (tokens.at(whole.end - 1), tokens.at(whole.end)) {
     (_, :conjunction) => whole.end + 1
@@ -74,6 +75,7 @@ pub fn read_mixed_within(tokens: Tokens, take whole: Whole) -> Reading? {
   proved require whole.is_read_from(tokens)
   claim is_within(result, tokens, (old whole).start())
   claim is_quantity_at(result, tokens, (old whole).start())
+  claim if (old whole).has_no_pause() { result is none }
 
   cut = 1 + try whole.sum.pieces[1..].find_last_where(piece => piece.joint == :conjunction)
   spec longer = whole

@@ -5,8 +5,10 @@ part proofs/ordinary
 import ./digit_strings { digit_string, one_more_chunk }
 import ./grammar { is_ordinary }
 import ./groups { read_grouped }
-import ./reading { Reading, is_within }
+import ./reading { Reading, is_all_read, is_within, reads_back }
+import ./standard { signed_value }
 import ./tokens { Tokens }
+import ./whole { is_standard_from, only_cardinals_from }
 
 pub fn read_ordinary(tokens: Tokens, start: Size) -> Reading? {
   claim is_within(result, tokens, start)
@@ -14,6 +16,11 @@ pub fn read_ordinary(tokens: Tokens, start: Size) -> Reading? {
     is_ordinary(found.words(tokens, start), found.value, found.kind)
   }
 
+  claim if start == 0 and signed_value(tokens.words()) is some(value) {
+    is_all_read(result, tokens, value) and result?.kind == :cardinal
+  }
+
+  proof if is_standard_from(tokens, start) { only_cardinals_from(tokens, start) }
   if is_plain_noun(tokens, start) { return none }
   if tokens.at(start) is not :minus { return read_unsigned(tokens, start) }
   reading = try read_grouped(tokens, start + 1)
@@ -30,6 +37,8 @@ fn read_unsigned(tokens: Tokens, start: Size) -> Reading? {
   claim if result is some(found) {
     is_ordinary(found.words(tokens, start), found.value, found.kind)
   }
+
+  claim reads_back(result, tokens, start)
 
   reading = try read_grouped(tokens, start)
   if reading.end == start + 1

@@ -5,13 +5,16 @@ import ./decimals { read_decimals }
 import ./fraction { Fraction }
 import ./mixed { is_quantity_at, after_of_a, read_mixed, read_mixed_within, with_scales, with_tail }
 import ./ratios { is_proper, read_ratio_of, read_unit_ratio }
-import ./reading { Reading, is_within }
+import ./reading { Reading, is_all_read, is_within, reads_back }
+import ./sum { total_of }
 import ./tokens { Tokens }
-import ./whole { Whole, read_whole }
+import ./whole { Whole, is_standard_from, only_cardinals_from, read_whole }
 
 pub fn read_quantity(tokens: Tokens, start: Size) -> Reading? {
   claim is_within(result, tokens, start) and is_quantity_at(result, tokens, start)
+  claim reads_back(result, tokens, start)
 
+  proof if is_standard_from(tokens, start) { only_cardinals_from(tokens, start) }
   match tokens.at(start) {
     :portion(size) => read_lone_portion(size, tokens, start)
     :ratio_numeral(value) => with_scales(tokens, Reading { value, kind: :fraction, end: start + 1 })
@@ -26,7 +29,9 @@ pub fn read_quantity(tokens: Tokens, start: Size) -> Reading? {
 // Reads a number that begins with a whole number or with "a".
 fn read_counted(tokens: Tokens, start: Size) -> Reading? {
   claim is_within(result, tokens, start) and is_quantity_at(result, tokens, start)
+  claim reads_back(result, tokens, start)
 
+  proof if is_standard_from(tokens, start) { only_cardinals_from(tokens, start) }
   whole = read_whole(tokens, start, :ordinal)
   if read_unit_ratio(tokens, start) is some(ratio) and is_meant(ratio, whole, tokens, start) {
     return with_scales(tokens, ratio)
@@ -67,6 +72,11 @@ fn read_from_whole(tokens: Tokens, whole: Whole) -> Reading {
   proved require whole.ends_in(tokens, :cardinal) or whole.ends_in(tokens, :ordinal)
   claim whole.start() < result.end <= tokens.size()
     and is_quantity_at(result, tokens, whole.start())
+  claim if whole.end == tokens.size()
+      and whole.has_no_pause()
+      and whole.ends_in(tokens, :cardinal) {
+    is_all_read(result, tokens, total_of(whole.sum.pieces)) and result.kind == :cardinal
+  }
 
   proof whole.adds_up(tokens)
   if whole.ends_in(tokens, :ordinal) { return whole.reading(:ordinal) }

@@ -45,6 +45,7 @@ pub fn read_ratio(tokens: Tokens, start: Size) -> Reading? {
 // Reads "a" or "one" before a singular denominator. Those words may be an ordinal too.
 pub fn read_unit_ratio(tokens: Tokens, start: Size) -> Reading? {
   claim is_within(result, tokens, start) and is_ratio_at(result, tokens, start)
+  claim if result is some(found) { tokens.at(found.end - 1) is not :cardinal(_) }
   claim if result is some(found) and tokens.at(start + 1) is :portion(size) {
     found.end == start + 2 and found.value.equals_ratio(1, size)
   }

@@ -60,6 +60,7 @@ pub spec fn is_multiplied(before: [Piece], after: [Piece], scale: Int) -> Bool {
     and after[..first] == before[..first]
     and before[first].room.value() <= scale
     and after[first].start == before[first].start
+    and after[first].joint == before[first].joint
     and after[first].value.value() == total_of(before[first..]) * scale
     and after[first].room.value() == scale
     and (first == 0 or after[first].value.value() < before[first - 1].room.value())

@@ -1,6 +1,6 @@
 // Reads whole numbers.
 
-part proofs/whole
+part proofs/whole, proofs/standard_whole
 
 import big { Nat, power }
 import ./fraction { Fraction }
@@ -8,6 +8,7 @@ import ./meaning { Amount, Digits, Exponent, Meaning, Small }
 import ./neighbors { find_cut }
 import ./pieces { are_pieces }
 import ./reading { Kind, Reading }
+import ./standard { is_standard }
 import ./sum {
   Joint, Piece, Sum, from_digits, is_at_least, is_multiplied, is_plain_count, power_of_ten,
   total_of,
@@ -58,6 +59,16 @@ pub spec fn Whole.is_cut_from(self, other: Whole) -> Bool {
       == if count < other.sum.pieces.size { other.sum.pieces[count].start } else { other.end }
 }
 
+// Whether the rest of the text is a number as the package spells it, with no sign.
+pub spec fn is_standard_from(tokens: Tokens, start: Int) -> Bool {
+  0 <= start < tokens.size() and is_standard(tokens.words()[start..])
+}
+
+// Whether the number has no "and" and no comma.
+pub spec fn Whole.has_no_pause(self) -> Bool {
+  every piece in @sum.pieces { piece.joint is :space | :hyphen }
+}
+
 spec fn small_value(meaning: Meaning) -> Int? {
   match meaning {
     :cardinal(:small(value)) | :ordinal(:small(value)) | :ordinals(:small(value)) => value
@@ -90,11 +101,18 @@ pub fn read_whole(tokens: Tokens, start: Size, ending: Form = :cardinal) -> Whol
   // "Five six", "twenty twelve" and "twenty zero" are never part of one whole number.
   claim if result is some(found) { has_no_run_on(tokens, start, found.end) }
 
+  // A number that the package spelled is read to its end.
+  claim if is_standard_from(tokens, start) {
+    result is some(found) and found.end == tokens.size() and found.has_no_pause()
+  }
+
+  proof if is_standard_from(tokens, start) { only_cardinals_from(tokens, start) }
   var whole = try read_first_piece(tokens, start, ending)
   while whole.ends_in(tokens, :cardinal) {
     invariant whole.start() == start and whole.is_read_from(tokens)
     invariant whole.ends_in(tokens, :cardinal) or whole.ends_in(tokens, ending)
     invariant has_no_run_on(tokens, start, whole.end)
+    invariant if is_standard_from(tokens, start) { whole.is_standard_so_far(tokens) }
     decreases tokens.size() - whole.end
 
     if not whole.take_next_word(tokens, ending) { break }
@@ -150,6 +168,9 @@ fn read_first_piece(tokens: Tokens, start: Size, ending: Form) -> Whole? {
   claim if result is some(found) { found.start() == start and found.is_read_from(tokens) }
   claim if result is not none and tokens.at(start) is :article { is_scale(tokens, start + 1) }
   claim if tokens.at(start) is :cardinal(_) { result is some(found) and found.end == start + 1 }
+  claim if is_standard_from(tokens, start) {
+    result is some(found) and found.is_standard_so_far(tokens)
+  }
 
   // "A hundred" and "hundred" are both one hundred.
   has_article = tokens.at(start) is :article and is_scale(tokens, start + 1)
@@ -175,8 +196,18 @@ fn Whole.take_next_word(edit self, tokens: Tokens, ending: Form) -> Bool {
   claim @ends_in(tokens, :cardinal) or @ends_in(tokens, ending)
   claim has_no_run_on(tokens, @start(), @end)
   claim if result { @end > old @end }
+  claim if is_standard_from(tokens, @start()) and (old self).is_standard_so_far(tokens) {
+    @is_standard_so_far(tokens) and (result or @end == tokens.size())
+  }
 
   spec before = self
+  spec is_spelled =
+    is_standard_from(tokens, @start()) and @is_standard_so_far(tokens) and @end < tokens.size()
+  proof if is_spelled {
+    only_cardinals_from(tokens, @start())
+    @next_word_fits(tokens)
+  }
+
   proof before.has_room_of_last_word(tokens)
   (joint, at) = @next_joint(tokens) else return false
   if ending != :plural and begins_hyphenated_ratio(tokens, at) { return false }
@@ -198,6 +229,7 @@ fn Whole.take_next_word(edit self, tokens: Tokens, ending: Form) -> Bool {
     @piece_is_read(before, tokens)
   }
 
+  proof if is_spelled { @stays_standard(before, tokens) }
   is_taken
 }
 
@@ -210,7 +242,7 @@ fn Whole.take_piece(edit self, take piece: Piece, end: Size) -> Bool {
 // Hyphens tell "twenty one-hundredths" from "twenty-one hundredths".
 pub fn begins_hyphenated_ratio(tokens: Tokens, start: Size) -> Bool {
   claim if result {
-    any at in 0..tokens.size() {
+    any at in start..tokens.size() {
       tokens.words()[at] is :ordinals(_) | :portion(_) | :portions(_)
     }
   }

@@ -7,7 +7,8 @@ import ./fraction { Fraction }
 import ./grammar { is_year_or_ordinary, last_two_digits, small_value }
 import ./meaning { Small }
 import ./ordinary { read_ordinary }
-import ./reading { Reading, is_within }
+import ./reading { Reading, is_all_read, is_within }
+import ./standard { signed_value }
 import ./tokens { Tokens }
 import ./whole { room_after }
 
@@ -19,6 +20,10 @@ pub fn read_year(tokens: Tokens, start: Size) -> Reading? {
   claim is_within(result, tokens, start)
   claim if result is some(found) {
     is_year_or_ordinary(found.words(tokens, start), found.value, found.kind)
+  }
+
+  claim if start == 0 and signed_value(tokens.words()) is some(value) {
+    is_all_read(result, tokens, value) and result?.kind is some(:cardinal | :year)
   }
 
   if read_pair(tokens, start) is some(pair) and not is_day_then_year(tokens, pair) {
@@ -86,6 +91,10 @@ fn begins_two_thousand(tokens: Tokens, at: Size) -> Bool {
 fn read_half(tokens: Tokens, start: Size) -> Half? {
   claim if result is some(half) {
     start < half.end <= tokens.size() and small_value(tokens.words()[start..half.end]) == half.value
+  }
+
+  claim if result is some(half) and start == 0 and signed_value(tokens.words()) is not none {
+    half.end == tokens.size()
   }
 
   if tokens.at(start) is not :cardinal(:small(_)) { return none }

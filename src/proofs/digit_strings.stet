@@ -3,7 +3,6 @@
 part of digit_strings
 
 import ../meaning { Meaning }
-import ../pieces { one_word }
 import ../sum { total_of }
 
 pub proof fn one_more_chunk(

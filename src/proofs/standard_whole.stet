@@ -1,0 +1,172 @@
+// Lemmas that a whole number takes every word of a standard spelling.
+
+part of whole
+
+import ../standard { is_standard_word }
+
+// What's true of the pieces all the way through a standard spelling.
+spec fn Whole.is_standard_so_far(self, tokens: Tokens) -> Bool {
+  opaque
+
+  0 < @end <= tokens.size()
+    and @has_no_pause()
+    and (@end == tokens.size() or every piece in @sum.pieces { piece.value.value() > 0 })
+    and (every piece in @sum.pieces {
+      piece.room.value() >= 1000 or piece.value.value() + piece.room.value() <= 1000
+    })
+    and if tokens.words()[@end - 1] is :cardinal(:small(value)) {
+      @sum.last().value.value() == value and @sum.last().start == @end - 1
+    }
+}
+
+proof fn Whole.rooms_shrink(self, tokens: Tokens, earlier: Int, later: Int) {
+  require @is_read_from(tokens), 0 <= earlier <= later < @sum.pieces.size
+
+  spec end = lemmas.end_of(@sum.pieces, earlier, tokens.words()[..@end])
+  claim @start() < end <= @end
+  claim @sum.pieces[earlier].room.value() == power(10, places_of(tokens.words()[end - 1]))
+  claim @sum.pieces[earlier].room.value() >= @sum.pieces[later].room.value()
+
+  words = tokens.words()[..@end]
+  later_end = lemmas.end_of(@sum.pieces, later, words)
+  prove lemmas.is_piece(@sum.pieces[earlier], words, end)
+    and lemmas.is_piece(@sum.pieces[later], words, later_end)
+  lemmas.pieces_add_up(@sum.pieces, words, earlier)
+  prove places_of(words[later_end - 1]) <= places_of(words[end - 1])
+  if places_of(words[later_end - 1]) < places_of(words[end - 1]) {
+    lemmas.powers_grow(places_of(words[later_end - 1]), places_of(words[end - 1]))
+  }
+}
+
+// The first piece that the next word multiplies, if that's a scale.
+spec fn Whole.count_start(self, exponent: Int) -> Int {
+  last = @sum.pieces.size - 1
+  if exponent == 2 {
+    last
+  } else {
+    @sum.pieces.find_where(piece => piece.room.value() < 1000) else last
+  }
+}
+
+proof fn Whole.hundred_fits(self, tokens: Tokens) {
+  require @is_read_from(tokens), is_standard_from(tokens, @start()), @is_standard_so_far(tokens)
+  require @end < tokens.size(), tokens.words()[@end] is :cardinal(:scale(2))
+
+  spec last = @sum.pieces.size - 1
+  claim is_plain_count(@sum.pieces, last, 100) and 0 < total_of(@sum.pieces[last..]) <= 9
+  claim every at in 0..last { @sum.pieces[at].room.value() >= 1000 }
+
+  own = tokens.words()[@start()..]
+  prove is_standard_word(own, @end - @start())
+  unfold @is_standard_so_far(tokens)
+  @has_room_of_last_word(tokens)
+  prove total_of(@sum.pieces[last..]) == @sum.last().value.value()
+  prove every at in 0..last { @sum.pieces[at].room.value() >= 1000 } by {
+    @rooms_shrink(tokens, at, last - 1)
+    @rooms_shrink(tokens, last - 1, last)
+    lemmas.first_powers(places_of(tokens.words()[@end - 2]))
+  }
+}
+
+proof fn Whole.large_scale_fits(self, tokens: Tokens, exponent: Int) {
+  require @is_read_from(tokens), is_standard_from(tokens, @start()), @is_standard_so_far(tokens)
+  require @end < tokens.size(), tokens.words()[@end] is :cardinal(:scale(_))
+  require exponent == places_of(tokens.words()[@end]) >= 3
+  claim is_plain_count(@sum.pieces, @count_start(exponent), power(10, exponent))
+
+  (own, first, scale) = (tokens.words()[@start()..], @count_start(exponent), power(10, exponent))
+  prove is_standard_word(own, @end - @start())
+  unfold @is_standard_so_far(tokens)
+  @has_room_of_last_word(tokens)
+  lemmas.first_powers(exponent)
+  prove @sum.pieces[first].room.value() < 1000
+  prove every at in first..@sum.pieces.size { 0 < @sum.pieces[at].room.value() < 1000 } by {
+    @rooms_shrink(tokens, first, at)
+    @rooms_shrink(tokens, at, at)
+  }
+
+  prove every at in 0..first { @sum.pieces[at].room.value() >= 1000 * scale } by {
+    @rooms_shrink(tokens, at, at)
+    end = lemmas.end_of(@sum.pieces, at, tokens.words()[..@end])
+    places = places_of(own[end - 1 - @start()])
+    lemmas.first_powers(places)
+    prove @sum.pieces[at].room.value() >= 1000
+    prove places >= exponent + 3
+    big.exponents_add(10, 3, exponent)
+    if places > exponent + 3 { lemmas.powers_grow(exponent + 3, places) }
+  }
+
+  lemmas.pieces_add_up(@sum.pieces, tokens.words()[..@end], first)
+  prove total_of(@sum.pieces[first..]) * scale < 1000 * scale
+}
+
+// The next word of a standard spelling is one that the number takes.
+proof fn Whole.next_word_fits(self, tokens: Tokens) {
+  require @is_read_from(tokens), is_standard_from(tokens, @start()), @is_standard_so_far(tokens)
+  require @end < tokens.size()
+  claim match tokens.words()[@end] {
+    :cardinal(:small(value)) =>
+      0 < value < @sum.last().room.value() and @sum.last().value.value() > 0
+    :cardinal(:scale(exponent)) =>
+      is_plain_count(@sum.pieces, @count_start(exponent), power(10, exponent))
+    else => false
+  }
+
+  prove is_standard_word(tokens.words()[@start()..], @end - @start())
+
+  unfold @is_standard_so_far(tokens)
+  @has_room_of_last_word(tokens)
+  lemmas.first_powers(2)
+  if tokens.words()[@end] is :cardinal(:scale(exponent)) {
+    if exponent == 2 { @hundred_fits(tokens) } else { @large_scale_fits(tokens, exponent) }
+  }
+}
+
+proof fn Whole.stays_standard(self, shorter: Whole, tokens: Tokens) {
+  require shorter.is_read_from(tokens), is_standard_from(tokens, shorter.start())
+  require shorter.is_standard_so_far(tokens), @end == shorter.end + 1 <= tokens.size()
+
+  spec word = tokens.words()[shorter.end]
+  spec piece = @sum.last()
+
+  require match word {
+    :cardinal(:small(value)) => @sum.pieces == shorter.sum.pieces + [piece]
+      and piece.value.value() == value > 0
+      and piece.room.value() <= 10
+      and piece.start == shorter.end
+      and not piece.is_set_off()
+    :cardinal(:scale(exponent)) =>
+      is_multiplied(shorter.sum.pieces, @sum.pieces, power(10, exponent))
+    else => false
+  }
+
+  claim @is_standard_so_far(tokens)
+
+  unfold shorter.is_standard_so_far(tokens)
+  if word is :cardinal(:scale(exponent)) {
+    first = @sum.pieces.size - 1
+    lemmas.first_powers(exponent)
+    lemmas.pieces_add_up(shorter.sum.pieces, tokens.words()[..shorter.end], first)
+    prove total_of(shorter.sum.pieces[first..]) > 0
+    if exponent == 2 {
+      shorter.hundred_fits(tokens)
+      prove first == shorter.sum.pieces.size - 1
+    }
+
+    prove piece.value.value() > 0
+      and (piece.room.value() >= 1000 or piece.value.value() + piece.room.value() <= 1000)
+    prove every at in 0..first { @sum.pieces[at] == shorter.sum.pieces[at] }
+  }
+
+  unfold @is_standard_so_far(tokens)
+}
+
+pub proof fn only_cardinals_from(tokens: Tokens, start: Int) {
+  require is_standard_from(tokens, start)
+  claim tokens.words()[start] is :cardinal(:small(_))
+  claim every at in start..tokens.size() {
+    tokens.words()[at] is :cardinal(:small(_) | :scale(_))
+  } by {
+    prove tokens.words()[at] == tokens.words()[start..][at - start]
+  }
+}

@@ -1,0 +1,44 @@
+// The way that the package spells a number. The speller is proved to keep to it, and the readers to
+// read all of it. Only claims use this.
+
+import big { power }
+import ./meaning { Meaning }
+import ./whole_grammar { places_of, whole_value }
+
+// Whether the words are groups below a thousand, each before a smaller scale than the one before.
+pub spec fn is_standard(words: [Meaning]) -> Bool {
+  opaque
+
+  claim if result { words.size > 0 and words[0] is :cardinal(:small(_)) }
+  claim if result {
+    every word in words { word is :cardinal(:small(_) | :scale(_)) }
+  }
+
+  words is [:cardinal(:small(first)), ..]
+    and (first > 0 or words.size == 1)
+    and every at in 1..words.size { is_standard_word(words, at) }
+}
+
+pub spec fn is_standard_word(words: [Meaning], at: Int) -> Bool {
+  require 0 < at < words.size
+
+  match words[at] {
+    :cardinal(:small(value)) => 0 < value < power(10, places_of(words[at - 1]))
+    :cardinal(:scale(2)) =>
+      words[at - 1] is :cardinal(:small(1..=9)) and (at == 1 or places_of(words[at - 2]) >= 3)
+    :cardinal(:scale(exponent)) => places_of(words[at - 1]) < 3 and every earlier in 0..at {
+      places_of(words[earlier]) < 3 or places_of(words[earlier]) >= exponent + 3
+    }
+    else => false
+  }
+}
+
+// The value of standard words that have no sign.
+pub spec fn standard_value(words: [Meaning]) -> Int? {
+  if is_standard(words) { whole_value(words) } else { none }
+}
+
+// The same, with or without "minus" before them.
+pub spec fn signed_value(words: [Meaning]) -> Int? {
+  if words is [:minus, ..] { -(try standard_value(words[1..])) } else { standard_value(words) }
+}
