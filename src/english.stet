@@ -1,5 +1,7 @@
 // The English number words.
 
+import ./meaning { Meaning }
+
 // Each word's position is its value.
 pub const below_twenty: List<Text> = [
   "zero", "one", "two", "three", "four", "five", "six", "seven", "eight", "nine", "ten", "eleven",
@@ -39,6 +41,27 @@ pub const fraction_signs: List<(Text, Int, u64)> = [
   ("⅑", 1, 9),
   ("⅒", 1, 10),
 ]
+
+// Returns none unless it's one of the words that numbers are spelled with.
+pub fn name_of(word: Meaning) -> Str? {
+  claim if result is some(name) {
+    name.size > 0 and every letter in name.bytes { 'a' <= letter <= 'z' }
+  }
+
+  match word {
+    :minus => "minus"
+    :cardinal(:small(value)) if value < 20 => below_twenty[value]
+    :cardinal(:small(value)) if value % 10 == 0 => tens[value / 10 - 2]
+    :cardinal(:scale(2)) => "hundred"
+    :cardinal(:scale(exponent)) if exponent % 3 == 0 => try scales.get(exponent / 3 - 1)
+    else => none
+  }
+}
+
+// What goes between two words of a spelled number. Only those like "twenty-one" have a hyphen.
+pub fn separator(first: Meaning, second: Meaning) -> u8 {
+  if first is :cardinal(:small(_)) and second is :cardinal(:small(_)) { '-' } else { ' ' }
+}
 
 pub fn ordinal_of(cardinal: Str) -> Text {
   match cardinal {

@@ -115,7 +115,7 @@ proof fn round_leaves_room(words: [Meaning], value: Int, high: Int) {
   leaves_room(count, low, high)
 }
 
-proof fn scale_multiplies(words: [Meaning], value: Int, scale: Meaning) {
+pub proof fn scale_multiplies(words: [Meaning], value: Int, scale: Meaning) {
   require whole_value(words) == value, amount_of(scale) is some(:scale(_))
   require every word in words { places_of(word) <= places_of(scale) }
   claim is_round(words + [scale], value * power(10, places_of(scale)))

@@ -1,46 +1,102 @@
 // Spells whole numbers, in the American style that has no "and".
 
-import big { Integer, Nat }
+part proofs/spelling
+
+import big { Integer, Nat, power }
 import ./english
+import ./meaning { Meaning, Small }
+import ./standard { are_named, is_spelling, signed_value, text_for }
 
 type Group = Int where 0 <= it <= 999
 
 // Returns none if the number is too large for English to have a name for its scale.
 pub fn in_words(number: Integer) -> Text? {
-  if number.is_zero() { return "zero" }
-  groups = try groups_of(number.magnitude)
-
-  var words = List<Text>()
-  if number.negative { words.push("minus") }
-  for place, group in reverse groups {
-    if group == 0 { continue }
-    add_group(edit words, group)
-    if place > 0 { words.push(english.scales[place - 1]) }
+  claim (result is none) == (number.magnitude.value() >= power(10, 66))
+  claim if result is some(text) {
+    any words: List<Meaning> {
+      is_spelling(text, words) and signed_value(words) == number.value()
+    }
   }
 
-  words.join(" ")
+  text_of(try words_for(number))
+}
+
+fn words_for(number: Integer) -> List<Meaning>? {
+  claim (result is none) == (number.magnitude.value() >= power(10, 66))
+  claim if result is some(words) { are_named(words) and signed_value(words) == number.value() }
+
+  if number.is_zero() {
+    proof one_small_word(0)
+    return [small(0)]
+  }
+
+  groups = try groups_of(number.magnitude)
+
+  var words = List<Meaning>()
+  if number.negative { words.push(:minus) }
+  spec sign = words
+  for place, group in reverse groups {
+    invariant words + groups_words(groups[..place]) == sign + groups_words(groups)
+
+    proof one_group_less(groups, place)
+    if group == 0 { continue }
+    add_group(edit words, group)
+    if place > 0 { words.push(:cardinal(:scale(3 * place))) }
+  }
+
+  proof groups_are_standard(groups)
+  prove words == sign + groups_words(groups) and words[sign.size..] == groups_words(groups)
+  words
 }
 
 // Returns the digits in groups of three, with the lowest first, and one for each scale at most.
 fn groups_of(number: Nat) -> List<Group>? {
+  claim (result is none) == (number.value() >= power(10, 66))
+  claim if result is some(groups) { groups.size <= 22 and groups_value(groups) == number.value() }
+
   var groups = List<Group>(), rest = number
-  for _ in 0..=english.scales.size {
+  for place in 0..english.scales.size + 1 {
+    invariant groups.size == place and (place == 0 or rest.value() > 0)
+    invariant number.value() == groups_value(groups) + rest.value() * power(10, 3 * place)
+
     division = rest.div_rem(Nat.from_u64(1000)) else panic("a thousand isn't zero")
-    groups.push(Int(division.remainder.to_u64() else panic("a remainder is below a thousand")))
+    group = Int(division.remainder.to_u64() else panic("a remainder is below a thousand"))
+    proof one_group_more(groups, rest.value())
+    groups.push(group)
     rest = division.quotient
+    proof groups_are_below(groups, 22)
     if rest.is_zero() { return groups }
   }
 
   none
 }
 
-fn add_group(edit words: List<Text>, group: Group) {
+fn add_group(edit words: List<Meaning>, group: Group) {
+  claim words == old words + group_words(group)
+
   (hundreds, tens, units) = (group / 100, group / 10 % 10, group % 10)
-  if hundreds > 0 { words.push("{english.below_twenty[hundreds]} hundred") }
+  if hundreds > 0 { words.extend([small(hundreds), :cardinal(:scale(2))]) }
   if tens >= 2 {
-    word = english.tens[tens - 2]
-    words.push(if units == 0 { word } else { "{word}-{english.below_twenty[units]}" })
+    words.push(small(10 * tens))
+    if units > 0 { words.push(small(units)) }
   } else if group % 100 > 0 {
-    words.push(english.below_twenty[group % 100])
+    words.push(small(group % 100))
   }
+}
+
+fn small(value: Small) -> Meaning { :cardinal(:small(value)) }
+
+fn text_of(words: [Meaning]) -> Text {
+  claim text_for(words) == result.bytes
+
+  var text = ""
+  for at, word in words {
+    invariant text.bytes == text_for(words[..at])
+
+    prove words[..at + 1][..at] == words[..at]
+    if at > 0 { text.push(english.separator(words[at - 1], word)) }
+    text.add(english.name_of(word) else panic("only words with names are spelled"))
+  }
+
+  text
 }

@@ -2,6 +2,7 @@
 // read all of it. Only claims use this.
 
 import big { power }
+import ./english { name_of, separator }
 import ./meaning { Meaning }
 import ./whole_grammar { places_of, whole_value }
 
@@ -41,4 +42,22 @@ pub spec fn standard_value(words: [Meaning]) -> Int? {
 // The same, with or without "minus" before them.
 pub spec fn signed_value(words: [Meaning]) -> Int? {
   if words is [:minus, ..] { -(try standard_value(words[1..])) } else { standard_value(words) }
+}
+
+pub spec fn are_named(words: [Meaning]) -> Bool {
+  words.size > 0 and every at in 0..words.size { name_of(words[at]) is not none }
+}
+
+pub spec fn text_for(words: [Meaning]) -> [u8] {
+  last = words.last() else return []
+  name = (name_of(last) else "").bytes
+  if words.size == 1 { return name }
+  text_for(words[..words.size - 1]) + [separator(words[words.size - 2], last)] + name
+}
+
+// Whether the text is these words' names, with a space or a hyphen between each two.
+pub spec fn is_spelling(text: [u8], words: [Meaning]) -> Bool {
+  opaque
+
+  are_named(words) and text == text_for(words)
 }
