@@ -65,6 +65,8 @@ fn without_commas(figures: Str) -> Digits? {
 // Whether the commas of a word such as "1,2,3" can only be those of a list. Those in "1,00,000" and
 // "1,234,5" may be meant to group digits, so splitting there could give wrong values.
 pub fn is_list(word: Str) -> Bool {
+  claim if result { word.bytes.has(',') }
+
   (_, some(rest)) = word.cut(',') else return false
   rest.split(',').all(item => {
     size = item.skip(0, digit_set)

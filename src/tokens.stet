@@ -1,9 +1,13 @@
 // Splits a text into the tokens that numbers are read from.
 
+part proofs/tokens
+
+import ./english { name_of }
 import ./meaning { Meaning }
 import ./numerals { is_list, numeral_meaning, split_figures }
+import ./standard { is_spelling }
 import ./vocabulary { Vocabulary }
-import ./words { char_at, is_all_space, is_minus_sign, word_end }
+import ./words { char_at, is_all_space, is_minus_sign, is_plain_word, word_end }
 
 // The bytes of a text from `start` up to, but not including, `end`.
 pub data Span { start: Size, end: Size }
@@ -27,13 +31,31 @@ pub spec fn Tokens.end_by(self, text: Str, byte: Int) -> Bool {
   every token in @list { token.span.is_in(text) and token.span.end <= byte }
 }
 
+// Whether the tokens are just these words, and run from the text's first byte to its last.
+pub spec fn Tokens.are_all_of(self, text: Str, words: [Meaning]) -> Bool {
+  @words() == words and @size() > 0 and @span(0, @size()) == Span { start: 0, end: text.size }
+}
+
 pub fn Tokens.new(text: Str, vocabulary: Vocabulary) -> Tokens {
   claim result.end_by(text, text.size)
 
+  // A spelled number is split into the words that it was spelled with, in any vocabulary.
+  claim every words: List<Meaning> {
+    if is_spelling(text, words) { result.are_all_of(text, words) }
+  }
+
   var tokens = Tokens { list: [] }, at: Size = 0
+  proof word_in_text(text, 0)
   while char_at(text, at) is some(c) {
     invariant tokens.end_by(text, at) and at <= text.size
+    invariant every words: List<Meaning> {
+      if is_spelling(text, words) {
+        tokens.are_before(words, at) or tokens.stop_at(text, words, at)
+      }
+    }
 
+    proof word_in_text(text, tokens.size())
+    proof gap_in_text(text, tokens.size())
     end = word_end(text, at)
     if end > at {
       at = tokens.add_words(text, Span { start: at, end }, vocabulary)
@@ -48,6 +70,8 @@ pub fn Tokens.new(text: Str, vocabulary: Vocabulary) -> Tokens {
     }
   }
 
+  proof word_in_text(text, tokens.size())
+  proof gap_in_text(text, tokens.size())
   tokens
 }
 
@@ -61,17 +85,38 @@ fn mark_meaning(text: Str, at: Size, c: Char) -> Meaning {
 fn Tokens.add_words(edit self, text: Str, first: Span, vocabulary: Vocabulary) -> Size {
   proved require @end_by(text, first.start) and first.is_in(text)
   claim @end_by(text, result) and first.start < result <= text.size
+  claim every words: List<Meaning> {
+    if is_spelling(text, words) and (old self).are_before_word(words, first) {
+      @stop_at(text, words, result)
+    }
+  }
 
   var word = first
   loop {
+    invariant every words: List<Meaning> {
+      if is_spelling(text, words) and (old self).are_before_word(words, first) {
+        @are_before_word(words, word)
+      }
+    }
+
     decreases text.size - word.end
 
+    spec before = self
+    proof word_in_text(text, @size())
     if is_list(text[word.start..word.end]) {
       @add_list(text, word, vocabulary)
     } else {
       @add_word(text, word, word != first, vocabulary)
     }
 
+    prove every words: List<Meaning> {
+      if is_spelling(text, words) and before.are_before_word(words, word) {
+        @begin(words) and @size() == before.size() + 1
+      }
+    }
+
+    proof word_in_text(text, @size())
+    proof gap_in_text(text, @size())
     word = word_after_hyphen(text, word.end) else return word.end
   }
 }
@@ -94,6 +139,11 @@ fn Tokens.add_list(edit self, text: Str, list: Span, vocabulary: Vocabulary) {
 fn Tokens.add_word(edit self, text: Str, span: Span, is_hyphenated: Bool, vocabulary: Vocabulary) {
   proved require @end_by(text, span.start) and span.is_in(text)
   claim @end_by(text, span.end)
+  claim every meaning: Meaning {
+    if name_of(meaning) == text[span.start..span.end] {
+      @list == old @list + [Token { meaning, span, is_hyphenated }]
+    }
+  }
 
   word = text[span.start..span.end]
   (figures, suffix) = split_figures(word)
@@ -128,6 +178,12 @@ fn Tokens.add(edit self, take meaning: Meaning, span: Span, is_hyphenated: Bool 
 // A line may be wrapped after the hyphen.
 fn word_after_hyphen(text: Str, at: Size) -> Span? {
   claim if result is some(word) { at < word.start and word.is_in(text) }
+  claim if text.get(at) is none | some(' ') { result is none }
+  claim every end in at + 2..=text.size {
+    if text[at] == '-' and is_plain_word(text, at + 1, end) {
+      result == Span { start: at + 1, end }
+    }
+  }
 
   hyphen = try char_at(text, at)
   if hyphen is not '-' | '\u{2010}' | '\u{2011}' { return none }
@@ -143,6 +199,8 @@ pub fn space_end(text: Str, start: Size) -> Size {
   claim start <= result and (result == start or Span { start, end: result }.is_in(text))
   claim is_all_space(text, start, result)
   claim if char_at(text, result) is some(c) { not c.is_space() }
+  claim if text.get(start) is some('a'..='z') { result == start }
+  claim if text.get(start) == ' ' and text.get(start + 1) is some('a'..='z') { result == start + 1 }
 
   var end = start
   while char_at(text, end) is some(c) and c.is_space() { end += c.utf8_size() }

@@ -10,8 +10,24 @@ import ./words { word_end }
 
 // The English number words, and any that the caller has added.
 pub type Vocabulary { meanings: Map<Text, Meaning> }
+  // Whatever has been added, the words that numbers are spelled with mean what the speller meant.
+  claim every word: Meaning { has_name(@meanings, word) }
 
-pub const standard = Vocabulary { meanings: english_meanings() }
+pub const standard = checked(english_meanings())
+
+// This runs when the package is built, and a missing name stops the build.
+fn checked(take meanings: Map<Text, Meaning>) -> Vocabulary {
+  require has_name(meanings, :minus)
+  require every value in 0..100 { has_name(meanings, :cardinal(:small(value))) }
+  require every exponent in 2..=largest_exponent { has_name(meanings, :cardinal(:scale(exponent))) }
+
+  Vocabulary { meanings }
+}
+
+fn has_name(meanings: Map<Text, Meaning>, word: Meaning) -> Bool {
+  name = english.name_of(word) else return true
+  meanings.get(name) == word
+}
 
 // What a new word means.
 pub type Definition =
@@ -109,10 +125,16 @@ fn add_forms(edit meanings: Map<Text, Meaning>, cardinal: Str, amount: Amount) {
 }
 
 internal fn Vocabulary.meaning_of(self, word: Str) -> Meaning {
+  claim every named: Meaning {
+    if english.name_of(named) == word { result == named }
+  }
+
   @meanings.get(key_of(word)) else :other_word
 }
 
 // Words are compared without their case, or the soft hyphens that typesetting leaves in them.
 fn key_of(word: Str) -> Text {
+  claim if every letter in word.bytes { 'a' <= letter <= 'z' } { result == word }
+
   if word.is_ascii() { word.lower_ascii() } else { unicode.name_key(word.replace("\u{ad}", "")) }
 }

@@ -35,6 +35,13 @@ fn is_word_char(c: Char) -> Bool {
   unicode.is_letter(c) or unicode.is_digit(c) or unicode.category(c) == :nonspacing_mark
 }
 
+// Whether these bytes are small letters, and then come a space, a hyphen or the end of the text.
+pub spec fn is_plain_word(text: [u8], start: Int, end: Int) -> Bool {
+  0 <= start <= end <= text.size
+    and (every at in start..end { 'a' <= text[at] <= 'z' })
+    and (end == text.size or text[end] is ' ' | '-')
+}
+
 // Returns the end of the word that begins at `start`, or `start` if none does.
 pub fn word_end(text: Str, start: Size) -> Size {
   claim start <= result
@@ -42,9 +49,17 @@ pub fn word_end(text: Str, start: Size) -> Size {
     result <= text.size and text.is_boundary(start) and text.is_boundary(result)
   }
 
+  claim every stop in start..=text.size {
+    if is_plain_word(text, start, stop) { result == stop }
+  }
+
   var end = start
   if is_leading_point(text, start) { end += 1 }
   while char_at(text, end) is some(c) {
+    invariant every stop in start..=text.size {
+      if is_plain_word(text, start, stop) { end <= stop }
+    }
+
     if not is_word_char(c) and not (end > start and is_inside_word(text, end, c)) { break }
     end += c.utf8_size()
   }

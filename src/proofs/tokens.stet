@@ -1,0 +1,125 @@
+// Lemmas that a spelled number is split into the words that it was spelled with.
+
+part of tokens
+
+import ../standard { text_for }
+
+// The byte after the first `count` words of a spelling.
+spec fn end_of(words: [Meaning], count: Int) -> Int {
+  opaque
+
+  if 0 <= count <= words.size { text_for(words[..count]).size } else { 0 }
+}
+
+spec fn start_of(words: [Meaning], at: Int) -> Int {
+  if at == 0 { 0 } else { end_of(words, at) + 1 }
+}
+
+// Whether the tokens are the first words of this spelling.
+spec fn Tokens.begin(self, words: [Meaning]) -> Bool {
+  @list.size <= words.size
+    and (every at in 0..@list.size { @list[at].meaning == words[at] })
+    and (@list.size == 0
+      or @list[0].span.start == 0 and @list[@list.size - 1].span.end == end_of(words, @list.size))
+}
+
+// Whether the spelling's next word begins at this byte.
+spec fn Tokens.are_before(self, words: [Meaning], byte: Int) -> Bool {
+  @begin(words) and @list.size < words.size and byte == start_of(words, @list.size)
+}
+
+spec fn Tokens.are_before_word(self, words: [Meaning], word: Span) -> Bool {
+  @are_before(words, word.start) and word.end == end_of(words, @list.size + 1)
+}
+
+// Whether the last token ends at this byte, and no hyphen comes next.
+spec fn Tokens.stop_at(self, text: Str, words: [Meaning], byte: Int) -> Bool {
+  @begin(words) and @list.size > 0 and byte == end_of(words, @list.size) and text.get(byte) != '-'
+}
+
+proof fn spelling_begins_with(words: [Meaning], count: Int) {
+  require 0 <= count <= words.size
+  decreases words.size
+  claim text_for(words[..count]).is_prefix_of(text_for(words))
+
+  if count < words.size {
+    spelling_begins_with(words[..words.size - 1], count)
+    prove words[..words.size - 1][..count] == words[..count]
+  } else {
+    prove words[..count] == words
+  }
+}
+
+spec fn has_word(text: [u8], words: [Meaning], at: Int) -> Bool {
+  (start, end) = (start_of(words, at), end_of(words, at + 1))
+  0 <= at < words.size
+    and 0 <= start < end <= text.size
+    and name_of(words[at]) is some(name)
+    and text[start..end] == name.bytes
+    and (every byte in start..end { 'a' <= text[byte] <= 'z' })
+    and (at == 0 or start > 0 and text[start - 1] is ' ' | '-')
+}
+
+proof fn one_word_in_text(text: [u8], words: [Meaning], at: Int) {
+  require is_spelling(text, words), 0 <= at < words.size
+  claim has_word(text, words, at)
+
+  unfold is_spelling(text, words)
+  spelling_begins_with(words, at + 1)
+  prove words[..at + 1][..at] == words[..at]
+  (start, end) = (start_of(words, at), end_of(words, at + 1))
+  unfold end_of(words, at)
+  unfold end_of(words, at + 1)
+  name = (name_of(words[at]) else "").bytes
+  prove text[..end] == text_for(words[..at + 1]) and end == start + name.size
+  prove text[start..end] == name
+  prove every byte in start..end { text[byte] == name[byte - start] }
+}
+
+proof fn one_gap_in_text(text: [u8], words: [Meaning], count: Int) {
+  require is_spelling(text, words), 0 < count <= words.size
+
+  spec end = end_of(words, count)
+  claim if count == words.size {
+    end == text.size
+  } else {
+    0 <= end < text.size and text[end] is ' ' | '-'
+  }
+
+  if count < words.size {
+    one_word_in_text(text, words, count)
+  } else {
+    prove words[..count] == words
+    unfold is_spelling(text, words)
+    unfold end_of(words, count)
+  }
+}
+
+proof fn word_in_text(text: Str, at: Int) {
+  require at >= 0
+  claim every words: List<Meaning> {
+    if is_spelling(text, words) {
+      words.size > 0
+        and if at < words.size {
+          has_word(text, words, at)
+            and is_plain_word(text, start_of(words, at), end_of(words, at + 1))
+        }
+    }
+  } by {
+    if at < words.size {
+      one_word_in_text(text, words, at)
+      one_gap_in_text(text, words, at + 1)
+    }
+  }
+}
+
+proof fn gap_in_text(text: Str, count: Int) {
+  claim every words: List<Meaning> {
+    if is_spelling(text, words) and 0 < count <= words.size {
+      is_plain_word(text, end_of(words, count), end_of(words, count))
+        and (end_of(words, count) == text.size) == (count == words.size)
+    }
+  } by {
+    one_gap_in_text(text, words, count)
+  }
+}
