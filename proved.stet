@@ -1,8 +1,11 @@
-// The harms that must never happen, worded without looking at the grammar. `scan` and `parse` claim
-// that the grammar allows each number that they return, so these keep a slip in the grammar from
-// excusing the same slip in a reader.
+// Laws about more than one call, and the harms that must never happen.
+//
+// The harms are worded without looking at the grammar. `scan` and `parse` claim that the grammar
+// allows each number that they return, so these keep a slip in the grammar from excusing the same
+// slip in a reader.
 
-import big
+import big { Integer }
+import ./spoken { Mode, Span, Vocabulary, parse, scan, spell, spell_big }
 import ./src/digit_grammar { are_plain_digits, chunk_digits, is_digit_string, plain_digits }
 import ./src/fraction { Fraction }
 import ./src/grammar {
@@ -12,7 +15,37 @@ import ./src/grammar {
 import ./src/meaning { Meaning }
 import ./src/mixed { only_scales }
 import ./src/reading { Kind, Reading }
+import ./src/standard { signed_value }
+import ./src/tokens { Tokens }
 import ./src/whole_grammar { amount_of, highest_word, joint_size, whole_value }
+
+// ## Spelled numbers read back
+
+// A string of digits has no sign, so that mode is left out for a number below zero.
+pub fn reads_back(number: Integer, mode: Mode, vocabulary: Vocabulary) -> Bool {
+  require mode != :digits or not number.negative
+  claim result == (number.magnitude.value() < big.power(10, 66))
+
+  text = spell_big(number) catch _ { return false }
+  tokens = Tokens(text, vocabulary)
+  prove tokens.are_all_of(text, tokens.words()) and signed_value(tokens.words()) == number.value()
+  found = parse(text, mode, vocabulary) catch _ { return false }
+  proof found.value.equals_by_value(Fraction.from_integer(number))
+  found.value == Fraction.from_integer(number)
+    and found.span == Span { start: 0, end: text.size }
+    and (mode != :ordinary or found.kind == :cardinal)
+}
+
+pub fn int_reads_back(number: Int, mode: Mode, vocabulary: Vocabulary) -> Bool {
+  require mode != :digits or number >= 0
+  claim result
+
+  text = spell(number)
+  tokens = Tokens(text, vocabulary)
+  prove tokens.are_all_of(text, tokens.words()) and signed_value(tokens.words()) == number
+  found = parse(text, mode, vocabulary) catch _ { return false }
+  found.value.to_int() == number
+}
 
 // ## Words that can't form one number
 
@@ -153,6 +186,27 @@ proof fn rest_has_no_run_on(
 // ## Lost digits
 
 spec fn all_digits(words: [Meaning]) -> [u8] { words.flat_map(word => plain_digits(word) else []) }
+
+// A text that has nothing but single digits and numerals is one string, with just those digits.
+pub fn digits_are_kept(text: Str, vocabulary: Vocabulary) -> ProofOnly<Bool> {
+  claim result
+
+  tokens = Tokens(text, vocabulary)
+  found = scan(text, :digits, vocabulary)
+  proof if tokens.size() > 0
+      and are_plain_digits(tokens.words())
+      and found[0].kind is :digits(digits) {
+    no_digit_is_lost(tokens.words(), digits)
+  }
+
+  proof_only(
+    if tokens.size() > 0 and are_plain_digits(tokens.words()) {
+      found is [only]
+        and only.kind is :digits(digits)
+        and digits.bytes == all_digits(tokens.words())
+    }
+  )
+}
 
 // A string that's said one digit or one numeral at a time has every digit, in order, and no others.
 pub proof fn no_digit_is_lost(words: [Meaning], digits: [u8]) {

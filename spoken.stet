@@ -5,21 +5,19 @@ pub module
 // Any text may be passed in, so every index and sum has to be proved safe.
 must only panic explicitly
 
+part src/scanning
+
 import big
 import unicode
-import ./src/digit_grammar { are_plain_digits, is_digits_number }
-import ./src/digit_strings { read_digits }
 import ./src/fraction
-import ./src/grammar { is_ordinary, is_year_or_ordinary }
 import ./src/meaning
-import ./src/ordinary { read_ordinary }
+import ./src/pieces
 import ./src/reading
 import ./src/spelling { in_words }
-import ./src/standard { signed_value, standard_value }
+import ./src/standard { is_spelling_of }
 import ./src/tokens { Tokens, space_end }
 import ./src/vocabulary as lexicon
 import ./src/words { is_all_space }
-import ./src/years { read_year }
 
 pub type Fraction = fraction.Fraction
 pub type Kind = reading.Kind
@@ -45,53 +43,6 @@ pub type Mode =
 // A number in a text. Its words are `text[span.start..span.end]`.
 pub data Number { value: Fraction, kind: Kind, span: Span }
 
-// Whether the words can form one number in this mode, with this value and kind.
-spec fn is_number(words: [meaning.Meaning], mode: Mode, value: Fraction, kind: Kind) -> Bool {
-  opaque
-
-  match mode {
-    :ordinary => is_ordinary(words, value, kind)
-    :year => is_year_or_ordinary(words, value, kind)
-    :digits => is_digits_number(words, value, kind)
-  }
-}
-
-// Whether the number's span is that of some tokens which can form just this number.
-spec fn Number.is_said_in(self, words: Tokens, mode: Mode) -> Bool {
-  opaque
-
-  any end in 1..=words.size() {
-    any start in 0..end {
-      @span == words.span(start, end) and is_number(words.words()[start..end], mode, @value, @kind)
-    }
-  }
-}
-
-// The value of words as `spell` spells them. Strings of digits have no sign.
-spec fn spelled_value(words: Tokens, mode: Mode) -> Int? {
-  if mode == :digits { standard_value(words.words()) } else { signed_value(words.words()) }
-}
-
-spec fn is_one_number(words: Tokens, mode: Mode) -> Bool {
-  words.size() > 0
-    and (spelled_value(words, mode) is not none
-      or mode == :digits and are_plain_digits(words.words()))
-}
-
-spec fn is_expected(words: Tokens, mode: Mode, value: Fraction, kind: Kind) -> Bool {
-  if spelled_value(words, mode) is some(whole) {
-    value.equals_int(whole) and (mode != :ordinary or kind == :cardinal)
-  }
-}
-
-spec fn is_read_whole(numbers: [Number], words: Tokens, mode: Mode) -> Bool {
-  if is_one_number(words, mode) {
-    numbers is [only]
-      and only.span == words.span(0, words.size())
-      and is_expected(words, mode, only.value, only.kind)
-  }
-}
-
 pub type ParseError =
   | no_number
   | second_number(Span)  // The "six" of "five six"
@@ -111,6 +62,8 @@ pub ParseError is Shown {
 pub fn parse(text: Str, mode: Mode = :ordinary, vocabulary: Vocabulary = lexicon.standard) -> Number
     fails ParseError {
   spec found = scan(text, mode, vocabulary)
+  claim terminates
+  claim never panics except ["deep recursion"]
   claim succeeds == (found is [only] and is_alone(only.span, text))
   claim if succeeds {
     found == [result] and result.is_said_in(Tokens(text, vocabulary), mode)
@@ -151,11 +104,11 @@ pub fn scan(
   vocabulary: Vocabulary = lexicon.standard,
 ) -> List<Number> {
   claim terminates
+  claim never panics except ["deep recursion"]
   claim every number in result { number.span.is_in(text) }
   claim every at in 1..result.size { result[at - 1].span.end <= result[at].span.start }
 
-  // Words that can't form one number are never added together, and every value is that of its
-  // words.
+  // Words that can't form one number are never added together, and each value is that of its words.
   claim every number in result { number.is_said_in(Tokens(text, vocabulary), mode) }
 
   // A number as `spell` spells it, or a text that's all digits, is found as one number.
@@ -164,50 +117,13 @@ pub fn scan(
   numbers_in(Tokens(text, vocabulary), mode)
 }
 
-fn numbers_in(words: Tokens, mode: Mode) -> List<Number> {
-  claim terminates
-  claim every number in result { number.is_said_in(words, mode) }
-  claim every at in 1..result.size { result[at - 1].span.end <= result[at].span.start }
-  claim is_read_whole(result, words, mode)
-
-  var numbers = List<Number>(), at: Size = 0
-  while at < words.size() {
-    invariant every number in numbers { number.is_said_in(words, mode) }
-    invariant if at == 0 { numbers.size == 0 } else { is_read_whole(numbers, words, mode) }
-    invariant if at > 0 and is_one_number(words, mode) { at == words.size() }
-
-    if read_number(words, at, mode) is some(found) {
-      numbers.push(Number { value: found.value, kind: found.kind, span: words.span(at, found.end) })
-      at = found.end
-    } else {
-      at += 1
-    }
-  }
-
-  numbers
-}
-
-fn read_number(words: Tokens, at: Size, mode: Mode) -> reading.Reading? {
-  claim reading.is_within(result, words, at)
-  claim if result is some(found) {
-    is_number(found.words(words, at), mode, found.value, found.kind)
-  }
-
-  claim if at == 0 and is_one_number(words, mode) {
-    result is some(found)
-      and found.end == words.size()
-      and is_expected(words, mode, found.value, found.kind)
-  }
-
-  match mode {
-    :ordinary => read_ordinary(words, at)
-    :year => read_year(words, at)
-    :digits => read_digits(words, at)
-  }
-}
-
 // Spells a number, as in "minus two hundred five". `parse` reads it back as the same number.
 pub fn spell(number: Int) -> Text {
+  claim is_spelling_of(result, number)
+  claim never panics except ["deep recursion"]
+
+  proof pieces.powers_grow(19, 66)
+  prove big.power(10, 19) > -Int.min_value() by { unfold big.power(10, 19) 20 }
   in_words(big.Integer.from_int(number)) else panic("English has a scale for every Int")
 }
 
@@ -220,5 +136,8 @@ pub TooLargeToSpell is Shown {
 
 // Like `spell`, for a number of up to 66 digits.
 pub fn spell_big(number: big.Integer) -> Text fails TooLargeToSpell {
+  claim fails == (number.magnitude.value() >= big.power(10, 66))
+  claim if succeeds { is_spelling_of(result, number.value()) }
+
   in_words(number) else fail TooLargeToSpell {}
 }

@@ -5,18 +5,14 @@ part proofs/spelling
 import big { Integer, Nat, power }
 import ./english
 import ./meaning { Meaning, Small }
-import ./standard { are_named, is_spelling, signed_value, text_for }
+import ./standard { are_named, is_spelling_of, signed_value, text_for }
 
 type Group = Int where 0 <= it <= 999
 
 // Returns none if the number is too large for English to have a name for its scale.
 pub fn in_words(number: Integer) -> Text? {
   claim (result is none) == (number.magnitude.value() >= power(10, 66))
-  claim if result is some(text) {
-    any words: List<Meaning> {
-      is_spelling(text, words) and signed_value(words) == number.value()
-    }
-  }
+  claim if result is some(text) { is_spelling_of(text, number.value()) }
 
   text_of(try words_for(number))
 }

@@ -41,7 +41,8 @@ pub spec fn standard_value(words: [Meaning]) -> Int? {
 
 // The same, with or without "minus" before them.
 pub spec fn signed_value(words: [Meaning]) -> Int? {
-  if words is [:minus, ..] { -(try standard_value(words[1..])) } else { standard_value(words) }
+  if words is not [:minus, ..] { return standard_value(words) }
+  if standard_value(words[1..]) is some(magnitude) and magnitude > 0 { -magnitude } else { none }
 }
 
 pub spec fn are_named(words: [Meaning]) -> Bool {
@@ -60,4 +61,8 @@ pub spec fn is_spelling(text: [u8], words: [Meaning]) -> Bool {
   opaque
 
   are_named(words) and text == text_for(words)
+}
+
+pub spec fn is_spelling_of(text: [u8], value: Int) -> Bool {
+  any words: List<Meaning> { is_spelling(text, words) and signed_value(words) == value }
 }
