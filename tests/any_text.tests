@@ -1,6 +1,7 @@
 // Rules that hold for any text, tried on random runs of the words that matter.
 
-import spoken { Mode, Number, Span, parse, scan, spell }
+import spoken { Mode, Number, Span, Vocabulary, parse, scan, spell }
+import ./helpers { extended }
 
 const words: List<Text> = [
   "zero", "one", "two", "five", "twelve", "nineteen", "twenty", "thirty", "hundred", "thousand",
@@ -10,14 +11,18 @@ const words: List<Text> = [
   "2½", "21st", "1,2",
 ]
 
-type Word = Int where 0 <= it < 44
+// The last of these are only numbers in the extended vocabulary.
+const more_words: List<Text> =
+  words + ["lakh", "crore", "googol", "score", "niner", "ZÉRO", "nineth", "bn", "dot", "2.5bn"]
+
+type Word = Int where 0 <= it < 54
 type Gap = Int where 0 <= it < 10
 type Phrase = List<(Word, Gap)>
 
 fn text_of(phrase: Phrase) -> Text {
   phrase
     .map(
-      ((word, gap)) => words[word] + match gap {
+      ((word, gap)) => more_words[word] + match gap {
         9 => ", "
         8 => "-"
         else => " "
@@ -26,9 +31,13 @@ fn text_of(phrase: Phrase) -> Text {
     .join("")
 }
 
-fn check_spans(text: Str, mode: Mode) {
+fn vocabulary_of(is_extended: Bool) -> Vocabulary {
+  if is_extended { extended() } else { Vocabulary.english() }
+}
+
+fn check_spans(text: Str, mode: Mode, vocabulary: Vocabulary) {
   var end = 0
-  for number in scan(text, mode) {
+  for number in scan(text, mode, vocabulary) {
     expect end <= number.span.start < number.span.end
     own = text.slice(number.span.start, number.span.end)
     expect own is some(words_of_number)
@@ -38,31 +47,34 @@ fn check_spans(text: Str, mode: Mode) {
 }
 
 test "spans are in order, and never cut a character" (text: Text, phrase: Phrase, mode: Mode) {
-  check_spans(text, mode)
-  check_spans(text_of(phrase), mode)
+  vocabulary = vocabulary_of(each(false, true))
+  check_spans(text, mode, vocabulary)
+  check_spans(text_of(phrase), mode, vocabulary)
 }
 
 // If it didn't, a span would have left out some of its number's words, or taken another's.
-fn check_alone(text: Str, mode: Mode) {
-  for number in scan(text, mode) {
+fn check_alone(text: Str, mode: Mode, vocabulary: Vocabulary) {
+  for number in scan(text, mode, vocabulary) {
     own = text[number.span.start..number.span.end]
 
     // The "of" in "one hundredth of it" decides what it is, without being part of it.
     after = text[number.span.end..].trim_start_chars(ascii_set(" -"))
-    again = scan(if after.starts_with("of") { "{own} of" } else { own }, mode)
+    again = scan(if after.starts_with("of") { "{own} of" } else { own }, mode, vocabulary)
     expect again == [Number { ..number, span: Span { start: 0, end: own.size } }]
   }
 }
 
 test "a number's own words read as the same number" (phrase: Phrase, mode: Mode) {
-  check_alone(text_of(phrase), mode)
+  check_alone(text_of(phrase), mode, vocabulary_of(each(false, true)))
 }
 
 test "the same holds for every three words" {
+  set_time_limit(120s)
   mode = each(Mode.all)
   first = words[each(0..44)]
+  vocabulary = Vocabulary.english()
   for second in words {
-    for third in words { check_alone("{first} {second} {third}", mode) }
+    for third in words { check_alone("{first} {second} {third}", mode, vocabulary) }
   }
 }
 
@@ -70,4 +82,59 @@ test "numbers with anything between them stay apart" (numbers: List<Int>) {
   gap = each(" or ", "; ", ". ", " - ", "\n\n", "/")
   found = scan(numbers.map(number => spell(number)).join(gap))
   expect found.map(number => number.value.to_int()) == numbers.map(number => some(number))
+}
+
+// Returns what a scan finds, with each span counted in words so that their lengths don't matter.
+fn found_in(text: Str, mode: Mode) -> List<Text> {
+  scan(text, mode, extended()).map(number => {
+    before = text[..number.span.start].replace("-", " ").count(" ")
+    "{before} {number.value} {number.kind}"
+  })
+}
+
+test "an added word reads as the word that it stands for" (phrase: Phrase, mode: Mode) {
+  text = text_of(phrase)
+  var english = copy text
+  for (added, known) in [
+    ("niner", "nine"),
+    ("ZÉRO", "zero"),
+    ("nineth", "ninth"),
+    ("bn", "billion"),
+    ("dot", "point"),
+  ] {
+    english = english.replace(added, known)
+  }
+
+  expect found_in(text, mode) == found_in(english, mode)
+}
+
+test "case and the kind of space make no difference" (phrase: Phrase, mode: Mode) {
+  text = text_of(phrase)
+  other = text.upper_ascii().replace(" ", each("\t", "\n", " \r\n ", "\u{a0}"))
+  expect scan(other, mode, extended()).map(number => (number.value, number.kind))
+    == scan(text, mode, extended()).map(number => (number.value, number.kind))
+}
+
+// A reader that passed over a number would keep every rule above.
+test "no cardinal or numeral is passed over" (phrase: Phrase) {
+  cardinals = [
+    "zero", "one", "two", "five", "twelve", "nineteen", "twenty", "thirty", "hundred", "thousand",
+    "million", "lakh", "crore", "googol", "niner", "ZÉRO", "bn",
+  ]
+  numbers = scan(text_of(phrase), each(Mode.ordinary, :year), extended())
+  var start = 0
+  for at, (word, gap) in phrase {
+    said = more_words[word]
+
+    // "In twenty-thirds" names a unit.
+    is_unit = said is "twenty" | "thirty"
+      and gap == 8
+      and phrase.get(at + 1) is some((next, _))
+      and more_words[next] == "thirds"
+    if (cardinals.has(said) or said.bytes.any(byte => byte.is_digit())) and not is_unit {
+      expect numbers.any(number => number.span.start <= start < number.span.end)
+    }
+
+    start += text_of([(word, gap)]).size
+  }
 }

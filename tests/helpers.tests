@@ -20,3 +20,17 @@ pub fn marked(
 
   out + text[at..]
 }
+
+pub fn extended() -> Vocabulary {
+  var vocabulary = Vocabulary.english()
+  vocabulary.add("lakh", :scale(5))
+  vocabulary.add("Crore", :scale(7))
+  vocabulary.add("googol", :scale(100))
+  vocabulary.add("score", :group(20))
+  vocabulary.add("niner", :cardinal(9))
+  vocabulary.add("Zéro", :cardinal(0))
+  vocabulary.add("nineth", :ordinal(9))
+  vocabulary.add("bn", :same_as("Billion"))
+  vocabulary.add("dot", :same_as("point"))
+  vocabulary
+}

@@ -1,5 +1,6 @@
 import big { Integer }
-import spoken { Fraction, Number, Span, TooLargeToSpell, parse, spell, spell_big }
+import spoken { Fraction, Mode, Number, Span, TooLargeToSpell, parse, spell, spell_big }
+import ./helpers { extended }
 
 type Group = Int where 0 <= it <= 999
 type Groups = List<Group> where it.size <= 22
@@ -75,4 +76,15 @@ test "any large number reads back" (groups: Groups, is_negative: Bool) {
   var number = Integer.from_int(0)
   for group in groups { number = number.mul_int(1000).add_int(group) }
   expect reads_back(if is_negative { number.neg() } else { number })
+}
+
+test "numbers read back in every mode, with added words" (groups: Groups, mode: Mode) {
+  var number = Integer.from_int(0)
+  for group in groups { number = number.mul_int(1000).add_int(group) }
+  expect parse(spell_big(number), mode, extended()).value == Fraction.from_integer(number)
+}
+
+test "a string of digits refuses a sign, and doesn't drop it" {
+  expect parse(spell(-205), :digits) fails :extra_text(Span { start: 0, end: 5 })
+  expect parse(spell(-1984), :year).value.to_int() == -1984
 }

@@ -1,19 +1,5 @@
 import spoken { Definition, Mode, Vocabulary, parse, spell }
-import ./helpers { marked }
-
-fn extended() -> Vocabulary {
-  var vocabulary = Vocabulary.english()
-  vocabulary.add("lakh", :scale(5))
-  vocabulary.add("Crore", :scale(7))
-  vocabulary.add("googol", :scale(100))
-  vocabulary.add("score", :group(20))
-  vocabulary.add("niner", :cardinal(9))
-  vocabulary.add("Zéro", :cardinal(0))
-  vocabulary.add("nineth", :ordinal(9))
-  vocabulary.add("bn", :same_as("Billion"))
-  vocabulary.add("dot", :same_as("point"))
-  vocabulary
-}
+import ./helpers { extended, marked }
 
 fn marked_with_more_words(text: Str) -> Text { marked(text, vocabulary: extended()) }
 
@@ -66,11 +52,21 @@ test "a word has one meaning" {
   expect marked("a billion lac", vocabulary: vocabulary) == "[1000000000] lac"
 }
 
-test "spelled numbers read back whatever is added" (number: Int, definition: Definition) {
+test "spelled numbers read back whatever is added" (
+  number: Int,
+  definition: Definition,
+  mode: Mode,
+) {
   var vocabulary = Vocabulary.english()
   for word in spell(number).replace("-", " ").words() {
     vocabulary.add(word, definition) catch _ {}
   }
 
+  // These are accepted, and only resemble the words of a spelling.
+  for word in ["twentyone", "hundreds", "minuses", "fíve"] { vocabulary.add(word, :same_as("six")) }
+
   expect parse(spell(number), vocabulary: vocabulary).value.to_int() == number
+  if mode != :digits or number >= 0 {
+    expect parse(spell(number), mode, vocabulary).value.to_int() == number
+  }
 }
