@@ -1,0 +1,66 @@
+// Compares the parser with a plain model of figures, on every short run of them. The proofs begin
+// from the tokens, so they don't cover this.
+
+import big { Integer, Nat }
+import spoken { Fraction, parse }
+
+fn digits_of(figures: Str) -> Text? {
+  if figures.is_empty() or figures.bytes.any(byte => not byte.is_digit()) { none } else { figures }
+}
+
+// "1200" or "1,200", where every fourth character from the right is a comma.
+fn whole_digits(figures: Str) -> Text? {
+  if not figures.has(',') { return digits_of(figures) }
+  for at, byte in figures.bytes {
+    if (byte == ',') != ((figures.size - at) % 4 == 0) { return none }
+  }
+
+  if figures[0] is '0' | ',' { none } else { digits_of(figures.replace(",", "")) }
+}
+
+fn over(top: Str, bottom: Str) -> Fraction? {
+  Fraction.of(try Integer.parse_decimal(top), try Nat.parse_decimal(bottom))
+}
+
+// Returns none unless the figures are just one number.
+fn value_of(figures: Str) -> Fraction? {
+  if figures.split('/').list() is [top, bottom] {
+    return over(try whole_digits(top), try whole_digits(bottom))
+  }
+
+  if figures.split('.').list() is [whole, decimals] {
+    before = if whole.is_empty() { "" } else { try whole_digits(whole) }
+    return over(before + try digits_of(decimals), "1" + "0".repeat(decimals.size))
+  }
+
+  over(try whole_digits(figures), "1")
+}
+
+fn parsed_value(text: Str) -> Fraction? {
+  (parse(text) catch _ { return none }).value
+}
+
+fn check(figures: Str) {
+  expect (figures, parsed_value(figures)) == (figures, value_of(figures))
+  expect (figures, parsed_value("-{figures}"))
+    == (figures, value_of(figures).map(value => value.neg()))
+}
+
+const marks = "03,./"
+
+test "any six figures are one number just when the model says so" {
+  size = each(1..=6)
+  for code in 0..Int(5).pow(size) {
+    check(List.filled_by(size, at => "{Char(marks[code / Int(5).pow(at) % 5])}").join(""))
+  }
+}
+
+type Run = Int where 0 <= it <= 1200
+type Mark = Int where 2 <= it <= 4
+
+test "the same holds for longer ones" (first: Run, others: List<(Mark, Run)>) {
+  width = each(1, 3)
+  check(
+    "{first}" + others.map(((mark, run)) => "{Char(marks[mark])}{run.zero_pad(width)}").join("")
+  )
+}
