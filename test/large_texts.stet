@@ -3,7 +3,7 @@
 
 import big
 import random
-import spoken { Mode }
+import spoken { Mode, Vocabulary }
 
 fn check(name: Str, text: Str, mode: Mode, expected: Int) {
   count = spoken.scan(text, mode).size
@@ -27,7 +27,20 @@ fn every_scale() -> Text {
     .join("")
 }
 
+// Each of these words stands for the most digits that one word can.
+fn check_largest_scale() {
+  var vocabulary = Vocabulary.english()
+  vocabulary.add("huge", :scale(spoken.largest_exponent))
+  for (mode, expected) in [(Mode.ordinary, 2000), (:year, 2000), (:digits, 1)] {
+    count = spoken.scan("seven huge ".repeat(2000), mode, vocabulary).size
+    if count != expected {
+      panic("the largest scale: found {count} numbers, and not {expected}")
+    }
+  }
+}
+
 fn main() {
+  check_largest_scale()
   sentence = "About two hundred and five came on the twenty-first, and 2.5 million didn't.\n"
   check("prose", sentence.repeat(15_000), :ordinary, 45_000)
   check("neighbors", "one hundred ".repeat(100_000), :ordinary, 100_000)
