@@ -138,6 +138,7 @@ pub TooLargeToSpell is Shown {
 pub fn spell_big(number: big.Integer) -> Text fails TooLargeToSpell {
   claim fails == (number.magnitude.value() >= big.power(10, 66))
   claim if succeeds { is_spelling_of(result, number.value()) }
+  claim never panics except ["deep recursion"]
 
   in_words(number) else fail TooLargeToSpell {}
 }

@@ -62,6 +62,16 @@ pub fn Vocabulary.add(edit self, word: Str, definition: Definition) fails Defini
   claim every key, known in old @meanings { @meanings.get(key) == known }
   claim every key, _ in @meanings { (old @meanings).has(key) or key == key_of(word) }
   claim if succeeds { @meanings.has(key_of(word)) } else { identical(self, old self) }
+  claim if succeeds { (old self).defines(definition, @meanings[key_of(word)]) }
+
+  // A new word is never refused if its definition means something.
+  claim every meaning: Meaning {
+    if is_one_word(word)
+        and not (old @meanings).has(key_of(word))
+        and (old self).defines(definition, meaning) {
+      succeeds
+    }
+  }
 
   if not is_one_word(word) { fail :not_a_word(word) }
   meaning: Meaning = match definition {
@@ -76,6 +86,17 @@ pub fn Vocabulary.add(edit self, word: Str, definition: Definition) fails Defini
   key = key_of(word)
   if @meanings.get(key) is some(earlier) and earlier != meaning { fail :already_defined(word) }
   @meanings[key] = meaning
+}
+
+spec fn Vocabulary.defines(self, definition: Definition, meaning: Meaning) -> Bool {
+  match (definition, meaning) {
+    (:cardinal(given), :cardinal(:small(value))) | (:ordinal(given), :ordinal(:small(value))) =>
+      value == given
+    (:scale(given), :cardinal(:scale(exponent))) => exponent == given
+    (:group(given), :group(size)) => size == given
+    (:same_as(known), _) => @meanings.get(key_of(known)) == meaning
+    else => false
+  }
 }
 
 fn is_one_word(word: Str) -> Bool {
