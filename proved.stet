@@ -9,8 +9,7 @@ import ./spoken { Mode, Span, Vocabulary, parse, scan, spell, spell_big }
 import ./src/digit_grammar { are_plain_digits, chunk_digits, is_digit_string, plain_digits }
 import ./src/fraction { Fraction }
 import ./src/grammar {
-  follows_groups, is_count, is_grouped, is_ordinary, is_quantity, is_remainder, is_scaled,
-  is_unsigned, without_of_a,
+  follows_groups, is_count, is_ordinary, is_quantity, is_scaled, is_unsigned, without_of_a,
 }
 import ./src/meaning { Meaning }
 import ./src/mixed { only_scales }
@@ -68,27 +67,12 @@ pub proof fn nothing_runs_on(words: [Meaning], value: Fraction, kind: Kind) {
   require is_ordinary(words, value, kind), kind is :cardinal | :ordinal
   claim has_no_run_on(words)
 
-  unfold is_ordinary(words, value, kind)
   if words is [:minus, ..] {
     prove every magnitude: Fraction {
       if is_unsigned(words[1..], magnitude, kind) { has_no_run_on(words[1..]) }
     } by {
       unsigned_has_no_run_on(words[1..], magnitude, kind)
     }
-
-    joined(words, 1)
-  } else if words.size > 1 {
-    unsigned_has_no_run_on(words, value, kind)
-  }
-}
-
-proof fn joined(words: [Meaning], at: Int) {
-  require 0 <= at <= words.size, has_no_run_on(words[..at]), has_no_run_on(words[at..])
-  require at == 0 or at == words.size or not is_run_on(words[at - 1], words[at])
-  claim has_no_run_on(words)
-
-  prove every later in at + 1..words.size { not is_run_on(words[later - 1], words[later]) } by {
-    prove not is_run_on(words[at..][later - at - 1], words[at..][later - at])
   }
 }
 
@@ -97,24 +81,13 @@ proof fn whole_has_no_run_on(words: [Meaning]) {
   claim if whole_value(words) is not none { has_no_run_on(words) }
 
   if whole_value(words) is none { return }
-  unfold whole_value(words)
   at = highest_word(words)
   whole_has_no_run_on(words[..at])
-  prove words[..at + 1][..at] == words[..at]
-  joined(words[..at + 1], at)
 
   after = words[at + 1..]
   if after.size == 0 { return }
   rest = after[joint_size(after)..]
   whole_has_no_run_on(rest)
-  joined(after, joint_size(after))
-  if amount_of(words[at]) is some(:small(_)) {
-    prove big.power(10, 1) == 10
-    prove rest == after and highest_word(rest) == rest.size - 1
-    unfold whole_value(rest)
-  }
-
-  joined(words, at + 1)
 }
 
 proof fn unsigned_has_no_run_on(words: [Meaning], value: Fraction, kind: Kind) {
@@ -123,7 +96,6 @@ proof fn unsigned_has_no_run_on(words: [Meaning], value: Fraction, kind: Kind) {
 
   whole_has_no_run_on(words)
   if is_quantity(words, value, kind) { return }
-  unfold is_grouped(words, value, kind)
   prove every at in 1..words.size {
     every count: Reading {
       every groups: Fraction {
@@ -138,9 +110,6 @@ proof fn unsigned_has_no_run_on(words: [Meaning], value: Fraction, kind: Kind) {
     if words[at] is :group(size) {
       rest_has_no_run_on(words[at + 1..], groups, count.kind, size, value, kind)
       count_has_no_run_on(words[..at], count.value, count.kind)
-      prove words[..at + 1][..at] == words[..at]
-      joined(words[..at + 1], at)
-      joined(words, at + 1)
     }
   }
 }
@@ -149,14 +118,12 @@ proof fn count_has_no_run_on(words: [Meaning], value: Fraction, kind: Kind) {
   require is_count(words, value, kind), kind is :cardinal | :ordinal
   claim has_no_run_on(words)
 
-  unfold is_count(words, value, kind)
   prove every at in 1..=words.size {
     if is_quantity(words[..at], value, kind) and words[at..] is [] | [:article] | [:of, :article] {
       has_no_run_on(words)
     }
   } by {
     whole_has_no_run_on(words[..at])
-    joined(words, at)
   }
 }
 
@@ -171,15 +138,11 @@ proof fn rest_has_no_run_on(
   require follows_groups(words, groups, counted, size, value, kind), kind is :cardinal | :ordinal
   claim has_no_run_on(words) and counted is :cardinal | :ordinal
 
-  unfold follows_groups(words, groups, counted, size, value, kind)
   if words.size == 0 { return }
   if is_scaled(words, groups, value) {
     only_scales(without_of_a(words))
-    joined(words, words.size - without_of_a(words).size)
   } else {
     whole_has_no_run_on(words[1..])
-    prove words[0] is :conjunction and whole_value(words[1..]) is not none
-    joined(words, 1)
   }
 }
 
@@ -214,17 +177,12 @@ pub proof fn no_digit_is_lost(words: [Meaning], digits: [u8]) {
   decreases words.size
   claim digits == all_digits(words)
 
-  unfold is_digit_string(words, digits)
   if words.size == 0 { return }
   last = words.size - 1
   prove every at in 0..last { chunk_digits(words[at..]) is none } by {
-    whole_has_no_run_on(words[at..])
-    prove plain_digits(words[at..][0]) is not none and plain_digits(words[at..][1]) is not none
-    prove whole_value(words[at..]) is none by { unfold whole_value(words[at..]) }
+    prove whole_value(words[at..]) is none
   }
 
   own = plain_digits(words[last]) else []
-  prove chunk_digits(words[last..]) == own
   no_digit_is_lost(words[..last], digits[..digits.size - own.size])
-  prove words == words[..last] + [words[last]]
 }

@@ -11,7 +11,6 @@ import big
 import unicode
 import ./src/fraction
 import ./src/meaning
-import ./src/pieces
 import ./src/reading
 import ./src/spelling { in_words }
 import ./src/standard { is_spelling_of }
@@ -122,8 +121,6 @@ pub fn spell(number: Int) -> Text {
   claim is_spelling_of(result, number)
   claim never panics except ["deep recursion"]
 
-  proof pieces.powers_grow(19, 66)
-  prove big.power(10, 19) > -Int.min_value() by { unfold big.power(10, 19) 20 }
   in_words(big.Integer.from_int(number)) else panic("English has a scale for every Int")
 }
 

@@ -27,13 +27,11 @@ pub fn read_decimals(tokens: Tokens, point: Size, follows_whole: Bool) -> Readin
     if digit_at(tokens, start + 1) is some(units) and 0 < units < room_after(value) {
       proof two_digits(value + units)
       proof small_words(tokens.words()[start..start + 2])
-      proof after_point(tokens.words(), point, start + 2)
       return decimal("{value + units}", start + 2)
     }
 
     proof two_digits(value)
     proof small_words(tokens.words()[start..start + 1])
-    proof after_point(tokens.words(), point, start + 1)
     return decimal("{value}", start + 1)
   }
 
@@ -44,12 +42,10 @@ pub fn read_decimals(tokens: Tokens, point: Size, follows_whole: Bool) -> Readin
 
     // In "one point five two point five", the "two" begins the next number.
     if follows_whole and end > start and is_decimal_point(tokens, end + 1) { break }
-    proof one_more_digit(tokens.words(), start, end, digits, digit)
     digits.add_int(digit)
     end += 1
   }
 
-  proof after_point(tokens.words(), point, end)
   decimal(digits, end)
 }
 

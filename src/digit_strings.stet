@@ -8,14 +8,11 @@ import ./digit_grammar {
 }
 import ./fraction { Fraction }
 import ./meaning { Digits }
-import ./pieces { one_word }
 import ./reading { Reading, is_all_read, is_within }
 import ./standard { standard_value }
 import ./sum { from_digits, is_at_least }
 import ./tokens { Tokens }
-import ./whole {
-  Whole, begins_hyphenated_ratio, is_scale, is_standard_from, only_cardinals_from, read_whole,
-}
+import ./whole { Whole, begins_hyphenated_ratio, is_scale, read_whole }
 
 // The digits of one word or one whole number, and the position of the token after it.
 data Chunk { digits: Text, end: Size }
@@ -42,11 +39,9 @@ pub fn read_digits(tokens: Tokens, start: Size) -> Reading? {
     is_all_read(result, tokens, value)
   }
 
-  proof if standard_value(tokens.words()) is some(value) { decimal_back(value) }
   if is_scale(tokens, start) { return none }  // There's no digit in "a few hundred".
   var digits = "", end = start
   while read_chunk(tokens, end) is some(chunk) {
-    invariant start <= end and (end == start or end <= tokens.size())
     invariant if end == start {
       digits.size == 0
     } else {
@@ -54,14 +49,12 @@ pub fn read_digits(tokens: Tokens, start: Size) -> Reading? {
     }
 
     invariant every byte in digits.bytes { '0' <= byte <= '9' }
-    invariant if are_plain_digits(tokens.words()) { digits.size >= end - start or digits.size > 0 }
     invariant if start == 0 and end > 0 and standard_value(tokens.words()) is some(value) {
       end == tokens.size() and digits.bytes == signed_decimal(value)
     }
 
     decreases tokens.size() - end
 
-    proof one_more_chunk(tokens.words(), start, end, chunk.end, digits, chunk.digits)
     digits.add(chunk.digits)
     end = chunk.end
   }
@@ -89,12 +82,6 @@ fn read_chunk(tokens: Tokens, at: Size) -> Chunk? {
     result is some(chunk)
       and chunk.end == tokens.size()
       and chunk.digits.bytes == signed_decimal(value)
-  }
-
-  proof if at == 0 and is_standard_from(tokens, 0) {
-    only_cardinals_from(tokens, 0)
-    one_word(tokens.words()[0])
-    prove if tokens.at(0) is :cardinal(:small(0)) { tokens.words() == [tokens.words()[0]] }
   }
 
   if read_fixed_digits(tokens, at) is some(chunk) { return chunk }

@@ -38,8 +38,8 @@ pub fn gcd(a: Nat, b: Nat) -> Nat {
   var larger = copy a, smaller = copy b
   proof equivalent_to_itself(a.value(), b.value())
   while not smaller.is_zero() {
+    // No step changes the common divisors, so the last number that isn't zero is the greatest.
     invariant are_equivalent(a.value(), b.value(), larger.value(), smaller.value())
-    invariant larger.value() > 0 or smaller.value() > 0
     decreases smaller.value()
 
     next = many_steps(larger, smaller) else one_step(larger, smaller)
@@ -65,14 +65,11 @@ fn short_gcd(a: u64, b: u64) -> u64 {
   var larger = a, smaller = b
   proof equivalent_to_itself(a, b)
   while smaller > 0 {
-    invariant are_equivalent(a, b, larger, smaller) and (larger > 0 or smaller > 0)
-
     proof equivalent_by_division(larger, smaller)
     proof equivalent_in_turn(a, b, larger, smaller, smaller, larger % smaller)
     (larger, smaller) = (smaller, larger % smaller)
   }
 
-  proof gcd_at_zero(a, b, larger)
   larger
 }
 
@@ -131,7 +128,6 @@ fn rows_for(larger: Leading, smaller: Leading) -> (Row, Row) {
   var dividend = larger, divisor = smaller
   var first = Row { of_larger: 1, of_smaller: 0 }, second = Row { of_larger: 0, of_smaller: 1 }
   while divisor >= 1 << (leading_bits / 2) {
-    invariant can_undo(first, second)
     decreases divisor
 
     quotient = Int.of(dividend / divisor) else break

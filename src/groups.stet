@@ -30,7 +30,6 @@ pub fn read_grouped(tokens: Tokens, start: Size) -> Reading? {
   :group(size) = tokens.at(at) else return count
   if count.kind == :ordinal { return count }
   spec counted = count
-  proof count_from_parts(count, tokens, start, at)
   group = Nat.from_u64(u64(size))
   groups = Reading { ..count, value: count.value.times(group), end: at + 1 }
   reading = read_after_group(tokens, groups, group)

@@ -5,12 +5,12 @@ part proofs/mixed
 
 import big { Nat, power }
 import ./fraction { Fraction }
-import ./grammar { is_part, is_quantity, is_scaled, is_sum, is_tail, scales_value }
+import ./grammar { is_part, is_quantity, is_scaled, is_tail, scales_value }
 import ./meaning { Meaning }
-import ./pieces { are_pieces, powers_grow }
+import ./pieces { are_pieces }
 import ./ratios { is_proper, read_ratio }
 import ./reading { Reading, is_within }
-import ./sum { Piece, Sum, is_at_least, is_plain_count, power_of_ten, total_of }
+import ./sum { Piece, Sum, is_at_least, power_of_ten, total_of }
 import ./tokens { Tokens }
 import ./whole { Whole, is_scale }
 
@@ -137,17 +137,12 @@ fn take_scales(edit whole: Whole, tokens: Tokens, first: Size) -> Nat {
 
   var factor = Nat.from_u64(1)
   whole.end = first
-  proof no_scales_yet(whole, head, tokens)
   while tokens.at(whole.end) is :cardinal(:scale(exponent)) {
     invariant whole.start() == head.start() and whole.is_in_order(tokens) and first <= whole.end
-    invariant has_scales_after(whole, head, tokens, first)
-    invariant scales_value(tokens.words()[first..whole.end]) == factor.value()
     invariant whole.end > first or whole.sum == head.sum
     decreases tokens.size() - whole.end
 
     spec before = whole
-    proof powers_grow(0, exponent)
-    prove if is_placeholder(before) { is_plain_count(before.sum.pieces, 0, power(10, exponent)) }
     if not whole.take_scale(exponent) { break }
     proof one_more_scale(whole, before, head, tokens, first)
     factor = factor.mul(power_of_ten(exponent))
@@ -175,9 +170,7 @@ pub fn with_scales(tokens: Tokens, take share: Reading) -> Reading {
   var whole = Whole { sum: Sum(zero), end: first }
   factor = take_scales(edit whole, tokens, first)
 
-  spec part = share.value
   if whole.end > first { share.value = share.value.times(factor) }
-  proof share.value.mixed_in_steps(0, part, factor.value(), share.value)
   proof scales_after_of_a(tokens.words(), share.end, first, whole.end)
   Reading { ..share, end: whole.end }
 }

@@ -1,14 +1,11 @@
 // Reads numbers as they're said in ordinary speech.
 
-part proofs/ordinary
-
 import ./digit_strings { digit_string, one_more_chunk }
 import ./grammar { is_ordinary }
 import ./groups { read_grouped }
 import ./reading { Reading, is_all_read, is_within, reads_back }
 import ./standard { signed_value }
 import ./tokens { Tokens }
-import ./whole { is_standard_from, only_cardinals_from }
 
 pub fn read_ordinary(tokens: Tokens, start: Size) -> Reading? {
   claim is_within(result, tokens, start)
@@ -20,13 +17,11 @@ pub fn read_ordinary(tokens: Tokens, start: Size) -> Reading? {
     is_all_read(result, tokens, value) and result?.kind == :cardinal
   }
 
-  proof if is_standard_from(tokens, start) { only_cardinals_from(tokens, start) }
   if is_plain_noun(tokens, start) { return none }
   if tokens.at(start) is not :minus { return read_unsigned(tokens, start) }
   reading = try read_grouped(tokens, start + 1)
   if reading.kind == :ordinal { return none }
   value = reading.value.neg()
-  proof signed_is_ordinary(reading, value, tokens, start)
   Reading { ..reading, value }
 }
 

@@ -62,19 +62,12 @@ pub proof fn powers_grow(low: Int, high: Int) {
 pub proof fn first_powers(places: Int) {
   claim power(10, 0) == 1 and power(10, 1) == 10 and power(10, 2) == 100 and power(10, 3) == 1000
   claim if places >= 3 { power(10, places) >= 1000 }
-
-  if places > 3 { powers_grow(3, places) }
 }
 
 // A multiple of one power that's below another leaves a whole step to spare.
 proof fn leaves_room(count: Int, low: Int, high: Int) {
   require 0 <= low, 0 <= high, count > 0, count * power(10, low) < power(10, high)
   claim low < high and (count + 1) * power(10, low) <= power(10, high)
-
-  if high < low { powers_grow(high, low) }
-  prove low < high
-  big.exponents_add(10, low, high - low)
-  prove count < power(10, high - low)
 }
 
 // ## The grammar, from left to right
@@ -87,9 +80,6 @@ pub proof fn one_word(word: Meaning) {
       is_round([word], power(10, exponent)) and is_round([:article, word], power(10, exponent))
     none => true
   }
-
-  unfold whole_value([word])
-  unfold whole_value([:article, word])
 }
 
 proof fn round_leaves_room(words: [Meaning], value: Int, high: Int) {
@@ -98,8 +88,6 @@ proof fn round_leaves_room(words: [Meaning], value: Int, high: Int) {
   spec low = places_of(words[words.size - 1])
   claim low < high and value + power(10, low) <= power(10, high)
 
-  prove highest_word(words) == words.size - 1
-  unfold whole_value(words)
   before = words[..words.size - 1]
   count = if low == 0 {
     value
@@ -119,12 +107,6 @@ pub proof fn scale_multiplies(words: [Meaning], value: Int, scale: Meaning) {
   require whole_value(words) == value, amount_of(scale) is some(:scale(_))
   require every word in words { places_of(word) <= places_of(scale) }
   claim is_round(words + [scale], value * power(10, places_of(scale)))
-
-  prove highest_word(words + [scale]) == words.size
-  prove (words + [scale])[..words.size] == words
-  prove words != [:article] by { unfold whole_value(words) }
-
-  unfold whole_value(words + [scale])
 }
 
 pub proof fn rest_is_added(head: [Meaning], value: Int, after: [Meaning], rest: Int) {
@@ -137,26 +119,10 @@ pub proof fn rest_is_added(head: [Meaning], value: Int, after: [Meaning], rest: 
 
   claim whole_value(head + after) == value + rest
 
-  words = head + after
   prove highest_word(head) == head.size - 1
-  prove places_of(words[head.size - 1]) == places
-  prove highest_word(words) == head.size - 1
-  prove words[..head.size - 1] == head[..head.size - 1] and words[head.size..] == after
-  unfold whole_value(head)
-  unfold whole_value(words)
 }
 
 // ## Pieces
-
-pub proof fn piece_ends_in_amount(piece: Piece, words: [Meaning], end: Int) {
-  require is_piece(piece, words, end)
-  claim amount_of(words[end - 1]) is not none
-
-  unfold is_piece(piece, words, end)
-  body = words[piece.start + joint_size(words[piece.start..end])..end]
-  prove highest_word(body) == body.size - 1
-  unfold whole_value(body)
-}
 
 // The words from a piece on are worth the total of the pieces from there.
 pub proof fn pieces_add_up(pieces: [Piece], words: [Meaning], first: Int) {
@@ -175,65 +141,27 @@ pub proof fn pieces_add_up(pieces: [Piece], words: [Meaning], first: Int) {
     < pieces[first].value.value() + pieces[first].room.value()
 
   prove is_piece(pieces[first], words, end)
-  unfold is_piece(pieces[first], words, end)
   body = start + joint_size(words[start..end])
-  prove joint_size(words[start..]) == joint_size(words[start..end])
-  prove every at in start..end { places_of(words[at]) <= places_of(words[end - 1]) } by {
-    if at >= body { prove words[at] == words[body..end][at - body] }
-  }
 
-  if first + 1 == pieces.size {
-    prove total_of(pieces[first..]) == pieces[first].value.value()
-    prove words[body..] == words[body..end]
-    return
-  }
+  if first + 1 == pieces.size { return }
 
   pieces_add_up(pieces, words, first + 1)
   next = pieces[first + 1]
   next_end = end_of(pieces, first + 1, words)
   prove is_piece(next, words, next_end) and is_link(pieces[first], next, words, next_end)
-  unfold is_piece(next, words, next_end)
-  unfold is_link(pieces[first], next, words, next_end)
   next_body = end + joint_size(words[end..next_end])
   round_leaves_room(words[next_body..next_end], next.value.value(), places_of(words[end - 1]))
-  prove words[end..][joint_size(words[end..])..] == words[next_body..]
-  prove may_follow(places_of(words[end - 1]), words[end..])
   rest_is_added(
     words[body..end],
     pieces[first].value.value(),
     words[end..],
     total_of(pieces[first + 1..]),
   )
-  prove words[body..end] + words[end..] == words[body..]
-  prove total_of(pieces[first..]) == pieces[first].value.value() + total_of(pieces[first + 1..])
-}
-
-// A piece only depends on the words up to its end.
-proof fn same_words(earlier: Piece, piece: Piece, words: [Meaning], others: [Meaning], end: Int) {
-  require 0 <= end <= words.size, end <= others.size, words[..end] == others[..end]
-  claim if is_piece(piece, words, end) { is_piece(piece, others, end) }
-  claim if is_link(earlier, piece, words, end) { is_link(earlier, piece, others, end) }
-
-  if piece.start < end {
-    prove words[piece.start..end] == others[piece.start..end]
-    body = piece.start + joint_size(words[piece.start..end])
-    prove words[body..end] == others[body..end]
-    prove words[end - 1] == others[end - 1]
-    prove if piece.start > 0 { words[piece.start - 1] == others[piece.start - 1] }
-  }
-
-  unfold is_piece(piece, words, end)
-  unfold is_piece(piece, others, end)
-  unfold is_link(earlier, piece, words, end)
-  unfold is_link(earlier, piece, others, end)
 }
 
 proof fn starts_grow(pieces: [Piece], words: [Meaning], low: Int, high: Int) {
   require are_pieces(pieces, words), 0 <= low < high < pieces.size
   claim pieces[low].start < end_of(pieces, low, words) <= pieces[high].start < words.size
-
-  prove is_piece(pieces[low], words, end_of(pieces, low, words))
-  prove is_piece(pieces[high], words, end_of(pieces, high, words))
 
   if low + 1 < high { starts_grow(pieces, words, low + 1, high) }
 }
@@ -242,14 +170,12 @@ pub proof fn cut_keeps_pieces(pieces: [Piece], words: [Meaning], cut: Int) {
   require are_pieces(pieces, words), 0 < cut < pieces.size
   claim pieces[cut].start < words.size and are_pieces(pieces[..cut], words[..pieces[cut].start])
 
-  starts_grow(pieces, words, 0, cut)
   (kept, fewer) = (pieces[..cut], words[..pieces[cut].start])
   prove every at in 0..cut {
     is_piece(kept[at], fewer, end_of(kept, at, fewer))
       and (at == 0 or is_link(kept[at - 1], kept[at], fewer, end_of(kept, at, fewer)))
   } by {
     starts_grow(pieces, words, at, cut)
-    same_words(pieces[max(at - 1, 0)], pieces[at], words, fewer, end_of(pieces, at, words))
   }
 }
 
@@ -257,15 +183,6 @@ proof fn one_more_piece(pieces: [Piece], piece: Piece, words: [Meaning]) {
   require is_piece(piece, words, words.size), are_pieces(pieces, words[..piece.start])
   require is_link(pieces[pieces.size - 1], piece, words, words.size)
   claim are_pieces(pieces + [piece], words)
-
-  (all, fewer) = (pieces + [piece], words[..piece.start])
-  prove every at in 0..pieces.size {
-    is_piece(all[at], words, end_of(all, at, words))
-      and (at == 0 or is_link(all[at - 1], all[at], words, end_of(all, at, words)))
-  } by {
-    prove is_piece(pieces[at], fewer, end_of(pieces, at, fewer))
-    same_words(pieces[max(at - 1, 0)], pieces[at], fewer, words, end_of(pieces, at, fewer))
-  }
 }
 
 // The piece is the last word, after any comma or "and".
@@ -282,9 +199,6 @@ pub proof fn word_adds_piece(pieces: [Piece], piece: Piece, words: [Meaning]) {
 
   claim are_pieces(pieces + [piece], words)
 
-  prove words[words.size - 1..words.size] == [last]
-  unfold is_piece(piece, words, words.size)
-  unfold is_link(pieces[pieces.size - 1], piece, words, words.size)
   one_more_piece(pieces, piece, words)
 }
 
@@ -301,7 +215,6 @@ pub proof fn scale_merges_pieces(
   first = after.size - 1
   (piece, longer, end) = (after[first], words + [scale], end_of(before, first, words))
   pieces_add_up(before, words, first)
-  prove is_piece(before[first], words, end)
   if places_of(scale) < places_of(words[end - 1]) {
     powers_grow(places_of(scale), places_of(words[end - 1]))
   }
@@ -310,17 +223,10 @@ pub proof fn scale_merges_pieces(
   scale_multiplies(words[body..], total_of(before[first..]), scale)
   prove joint_size(longer[piece.start..longer.size]) == joint_size(words[piece.start..])
   prove longer[body..longer.size] == words[body..] + [scale]
-  prove is_piece(piece, longer, longer.size) by { unfold is_piece(piece, longer, longer.size) }
   if first > 0 {
     cut_keeps_pieces(before, words, first)
     prove is_link(before[first - 1], before[first], words, end)
-    prove is_link(before[first - 1], piece, longer, longer.size) by {
-      unfold is_link(before[first - 1], before[first], words, end)
-      unfold is_link(before[first - 1], piece, longer, longer.size)
-    }
 
-    prove longer[..piece.start] == words[..piece.start]
     one_more_piece(before[..first], piece, longer)
-    prove after == before[..first] + [piece]
   }
 }

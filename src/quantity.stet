@@ -8,13 +8,12 @@ import ./ratios { is_proper, read_ratio_of, read_unit_ratio }
 import ./reading { Reading, is_all_read, is_within, reads_back }
 import ./sum { total_of }
 import ./tokens { Tokens }
-import ./whole { Whole, is_standard_from, only_cardinals_from, read_whole }
+import ./whole { Whole, read_whole }
 
 pub fn read_quantity(tokens: Tokens, start: Size) -> Reading? {
   claim is_within(result, tokens, start) and is_quantity_at(result, tokens, start)
   claim reads_back(result, tokens, start)
 
-  proof if is_standard_from(tokens, start) { only_cardinals_from(tokens, start) }
   match tokens.at(start) {
     :portion(size) => read_lone_portion(size, tokens, start)
     :ratio_numeral(value) => with_scales(tokens, Reading { value, kind: :fraction, end: start + 1 })
@@ -31,7 +30,6 @@ fn read_counted(tokens: Tokens, start: Size) -> Reading? {
   claim is_within(result, tokens, start) and is_quantity_at(result, tokens, start)
   claim reads_back(result, tokens, start)
 
-  proof if is_standard_from(tokens, start) { only_cardinals_from(tokens, start) }
   whole = read_whole(tokens, start, :ordinal)
   if read_unit_ratio(tokens, start) is some(ratio) and is_meant(ratio, whole, tokens, start) {
     return with_scales(tokens, ratio)
@@ -78,7 +76,6 @@ fn read_from_whole(tokens: Tokens, whole: Whole) -> Reading {
     is_all_read(result, tokens, total_of(whole.sum.pieces)) and result.kind == :cardinal
   }
 
-  proof whole.adds_up(tokens)
   if whole.ends_in(tokens, :ordinal) { return whole.reading(:ordinal) }
   if read_decimals(tokens, whole.end, follows_whole: true) is some(decimals) {
     return with_tail(tokens, whole, decimals)

@@ -33,7 +33,6 @@ pub fn read_ratio(tokens: Tokens, start: Size) -> Reading? {
   }
 
   if tokens.at(start) is :ratio_numeral(value) {
-    proof unfold is_ratio(tokens.words()[start..start + 1], value)
     return Reading { value, kind: :fraction, end: start + 1 }
   }
 
@@ -56,7 +55,6 @@ pub fn read_unit_ratio(tokens: Tokens, start: Size) -> Reading? {
   reading = try ratio(Nat.from_u64(1), denominator)
   proof {
     one_word(tokens.words()[start])
-    prove tokens.words()[start..start + 1] == [tokens.words()[start]]
     ratio_from_parts(tokens.words(), start, start + 1, reading.end, reading.value)
   }
 

@@ -21,10 +21,7 @@ fn words_for(number: Integer) -> List<Meaning>? {
   claim (result is none) == (number.magnitude.value() >= power(10, 66))
   claim if result is some(words) { are_named(words) and signed_value(words) == number.value() }
 
-  if number.is_zero() {
-    proof one_small_word(0)
-    return [small(0)]
-  }
+  if number.is_zero() { return [small(0)] }
 
   groups = try groups_of(number.magnitude)
 
@@ -41,7 +38,6 @@ fn words_for(number: Integer) -> List<Meaning>? {
   }
 
   proof groups_are_standard(groups)
-  prove words == sign + groups_words(groups) and words[sign.size..] == groups_words(groups)
   words
 }
 
@@ -57,7 +53,6 @@ fn groups_of(number: Nat) -> List<Group>? {
 
     division = rest.div_rem(Nat.from_u64(1000)) else panic("a thousand isn't zero")
     group = Int(division.remainder.to_u64() else panic("a remainder is below a thousand"))
-    proof one_group_more(groups, rest.value())
     groups.push(group)
     rest = division.quotient
     proof groups_are_below(groups, 22)
@@ -87,9 +82,6 @@ fn text_of(words: [Meaning]) -> Text {
 
   var text = ""
   for at, word in words {
-    invariant text.bytes == text_for(words[..at])
-
-    prove words[..at + 1][..at] == words[..at]
     if at > 0 { text.push(english.separator(words[at - 1], word)) }
     text.add(english.name_of(word) else panic("only words with names are spelled"))
   }

@@ -47,7 +47,6 @@ pub fn Tokens.new(text: Str, vocabulary: Vocabulary) -> Tokens {
   var tokens = Tokens { list: [] }, at: Size = 0
   proof word_in_text(text, 0)
   while char_at(text, at) is some(c) {
-    invariant tokens.end_by(text, at) and at <= text.size
     invariant every words: List<Meaning> {
       if is_spelling(text, words) {
         tokens.are_before(words, at) or tokens.stop_at(text, words, at)
@@ -55,7 +54,6 @@ pub fn Tokens.new(text: Str, vocabulary: Vocabulary) -> Tokens {
     }
 
     proof word_in_text(text, tokens.size())
-    proof gap_in_text(text, tokens.size())
     end = word_end(text, at)
     if end > at {
       at = tokens.add_words(text, Span { start: at, end }, vocabulary)
@@ -101,7 +99,6 @@ fn Tokens.add_words(edit self, text: Str, first: Span, vocabulary: Vocabulary) -
 
     decreases text.size - word.end
 
-    spec before = self
     proof word_in_text(text, @size())
     if is_list(text[word.start..word.end]) {
       @add_list(text, word, vocabulary)
@@ -109,14 +106,7 @@ fn Tokens.add_words(edit self, text: Str, first: Span, vocabulary: Vocabulary) -
       @add_word(text, word, word != first, vocabulary)
     }
 
-    prove every words: List<Meaning> {
-      if is_spelling(text, words) and before.are_before_word(words, word) {
-        @begin(words) and @size() == before.size() + 1
-      }
-    }
-
     proof word_in_text(text, @size())
-    proof gap_in_text(text, @size())
     word = word_after_hyphen(text, word.end) else return word.end
   }
 }

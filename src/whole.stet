@@ -14,7 +14,7 @@ import ./sum {
   total_of,
 }
 import ./tokens { Tokens }
-import ./whole_grammar { amount_of, cardinal_value, has_no_ordinal, ordinal_value, places_of }
+import ./whole_grammar { amount_of, cardinal_value, ordinal_value, places_of }
 
 // The form of a number word. All but the last word of a number are cardinal.
 pub type Form = cardinal | ordinal | plural
@@ -106,12 +106,10 @@ pub fn read_whole(tokens: Tokens, start: Size, ending: Form = :cardinal) -> Whol
     result is some(found) and found.end == tokens.size() and found.has_no_pause()
   }
 
-  proof if is_standard_from(tokens, start) { only_cardinals_from(tokens, start) }
   var whole = try read_first_piece(tokens, start, ending)
   while whole.ends_in(tokens, :cardinal) {
     invariant whole.start() == start and whole.is_read_from(tokens)
     invariant whole.ends_in(tokens, :cardinal) or whole.ends_in(tokens, ending)
-    invariant has_no_run_on(tokens, start, whole.end)
     invariant if is_standard_from(tokens, start) { whole.is_standard_so_far(tokens) }
     decreases tokens.size() - whole.end
 

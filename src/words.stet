@@ -56,10 +56,6 @@ pub fn word_end(text: Str, start: Size) -> Size {
   var end = start
   if is_leading_point(text, start) { end += 1 }
   while char_at(text, end) is some(c) {
-    invariant every stop in start..=text.size {
-      if is_plain_word(text, start, stop) { end <= stop }
-    }
-
     if not is_word_char(c) and not (end > start and is_inside_word(text, end, c)) { break }
     end += c.utf8_size()
   }

@@ -2,7 +2,7 @@
 
 part proofs/years
 
-import ./decimals { digit_at, small_words }
+import ./decimals { digit_at }
 import ./fraction { Fraction }
 import ./grammar { is_year_or_ordinary, last_two_digits, small_value }
 import ./meaning { Small }
@@ -28,7 +28,6 @@ pub fn read_year(tokens: Tokens, start: Size) -> Reading? {
 
   if read_pair(tokens, start) is some(pair) and not is_day_then_year(tokens, pair) {
     value = Fraction.from_int(100 * pair.century.value + pair.rest.value)
-    proof year_from_halves(pair, value, tokens, start)
     return Reading { value, kind: :year, end: pair.rest.end }
   }
 
@@ -66,7 +65,6 @@ fn read_rest(tokens: Tokens, start: Size) -> Half? {
       try read_half(tokens, start + 1)
     }
 
-    prove tokens.words()[start..half.end][1..] == tokens.words()[start + 1..half.end]
     return if half.value < 10 { half } else { none }
   }
 
@@ -74,7 +72,6 @@ fn read_rest(tokens: Tokens, start: Size) -> Half? {
   if tokens.at(start) is :cardinal(:small(tens))
       and room_after(tens) == 10
       and begins_two_thousand(tokens, start + 1) {
-    proof small_words(tokens.words()[start..start + 1])
     return Half { value: tens, end: start + 1 }
   }
 

@@ -16,11 +16,6 @@ pub proof fn one_more_chunk(
   require 0 <= start <= at < end <= words.size
   require is_digit_string(words[start..at], digits), chunk_digits(words[at..end]) == last
   claim is_digit_string(words[start..end], digits + last)
-
-  (own, split, all) = (words[start..end], at - start, digits + last)
-  prove own[..split] == words[start..at] and own[split..] == words[at..end]
-  prove all[..all.size - last.size] == digits and all[all.size - last.size..] == last
-  unfold is_digit_string(own, all)
 }
 
 proof fn whole_is_chunk(whole: Whole, tokens: Tokens) {
@@ -35,8 +30,6 @@ proof fn whole_is_chunk(whole: Whole, tokens: Tokens) {
 
   whole.adds_up(tokens)
   if whole.end == whole.start() + 1 {
-    prove tokens.words()[whole.start()..whole.end] == [first]
-    one_word(first)
     if first is :cardinal(:numeral(digits)) { one_decimal(digits) }
   }
 }

@@ -5,12 +5,6 @@ part of fraction
 proof fn coprime_once_divided(common: Int, a: Int, b: Int) {
   require common > 0, is_combination(common, a * common, b * common)
   claim are_coprime(a, b)
-
-  prove every weights: Weights {
-    if weights.total(a * common, b * common) == common { are_coprime(a, b) }
-  } by {
-    combination_by(1, a, b, weights)
-  }
 }
 
 proof fn coprime_with_either_sign(a: Int, b: Int) {
@@ -54,7 +48,6 @@ pub proof fn Fraction.mixed_in_steps(
   (top, bottom) = (part.numerator.value(), part.denominator.value())
   prove product.denominator.value() * (@numerator.value() * bottom)
     == product.denominator.value() * ((whole * bottom + top * factor) * @denominator.value())
-  unfold @equals_mixed(whole, part, factor)
 }
 
 pub proof fn Fraction.portion_in_steps(self, portion: Fraction, size: Int, unit: Int) {

@@ -6,26 +6,6 @@ import ../grammar { is_grouped, is_quantity }
 import ../meaning { Meaning }
 import ../reading { Kind }
 
-proof fn count_from_parts(count: Reading, tokens: Tokens, start: Int, at: Int) {
-  spec words = tokens.words()
-
-  require 0 <= start < count.end <= at <= tokens.size(), count.kind != :ordinal
-  require is_quantity_at(count, tokens, start)
-      and words[count.end..at] is [] | [:article] | [:of, :article]
-    or at == start + 1
-      and words[start] is :article
-      and count.kind == :cardinal
-      and count.value.equals_int(1)
-
-  claim is_count(words[start..at], count.value, count.kind)
-
-  (own, split) = (words[start..at], count.end - start)
-  prove own[..split] == count.words(tokens, start) and own[split..] == words[count.end..at]
-  if at == start + 1 and words[start] is :article { prove own == [:article] }
-  article_is_no_quantity(own[..split], count.value, count.kind)
-  unfold is_count(own, count.value, count.kind)
-}
-
 proof fn grouped_from_parts(
   count: Reading,
   groups: Reading,
@@ -50,11 +30,6 @@ proof fn grouped_from_parts(
     )
 
   claim is_grouped(reading.words(tokens, start), reading.value, reading.kind)
-
-  (own, split) = (reading.words(tokens, start), at - start)
-  prove own[..split] == words[start..at] and own[split + 1..] == reading.words(tokens, groups.end)
-  prove own[split] == words[at]
-  unfold is_grouped(own, reading.value, reading.kind)
 }
 
 proof fn remainder_from_parts(part: Reading, value: Fraction, tokens: Tokens, at: Int, size: Int) {
@@ -70,9 +45,7 @@ proof fn remainder_from_parts(part: Reading, value: Fraction, tokens: Tokens, at
   claim is_remainder(part.words(tokens, at), size, value, part.kind)
 
   own = part.words(tokens, at)
-  prove own[1..] == part.words(tokens, at + 1)
   article_is_no_quantity(own[1..], part.value, part.kind)
-  unfold is_remainder(own, size, value, part.kind)
 }
 
 proof fn article_is_no_quantity(words: [Meaning], value: Fraction, kind: Kind) {

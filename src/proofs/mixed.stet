@@ -2,10 +2,10 @@
 
 part of mixed
 
-import ../grammar { is_mixed, is_ratio, is_share, without_of_a }
+import ../grammar { is_mixed, is_ratio, without_of_a }
 import ../pieces { pieces_add_up, scale_merges_pieces }
 import ../sum { is_multiplied }
-import ../whole_grammar { cardinal_value, has_no_ordinal, places_of }
+import ../whole_grammar { cardinal_value, places_of }
 
 // Whether this is the placeholder that `with_scales` begins with.
 spec fn is_placeholder(whole: Whole) -> Bool {
@@ -24,14 +24,6 @@ spec fn has_scales_after(whole: Whole, head: Whole, tokens: Tokens, first: Int) 
     }
 }
 
-proof fn no_scales_yet(whole: Whole, head: Whole, tokens: Tokens) {
-  require whole.sum == head.sum, head.end <= whole.end <= tokens.size()
-  claim has_scales_after(whole, head, tokens, whole.end)
-
-  prove tokens.words()[..head.end] + tokens.words()[whole.end..whole.end]
-    == tokens.words()[..head.end]
-}
-
 proof fn one_more_scale(whole: Whole, before: Whole, head: Whole, tokens: Tokens, first: Int) {
   require has_scales_after(before, head, tokens, first),
     whole.end == before.end + 1 <= tokens.size()
@@ -46,11 +38,9 @@ proof fn one_more_scale(whole: Whole, before: Whole, head: Whole, tokens: Tokens
     scales_value(tokens.words()[first..whole.end]) == factor * power(10, places_of(scale))
   }
 
-  prove tokens.words()[first..whole.end][..before.end - first] == tokens.words()[first..before.end]
   if are_pieces(head.sum.pieces, tokens.words()[..head.end]) {
     words = tokens.words()[..head.end] + tokens.words()[first..before.end]
     scale_merges_pieces(before.sum.pieces, whole.sum.pieces, words, scale)
-    prove words + [scale] == tokens.words()[..head.end] + tokens.words()[first..whole.end]
   }
 }
 
@@ -68,9 +58,6 @@ proof fn scales_after_of_a(words: [Meaning], start: Int, first: Int, end: Int) {
       and words[first - 1] is :article
       and (first == start + 1 or first == start + 2 and words[start] is :of)
   claim without_of_a(words[start..end]) == words[first..end]
-
-  only_scales(words[first..end])
-  prove if first < end { words[first..end][0] is :cardinal(_) }
 }
 
 proof fn ratio_is_tail(
@@ -99,11 +86,6 @@ proof fn ratio_is_tail(
   }
 
   claim is_tail(words[joint - 1], words[joint..end], value, :fraction)
-
-  prove words[joint..end][start - joint..] == words[start..end]
-
-  unfold is_tail(words[joint - 1], words[joint..end], value, :fraction)
-  if start == joint { unfold is_ratio(words[start..end], ratio) }
 }
 
 proof fn whole_is_quantity(whole: Whole, reading: Reading, tokens: Tokens) {
@@ -141,19 +123,10 @@ proof fn mixed_from_parts(
   only_scales(scales)
   pieces_add_up(whole.sum.pieces, words[..head.end] + scales, 0)
   prove (words[..head.end] + scales)[start..] == words[start..head.end] + scales
-  prove has_no_ordinal(words[start..head.end] + scales)
   prove cardinal_value(words[start..head.end] + scales) == total_of(whole.sum.pieces)
-  prove is_sum(words[start..head.end], tail, scales, reading.value)
 
   own = words[start..whole.end]
-  (from, to) = (head.end - start, first - start)
-  prove own[..from] == words[start..head.end]
-    and own[from..to] == words[head.end..first]
-    and own[to..] == scales
-  prove is_tail(own[from - 1], own[from..to], tail, reading.kind)
-    and is_sum(own[..from], tail, own[to..], reading.value)
   prove is_mixed(own, reading.value, reading.kind)
-  prove reading.kind is :fraction | :decimal
 }
 
 proof fn share_from_parts(part: Reading, reading: Reading, tokens: Tokens, start: Int) {
@@ -164,7 +137,4 @@ proof fn share_from_parts(part: Reading, reading: Reading, tokens: Tokens, start
 
   (own, at) = (reading.words(tokens, start), part.end - start)
   prove own[..at] == part.words(tokens, start) and own[at..] == reading.words(tokens, part.end)
-  prove is_part(own[..at], part.value, part.kind)
-    and is_scaled(own[at..], part.value, reading.value)
-  prove is_share(own, reading.value, reading.kind)
 }

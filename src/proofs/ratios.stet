@@ -1,4 +1,4 @@
-// Lemmas that a ratio is true to its words.
+// A lemma that a ratio is true to its words.
 
 part of ratios
 
@@ -8,9 +8,4 @@ proof fn ratio_from_parts(words: [Meaning], start: Int, split: Int, end: Int, va
   require 0 <= start < split < end <= words.size
   require is_over(words[start..split], words[split..end], value)
   claim is_ratio(words[start..end], value)
-
-  own = words[start..end]
-  prove own[..split - start] == words[start..split] and own[split - start..] == words[split..end]
-  prove is_over(own[..split - start], own[split - start..], value)
-  unfold is_ratio(own, value)
 }

@@ -2,9 +2,9 @@
 
 part of spelling
 
-import ../pieces { first_powers, is_round, one_word, powers_grow, rest_is_added, scale_multiplies }
+import ../pieces { first_powers, is_round, one_word, rest_is_added, scale_multiplies }
 import ../standard { is_standard, is_standard_word, standard_value }
-import ../whole_grammar { places_of, whole_value }
+import ../whole_grammar { places_of }
 
 spec fn groups_value(groups: [Group]) -> Int {
   claim result >= 0
@@ -48,31 +48,13 @@ proof fn one_group_less(groups: [Group], place: Int) {
   require 0 <= place < groups.size
   claim groups_words(groups[..place + 1])
     == scaled_words(groups[place], place) + groups_words(groups[..place])
-
-  prove groups[..place + 1][..place] == groups[..place]
-}
-
-proof fn one_group_more(groups: [Group], rest: Int) {
-  require rest >= 0
-  claim groups_value(groups + [rest % 1000]) + rest / 1000 * power(10, 3 * groups.size + 3)
-    == groups_value(groups) + rest * power(10, 3 * groups.size)
-
-  prove (groups + [rest % 1000])[..groups.size] == groups
-
-  first_powers(3)
-  big.exponents_add(10, 3, 3 * groups.size)
 }
 
 proof fn groups_are_below(groups: [Group], count: Int) {
   require groups.size <= count
   claim groups_value(groups) < power(10, 3 * groups.size) <= power(10, 3 * count)
 
-  if groups.size < count { powers_grow(3 * groups.size, 3 * count) }
-  if groups.size > 0 {
-    groups_are_below(groups[..groups.size - 1], count)
-    first_powers(3)
-    big.exponents_add(10, 3, 3 * (groups.size - 1))
-  }
+  if groups.size > 0 { groups_are_below(groups[..groups.size - 1], count) }
 }
 
 // Whether the words are a standard spelling of a number above zero, with no scale above 10^places.
@@ -84,28 +66,13 @@ spec fn is_spelled(words: [Meaning], value: Int, places: Int) -> Bool {
     and every word in words { places_of(word) <= places }
 }
 
-proof fn one_small_word(value: Int) {
-  require 0 <= value <= 99, value < 20 or value % 10 == 0
-  claim standard_value([small(value)]) == value and are_named([small(value)])
-
-  one_word(small(value))
-  unfold is_standard([small(value)])
-}
-
 proof fn tens_are_spelled(value: Int) {
   require 0 < value <= 99
   claim is_spelled(tens_words(value), value, 1)
 
-  if value < 20 or value % 10 == 0 {
-    one_small_word(value)
-  } else {
+  if value > 20 and value % 10 > 0 {
     (tens, units) = (value - value % 10, value % 10)
-    one_word(small(tens))
-    one_word(small(units))
-    first_powers(1)
-    rest_is_added([small(tens)], tens, [small(units)], units)
     prove tens_words(value) == [small(tens)] + [small(units)]
-    unfold is_standard(tens_words(value))
   }
 }
 
@@ -118,14 +85,11 @@ proof fn group_is_spelled(group: Group) {
   head = [small(group / 100)] + [Meaning.cardinal(:scale(2))]
   first_powers(2)
   one_word(small(group / 100))
-  scale_multiplies([small(group / 100)], group / 100, :cardinal(:scale(2)))
   if group % 100 > 0 {
     rest_is_added(head, 100 * (group / 100), tens_words(group % 100), group % 100)
   }
 
-  prove group_words(group) == head + tens_words(group % 100)
-  prove whole_value(group_words(group)) == group
-  prove is_standard(group_words(group)) by { unfold is_standard(group_words(group)) }
+  prove is_standard(group_words(group))
 }
 
 proof fn scale_is_spelled(count: [Meaning], group: Int, exponent: Int) {
@@ -137,11 +101,6 @@ proof fn scale_is_spelled(count: [Meaning], group: Int, exponent: Int) {
 
   scale_multiplies(count, group, :cardinal(:scale(exponent)))
   unfold is_standard(count)
-  prove every at in 1..words.size { is_standard_word(words, at) } by {
-    if at < count.size { prove is_standard_word(count, at) }
-  }
-
-  unfold is_standard(words)
 }
 
 proof fn rest_is_spelled(head: [Meaning], value: Int, exponent: Int, after: [Meaning], rest: Int) {
@@ -153,15 +112,11 @@ proof fn rest_is_spelled(head: [Meaning], value: Int, exponent: Int, after: [Mea
 
   words = head + after
   rest_is_added(head, value, after, rest)
-  unfold is_standard(head)
-  unfold is_standard(after)
   prove every at in 1..words.size { is_standard_word(words, at) } by {
     if at < head.size { prove is_standard_word(head, at) }
     if at >= head.size { prove words[at] == after[at - head.size] }
     if at > head.size { prove is_standard_word(after, at - head.size) }
   }
-
-  unfold is_standard(words)
 }
 
 proof fn groups_are_standard(groups: [Group]) {
@@ -178,19 +133,11 @@ proof fn groups_are_standard(groups: [Group]) {
   head = scaled_words(group, place)
   groups_are_standard(lower)
   groups_are_below(lower, place)
-  unfold scaled_words(group, place)
-  prove groups_words(groups) == head + groups_words(lower)
-  prove groups_value(groups) == group * power(10, 3 * place) + groups_value(lower)
-  if group == 0 {
-    prove groups_words(groups) == groups_words(lower)
-    return
-  }
+  if group == 0 { return }
 
   group_is_spelled(group)
   if place > 0 { scale_is_spelled(group_words(group), group, 3 * place) }
-  if groups_value(lower) == 0 {
-    prove groups_words(groups) == head
-  } else {
+  if groups_value(lower) > 0 {
     rest_is_spelled(
       head,
       group * power(10, 3 * place),

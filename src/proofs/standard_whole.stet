@@ -32,7 +32,6 @@ proof fn Whole.rooms_shrink(self, tokens: Tokens, earlier: Int, later: Int) {
   prove lemmas.is_piece(@sum.pieces[earlier], words, end)
     and lemmas.is_piece(@sum.pieces[later], words, later_end)
   lemmas.pieces_add_up(@sum.pieces, words, earlier)
-  prove places_of(words[later_end - 1]) <= places_of(words[end - 1])
   if places_of(words[later_end - 1]) < places_of(words[end - 1]) {
     lemmas.powers_grow(places_of(words[later_end - 1]), places_of(words[end - 1]))
   }
@@ -58,12 +57,8 @@ proof fn Whole.hundred_fits(self, tokens: Tokens) {
 
   own = tokens.words()[@start()..]
   prove is_standard_word(own, @end - @start())
-  unfold @is_standard_so_far(tokens)
-  @has_room_of_last_word(tokens)
-  prove total_of(@sum.pieces[last..]) == @sum.last().value.value()
   prove every at in 0..last { @sum.pieces[at].room.value() >= 1000 } by {
     @rooms_shrink(tokens, at, last - 1)
-    @rooms_shrink(tokens, last - 1, last)
     lemmas.first_powers(places_of(tokens.words()[@end - 2]))
   }
 }
@@ -79,25 +74,20 @@ proof fn Whole.large_scale_fits(self, tokens: Tokens, exponent: Int) {
   unfold @is_standard_so_far(tokens)
   @has_room_of_last_word(tokens)
   lemmas.first_powers(exponent)
-  prove @sum.pieces[first].room.value() < 1000
   prove every at in first..@sum.pieces.size { 0 < @sum.pieces[at].room.value() < 1000 } by {
     @rooms_shrink(tokens, first, at)
-    @rooms_shrink(tokens, at, at)
   }
 
   prove every at in 0..first { @sum.pieces[at].room.value() >= 1000 * scale } by {
     @rooms_shrink(tokens, at, at)
     end = lemmas.end_of(@sum.pieces, at, tokens.words()[..@end])
     places = places_of(own[end - 1 - @start()])
-    lemmas.first_powers(places)
-    prove @sum.pieces[at].room.value() >= 1000
     prove places >= exponent + 3
     big.exponents_add(10, 3, exponent)
     if places > exponent + 3 { lemmas.powers_grow(exponent + 3, places) }
   }
 
   lemmas.pieces_add_up(@sum.pieces, tokens.words()[..@end], first)
-  prove total_of(@sum.pieces[first..]) * scale < 1000 * scale
 }
 
 // The next word of a standard spelling is one that the number takes.
@@ -112,11 +102,6 @@ proof fn Whole.next_word_fits(self, tokens: Tokens) {
     else => false
   }
 
-  prove is_standard_word(tokens.words()[@start()..], @end - @start())
-
-  unfold @is_standard_so_far(tokens)
-  @has_room_of_last_word(tokens)
-  lemmas.first_powers(2)
   if tokens.words()[@end] is :cardinal(:scale(exponent)) {
     if exponent == 2 { @hundred_fits(tokens) } else { @large_scale_fits(tokens, exponent) }
   }
@@ -144,29 +129,13 @@ proof fn Whole.stays_standard(self, shorter: Whole, tokens: Tokens) {
 
   unfold shorter.is_standard_so_far(tokens)
   if word is :cardinal(:scale(exponent)) {
-    first = @sum.pieces.size - 1
     lemmas.first_powers(exponent)
-    lemmas.pieces_add_up(shorter.sum.pieces, tokens.words()[..shorter.end], first)
-    prove total_of(shorter.sum.pieces[first..]) > 0
-    if exponent == 2 {
-      shorter.hundred_fits(tokens)
-      prove first == shorter.sum.pieces.size - 1
-    }
-
-    prove piece.value.value() > 0
-      and (piece.room.value() >= 1000 or piece.value.value() + piece.room.value() <= 1000)
-    prove every at in 0..first { @sum.pieces[at] == shorter.sum.pieces[at] }
+    if exponent == 2 { shorter.hundred_fits(tokens) }
   }
-
-  unfold @is_standard_so_far(tokens)
 }
 
 pub proof fn only_cardinals_from(tokens: Tokens, start: Int) {
   require is_standard_from(tokens, start)
   claim tokens.words()[start] is :cardinal(:small(_))
-  claim every at in start..tokens.size() {
-    tokens.words()[at] is :cardinal(:small(_) | :scale(_))
-  } by {
-    prove tokens.words()[at] == tokens.words()[start..][at - start]
-  }
+  claim every at in start..tokens.size() { tokens.words()[at] is :cardinal(:small(_) | :scale(_)) }
 }

@@ -42,12 +42,7 @@ proof fn spelling_begins_with(words: [Meaning], count: Int) {
   decreases words.size
   claim text_for(words[..count]).is_prefix_of(text_for(words))
 
-  if count < words.size {
-    spelling_begins_with(words[..words.size - 1], count)
-    prove words[..words.size - 1][..count] == words[..count]
-  } else {
-    prove words[..count] == words
-  }
+  if count < words.size { spelling_begins_with(words[..words.size - 1], count) }
 }
 
 spec fn has_word(text: [u8], words: [Meaning], at: Int) -> Bool {
@@ -64,16 +59,7 @@ proof fn one_word_in_text(text: [u8], words: [Meaning], at: Int) {
   require is_spelling(text, words), 0 <= at < words.size
   claim has_word(text, words, at)
 
-  unfold is_spelling(text, words)
   spelling_begins_with(words, at + 1)
-  prove words[..at + 1][..at] == words[..at]
-  (start, end) = (start_of(words, at), end_of(words, at + 1))
-  unfold end_of(words, at)
-  unfold end_of(words, at + 1)
-  name = (name_of(words[at]) else "").bytes
-  prove text[..end] == text_for(words[..at + 1]) and end == start + name.size
-  prove text[start..end] == name
-  prove every byte in start..end { text[byte] == name[byte - start] }
 }
 
 proof fn one_gap_in_text(text: [u8], words: [Meaning], count: Int) {
@@ -86,13 +72,7 @@ proof fn one_gap_in_text(text: [u8], words: [Meaning], count: Int) {
     0 <= end < text.size and text[end] is ' ' | '-'
   }
 
-  if count < words.size {
-    one_word_in_text(text, words, count)
-  } else {
-    prove words[..count] == words
-    unfold is_spelling(text, words)
-    unfold end_of(words, count)
-  }
+  if count < words.size { one_word_in_text(text, words, count) }
 }
 
 proof fn word_in_text(text: Str, at: Int) {

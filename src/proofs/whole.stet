@@ -26,13 +26,6 @@ proof fn first_word_is_piece(piece: Piece, words: [Meaning]) {
       and last is :cardinal(:scale(_))
 
   claim are_pieces([piece], words)
-
-  lemmas.one_word(last)
-  prove words[piece.start..words.size] == [last]
-    or words[piece.start..words.size] == [:article, last]
-  prove lemmas.is_piece(piece, words, words.size) by {
-    unfold lemmas.is_piece(piece, words, words.size)
-  }
 }
 
 pub proof fn Whole.has_room_of_last_word(self, tokens: Tokens) {
@@ -47,8 +40,6 @@ pub proof fn Whole.has_room_of_last_word(self, tokens: Tokens) {
   claim if places <= 1 { room == 1 + 9 * places }
 
   prove lemmas.is_piece(@sum.pieces[@sum.pieces.size - 1], tokens.words()[..@end], @end)
-  lemmas.piece_ends_in_amount(@sum.pieces[@sum.pieces.size - 1], tokens.words()[..@end], @end)
-  lemmas.first_powers(places)
 }
 
 pub proof fn Whole.adds_up(self, tokens: Tokens) {
@@ -57,7 +48,6 @@ pub proof fn Whole.adds_up(self, tokens: Tokens) {
 
   @has_room_of_last_word(tokens)
   lemmas.pieces_add_up(@sum.pieces, tokens.words()[..@end], 0)
-  prove tokens.words()[..@end][@start()..] == tokens.words()[@start()..@end]
 }
 
 pub proof fn Whole.cut_is_read(self, longer: Whole, tokens: Tokens) {
@@ -67,8 +57,6 @@ pub proof fn Whole.cut_is_read(self, longer: Whole, tokens: Tokens) {
 
   if @sum.pieces.size < longer.sum.pieces.size {
     lemmas.cut_keeps_pieces(longer.sum.pieces, tokens.words()[..longer.end], @sum.pieces.size)
-    prove tokens.words()[..longer.end][..@end] == tokens.words()[..@end]
-    prove @is_read_from(tokens)
     @has_room_of_last_word(tokens)
   }
 }
@@ -85,7 +73,6 @@ proof fn Whole.scale_is_read(self, shorter: Whole, tokens: Tokens) {
   claim @is_read_from(tokens) and @start() == shorter.start()
 
   lemmas.scale_merges_pieces(shorter.sum.pieces, @sum.pieces, tokens.words()[..shorter.end], scale)
-  prove tokens.words()[..shorter.end] + [scale] == tokens.words()[..@end]
 }
 
 proof fn Whole.piece_is_read(self, shorter: Whole, tokens: Tokens) {
@@ -103,8 +90,5 @@ proof fn Whole.piece_is_read(self, shorter: Whole, tokens: Tokens) {
 
   claim @is_read_from(tokens) and @start() == shorter.start()
 
-  prove tokens.words()[..@end][..shorter.end] == tokens.words()[..shorter.end]
-  prove tokens.words()[..@end][shorter.end..] == own
-  lemmas.one_word(tokens.words()[@end - 1])
   lemmas.word_adds_piece(shorter.sum.pieces, piece, tokens.words()[..@end])
 }
