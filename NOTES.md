@@ -10,12 +10,15 @@
   fraction.
 - How large a number should the package spell? English dictionaries stop at vigintillion, so it
   refuses 10^66 and above. Reading has no limit.
+- Does a spelled negative number have to read back as a string of digits? Those have no sign, so in
+  that mode `parse` refuses "minus five", and `scan` finds the digit 5.
 - How large may an added scale be? The spec gives no limit, but without one "two huge" could take
   hours. `add` refuses a scale above 10^1000, which leaves room for every scale in a dictionary.
 
 ## Rules that must always hold
 1. Words that can't form one number are never added together: "five six" is two numbers.
-2. Every whole number that the package spells out reads back as exactly that number.
+2. Every whole number that the package spells out reads back as exactly that number, in any
+   vocabulary and any mode. The one exception is a negative number as a string of digits.
 3. A value is exact. Nothing is rounded, and nothing overflows.
 4. A string of digits keeps every digit, including its leading zeros.
 5. A span points at the number's own words. Spans come in order, and never overlap.
@@ -67,6 +70,9 @@
   ordinals and fraction words give none, and a comma ends the string.
 - "Eight hundred five" is 805, but "eight hundred five five five" is 800555.
 - "Oh" by itself is a digit only if it's the whole text.
+
+### Added words
+- Only the form that's added is known, so adding "lakh" doesn't make "lakhs" or "lakhth" a number.
 
 ### Spelling
 - Numbers are spelled in the American style, with no "and" and no commas.

@@ -67,29 +67,51 @@ The mode and the vocabulary are optional. A `Number` has three fields:
 in "no one". [NOTES.md](NOTES.md) says how it settles phrases that could be read in two ways.
 
 It scans about 20 MB of prose a second. Time grows in step with the text, except within one very
-long number: a decimal of 100,000 digits takes 0.3 s, and one of a million takes 20 s. Memory is
+long number: a decimal of 100,000 digits takes 0.1 s, and one of a million takes 9 s. Memory is
 about 20 times the size of the text for prose with many numbers, and up to 180 times for a text such
-as "1,1,1". So limit the size of a text that you don't trust.
+as "1,1,1". Each use of an added scale can also stand for up to 1,000 digits. So limit the size of a
+text that you don't trust.
 
 ## What's proved
 
-- Two words below a hundred are next to each other in one whole number only as in "twenty five". So
-  "five six" and "twenty twelve" are never added. Looking the words up, and then finding them as two
-  numbers, is only tested.
-- A scan always ends. Its spans are in order, never overlap, and hold whole characters of the text.
-- No index, slice or sum in the package can go out of range.
-- Adding a word to a vocabulary leaves every known word's meaning as it was, and a refused word
-  changes nothing.
+These hold for every text and every vocabulary.
 
-Making, adding and multiplying fractions is exact. That's proved, given a check on every call that
-reducing a fraction leaves no remainder. A few other assumptions, such as that a numeral's digits can
-be parsed, are checked on every call too.
+- **Spelled numbers read back.** `parse` reads the text from `spell` or `spell_big` as exactly that
+  number. That holds in every mode, except for a negative number in `:digits`, which has no signs.
+  `spell_big` refuses just the numbers of more than 66 digits.
+- **A number has the value of its words.** Each number from `scan` or `parse` has a value and a kind
+  that a separate grammar allows for the words in its span. That covers cardinals, ordinals,
+  fractions, decimals, scales, dozens, signs, years and strings of digits.
+- **Words that can't form one number aren't added.** In that grammar, a whole number is only added
+  into the zeros of the word before it, or to some dozens if it's less than one more. A fraction
+  that's added is below one, except as in "a million and a half". No cardinal or ordinal contains
+  "five six", "twenty twelve" or "five and six".
+- **Digits are kept.** A string has the digits of its words in order, with any leading zeros, and
+  its value is that of those digits. In `:digits`, a text of nothing but single digits and numerals
+  is one string that has them all.
+- **`parse` takes one number and nothing else.** It succeeds just when `scan` finds one number with
+  only whitespace around it, and returns that number.
+- **Fractions are exact and in lowest terms,** so `==` compares their values. That covers making,
+  adding, multiplying and negating them, `is_whole` and `to_int`.
+- **`scan` and `parse` always end, and nothing that reads or spells a number panics,** given enough
+  memory and stack. Spans are in order, never overlap, and hold whole characters of the text.
+- **An added word gets the meaning that it was given,** and every known word keeps its own. A
+  refused word changes nothing.
+
+The proofs about a number's words begin after the text has been split into words, and those have
+been looked up. Only the round trip is proved from the text itself. The proofs also assume the
+claims of `big`, `unicode` and std. The laws are in [proved.stet](proved.stet), and the grammar is in
+src/whole_grammar.stet, src/grammar.stet and src/digit_grammar.stet.
 
 ## What's only tested
 
-- Spelled numbers read back. The tests try every number up to 20,000, every group of three digits at
-  every scale, every pair of scales, and random numbers of up to 66 digits.
-- Which words make up a number, and its value and kind. Whole numbers are compared with a separate
-  grammar, and in each mode a number's own words have to read as the same number.
-- Digit strings keep every digit, including leading zeros.
-- Fractions are in lowest terms.
+- Splitting any other text into words, and what each word means. That includes the English
+  spellings, punctuation, and the values of figures such as 1,200, 2.5 and 3/4, which are compared
+  with a plain model.
+- That a number is found at all, apart from the two kinds of text above, and that it takes all of
+  its words. Generated phrases of each kind have to read as the value that was said, and random
+  texts may not lose a cardinal.
+- Which reading is chosen when words could be read in two ways, and where one number ends and the
+  next begins. So is the order in which scales may follow a fraction or a dozen.
+- How long a scan takes, which a script tries on texts of about a megabyte.
+- `to_float`, and the text of a printed value.
