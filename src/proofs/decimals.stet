@@ -10,7 +10,7 @@ proof fn two_digits(number: Int) {
   claim power(10, 2) == 100
 }
 
-pub proof fn small_words(words: [Meaning]) {
+proof fn small_words(words: [Meaning]) {
   claim if words is [:cardinal(:small(value))] { small_value(words) == value }
   claim if words is [:cardinal(:small(tens)), :cardinal(:small(units))]
       and 0 < units < room_after(tens) {
