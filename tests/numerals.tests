@@ -41,6 +41,18 @@ test marked {
   "1,2,30,4.5"                          => "[1],[2],[30],[9/2]"
 }
 
+// A sign or a point belongs to its figures, unless it comes straight after something else.
+test marked {
+  "p≤.05, or ±.5"           => "p≤[1/20], or ±[1/2]"
+  "a balance of -$5"        => "a balance of [-5]"
+  "negative £2.5 million"   => "[-2500000]"
+  "¥-500 or US$.50"         => "¥[-500] or US$[1/2]"
+  "'-5' and **-6**"         => "'[-5]' and **[-6]**"
+  "\u{feff}-5 to \u{2011}3" => "\u{feff}[-5] to [-3]"
+  "6\"-8\" for 5€-10€"      => "[6]\"-[8]\" for [5]€-[10]€"
+  "$3-$5, +/-2, or **3**-4" => "$[3]-$[5], +/-[2], or **[3]**-[4]"
+}
+
 test "figures that aren't one number give no value" {
   text = each(
     "1.2.3",
