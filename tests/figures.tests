@@ -2,7 +2,8 @@
 // from the tokens, so they don't cover this.
 
 import big { Integer, Nat }
-import spoken { Fraction, parse }
+import spoken { Fraction, parse, scan }
+import unicode
 
 fn digits_of(figures: Str) -> Text? {
   if figures.is_empty() or figures.bytes.any(byte => not byte.is_digit()) { none } else { figures }
@@ -63,4 +64,34 @@ test "the same holds for longer ones" (first: Run, others: List<(Mark, Run)>) {
   check(
     "{first}" + others.map(((mark, run)) => "{Char(marks[mark])}{run.zero_pad(width)}").join("")
   )
+}
+
+fn values(text: Str) -> Text { scan(text).map(number => "{number.value}").join(" ") }
+
+// Every character below U+10000 that has this category.
+fn marks_in(category: unicode.Category) -> List<Char> {
+  List
+    .filled_by(0x10000, code => Char.of(u32(code)))
+    .filter_map(mark => mark)
+    .filter(mark => unicode.category(mark) == category)
+}
+
+test "no mark that can stand before a number hides its sign or its point" {
+  category = each(
+    unicode.Category.currency_symbol, :math_symbol, :open_punctuation, :initial_punctuation,
+    :format,
+  )
+
+  // "+-5" is plus or minus five, and "−.5" has a sign.
+  for mark in marks_in(category).filter(mark => mark is not '+' | '−') {
+    text = "at {mark}-5, {mark}.5 or {mark}-.5"
+    expect (text, values(text)) == (text, "-5 1/2 -1/2")
+  }
+}
+
+test "an amount in any currency has the sign that was written, and no other" {
+  for mark in marks_in(:currency_symbol) {
+    text = "-{mark}5, minus {mark}.5, {mark}1-{mark}2, 3{mark}-4{mark}"
+    expect (text, values(text)) == (text, "-5 -1/2 1 2 3 4")
+  }
 }
