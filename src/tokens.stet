@@ -7,7 +7,7 @@ import ./meaning { Meaning }
 import ./numerals { is_list, numeral_meaning, split_figures }
 import ./standard { is_spelling }
 import ./vocabulary { Vocabulary }
-import ./words { char_at, is_all_space, is_minus_sign, is_plain_word, word_end }
+import ./words { begins_price, char_at, is_all_space, is_minus_sign, is_plain_word, word_end }
 
 // The bytes of a text from `start` up to, but not including, `end`.
 pub data Span { start: Size, end: Size }
@@ -63,7 +63,10 @@ pub fn Tokens.new(text: Str, vocabulary: Vocabulary) -> Tokens {
       at = gap.end
     } else {
       mark = Span { start: at, end: at + c.utf8_size() }
-      tokens.add(mark_meaning(text, at, c), mark)
+
+      // The symbol in "-$5" or "minus $5" doesn't part the sign from its number.
+      is_in_number = tokens.at(tokens.size() - 1) is :minus and begins_price(text, at)
+      if not is_in_number { tokens.add(mark_meaning(text, at, c), mark) }
       at = mark.end
     }
   }

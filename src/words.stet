@@ -80,25 +80,61 @@ fn is_leading_point(text: Str, at: Size) -> Bool {
     and (follows_opening(text, at) or char_before(text, at) is some(c) and is_dash(c))
 }
 
-// The dash of "-5" is, but not that of "3-5" or "3%-5%".
+// The dash of "-5" or "-$5" is, but not that of "3-5", "3%-5%" or "+/-5".
 pub fn is_minus_sign(text: Str, at: Size, c: Char) -> Bool {
   require at < text.size
 
   after = at + c.utf8_size()
-  is_dash(c) and follows_opening(text, at) and begins_numeral(text, after)
+  is_dash(c)
+    and (begins_numeral(text, after) or begins_price(text, after))
+    and follows_opening(text, at)
+    and not follows_plus(text, at)
 }
 
 fn begins_numeral(text: Str, at: Size) -> Bool {
   char_at(text, at) is some('0'..='9' | '¼'..='¾' | '⅐'..='⅞') or is_leading_point(text, at)
 }
 
-fn is_dash(c: Char) -> Bool { c is '-' | '\u{2013}' | '\u{2212}' }
+// Whether a currency's symbol is here, and then a numeral.
+pub fn begins_price(text: Str, at: Size) -> Bool {
+  char_at(text, at) is some(c) and is_currency(c) and begins_numeral(text, at + c.utf8_size())
+}
 
+fn is_currency(c: Char) -> Bool { unicode.category(c) == :currency_symbol }
+
+fn is_dash(c: Char) -> Bool { c is '-' | '\u{2010}'..='\u{2013}' | '\u{2212}' }
+
+fn follows_plus(text: Str, at: Size) -> Bool {
+  text.get(at - 1) == '+' or text.get(at - 2) == '+' and text.get(at - 1) == '/'
+}
+
+// Whether something new begins here. If not, a dash or a point goes with what's before it.
 fn follows_opening(text: Str, at: Size) -> Bool {
-  c = char_before(text, at) else return true
+  var before = text.slice(0, at) else return false
+  var is_after_currency = false
+  while before.next_back() is some(c) {
+    decreases before.size
+
+    if is_currency(c) {
+      is_after_currency = true
+    } else if not may_open_or_close(c) {
+      // The symbol opens "US$-5", but closes the first half of "5€-10€".
+      return if is_after_currency { not c.is_digit() } else { is_opening(c) }
+    }
+  }
+
+  true
+}
+
+// Only what's before one of these shows which it does. The format characters are invisible.
+fn may_open_or_close(c: Char) -> Bool {
+  c is '"' | '\'' | '`' | '*' | '_' or unicode.category(c) == :format
+}
+
+fn is_opening(c: Char) -> Bool {
   c.is_space()
-    or c is '(' | '[' | '{' | '<' | '>' | '=' | '~' | ':' | ';' | ',' | '|' | '"' | '“' | '‘' | '$'
-      | '£' | '€'
+    or c is ':' | ';' | ',' | '/' | '^' | '—'
+    or unicode.category(c) is :open_punctuation | :initial_punctuation | :math_symbol
 }
 
 fn char_before(text: Str, at: Size) -> Char? {
