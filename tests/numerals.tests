@@ -13,6 +13,7 @@ test parsed {
   "3/4"                    => "3/4 fraction"
   "3/16ths"                => "3/16 fraction"
   "1 1/2"                  => "3/2 fraction"
+  "1 1\u{2044}2"           => "3/2 fraction"
   "-1-1/2"                 => "-3/2 fraction"
   "2½"                     => "5/2 fraction"
   "two and ¾"              => "11/4 fraction"
@@ -64,6 +65,8 @@ test "figures that aren't one number give no value" {
     "B12",
     "5k",
     "1e5",
+    "1.5e-3",
+    "6.02E+23",
     "2.5th",
     "1/2in",
   )
