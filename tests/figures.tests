@@ -45,6 +45,9 @@ fn check(figures: Str) {
   expect (figures, parsed_value(figures)) == (figures, value_of(figures))
   expect (figures, parsed_value("-{figures}"))
     == (figures, value_of(figures).map(value => value.neg()))
+
+  // The slash that Unicode has for fractions is as good as the plain one.
+  expect (figures, parsed_value(figures.replace("/", "\u{2044}"))) == (figures, value_of(figures))
 }
 
 const marks = "03,./"
@@ -67,6 +70,12 @@ test "the same holds for longer ones" (first: Run, others: List<(Mark, Run)>) {
 }
 
 fn values(text: Str) -> Text { scan(text).map(number => "{number.value}").join(" ") }
+
+test "no part of a figure with an exponent is read as a number" (whole: u32, power: u8) {
+  figures = each("{whole}", "{whole}.25", ".{whole}")
+  text = "{figures}{each("e", "E")}{each("", "+", "-", "−")}{power}"
+  expect (text, values(text)) == (text, "")
+}
 
 // Every character below U+10000 that has this category.
 fn marks_in(category: unicode.Category) -> List<Char> {
