@@ -53,14 +53,14 @@
 - After "point" come single digits, or one number from ten to ninety-nine.
 
 ### Figures
-- 1,200, -2.5, .5, 3/4, 1 1/2, 2½ and 21st are numbers. A numeral such as 007 is a string of digits
-  in every mode, unless it has a sign or is part of a longer number.
+- 1,200, -2.5, .5, 3/4 (with either kind of slash), 1 1/2, 2½ and 21st are numbers. A numeral such
+  as 007 is a string of digits in every mode, unless it has a sign or is part of a longer number.
 - A dash or a point belongs to the figures after it, as in "p≤.05" and "¥-5", unless it comes
   straight after a word or a closing mark, as in "No.5", "3%-5%" and "5€-10€". "+/-5" has no sign.
 - A sign reaches over a currency's symbol, so "-$5" and "minus $5" are -5, and their spans have it.
 - A numeral is only added to a scale if another scale follows it, as in "3 million 200 thousand".
-- Figures that aren't clearly one number are skipped, as 1.2.3, 12/25/2020, 1,00,000, B12 and 5k are.
-  A suffix counts if the vocabulary has it as a scale. "1,2,3" is a list.
+- Figures that aren't clearly one number are skipped, as 1.2.3, 12/25/2020, 1,00,000, 1e-5, B12 and 5k
+  are. A suffix counts if the vocabulary has it as a scale. "1,2,3" is a list.
 
 ### Years
 - A year is a number from 1 to 99, and then one from 10 to 99 or "oh" and a digit. Any other cardinal

@@ -8,16 +8,22 @@ import ./sum { from_digits, power_of_ten }
 const digit_set = ascii_set("0123456789")
 const figure_set = ascii_set("0123456789,./")
 
+// Typeset fractions have this in place of '/'.
+const fraction_slash = "\u{2044}"
+
 // Splits "2.5bn" into "2.5" and "bn".
 pub fn split_figures(word: Str) -> (Str, Str) {
   end = word.skip(0, figure_set)
-  (word[..end], word[end..])
+  below = word[end..].strip_prefix(fraction_slash) else return (word[..end], word[end..])
+  suffix = below[below.skip(0, figure_set)..]
+  (word.trim_suffix(suffix), suffix)
 }
 
 // Returns none for figures that aren't one number, such as 1.2.3, 12/25/2020 and 1/0, and for any
 // suffix but an ordinal's.
 pub fn numeral_meaning(figures: Str, suffix: Str) -> Meaning? {
-  if figures.cut('/') is (numerator, some(denominator)) {
+  slash = if figures.is_ascii() { "/" } else { fraction_slash }
+  if figures.cut_text(slash) is (numerator, some(denominator)) {
     if not suffix.is_empty() and not is_ordinal_suffix(suffix.lower_ascii().trim_suffix("s")) {
       return none
     }

@@ -56,19 +56,23 @@ pub fn word_end(text: Str, start: Size) -> Size {
   var end = start
   if is_leading_point(text, start) { end += 1 }
   while char_at(text, end) is some(c) {
-    if not is_word_char(c) and not (end > start and is_inside_word(text, end, c)) { break }
+    if not is_word_char(c) and not (end > start and is_inside_word(text, start, end, c)) { break }
     end += c.utf8_size()
   }
 
   end
 }
 
-// Keeps "one's", "line_two" and "1.2.3" whole, so that a part of one isn't read alone.
-fn is_inside_word(text: Str, at: Size, c: Char) -> Bool {
+// Keeps "one's", "line_two", "1.2.3" and "1e-5" whole, so that a part of one isn't read alone.
+fn is_inside_word(text: Str, start: Size, at: Size, c: Char) -> Bool {
+  after = at + c.utf8_size()
   match c {
-    '\'' | '’' | '_' | '\u{ad}' =>
-      char_at(text, at + c.utf8_size()) is some(next) and is_word_char(next)
-    ',' | '.' | '/' => is_digit_at(text, at - 1) and is_digit_at(text, at + 1)
+    '\'' | '’' | '_' | '\u{ad}' => char_at(text, after) is some(next) and is_word_char(next)
+    ',' | '.' | '/' | '\u{2044}' => is_digit_at(text, at - 1) and is_digit_at(text, after)
+    '+' | '-' | '\u{2212}' => at - 2 >= start
+      and is_digit_at(text, at - 2)
+      and text.get(at - 1) is some('e' | 'E')
+      and is_digit_at(text, after)
     else => false
   }
 }
