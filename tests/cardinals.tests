@@ -46,6 +46,13 @@ test marked {
   "a twenty-five-year-old café"       => "a [25]-year-old café"
 }
 
+test marked {
+  "two million's worth"          => "[2000000]'s worth"
+  "half a million’s worth"       => "[500000]’s worth"
+  "room twenty-one's key"        => "room [21]'s key"
+  "one's own, and one's friends" => "one's own, and one's friends"
+}
+
 test "parse takes one number and nothing else" {
   expect spoken.parse(" \u{a0}forty-two\n").span == Span { start: 3, end: 12 }
   expect spoken.parse(each("", "  ", "and", "a", "apples")) fails :no_number

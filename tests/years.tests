@@ -34,6 +34,7 @@ test marked_years {
   "June twelve nineteen eighty-four"   => "June [12] [1984]"
   "nineteen eighty-four twelve people" => "[1984] [12] people"
   "in twenty twenty fifty people left" => "in [2020] [50] people left"
+  "twenty twenty-four's election"      => "[2024]'s election"
   "twenty twenty twenty twenty"        => "[2020] [2020]"
 }
 
