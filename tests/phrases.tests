@@ -206,6 +206,17 @@ test "a phrase reads as the value that was said" (phrase: Phrase, style: Style, 
   expect (said.text, said.is_found_as(number)) == (said.text, true)
 }
 
+test "a possessive doesn't cut a phrase short" (phrase: Phrase, style: Style) {
+  said = phrase.said(style)
+
+  // "One's" is a pronoun, and figures with a suffix are skipped, as "1990's" is.
+  if said.text == "one" or said.text[0].is_digit() { return }
+
+  text = said.text + each("'s", "’S")
+  expect (text, scan(text, vocabulary: extended()) is [only] and said.is_found_as(only))
+    == (text, true)
+}
+
 test "phrases in running text are found one by one" (phrases: List<Phrase>, style: Style) {
   gap = each(" then ", "; ", ".\n\n")
   all = phrases.map(phrase => phrase.said(style))
