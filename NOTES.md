@@ -38,6 +38,7 @@
 - Scales stack in "two thousand five hundred million" and "a million million", but "five hundred
   thousand one million" is two numbers. A billion is 10^9.
 - A scale by itself, as in "a few hundred", counts as one of it. "Dozen" and "hundreds" don't count.
+- A number's last word may have "'s", as in "two million's worth". "One's" by itself isn't a number.
 - "Minus" or "negative" before a number is always its sign, so "ten minus five" is 10 and -5. An
   ordinal has no sign.
 

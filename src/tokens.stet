@@ -7,7 +7,9 @@ import ./meaning { Meaning }
 import ./numerals { is_list, numeral_meaning, split_figures }
 import ./standard { is_spelling }
 import ./vocabulary { Vocabulary }
-import ./words { begins_price, char_at, is_all_space, is_minus_sign, is_plain_word, word_end }
+import ./words {
+  begins_price, char_at, is_all_space, is_minus_sign, is_plain_word, possessive_start, word_end,
+}
 
 // The bytes of a text from `start` up to, but not including, `end`.
 pub data Span { start: Size, end: Size }
@@ -141,7 +143,12 @@ fn Tokens.add_word(edit self, text: Str, span: Span, is_hyphenated: Bool, vocabu
   word = text[span.start..span.end]
   (figures, suffix) = split_figures(word)
   if figures.is_empty() {
-    return @add(vocabulary.meaning_of(word), span, is_hyphenated)
+    meaning = vocabulary.meaning_of(word)
+    if meaning is :other_word {
+      return @add_unknown_word(text, span, is_hyphenated, vocabulary)
+    }
+
+    return @add(meaning, span, is_hyphenated)
   }
 
   if numeral_meaning(figures, suffix) is some(meaning) { return @add(meaning, span, is_hyphenated) }
@@ -158,6 +165,37 @@ fn Tokens.add_word(edit self, text: Str, span: Span, is_hyphenated: Bool, vocabu
   } else {
     @add(:other_word, span, is_hyphenated)
   }
+}
+
+// The word may be a number word with "'s", and then "two million's" mustn't be left as two.
+fn Tokens.add_unknown_word(
+  edit self,
+  text: Str,
+  span: Span,
+  is_hyphenated: Bool,
+  vocabulary: Vocabulary,
+) {
+  proved require @end_by(text, span.start) and span.is_in(text)
+  claim @end_by(text, span.end)
+
+  end = possessive_start(text, span.start, span.end)
+    else return @add(:other_word, span, is_hyphenated)
+  meaning = vocabulary.meaning_of(text[span.start..end])
+  is_number = match meaning {
+    :cardinal(:small(1)) => @ends_inside_number()  // By itself, "one's" is a pronoun.
+    :cardinal(_) | :ordinal(_) | :ordinals(_) | :portion(_) | :portions(_) | :group(_) | :oh => true
+    else => false
+  }
+
+  if not is_number { return @add(:other_word, span, is_hyphenated) }
+  @add(meaning, Span { ..span, end }, is_hyphenated)
+  @add(:other_word, Span { ..span, start: end })
+}
+
+// Whether a number has begun that the next word could carry on.
+fn Tokens.ends_inside_number(self) -> Bool {
+  (@at(@size() - 2), @at(@size() - 1)) is (_, :cardinal(_) | :oh)
+    | (:cardinal(_) | :group(_), :conjunction | :point)
 }
 
 fn Tokens.add(edit self, take meaning: Meaning, span: Span, is_hyphenated: Bool = false) {

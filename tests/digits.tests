@@ -31,6 +31,7 @@ test strings {
   "one hundred one one hundredth"     => "101"
   "one hundred-one-thirds"            => "1 1"
   "one million 007 thousand"          => "1000000007000"
+  "it has two o's"                    => "2"
   "oh, dial oh one, then oh two"      => "01 02"
   "a double room on the twenty-first for a few hundred" => ""
 }
