@@ -38,6 +38,17 @@ test marked_years {
   "twenty twenty twenty twenty"        => "[2020] [2020]"
 }
 
+// An "and" between two things joins neither to half of a year.
+test marked_years {
+  "between nineteen hundred and nineteen fourteen" => "between [1900] and [1914]"
+  "between two thousand and twenty ten"            => "between [2000] and [2010]"
+  "nineteen hundred and nineteen oh five"          => "[1900] and [1905]"
+  "in nineteen eighty-four and two thirds left"    => "in [1984] and [2/3] left"
+  "two thousand and nineteen fifty people"         => "[2019] [50] people"
+  "two thousand and twenty twenty twenty-one"      => "[2020] [2021]"
+  "two hundred and twenty twenty"                  => "[220] [20]"
+}
+
 test "ordinary mode never pairs" { expect marked("nineteen eighty-four") == "[19] [84]" }
 
 test "every year reads from its halves" {
