@@ -62,3 +62,26 @@ test "every year reads from its halves" {
     expect parsed_year("{spell(year / 100)} {rest}") == "{year} year"
   }
 }
+
+fn said(year: Int) -> Text {
+  match (year / 100, year % 100) {
+    (20, 0) => "two thousand"
+    (century, 0) => "{spell(century)} hundred"
+    (century, rest) => "{spell(century)} {if rest < 10 { "oh " } else { "" }}{spell(rest)}"
+  }
+}
+
+test "both ends of a range of years are found" {
+  start = each(1000, 1066, 1500, 1800, 1900, 1905, 1984, 2000, 2020)
+  for end in start + 1..2100 {
+    expect marked_years("between {said(start)} and {said(end)}") == "between [{start}] and [{end}]"
+  }
+}
+
+test "a paired year is kept whatever number comes after its \"and\"" {
+  next = each("five", "a half", "two thirds", "3/4", "a quarter million", "one point five")
+  for year in 1001..2100 {
+    if year % 100 == 0 { continue }
+    expect marked_years("{said(year)} and {next}") == "[{year}] and {marked_years(next)}"
+  }
+}
