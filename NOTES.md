@@ -68,6 +68,10 @@
   from 1000 to 9999 has the kind year too, and everything else is read as in ordinary mode.
 - Halves pair from the left. But of three, the last two pair if only they make a year from 1500 to
   2099, as in "June twelve nineteen eighty-four".
+- A paired year ends before "and", so no fraction is added to it. Its last half does go with a scale,
+  "point", an ordinal or a denominator, so "nineteen eighty-four million" is 19 and 84,000,000.
+- "Nineteen hundred and nineteen fourteen" is two years, since the second is later than the first,
+  and before 2100. "Two thousand and nineteen fifty" is 2019 and 50.
 
 ### Digits
 - "Oh", "o", "double", "triple", numerals and whole numbers such as "twelve" all give digits. Signs,

@@ -4,13 +4,13 @@ part proofs/years
 
 import ./decimals { digit_at }
 import ./fraction { Fraction }
-import ./grammar { is_year_or_ordinary, last_two_digits, small_value }
+import ./grammar { is_ordinary, is_year_or_ordinary, last_two_digits, small_value }
 import ./meaning { Small }
 import ./ordinary { read_ordinary }
 import ./reading { Reading, is_all_read, is_within }
 import ./standard { signed_value }
 import ./tokens { Tokens }
-import ./whole { room_after }
+import ./whole { read_whole, room_after }
 
 data Half { value: Small, end: Size }
 data Pair { century: Half, rest: Half }
@@ -27,13 +27,41 @@ pub fn read_year(tokens: Tokens, start: Size) -> Reading? {
   }
 
   if read_pair(tokens, start) is some(pair) and not is_day_then_year(tokens, pair) {
-    value = Fraction.from_int(100 * pair.century.value + pair.rest.value)
-    return Reading { value, kind: :year, end: pair.rest.end }
+    return Reading { value: Fraction.from_int(pair.year()), kind: :year, end: pair.rest.end }
   }
 
-  reading = try read_ordinary(tokens, start)
+  reading = read_range_start(tokens, start) else try read_ordinary(tokens, start)
   is_year = reading.kind == :cardinal and reading.value.to_int() is some(1000..=9999)
   if is_year { Reading { ..reading, kind: :year } } else { reading }
+}
+
+// In "between nineteen hundred and nineteen fourteen", the "and" leads to a later year.
+fn read_range_start(tokens: Tokens, start: Size) -> Reading? {
+  claim is_within(result, tokens, start)
+  claim if result is some(found) {
+    is_ordinary(found.words(tokens, start), found.value, found.kind)
+  }
+
+  claim if start == 0 and signed_value(tokens.words()) is not none { result is none }
+
+  (:cardinal(:small(count)), :cardinal(:scale(exponent)), :conjunction) =
+    (tokens.at(start), tokens.at(start + 1), tokens.at(start + 2)) else return none
+  year = match exponent {
+    2 => 100 * count
+    3 => 1000 * count
+    else => return none
+  }
+
+  if not 1000 <= year < (try year_at(tokens, start + 3)) <= 2099 { return none }
+  proof count_and_scale(tokens.words()[start..start + 2], count, exponent)
+  Reading { value: Fraction.from_int(year), kind: :cardinal, end: start + 2 }
+}
+
+fn year_at(tokens: Tokens, start: Size) -> Int? {
+  pair = read_pair(tokens, start) else return (try read_ordinary(tokens, start)).value.to_int()
+
+  // With one more half, "two thousand and twenty twenty twenty-one" is 2020 and 2021.
+  if read_rest(tokens, pair.rest.end) is none { pair.year() } else { none }
 }
 
 // Of the three halves in "June twelve nineteen eighty-four", the last two make the year.
@@ -42,6 +70,8 @@ fn is_day_then_year(tokens: Tokens, pair: Pair) -> Bool {
   later = read_pair(tokens, pair.century.end) else return false
   later.is_modern() and read_rest(tokens, later.rest.end) is none
 }
+
+fn Pair.year(self) -> Int { 100 * @century.value + @rest.value }
 
 fn Pair.is_modern(self) -> Bool { 15 <= @century.value <= 20 }
 
@@ -95,7 +125,11 @@ fn read_half(tokens: Tokens, start: Size) -> Half? {
   }
 
   if tokens.at(start) is not :cardinal(:small(_)) { return none }
-  reading = try read_ordinary(tokens, start)
+
+  // A fraction isn't added to half of a year, as in "nineteen eighty-four and a third of them".
+  whole = try read_whole(tokens, start)
+  is_before_and = tokens.at(whole.end) is :conjunction
+  reading = if is_before_and { whole.reading(:cardinal) } else { try read_ordinary(tokens, start) }
   for at in start..reading.end {
     if tokens.at(at) is not :cardinal(:small(_)) { return none }
   }

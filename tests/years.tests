@@ -42,6 +42,7 @@ test marked_years {
 test marked_years {
   "between nineteen hundred and nineteen fourteen" => "between [1900] and [1914]"
   "between two thousand and twenty ten"            => "between [2000] and [2010]"
+  "between nineteen hundred and two thousand"      => "between [1900] and [2000]"
   "nineteen hundred and nineteen oh five"          => "[1900] and [1905]"
   "in nineteen eighty-four and two thirds left"    => "in [1984] and [2/3] left"
   "two thousand and nineteen fifty people"         => "[2019] [50] people"

@@ -1,10 +1,12 @@
-// A lemma that each half of a year is true to its words.
+// Lemmas that a year, and each half of one, is true to its words.
 
 part of years
 
+import big { power }
 import ../grammar { is_mixed, is_ordinary, is_part, is_share }
 import ../meaning { Meaning }
 import ../reading { Kind }
+import ../whole_grammar { cardinal_value, whole_value }
 
 proof fn small_words_are_cardinal(words: [Meaning], value: Fraction, kind: Kind) {
   require is_ordinary(words, value, kind), every word in words { word is :cardinal(:small(_)) }
@@ -17,4 +19,13 @@ proof fn small_words_are_cardinal(words: [Meaning], value: Fraction, kind: Kind)
       every part: Fraction { not is_part(words[..at], part, kind) }
     }
   }
+}
+
+proof fn count_and_scale(words: [Meaning], count: Int, exponent: Int) {
+  require words is [:cardinal(:small(first)), :cardinal(:scale(second))]
+    and first == count
+    and second == exponent
+  claim cardinal_value(words) == count * power(10, exponent)
+
+  prove whole_value(words[..1]) == count
 }
