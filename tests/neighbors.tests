@@ -27,6 +27,9 @@ test marked {
   "five thousand and two hundred and fifty thousand"   => "[5000] and [250000]"
   "five hundred thousand and one million"              => "[500000] and [1000000]"
   "five hundred thousand and two hundred million"      => "[500000] and [200000000]"
+  "one hundred thousand and a quarter of a million"    => "[100000] and [250000]"
+  "one hundred thousand and a half a million"          => "[100000] and [500000]"
+  "ten thousand and three quarter million"             => "[10000] and [750000]"
   "one million, five hundred thousand and two million" => "[1500000] and [2000000]"
   "two million five hundred thousand and one million"  => "[2500000] and [1000000]"
 }
