@@ -227,6 +227,21 @@ test "phrases in running text are found one by one" (phrases: List<Phrase>, styl
   for at, number in found { expect all[at].is_found_as(number) }
 }
 
+test "a fraction with a scale of its own isn't added to some thousands" (
+  count: Group,
+  ratio: Ratio,
+  style: Style,
+) {
+  first = Phrase.cardinal([1 + count % 999, 0]).said(style)
+  part = ratio.said()
+  with_a = if part.text.strip_prefix("one ") is some(name) { "a {name}" } else { part.text }
+  words = each(part.text, with_a, "{ratio.top()}/{ratio.bottom}")
+  second = Said { ..part, text: words }.times(each(Scale.million, :billion), each(" ", " of a "))
+  text = "between {first.text} and {second.text}"
+  expect (text, scan(text) is [low, high] and first.is_found_as(low) and second.is_found_as(high))
+    == (text, true)
+}
+
 type Century = Int where 15 <= it <= 20
 type InCentury = Int where 0 <= it <= 99
 type Day = Int where 1 <= it <= 12
