@@ -47,6 +47,8 @@
 - "A third" is 1/3, unless a word other than "of" or a number word follows, as in "a third party".
 - "A million and a half" and "a dozen and a half" add half of the million or the dozen, and so on
   for any scale from thousand up. "A hundred and a half" is 100.5.
+- After thousand or more, a fraction with a scale of its own is a new number, as in "between ten
+  thousand and a quarter of a million".
 - Nothing is added after a fraction's scale: "2.5 million three" is two numbers.
 - "Half" is a number by itself, and "quarter" isn't.
 - These aren't numbers: "second" after a cardinal, "half" after an ordinal, "seconds" outside

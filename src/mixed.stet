@@ -27,7 +27,8 @@ pub spec fn is_part_at(reading: Reading, tokens: Tokens, start: Int) -> Bool {
   is_part(reading.words(tokens, start), reading.value, reading.kind)
 }
 
-// Reads a proper fraction after a whole number, as in "one and a half" and "1 1/2".
+// Reads a proper fraction after a whole number, as in "one and a half" and "1 1/2". If the fraction
+// begins the next number, this returns just the whole one, so that no numerator is added to it.
 pub fn read_mixed(tokens: Tokens, whole: Whole) -> Reading? {
   proved require whole.is_read_from(tokens) and whole.ends_in(tokens, :cardinal)
   claim is_within(result, tokens, whole.start()) and is_quantity_at(result, tokens, whole.start())
@@ -45,8 +46,12 @@ pub fn read_mixed(tokens: Tokens, whole: Whole) -> Reading? {
   spec ratio = tail.value
   room = whole.sum.last().room
   if is_at_least(room, 1000) {
-    // "A million and a half million" is two numbers.
-    if is_scale(tokens, tail.end) { return none }
+    // "A million and a half million" and "ten thousand and a third of a million" are two numbers.
+    if is_scale(tokens, after_of_a(tokens, tail.end)) {
+      proof whole_is_quantity(whole, whole.reading(:cardinal), tokens)
+      return whole.reading(:cardinal)
+    }
+
     if is_a_portion(tokens, start) { tail.value = tail.value.times(room) }
   }
 

@@ -238,7 +238,8 @@ test "a fraction with a scale of its own isn't added to some thousands" (
   words = each(part.text, with_a, "{ratio.top()}/{ratio.bottom}")
   second = Said { ..part, text: words }.times(each(Scale.million, :billion), each(" ", " of a "))
   text = "between {first.text} and {second.text}"
-  expect (text, scan(text) is [low, high] and first.is_found_as(low) and second.is_found_as(high))
+  found = scan(text, vocabulary: extended())
+  expect (text, found is [low, high] and first.is_found_as(low) and second.is_found_as(high))
     == (text, true)
 }
 
