@@ -30,6 +30,9 @@ test marked {
   "two and a half and a half"                     => "[5/2] and [1/2]"
   "two and a half three"                          => "[5/2] [3]"
   "half a cup"                                    => "[1/2] a cup"
+  "his first half million"                        => "his [1] [500000]"
+  "in the first half a million left"              => "in the [1] half [1000000] left"
+  "last quarter a million joined"                 => "last quarter [1000000] joined"
   "half a million five"                           => "[500000] [5]"
   "a million half a million"                      => "[1000000] [500000]"
   "a million and a half million"                  => "[1000000] and [500000]"
