@@ -180,6 +180,7 @@ pub spec fn is_remainder(words: [Meaning], size: Int, value: Fraction, kind: Kin
   opaque
 
   words is [:conjunction, ..]
+    and words is not [_, :portion(_), ..]  // As after a whole number, a fraction needs a numerator.
     and kind is :cardinal | :fraction
     and value.numerator.value() != 0
     and value.is_below(size)

@@ -41,6 +41,16 @@ test marked {
   "half a million million million"                => "[500000000000] [1000000]"
 }
 
+test "a bare portion is part of a scale or a group just when it counts one" {
+  (unit, size) =
+    each(("hundred", 100), ("thousand", 1000), ("billion", 1_000_000_000), ("dozen", 12))
+  (before, shown) = each(("", ""), ("last ", "last "), ("first ", "[1] "), ("21st ", "[21] "))
+  gap = each(" ", "-")
+  expect marked("{before}half{gap}{unit}") == "{shown}[{size / 2}]"
+  expect marked("{before}quarter{gap}{unit}") == "{shown}[{size / 4}]"
+  expect marked("{before}quarter a {unit}") == "{shown}quarter [{size}]"
+}
+
 type Eighths = Int where 2 <= it <= 7
 
 test "any whole number can have a fraction after it" (whole: u32, eighths: Eighths) {
