@@ -50,9 +50,11 @@
 - After thousand or more, a fraction with a scale of its own is a new number, as in "between ten
   thousand and a quarter of a million".
 - Nothing is added after a fraction's scale: "2.5 million three" is two numbers.
-- "Half" is a number by itself, and "quarter" isn't.
-- These aren't numbers: "second" after a cardinal, "half" after an ordinal, "seconds" outside
-  "thirty-seconds" and the like, and "point" after this, that, which, some or any.
+- "Half" is a number by itself, and "quarter" isn't, even in "last quarter a million joined". With no
+  numerator, neither is added to anything, so "one and half" and "a dozen and half" are two numbers.
+- These aren't numbers: "second" after a cardinal, "half" after an ordinal (unless it counts a scale
+  or a dozen, as in "his first half million"), "seconds" outside "thirty-seconds" and the like, and
+  "point" after this, that, which, some or any.
 - After "point" come single digits, or one number from ten to ninety-nine.
 
 ### Figures

@@ -69,7 +69,7 @@ fn read_remainder(tokens: Tokens, at: Size, group: Nat) -> Reading? {
     is_remainder(found.words(tokens, at), group.value(), found.value, found.kind)
   }
 
-  if tokens.at(at) is not :conjunction { return none }
+  if tokens.at(at) is not :conjunction or tokens.at(at + 1) is :portion(_) { return none }
   var rest = try read_quantity(tokens, at + 1)
   if rest.kind is not :cardinal | :fraction { return none }
   if tokens.at(group_position(tokens, rest)) is :group(_) { return none }

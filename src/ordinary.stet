@@ -50,9 +50,10 @@ fn read_unsigned(tokens: Tokens, start: Size) -> Reading? {
 // Whether a neighbor shows that this word doesn't begin a number.
 fn is_plain_noun(tokens: Tokens, at: Size) -> Bool {
   match (tokens.at(at - 1), tokens.at(at), tokens.at(at + 1)) {
-    (:cardinal(_), :ordinal(:small(2)), _) => true  // "a five-second delay"
-    (:ordinal(_), :portion(_), _) => true           // "the first half"
-    (:determiner, :point, _) => true                // "at that point five people left"
+    (:cardinal(_), :ordinal(:small(2)), _) => true               // "a five-second delay"
+    (_, :portion(_), :cardinal(:scale(_)) | :group(_)) => false  // "his first half million"
+    (:ordinal(_), :portion(_), _) => true                        // "the first half"
+    (:determiner, :point, _) => true                             // "at that point five people left"
     // "measured in sixty-fourths"
     (_, :cardinal(:small(20..=90)), :ordinals(:small(3..=9))) => tokens.is_hyphenated(at + 1)
     else => false

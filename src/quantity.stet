@@ -44,6 +44,9 @@ fn read_lone_portion(size: u64, tokens: Tokens, start: Size) -> Reading? {
   proved require tokens.at(start) == :portion(size)
   claim is_within(result, tokens, start) and is_quantity_at(result, tokens, start)
 
+  // "Last quarter a million joined" has no fraction.
+  if size != 2 and tokens.at(start + 1) is :article { return none }
+
   value = try Fraction.of(Integer.from_int(1), Nat.from_u64(size))
   reading = with_scales(tokens, Reading { value, kind: :fraction, end: start + 1 })
   is_of_something =

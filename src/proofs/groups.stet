@@ -34,6 +34,7 @@ proof fn grouped_from_parts(
 
 proof fn remainder_from_parts(part: Reading, value: Fraction, tokens: Tokens, at: Int, size: Int) {
   require 0 <= at, at + 1 < part.end <= tokens.size(), tokens.words()[at] is :conjunction
+  require tokens.words()[at + 1] is not :portion(_)
   require is_quantity_at(part, tokens, at + 1), part.kind is :cardinal | :fraction
   require value.numerator.value() != 0, value.is_below(size)
   require if tokens.words()[at + 1..] is [:article, :portion(_), ..] {
