@@ -18,14 +18,15 @@ test parsed {
 }
 
 test marked {
-  "one point five two point five"      => "[3/2] [5/2]"
-  "point one five point two five"      => "[3/20] [1/4]"
-  "two point five ten"                 => "[5/2] [10]"
-  "one million two point five million" => "[1000000] [2500000]"
-  "two point five million three"       => "[2500000] [3]"
-  "a five point plan"                  => "a [5] point plan"
-  "at that point five people left"     => "at that point [5] people left"
-  "oh five"                            => "oh [5]"
+  "one point five two point five"         => "[3/2] [5/2]"
+  "point one five point two five"         => "[3/20] [1/4]"
+  "two point five ten"                    => "[5/2] [10]"
+  "one million two point five million"    => "[1000000] [2500000]"
+  "two point five million three"          => "[2500000] [3]"
+  "one point five two-thirds of the time" => "[3/2] [2/3] of the time"
+  "a five point plan"                     => "a [5] point plan"
+  "at that point five people left"        => "at that point [5] people left"
+  "oh five"                               => "oh [5]"
 }
 
 type Digit = Int where 0 <= it <= 9
