@@ -243,6 +243,18 @@ test "a fraction with a scale of its own isn't added to some thousands" (
     == (text, true)
 }
 
+test "no phrase takes the numerator of a hyphenated fraction after it" (
+  phrase: Phrase,
+  style: Style,
+) {
+  said = phrase.said(style)
+  (fraction, value) = each(("two-thirds", "2/3"), ("one-half", "1/2"), ("nine-tenths", "9/10"))
+  text = "{said.text} {fraction}"
+  found = scan(text, vocabulary: extended())
+  expect (text, found is [first, second] and said.is_found_as(first) and "{second.value}" == value)
+    == (text, true)
+}
+
 type Century = Int where 15 <= it <= 20
 type InCentury = Int where 0 <= it <= 99
 type Day = Int where 1 <= it <= 12
