@@ -8,7 +8,7 @@ import ./meaning { Small }
 import ./numerals { decimal_value }
 import ./reading { Reading, is_within }
 import ./tokens { Tokens }
-import ./whole { room_after }
+import ./whole { begins_hyphenated_ratio, room_after }
 
 // Reads "point one four" or "point twenty-five", which is always below one.
 pub fn read_decimals(tokens: Tokens, point: Size, follows_whole: Bool) -> Reading? {
@@ -24,7 +24,9 @@ pub fn read_decimals(tokens: Tokens, point: Size, follows_whole: Bool) -> Readin
   }
 
   if tokens.at(start) is :cardinal(:small(value)) and value >= 10 {
-    if digit_at(tokens, start + 1) is some(units) and 0 < units < room_after(value) {
+    if digit_at(tokens, start + 1) is some(units)
+        and 0 < units < room_after(value)
+        and not begins_hyphenated_ratio(tokens, start + 1) {
       proof two_digits(value + units)
       proof small_words(tokens.words()[start..start + 2])
       return decimal("{value + units}", start + 2)
@@ -42,6 +44,7 @@ pub fn read_decimals(tokens: Tokens, point: Size, follows_whole: Bool) -> Readin
 
     // In "one point five two point five", the "two" begins the next number.
     if follows_whole and end > start and is_decimal_point(tokens, end + 1) { break }
+    if end > start and begins_hyphenated_ratio(tokens, end) { break }
     digits.add_int(digit)
     end += 1
   }
