@@ -84,6 +84,14 @@ test "numbers with anything between them stay apart" (numbers: List<Int>) {
   expect found.map(number => number.value.to_int()) == numbers.map(number => some(number))
 }
 
+test "a number carries on over one line break of any kind, and never over two" {
+  line = each("\n", "\r", "\r\n", "\u{b}", "\u{85}", "\u{2028}")
+  joint = each("", "-")
+  expect scan("twenty{joint}{line}five").size == 1
+  expect scan("twenty{joint}{line}{each("", " ")}{each(line, "\u{2028}", "\u{2029}")}five").size
+    == 2
+}
+
 // Returns what a scan finds, with each span counted in words so that their lengths don't matter.
 fn found_in(text: Str, mode: Mode) -> List<Text> {
   scan(text, mode, extended()).map(number => {
