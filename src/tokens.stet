@@ -239,11 +239,16 @@ pub fn space_end(text: Str, start: Size) -> Size {
 }
 
 // A single line break is only wrapping, so a number carries on over it.
-fn ends_paragraph(gap: Str) -> Bool {
-  gap != " " and (line_breaks(gap) > 1 or gap.contains("\u{2029}"))
-}
+fn ends_paragraph(gap: Str) -> Bool { gap != " " and line_breaks(gap) > 1 }
 
-fn line_breaks(gap: Str) -> Int { max(gap.count("\n"), gap.count("\r")) }
+// CR LF is one break, and the paragraph separator is as good as two.
+fn line_breaks(gap: Str) -> Int {
+  max(gap.count("\n"), gap.count("\r"))
+    + gap.count("\u{b}")
+    + gap.count("\u{85}")
+    + gap.count("\u{2028}")
+    + 2 * gap.count("\u{2029}")
+}
 
 pub fn Tokens.size(self) -> Size { @list.size }
 
