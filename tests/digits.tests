@@ -15,6 +15,8 @@ test strings {
   "oh oh seven"                       => "007"
   "zero"                              => "0"
   "oh"                                => "0"
+  "oh\n\n"                            => "0"
+  "...oh"                             => ""
   "double oh seven"                   => "007"
   "triple 0 nine"                     => "0009"
   "020 7946-0018"                     => "02079460018"
