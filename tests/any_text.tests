@@ -92,6 +92,13 @@ test "a number carries on over one line break of any kind, and never over two" {
     == 2
 }
 
+test "whitespace around a text makes no difference" (phrase: Phrase, mode: Mode) {
+  text = each(text_of(phrase), text_of(phrase.first_items(1)), "oh", "(oh")
+  padded = each("\n\n{text}", "{text}\n\n", " {text}\t")
+  expect scan(padded, mode).map(number => (number.value, number.kind))
+    == scan(text, mode).map(number => (number.value, number.kind))
+}
+
 // Returns what a scan finds, with each span counted in words so that their lengths don't matter.
 fn found_in(text: Str, mode: Mode) -> List<Text> {
   scan(text, mode, extended()).map(number => {

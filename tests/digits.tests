@@ -38,6 +38,11 @@ test strings {
   "a double room on the twenty-first for a few hundred" => ""
 }
 
+test "a lone oh isn't a digit with punctuation on either side" {
+  mark = each(".", ",", "!", "(", "\"", "—")
+  expect strings(each("{mark}oh", "oh{mark}")) == ""
+}
+
 test "a string of digits has its value too" {
   number = parse("oh oh seven", :digits)
   expect number.kind == :digits("007") and number.value.to_int() == 7
