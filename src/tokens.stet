@@ -61,7 +61,8 @@ pub fn Tokens.new(text: Str, vocabulary: Vocabulary) -> Tokens {
       at = tokens.add_words(text, Span { start: at, end }, vocabulary)
     } else if c.is_space() {
       gap = Span { start: at, end: space_end(text, at) }
-      if ends_paragraph(text[gap.start..gap.end]) { tokens.add(:boundary, gap) }
+      is_inner = gap.start > 0 and gap.end < text.size
+      if is_inner and ends_paragraph(text[gap.start..gap.end]) { tokens.add(:boundary, gap) }
       at = gap.end
     } else {
       mark = Span { start: at, end: at + c.utf8_size() }
@@ -202,7 +203,7 @@ fn Tokens.add(edit self, take meaning: Meaning, span: Span, is_hyphenated: Bool 
   proved require span.start < span.end and every token in @list { token.span.end <= span.start }
 
   // Most of a text isn't numbers, and one token is enough to keep two numbers apart.
-  if meaning is :other_word | :boundary and @at(@list.size - 1) == meaning { return }
+  if meaning is :other_word | :boundary and @list.last()?.meaning == meaning { return }
   @list.push(Token { meaning, span, is_hyphenated })
 }
 

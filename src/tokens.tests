@@ -17,7 +17,7 @@ test meanings {
   "twenty - five"               => [twenty, :boundary, five]
   "twenty- five"                => [twenty, :boundary, five]
   "twenty—five"                 => [twenty, :boundary, five]
-  "'five'"                      => [five, :boundary]
+  "'five'"                      => [:boundary, five, :boundary]
   "six\u{ad}teen"               => [:cardinal(:small(16))]
 }
 
