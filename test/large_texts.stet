@@ -48,6 +48,8 @@ fn main() {
   check("dozens", "a dozen and ".repeat(100_000), :ordinary, 100_000)
   check("hyphens", "one-".repeat(250_000) + "thirds", :ordinary, 250_000)
   check("commas", "1,".repeat(250_000), :ordinary, 250_000)
+  check("quotes before a sign", ("\"".repeat(1000) + "-$5 ").repeat(1000), :ordinary, 1000)
+  check("ranges of years", "nineteen hundred and nineteen ten, ".repeat(30_000), :year, 60_000)
   check("years", "twelve ".repeat(150_000), :year, 75_000)
   check("digit words", "oh one ".repeat(150_000), :digits, 1)
   check("decimal words", "one point " + "one two ".repeat(25_000), :ordinary, 1)
