@@ -179,9 +179,7 @@ pub proof fn no_digit_is_lost(words: [Meaning], digits: [u8]) {
 
   if words.size == 0 { return }
   last = words.size - 1
-  prove every at in 0..last { chunk_digits(words[at..]) is none } by {
-    prove whole_value(words[at..]) is none
-  }
+  prove every at in 0..last { chunk_digits(words[at..]) is none }
 
   own = plain_digits(words[last]) else []
   no_digit_is_lost(words[..last], digits[..digits.size - own.size])

@@ -99,7 +99,6 @@ proof fn round_leaves_room(words: [Meaning], value: Int, high: Int) {
     whole_value(before) else 0
   }
 
-  prove value == count * power(10, low)
   leaves_room(count, low, high)
 }
 
@@ -222,7 +221,6 @@ pub proof fn scale_merges_pieces(
   body = piece.start + joint_size(words[piece.start..])
   scale_multiplies(words[body..], total_of(before[first..]), scale)
   prove joint_size(longer[piece.start..longer.size]) == joint_size(words[piece.start..])
-  prove longer[body..longer.size] == words[body..] + [scale]
   if first > 0 {
     cut_keeps_pieces(before, words, first)
     prove is_link(before[first - 1], before[first], words, end)

@@ -75,7 +75,6 @@ pub fn Tokens.new(text: Str, vocabulary: Vocabulary) -> Tokens {
   }
 
   proof word_in_text(text, tokens.size())
-  proof gap_in_text(text, tokens.size())
   tokens
 }
 

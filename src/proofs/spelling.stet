@@ -69,11 +69,6 @@ spec fn is_spelled(words: [Meaning], value: Int, places: Int) -> Bool {
 proof fn tens_are_spelled(value: Int) {
   require 0 < value <= 99
   claim is_spelled(tens_words(value), value, 1)
-
-  if value > 20 and value % 10 > 0 {
-    (tens, units) = (value - value % 10, value % 10)
-    prove tens_words(value) == [small(tens)] + [small(units)]
-  }
 }
 
 proof fn group_is_spelled(group: Group) {
@@ -82,6 +77,8 @@ proof fn group_is_spelled(group: Group) {
 
   if group % 100 > 0 { tens_are_spelled(group % 100) }
   if group < 100 { return }
+
+  // The hundreds leave room for the rest of the group.
   head = [small(group / 100)] + [Meaning.cardinal(:scale(2))]
   first_powers(2)
   one_word(small(group / 100))

@@ -92,14 +92,3 @@ proof fn word_in_text(text: Str, at: Int) {
     }
   }
 }
-
-proof fn gap_in_text(text: Str, count: Int) {
-  claim every words: List<Meaning> {
-    if is_spelling(text, words) and 0 < count <= words.size {
-      is_plain_word(text, end_of(words, count), end_of(words, count))
-        and (end_of(words, count) == text.size) == (count == words.size)
-    }
-  } by {
-    one_gap_in_text(text, words, count)
-  }
-}

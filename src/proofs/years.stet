@@ -6,7 +6,7 @@ import big { power }
 import ../grammar { is_mixed, is_ordinary, is_part, is_share }
 import ../meaning { Meaning }
 import ../reading { Kind }
-import ../whole_grammar { cardinal_value, whole_value }
+import ../whole_grammar { cardinal_value }
 
 proof fn small_words_are_cardinal(words: [Meaning], value: Fraction, kind: Kind) {
   require is_ordinary(words, value, kind), every word in words { word is :cardinal(:small(_)) }
@@ -26,6 +26,4 @@ proof fn count_and_scale(words: [Meaning], count: Int, exponent: Int) {
     and first == count
     and second == exponent
   claim cardinal_value(words) == count * power(10, exponent)
-
-  prove whole_value(words[..1]) == count
 }
