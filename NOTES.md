@@ -14,6 +14,24 @@
   that mode `parse` refuses "minus five", and `scan` finds the digit 5.
 - How large may an added scale be? The spec gives no limit, but without one "two huge" could take
   hours. `add` refuses a scale above 10^1000, which leaves room for every scale in a dictionary.
+- Should "between" split a range whose words could be one number? It doesn't, so "between five
+  hundred and one thousand" has 501,000, "between fifteen hundred and two thousand" has 1,502,000
+  outside year mode, and "between ten and a quarter of a million" has 10¼ and a million.
+- Is "June twenty nineteen eighty-four" a day and a year? It's 2019 and 84, as "twenty twenty fifty
+  people" is 2020 and 50. Days from fifteen to twenty are misread so, unless they're ordinals.
+- Should a hyphen to a noun split a number? It doesn't, so "twenty five-dollar bills" has 25,
+  "twenty first-class tickets" has 21st, and "one third-party app" has 1/3.
+- Is "a third" a fraction in "a third more" or "a third are women"? It's 3rd, as in "a third party".
+- Should a fraction take only the start of a longer number? "Two thirds of a hundred and fifty" is
+  200/3 and 50, by the rule that keeps "a quarter of a million and five hundred thousand" apart.
+- Should "a million and a third" add a third of the million, as a half or a quarter does? It adds
+  1/3, and "two million and three quarters" adds 3/4.
+- Should a number be skipped when its last word can't be read? The start is returned, so "five
+  millions" has 5, "1 1/2in" has 1, and "sixteen" has 6 if a line ends after "six-".
+- Should other ways of writing figures be read, or skipped? "3,14" is 3 and 14, "1 000" is 1 and
+  000, "10²" is 10, and "-US$5" is 5.
+- Does a decimal of a million digits have to be fast? It takes up to a minute, and the time grows
+  with the square of its length. The alternative is a limit on digits, which the spec doesn't give.
 
 ## Rules that must always hold
 1. Words that can't form one number are never added together: "five six" is two numbers.
@@ -29,7 +47,7 @@
 
 ### Where a number ends
 - Case doesn't matter. A number carries on over spaces, hyphens and one line break. A blank line or
-  any other punctuation ends it, apart from the commas below.
+  any other punctuation ends it, apart from the commas and currency symbols below.
 - Words that can be one number are: "between one hundred and two thousand" has 102,000.
 - When a scale can't join a number, the words before it may begin the next one. The cut is at an
   "and" after thousand or more if there is one, and otherwise where the two are closest in size.
@@ -46,12 +64,12 @@
 - Hyphens decide: "twenty-one hundredths" is 21/100, and "twenty one-hundredths" is 20/100.
 - "A third" is 1/3, unless a word other than "of" or a number word follows, as in "a third party".
 - "A million and a half" and "a dozen and a half" add half of the million or the dozen, and so on
-  for any scale from thousand up. "A hundred and a half" is 100.5.
+  for "a quarter", and for any scale from thousand up. "A hundred and a half" is 100.5.
 - After thousand or more, a fraction with a scale of its own is a new number, as in "between ten
   thousand and a quarter of a million".
 - Nothing is added after a fraction's scale: "2.5 million three" is two numbers.
-- "Half" is a number by itself, and "quarter" isn't, even in "last quarter a million joined". With no
-  numerator, neither is added to anything, so "one and half" and "a dozen and half" are two numbers.
+- "Half" is a number by itself, and "quarter" isn't, even in "last quarter a million joined". Neither
+  is added to anything without a numerator, so "one and half" and "a dozen and half" are two numbers.
 - These aren't numbers: "second" after a cardinal, "half" after an ordinal (unless it counts a scale
   or a dozen, as in "his first half million"), "seconds" outside "thirty-seconds" and the like, and
   "point" after this, that, which, some or any.
@@ -64,8 +82,8 @@
   straight after a word or a closing mark, as in "No.5", "3%-5%" and "5€-10€". "+/-5" has no sign.
 - A sign reaches over a currency's symbol, so "-$5" and "minus $5" are -5, and their spans have it.
 - A numeral is only added to a scale if another scale follows it, as in "3 million 200 thousand".
-- Figures that aren't clearly one number are skipped, as 1.2.3, 12/25/2020, 1,00,000, 1e-5, B12 and 5k
-  are. A suffix counts if the vocabulary has it as a scale. "1,2,3" is a list.
+- Figures that aren't clearly one number are skipped, as 1.2.3, 12/25/2020, 1,00,000, 1e-5, B12 and
+  5k are. A suffix counts if the vocabulary has it as a scale. "1,2,3" is a list.
 
 ### Years
 - A year is a number from 1 to 99, and then one from 10 to 99 or "oh" and a digit. Any other cardinal

@@ -67,10 +67,10 @@ The mode and the vocabulary are optional. A `Number` has three fields:
 in "no one". [NOTES.md](NOTES.md) says how it settles phrases that could be read in two ways.
 
 It scans about 20 MB of prose a second. Time grows in step with the text, except within one very
-long number: a decimal of 100,000 digits takes 0.1 s, and one of a million takes 9 s. Memory is
-about 20 times the size of the text for prose with many numbers, and up to 180 times for a text such
-as "1,1,1". Each use of an added scale can also stand for up to 1,000 digits. So limit the size of a
-text that you don't trust.
+long number: a decimal of 100,000 digits takes 0.1 s, and one of a million takes 9 s, or up to a
+minute with other number words around it. Memory is about 20 times the size of the text for prose
+with many numbers, and up to 180 times for a text such as "1,1,1". Each use of an added scale can
+also stand for up to 1,000 digits. So limit the size of a text that you don't trust.
 
 ## What's proved
 
@@ -95,19 +95,21 @@ These hold for every text and every vocabulary.
   adding, multiplying and negating them, `is_whole` and `to_int`.
 - **`scan` and `parse` always end, and nothing that reads or spells a number panics,** given enough
   memory and stack. Spans are in order, never overlap, and hold whole characters of the text.
-- **An added word gets the meaning that it was given,** and every known word keeps its own. A
-  refused word changes nothing.
+- **An added word is stored with the meaning that it was given,** and every known word keeps its
+  own. A refused word changes nothing. Finding an added word in a text is only tested.
 
 The proofs about a number's words begin after the text has been split into words, and those have
-been looked up. Only the round trip is proved from the text itself. The proofs also assume the
-claims of `big`, `unicode` and std. The laws are in [proved.stet](proved.stet), and the grammar is in
-src/whole_grammar.stet, src/grammar.stet and src/digit_grammar.stet.
+been looked up. Only the round trip is proved from the text itself. They also say nothing of the
+words outside a span, so they wouldn't notice a number that was cut short, or a sign that was left
+out. The proofs assume the claims of `big`, `unicode` and std. The laws are in
+[proved.stet](proved.stet), and the grammar is in src/whole_grammar.stet, src/grammar.stet and
+src/digit_grammar.stet.
 
 ## What's only tested
 
 - Splitting any other text into words, and what each word means. That includes the English
-  spellings, punctuation, and the values of figures such as 1,200, 2.5 and 3/4, which are compared
-  with a plain model.
+  spellings, punctuation, whether a dash is a sign, and the values of figures such as 1,200, 2.5 and
+  3/4, which are compared with a plain model.
 - That a number is found at all, apart from the two kinds of text above, and that it takes all of
   its words. Generated phrases of each kind have to read as the value that was said, and random
   texts may not lose a cardinal.
