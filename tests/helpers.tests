@@ -21,6 +21,13 @@ pub fn marked(
   out + text[at..]
 }
 
+// Returns the words, value and kind of each number, as in "five = 5 cardinal; half = 1/2 fraction".
+pub fn listed(text: Str, mode: Mode = :ordinary) -> Text {
+  spoken.scan(text, mode)
+    .map(number => "{text[number.span.start..number.span.end]} = {number.value} {number.kind}")
+    .join("; ")
+}
+
 pub fn extended() -> Vocabulary {
   var vocabulary = Vocabulary.english()
   vocabulary.add("lakh", :scale(5))
