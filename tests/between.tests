@@ -1,3 +1,4 @@
+import spoken { Mode, parse, scan }
 import ./helpers { listed, marked }
 
 test listed {
@@ -35,4 +36,48 @@ test "each end of a range is a year if it would be one alone" {
 
 test "a string of digits isn't cut" {
   expect marked("between five hundred and one thousand", :digits) == "between [501000]"
+}
+
+fn size_alone(words: Str) -> F64? {
+  (try (parse(words) catch _ { return none }).value.to_float()).abs()
+}
+
+// A plain model of the rule. It begins from what's found after a word that has no rule.
+fn listed_after_between(text: Str, mode: Mode) -> Text {
+  uncut = listed("near {text}", mode)
+  numbers = scan(text, mode)
+  first = numbers.first() else return uncut
+  if first.span.start > 0 { return uncut }
+  if numbers.get(1) is some(next) and text[first.span.end..next.span.start] == " and " {
+    return uncut
+  }
+
+  for at in 0..first.span.end {
+    before = text[..at]
+    rest = text[at..first.span.end].strip_prefix(" and ") else continue
+    if before.ends_with("hundred")
+        and size_alone(before) is some(low)
+        and size_alone(rest) is some(high)
+        and high > low {
+      return "{listed(before, mode)}; {listed(text[at + " and ".size..], mode)}"
+    }
+  }
+
+  uncut
+}
+
+const endings: List<Text> = [
+  "two", "twenty", "hundred and", "thousand", "million", "thousandth", "and", "a half", "quarters",
+  "dozen", "point", "7",
+]
+
+test "a number after \"between\" is cut just where the model says, whatever three words end it" {
+  start = each("five hundred", "minus twelve hundred", "a thousand two hundred", "nine thousand")
+  mode = each(Mode.ordinary, :year)
+  first = each("two", "twenty", "a half", "7")
+  for code in 0..endings.size.pow(3) {
+    words = List.filled_by(3, at => endings[code / endings.size.pow(at) % endings.size])
+    text = "{start} and {first} {words.join(" ")}"
+    expect (text, listed("between {text}", mode)) == (text, listed_after_between(text, mode))
+  }
 }

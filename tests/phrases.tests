@@ -243,6 +243,23 @@ test "a fraction with a scale of its own isn't added to some thousands" (
     == (text, true)
 }
 
+test "both ends of a range from some hundreds are found" (
+  count: Digit,
+  phrase: Phrase,
+  style: Style,
+) {
+  first = Phrase.cardinal([100 * max(count, 1)]).said(style)
+  second = phrase.said(style)
+
+  // A smaller number is added to the hundreds, and so is the "two thirds" of "two thirds of a".
+  if second.top <= first.top * second.bottom or phrase is :ratio_of(_, _) { return }
+
+  text = "between {first.text} and {second.text}"
+  found = scan(text, vocabulary: extended())
+  expect (text, found is [low, high] and first.is_found_as(low) and second.is_found_as(high))
+    == (text, true)
+}
+
 test "no phrase takes the numerator of a hyphenated fraction after it" (
   phrase: Phrase,
   style: Style,

@@ -1,5 +1,5 @@
 import big { Integer }
-import spoken { Fraction, Mode, Number, Span, TooLargeToSpell, parse, spell, spell_big }
+import spoken { Fraction, Mode, Number, Span, TooLargeToSpell, parse, scan, spell, spell_big }
 import ./helpers { extended }
 
 type Group = Int where 0 <= it <= 999
@@ -82,6 +82,16 @@ test "numbers read back in every mode, with added words" (groups: Groups, mode: 
   var number = Integer.from_int(0)
   for group in groups { number = number.mul_int(1000).add_int(group) }
   expect parse(spell_big(number), mode, extended()).value == Fraction.from_integer(number)
+}
+
+test "a spelled number is found whole after \"between\"" (groups: Groups, mode: Mode) {
+  var number = Integer.from_int(0)
+  for group in groups { number = number.mul_int(1000).add_int(group) }
+  if mode != :digits and each(false, true) { number = number.neg() }
+
+  text = "between {spell_big(number)}"
+  expect scan(text, mode).map(found => (found.value, found.span))
+    == [(Fraction.from_integer(number), Span { start: "between ".size, end: text.size })]
 }
 
 test "a string of digits refuses a sign, and doesn't drop it" {
