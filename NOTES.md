@@ -14,9 +14,8 @@
   that mode `parse` refuses "minus five", and `scan` finds the digit 5.
 - How large may an added scale be? The spec gives no limit, but without one "two huge" could take
   hours. `add` refuses a scale above 10^1000, which leaves room for every scale in a dictionary.
-- Should "between" split a range whose words could be one number? It doesn't, so "between five
-  hundred and one thousand" has 501,000, "between fifteen hundred and two thousand" has 1,502,000
-  outside year mode, and "between ten and a quarter of a million" has 10¼ and a million.
+- Should "between" split a range at any other "and"? It doesn't, so "between ten and a quarter of a
+  million" has 10¼ and a million.
 - Is "June twenty nineteen eighty-four" a day and a year? It's 2019 and 84, as "twenty twenty fifty
   people" is 2020 and 50. Days from fifteen to twenty are misread so, unless they're ordinals.
 - Should a hyphen to a noun split a number? It doesn't, so "twenty five-dollar bills" has 25,
@@ -36,19 +35,26 @@
 ## Rules that must always hold
 1. Words that can't form one number are never added together: "five six" is two numbers.
 2. Every whole number that the package spells out reads back as exactly that number, in any
-   vocabulary and any mode. The one exception is a negative number as a string of digits.
+   vocabulary and any mode, and is found whole after "between". The one exception is a negative
+   number as a string of digits.
 3. A value is exact. Nothing is rounded, and nothing overflows.
 4. A string of digits keeps every digit, including its leading zeros.
 5. A span points at the number's own words. Spans come in order, and never overlap.
 6. No text makes the parser crash or hang.
 7. Adding a word to a vocabulary never changes what another word means.
+8. No cut drops a number word or uses one twice, and each number has the value of its own words.
 
 ## Other rules
 
 ### Where a number ends
 - Case doesn't matter. A number carries on over spaces, hyphens and one line break. A blank line or
   any other punctuation ends it, apart from the commas and currency symbols below.
-- Words that can be one number are: "between one hundred and two thousand" has 102,000.
+- Words that can be one number are, unless a rule here cuts them: "one hundred and two thousand" is
+  102,000.
+- A number straight after "between" is cut at the first "and" after "hundred" where the rest of it is
+  larger than what came before, signs aside. So "between five hundred and one thousand" is 500 and
+  1,000, each with the kind and span that it would have alone. It isn't cut if "and" and another
+  number already follow it, or if it's a string of digits.
 - When a scale can't join a number, the words before it may begin the next one. The cut is at an
   "and" after thousand or more if there is one, and otherwise where the two are closest in size.
 - A comma is inside a number only after thousand or more, and the first one has to lead to a scale.

@@ -58,6 +58,12 @@ pub fn name_of(word: Meaning) -> Str? {
   }
 }
 
+// Some words are never part of a number, but show where the next one ends.
+pub table cue_meaning(word: Str) -> Meaning {
+  "between" => :between
+  else      => :other_word
+}
+
 // What goes between two words of a spelled number. Only those like "twenty-one" have a hyphen.
 pub fn separator(first: Meaning, second: Meaning) -> u8 {
   if first is :cardinal(:small(_)) and second is :cardinal(:small(_)) { '-' } else { ' ' }

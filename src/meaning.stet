@@ -37,5 +37,6 @@ pub type Meaning =
   | repeat(u8)  // "double", "triple"
   | minus
   | comma
+  | between  // The number after it may be both ends of a range.
   | other_word
   | boundary  // Any other punctuation, a blank line, or either end of the text

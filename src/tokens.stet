@@ -269,6 +269,14 @@ pub fn Tokens.at(self, position: Int) -> Meaning {
   @list.get(position)?.meaning else :boundary
 }
 
+// The tokens from `start` up to, but not including, `end`, as if the text had no others.
+pub fn Tokens.only(self, start: Size, end: Size) -> Tokens {
+  require start <= end <= @size()
+  claim result.words() == @words()[start..end]
+
+  Tokens { list: copy @list[start..end] }
+}
+
 pub fn Tokens.is_hyphenated(self, position: Int) -> Bool {
   @list.get(position) is some(token) and token.is_hyphenated
 }

@@ -150,7 +150,9 @@ internal fn Vocabulary.meaning_of(self, word: Str) -> Meaning {
     if english.name_of(named) == word { result == named }
   }
 
-  @meanings.get(key_of(word)) else :other_word
+  // Cues aren't in the vocabulary, so a caller is free to give one of those words a meaning.
+  key = key_of(word)
+  @meanings.get(key) else english.cue_meaning(key)
 }
 
 // Words are compared without their case, or the soft hyphens that typesetting leaves in them.

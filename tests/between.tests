@@ -1,4 +1,4 @@
-import spoken { Mode, parse, scan }
+import spoken { Mode, Vocabulary, parse, scan }
 import ./helpers { listed, marked }
 
 test listed {
@@ -36,6 +36,14 @@ test "each end of a range is a year if it would be one alone" {
 
 test "a string of digits isn't cut" {
   expect marked("between five hundred and one thousand", :digits) == "between [501000]"
+}
+
+test "\"between\" is otherwise a word like any other" {
+  expect marked("a third between them") == "a [3] between them"
+
+  var vocabulary = Vocabulary.english()
+  vocabulary.add("between", :same_as("and"))
+  expect marked("a hundred between one", vocabulary: vocabulary) == "[101]"
 }
 
 fn size_alone(words: Str) -> F64? {
