@@ -1,5 +1,5 @@
 import spoken { spell }
-import ./helpers { marked, parsed }
+import ./helpers { listed, marked, parsed }
 
 fn parsed_year(text: Str) -> Text { parsed(text, :year) }
 fn marked_years(text: Str) -> Text { marked(text, :year) }
@@ -48,6 +48,28 @@ test marked_years {
   "two thousand and nineteen fifty people"         => "[2019] [50] people"
   "two thousand and twenty twenty twenty-one"      => "[2020] [2021]"
   "two hundred and twenty twenty"                  => "[220] [20]"
+}
+
+// Straight after a month, a day isn't half of a year.
+test marked_years {
+  "June twenty nineteen eighty-four"         => "June [20] [1984]"
+  "May sixteen twenty twenty-four"           => "May [16] [2024]"
+  "June twenty nineteen oh five"             => "June [20] [1905]"
+  "June twelve nineteen eighty-four ten men" => "June [12] [1984] [10] men"
+  "in June twenty twenty fifty people came"  => "in June [20] [2050] people came"
+  "June twenty twenty-four"                  => "June [2024]"
+  "June eighteen twelve fifty men"           => "June [1812] [50] men"
+  "in twenty twenty fifty people came"       => "in [2020] [50] people came"
+  "June thirty-two nineteen ten ten"         => "June [3219] [1010]"
+  "June twenty twenty, fifty people"         => "June [2020], [50] people"
+  "June twenty-twenty fifty people"          => "June [2020] [50] people"
+  "June, twenty twenty fifty people"         => "June, [2020] [50] people"
+  "Jun twenty nineteen eighty-four"          => "Jun [2019] [84]"
+}
+
+test "a day is a cardinal, and the number after it is a year" {
+  expect listed("June twenty nineteen eighty-four", :year)
+    == "twenty = 20 cardinal; nineteen eighty-four = 1984 year"
 }
 
 test "ordinary mode never pairs" { expect marked("nineteen eighty-four") == "[19] [84]" }
