@@ -274,7 +274,7 @@ test "no phrase takes the numerator of a hyphenated fraction after it" (
 
 type Century = Int where 15 <= it <= 20
 type InCentury = Int where 0 <= it <= 99
-type Day = Int where 1 <= it <= 12
+type Day = Int where 1 <= it <= 31
 
 fn Style.year(self, century: Century, rest: InCentury) -> Text {
   last = if rest == 0 { "hundred" } else if rest < 10 { "oh {@say(rest)}" } else { @say(rest) }

@@ -108,3 +108,20 @@ test "a paired year is kept whatever number comes after its \"and\"" {
     expect marked_years("{said(year)} and {next}") == "[{year}] and {marked_years(next)}"
   }
 }
+
+const months: List<Text> = [
+  "January", "February", "March", "April", "May", "June", "July", "August", "September", "October",
+  "November", "December",
+]
+
+test "every day of a month stays apart from every year from 1500 to 2099" {
+  day = each(1..=31)
+  for year in 1500..2100 {
+    // Each month meets each day, both with and without another number after the year.
+    month = months[year % 12]
+    (after, shown) = if year % 24 < 12 { ("", "") } else { (" fifty men", " [50] men") }
+    if year % 100 == 0 and after != "" { continue }  // "Nineteen hundred fifty" is one year.
+    expect marked_years("{month} {spell(day)} {said(year)}{after}")
+      == "{month} [{day}] [{year}]{shown}"
+  }
+}
