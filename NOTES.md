@@ -16,8 +16,6 @@
   hours. `add` refuses a scale above 10^1000, which leaves room for every scale in a dictionary.
 - Should "between" split a range at any other "and"? It doesn't, so "between ten and a quarter of a
   million" has 10¼ and a million.
-- Is "June twenty nineteen eighty-four" a day and a year? It's 2019 and 84, as "twenty twenty fifty
-  people" is 2020 and 50. Days from fifteen to twenty are misread so, unless they're ordinals.
 - Should a hyphen to a noun split a number? It doesn't, so "twenty five-dollar bills" has 25,
   "twenty first-class tickets" has 21st, and "one third-party app" has 1/3.
 - Is "a third" a fraction in "a third more" or "a third are women"? It's 3rd, as in "a third party".
@@ -95,7 +93,10 @@
 - A year is a number from 1 to 99, and then one from 10 to 99 or "oh" and a digit. Any other cardinal
   from 1000 to 9999 has the kind year too, and everything else is read as in ordinary mode.
 - Halves pair from the left. But of three, the last two pair if only they make a year from 1500 to
-  2099, as in "June twelve nineteen eighty-four".
+  2099, as in "twelve nineteen eighty-four".
+- Straight after a month's full name, a number up to 31 stands alone if a paired year from 1500 to
+  2099 follows it with no punctuation between, not even a hyphen. So "June twenty nineteen
+  eighty-four" is 20 and 1984.
 - A paired year ends before "and", so no fraction is added to it. Its last half does go with a scale,
   "point", an ordinal or a denominator, so "nineteen eighty-four million" is 19 and 84,000,000.
 - "Nineteen hundred and nineteen fourteen" is two years, since the second is later than the first,

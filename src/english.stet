@@ -59,9 +59,13 @@ pub fn name_of(word: Meaning) -> Str? {
 }
 
 // Some words are never part of a number, but show where the next one ends.
-pub table cue_meaning(word: Str) -> Meaning {
-  "between" => :between
-  else      => :other_word
+pub fn cue_meaning(word: Str) -> Meaning {
+  match word {
+    "between" => :between
+    "january" | "february" | "march" | "april" | "may" | "june" => :month
+    "july" | "august" | "september" | "october" | "november" | "december" => :month
+    else => :other_word
+  }
 }
 
 // What goes between two words of a spelled number. Only those like "twenty-one" have a hyphen.

@@ -38,5 +38,6 @@ pub type Meaning =
   | minus
   | comma
   | between  // The number after it may be both ends of a range.
+  | month    // The number after it may be a day.
   | other_word
   | boundary  // Any other punctuation, a blank line, or either end of the text

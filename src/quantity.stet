@@ -65,7 +65,7 @@ fn is_meant(ratio: Reading, whole: Whole?, tokens: Tokens, start: Size) -> Bool 
   }
 
   // "A third party" has an ordinal.
-  tokens.at(start) is not :article or next is not :other_word | :determiner | :between
+  tokens.at(start) is not :article or next is not :other_word | :determiner | :between | :month
 }
 
 fn read_from_whole(tokens: Tokens, whole: Whole) -> Reading {

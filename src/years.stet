@@ -26,7 +26,7 @@ pub fn read_year(tokens: Tokens, start: Size) -> Reading? {
     is_all_read(result, tokens, value) and result?.kind is some(:cardinal | :year)
   }
 
-  if read_pair(tokens, start) is some(pair) and not is_day_then_year(tokens, pair) {
+  if read_pair(tokens, start) is some(pair) and not is_day_then_year(tokens, start, pair) {
     return Reading { value: Fraction.from_int(pair.year()), kind: :year, end: pair.rest.end }
   }
 
@@ -64,11 +64,15 @@ fn year_at(tokens: Tokens, start: Size) -> Int? {
   if read_rest(tokens, pair.rest.end) is none { pair.year() } else { none }
 }
 
-// Of the three halves in "June twelve nineteen eighty-four", the last two make the year.
-fn is_day_then_year(tokens: Tokens, pair: Pair) -> Bool {
-  if pair.is_modern() { return false }
-  later = read_pair(tokens, pair.century.end) else return false
-  later.is_modern() and read_rest(tokens, later.rest.end) is none
+// Of the three halves in "June twenty nineteen eighty-four", the last two make the year.
+fn is_day_then_year(tokens: Tokens, start: Size, pair: Pair) -> Bool {
+  day = pair.century
+  is_date = tokens.at(start - 1) is :month and day.value <= 31 and not tokens.is_hyphenated(day.end)
+
+  // With no month to go by, the last two have to be the only likely pair.
+  if pair.is_modern() and not is_date { return false }
+  later = read_pair(tokens, day.end) else return false
+  later.is_modern() and (is_date or read_rest(tokens, later.rest.end) is none)
 }
 
 fn Pair.year(self) -> Int { 100 * @century.value + @rest.value }

@@ -8,14 +8,14 @@ const words: List<Text> = [
   "million", "first", "second", "third", "twentieth", "hundredth", "thousandth", "seconds",
   "thirds", "hundredths", "half", "halves", "quarter", "quarters", "dozen", "and", "a", "of",
   "point", "oh", "minus", "double", "that", "café", "0", "7", "007", "1,200", "2.5", ".5", "3/4",
-  "2½", "21st", "1,2",
+  "2½", "21st", "1,2", "between", "June",
 ]
 
 // The last of these are only numbers in the extended vocabulary.
 const more_words: List<Text> =
   words + ["lakh", "crore", "googol", "score", "niner", "ZÉRO", "nineth", "bn", "dot", "2.5bn"]
 
-type Word = Int where 0 <= it < 54
+type Word = Int where 0 <= it < 56
 type Gap = Int where 0 <= it < 10
 type Phrase = List<(Word, Gap)>
 
@@ -71,7 +71,7 @@ test "a number's own words read as the same number" (phrase: Phrase, mode: Mode)
 test "the same holds for every three words" {
   set_time_limit(120s)
   mode = each(Mode.all)
-  first = words[each(0..44)]
+  first = words[each(0..46)]
   vocabulary = Vocabulary.english()
   for second in words {
     for third in words { check_alone("{first} {second} {third}", mode, vocabulary) }

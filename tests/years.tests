@@ -64,12 +64,17 @@ test marked_years {
   "June twenty twenty, fifty people"         => "June [2020], [50] people"
   "June twenty-twenty fifty people"          => "June [2020] [50] people"
   "June, twenty twenty fifty people"         => "June, [2020] [50] people"
+  "June twenty two thousand"                 => "June [22000]"
   "Jun twenty nineteen eighty-four"          => "Jun [2019] [84]"
 }
 
 test "a day is a cardinal, and the number after it is a year" {
   expect listed("June twenty nineteen eighty-four", :year)
     == "twenty = 20 cardinal; nineteen eighty-four = 1984 year"
+}
+
+test "a month is otherwise a word like any other" {
+  expect marked_years("a third may come") == "a [3] may come"
 }
 
 test "ordinary mode never pairs" { expect marked("nineteen eighty-four") == "[19] [84]" }
@@ -121,7 +126,9 @@ test "every day of a month stays apart from every year from 1500 to 2099" {
     month = months[year % 12]
     (after, shown) = if year % 24 < 12 { ("", "") } else { (" fifty men", " [50] men") }
     if year % 100 == 0 and after != "" { continue }  // "Nineteen hundred fifty" is one year.
-    expect marked_years("{month} {spell(day)} {said(year)}{after}")
-      == "{month} [{day}] [{year}]{shown}"
+
+    // "Two thousand" isn't a paired year, so "twenty two thousand" is one number.
+    words = if year == 2000 and day is 20 | 30 { "twenty oh oh" } else { said(year) }
+    expect marked_years("{month} {spell(day)} {words}{after}") == "{month} [{day}] [{year}]{shown}"
   }
 }
