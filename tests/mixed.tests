@@ -41,6 +41,26 @@ test marked {
   "half a million million million"                => "[500000000000] [1000000]"
 }
 
+// A fraction doesn't take just the start of the number after "of".
+test marked {
+  "Half of a hundred and fifty"                              => "[1/2] of [150]"
+  "A third of a hundred and fifty thousand"                  => "[1/3] of [150000]"
+  "three quarters of a thousand two hundred"                 => "[3/4] of [1200]"
+  "half of a thousand two hundred and five"                  => "[1/2] of [1205]"
+  "half of a million, two hundred thousand"                  => "[1/2] of [1200000]"
+  "half of a hundred and a half"                             => "[1/2] of [201/2]"
+  "minus 0.5 of a hundred point five"                        => "[-1/2] of [201/2]"
+  "quarter of a hundred and fifty"                           => "[1/4] of [150]"
+  "half of a hundred thousand"                               => "[50000]"
+  "half of a hundred dozen"                                  => "[600]"
+  "half of a million and a half"                             => "[500000] and [1/2]"
+  "half of a million 20 years ago"                           => "[500000] [20] years ago"
+  "half a hundred and fifty"                                 => "[50] and [50]"
+  "between half of a hundred and two hundred"                => "between [50] and [200]"
+  "between half of a hundred and two and a half hundred"     => "between [50] and [250]"
+  "between a quarter of a million and five hundred thousand" => "between [250000] and [500000]"
+}
+
 test "a bare portion is part of a scale or a group just when it counts one" {
   (unit, size) =
     each(("hundred", 100), ("thousand", 1000), ("billion", 1_000_000_000), ("dozen", 12))
