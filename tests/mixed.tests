@@ -1,5 +1,5 @@
 import big { Integer, Nat }
-import spoken { Fraction, parse, spell }
+import spoken { Fraction, parse, scan, spell }
 import ./helpers { marked, parsed }
 
 test parsed {
@@ -59,6 +59,36 @@ test marked {
   "between half of a hundred and two hundred"                => "between [50] and [200]"
   "between half of a hundred and two and a half hundred"     => "between [50] and [250]"
   "between a quarter of a million and five hundred thousand" => "between [250000] and [500000]"
+}
+
+const endings: List<Text> = [
+  "two", "twenty", "hundred", "thousand", "million", "fifth", "thousandth", "and", "a half",
+  "quarters", "dozen", "point", "7", ",",
+]
+
+// Whether a number that begins with "a" has more words added straight after its scales.
+fn adds_to_scale(number: Str) -> Bool {
+  words = number.words().map(word => Text(word))
+  at = 1
+    + (words[1..].find_where(word => word is not "hundred" | "thousand" | "million")
+      else return false)
+  match words[at] {
+    "and" => words[at - 1] == "hundred"
+    "thousandth" | "quarters" | "dozen" => false
+    else => true
+  }
+}
+
+test "the number after \"of\" is read whole just when it adds to its scale" {
+  scale = each("a hundred", "a thousand", "a million")
+  first = endings[each(0..14)]
+  for code in 0..endings.size.pow(3) {
+    words = List.filled_by(3, at => endings[code / endings.size.pow(at) % endings.size])
+    text = "{scale} {first} {words.join(" ")}"
+    own = text[..scan(text)[0].span.end]
+    is_read_whole = marked("two thirds of {text}") == "[2/3] of {marked(text)}"
+    expect (text, is_read_whole) == (text, adds_to_scale(own))
+  }
 }
 
 test "a bare portion is part of a scale or a group just when it counts one" {

@@ -260,6 +260,20 @@ test "both ends of a range from some hundreds are found" (
     == (text, true)
 }
 
+test "a fraction of a longer number leaves that number whole" (
+  ratio: Ratio,
+  rest: TwoDigits,
+  style: Style,
+) {
+  first = ratio.said()
+  groups: Groups = each([100 + rest], [100 + rest, 0], [1, 100 + rest], [1, rest, rest])
+  second = Phrase.cardinal(groups).said(style)
+  text = "{first.text} of a {second.text.trim_prefix("one ")}"
+  found = scan(text, vocabulary: extended())
+  expect (text, found is [part, whole] and first.is_found_as(part) and second.is_found_as(whole))
+    == (text, true)
+}
+
 test "no phrase takes the numerator of a hyphenated fraction after it" (
   phrase: Phrase,
   style: Style,
