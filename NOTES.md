@@ -19,8 +19,6 @@
 - Should a hyphen to a noun split a number? It doesn't, so "twenty five-dollar bills" has 25,
   "twenty first-class tickets" has 21st, and "one third-party app" has 1/3.
 - Is "a third" a fraction in "a third more" or "a third are women"? It's 3rd, as in "a third party".
-- Should a fraction take only the start of a longer number? "Two thirds of a hundred and fifty" is
-  200/3 and 50, by the rule that keeps "a quarter of a million and five hundred thousand" apart.
 - Should "a million and a third" add a third of the million, as a half or a quarter does? It adds
   1/3, and "two million and three quarters" adds 3/4.
 - Should a number be skipped when its last word can't be read? The start is returned, so "five
@@ -71,6 +69,10 @@
   for "a quarter", and for any scale from thousand up. "A hundred and a half" is 100.5.
 - After thousand or more, a fraction with a scale of its own is a new number, as in "between ten
   thousand and a quarter of a million".
+- A fraction or a decimal stands alone if the words after "of" would by themselves make a number that
+  adds something to its scale. That number is read whole, so "half of a hundred and fifty" is 1/2 and
+  150, and "quarter of a hundred and fifty" is 1/4 and 150. An "and" after thousand or more still
+  ends the fraction's own scale, as in "a quarter of a million and five hundred thousand".
 - Nothing is added after a fraction's scale: "2.5 million three" is two numbers.
 - "Half" is a number by itself, and "quarter" isn't, even in "last quarter a million joined". Neither
   is added to anything without a numerator, so "one and half" and "a dozen and half" are two numbers.

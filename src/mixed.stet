@@ -4,6 +4,7 @@
 part proofs/mixed
 
 import big { Nat, power }
+import ./decimals { read_decimals }
 import ./fraction { Fraction }
 import ./grammar { is_part, is_quantity, is_scaled, is_tail, scales_value }
 import ./meaning { Meaning }
@@ -12,7 +13,7 @@ import ./ratios { is_proper, read_ratio }
 import ./reading { Reading, is_within }
 import ./sum { Piece, Sum, is_at_least, power_of_ten, total_of }
 import ./tokens { Tokens }
-import ./whole { Whole, is_scale }
+import ./whole { Whole, is_scale, read_whole }
 
 // Whether a reading that began at `start` has a value and a kind that its words can have.
 pub spec fn is_quantity_at(reading: Reading?, tokens: Tokens, start: Int) -> Bool {
@@ -27,9 +28,22 @@ pub spec fn is_part_at(reading: Reading, tokens: Tokens, start: Int) -> Bool {
   is_part(reading.words(tokens, start), reading.value, reading.kind)
 }
 
+// Reads a whole number along with the decimals or the fraction that's added to it, if there is one.
+pub fn read_with_tail(tokens: Tokens, whole: Whole) -> Reading? {
+  proved require whole.is_read_from(tokens) and whole.ends_in(tokens, :cardinal)
+  claim is_within(result, tokens, whole.start()) and is_quantity_at(result, tokens, whole.start())
+  claim if whole.end == tokens.size() and whole.has_no_pause() { result is none }
+
+  if read_decimals(tokens, whole.end, follows_whole: true) is some(decimals) {
+    return with_tail(tokens, whole, decimals)
+  }
+
+  read_mixed_within(tokens, whole) else read_mixed(tokens, whole)
+}
+
 // Reads a proper fraction after a whole number, as in "one and a half" and "1 1/2". If the fraction
 // begins the next number, this returns just the whole one, so that no numerator is added to it.
-pub fn read_mixed(tokens: Tokens, whole: Whole) -> Reading? {
+fn read_mixed(tokens: Tokens, whole: Whole) -> Reading? {
   proved require whole.is_read_from(tokens) and whole.ends_in(tokens, :cardinal)
   claim is_within(result, tokens, whole.start()) and is_quantity_at(result, tokens, whole.start())
   claim if whole.end == tokens.size() { result is none }
@@ -76,7 +90,7 @@ pub fn is_a_portion(tokens: Tokens, at: Size) -> Bool {
 
 // "One hundred and three quarters" begins with the whole number 103. This gives back the words
 // after its last "and", to be the numerator.
-pub fn read_mixed_within(tokens: Tokens, take whole: Whole) -> Reading? {
+fn read_mixed_within(tokens: Tokens, take whole: Whole) -> Reading? {
   proved require whole.is_read_from(tokens)
   claim is_within(result, tokens, (old whole).start())
   claim is_quantity_at(result, tokens, (old whole).start())
@@ -90,7 +104,7 @@ pub fn read_mixed_within(tokens: Tokens, take whole: Whole) -> Reading? {
 }
 
 // Adds a fraction to a whole number, and multiplies by any scales that follow the fraction.
-pub fn with_tail(tokens: Tokens, take whole: Whole, take tail: Reading) -> Reading {
+fn with_tail(tokens: Tokens, take whole: Whole, take tail: Reading) -> Reading {
   proved require whole.is_read_from(tokens) and whole.ends_in(tokens, :cardinal)
   proved require whole.end < tail.end <= tokens.size()
   proved require is_tail(
@@ -175,9 +189,28 @@ pub fn with_scales(tokens: Tokens, take share: Reading) -> Reading {
   var whole = Whole { sum: Sum(zero), end: first }
   factor = take_scales(edit whole, tokens, first)
 
+  // "Half of a hundred and fifty" is two numbers, as "half of two hundred and fifty" is.
+  if tokens.at(share.end) is :of and whole.end > first and adds_to(whole, tokens, share.end + 1) {
+    return share
+  }
+
   if whole.end > first { share.value = share.value.times(factor) }
   proof scales_after_of_a(tokens.words(), share.end, first, whole.end)
   Reading { ..share, end: whole.end }
+}
+
+// Whether the number that begins at `start` adds something to these scales, which come first in it.
+fn adds_to(scales: Whole, tokens: Tokens, start: Size) -> Bool {
+  match tokens.at(scales.end) {
+    // "A quarter of a million and five hundred thousand" is the two ends of a range.
+    :conjunction if is_at_least(scales.sum.last().room, 1000) => return false
+    :ordinal(:scale(_)) => return false  // This multiplies them.
+    else => {}
+  }
+
+  whole = read_whole(tokens, start, :ordinal) else return false
+  longer = if whole.ends_in(tokens, :cardinal) { read_with_tail(tokens, whole) } else { none }
+  (longer?.end else whole.end) > scales.end
 }
 
 // Skips "of a", or the "a" of "half a million". In "2.50 a hundred", the "a" means "per".

@@ -3,7 +3,7 @@
 import big { Integer, Nat }
 import ./decimals { read_decimals }
 import ./fraction { Fraction }
-import ./mixed { is_quantity_at, after_of_a, read_mixed, read_mixed_within, with_scales, with_tail }
+import ./mixed { is_quantity_at, after_of_a, read_with_tail, with_scales }
 import ./ratios { is_proper, read_ratio_of, read_unit_ratio }
 import ./reading { Reading, is_all_read, is_within, reads_back }
 import ./sum { total_of }
@@ -48,10 +48,9 @@ fn read_lone_portion(size: u64, tokens: Tokens, start: Size) -> Reading? {
   if size != 2 and tokens.at(start + 1) is :article { return none }
 
   value = try Fraction.of(Integer.from_int(1), Nat.from_u64(size))
-  reading = with_scales(tokens, Reading { value, kind: :fraction, end: start + 1 })
-  is_of_something =
-    reading.end > start + 1 or tokens.at(after_of_a(tokens, reading.end)) is :group(_)
-  if size == 2 or is_of_something { reading } else { none }
+  is_of_something = tokens.at(after_of_a(tokens, start + 1)) is :cardinal(:scale(_)) | :group(_)
+  if size != 2 and not is_of_something { return none }
+  with_scales(tokens, Reading { value, kind: :fraction, end: start + 1 })
 }
 
 // Decides whether words that could be one part of something are that, and not an ordinal.
@@ -80,14 +79,11 @@ fn read_from_whole(tokens: Tokens, whole: Whole) -> Reading {
   }
 
   if whole.ends_in(tokens, :ordinal) { return whole.reading(:ordinal) }
-  if read_decimals(tokens, whole.end, follows_whole: true) is some(decimals) {
-    return with_tail(tokens, whole, decimals)
-  }
 
   // "Two hundred and five thousandths" is a proper fraction, so its "and" is in the numerator.
   ratio = read_ratio_of(whole, tokens)
   if ratio is some(proper) and is_proper(proper.value) { return with_scales(tokens, proper) }
-  if read_mixed_within(tokens, whole) is some(mixed) { return mixed }
+  if read_with_tail(tokens, whole) is some(mixed) { return mixed }
   if ratio is some(improper) { return with_scales(tokens, improper) }
-  read_mixed(tokens, whole) else whole.reading(:cardinal)
+  whole.reading(:cardinal)
 }

@@ -59,13 +59,24 @@ fn check_alone(text: Str, mode: Mode, vocabulary: Vocabulary) {
 
     // The "of" in "one hundredth of it" decides what it is, without being part of it.
     after = text[number.span.end..].trim_start_chars(ascii_set(" -"))
-    again = scan(if after.starts_with("of") { "{own} of" } else { own }, mode, vocabulary)
+    var again = scan(if after.starts_with("of") { "{own} of" } else { own }, mode, vocabulary)
+
+    // A bare "quarter" is only a number when it's of one, as in "quarter of a hundred two".
+    if own.ends_with("quarter") and again.is_empty() and after.starts_with("of") {
+      again = scan("{own} of a hundred two", mode, vocabulary).first_items(1)
+    }
+
     expect again == [Number { ..number, span: Span { start: 0, end: own.size } }]
   }
 }
 
 test "a number's own words read as the same number" (phrase: Phrase, mode: Mode) {
   check_alone(text_of(phrase), mode, vocabulary_of(each(false, true)))
+}
+
+test "the same holds for a fraction that stands alone before \"of a\"" {
+  fraction = each("half", "quarter", "minus quarter", "a third", "one hundredth", "2.5")
+  check_alone("{fraction} of a hundred and five", each(Mode.all), Vocabulary.english())
 }
 
 test "the same holds for every three words" {
