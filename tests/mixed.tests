@@ -38,7 +38,24 @@ test marked {
   "a million and a half million"                  => "[1000000] and [500000]"
   "one million and two and a half million"        => "[1000000] and [2500000]"
   "one and a half million two and a half million" => "[1500000] [2500000]"
+  "between two million and three quarters of a billion" => "between [2000000] and [750000000]"
   "half a million million million"                => "[500000000000] [1000000]"
+}
+
+// Halves, thirds and quarters after a million or more are parts of it. Other fractions aren't.
+test parsed {
+  "A million and three quarters"           => "1750000 fraction"
+  "Two million and one half"               => "2500000 fraction"
+  "a million and a third"                  => "4000000/3 fraction"
+  "a billion and two thirds"               => "5000000000/3 fraction"
+  "minus 2 million and three-fourths"      => "-2750000 fraction"
+  "one billion two million and 3 quarters" => "1002750000 fraction"
+  "one million and five tenths"            => "2000001/2 fraction"
+  "one million and a twenty-fourth"        => "24000001/24 fraction"
+  "one million and 3/4"                    => "4000003/4 fraction"
+  "one million and five quarters"          => "1000005/4 fraction"
+  "one thousand and one third"             => "3001/3 fraction"
+  "a dozen and three quarters"             => "51/4 fraction"
 }
 
 // A fraction doesn't take just the start of the number after "of".
