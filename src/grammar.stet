@@ -113,13 +113,25 @@ pub spec fn is_share(words: [Meaning], value: Fraction, kind: Kind) -> Bool {
   }
 }
 
+// "Half", "third", "quarter" or "fourth", or the plural of one
+pub spec fn is_everyday_part(word: Meaning) -> Bool {
+  word is :portion(_) | :portions(_) | :ordinal(:small(3 | 4)) | :ordinals(:small(3 | 4))
+}
+
 // Whether these words may be added to a whole number that ends in the word `last`.
 pub spec fn is_tail(last: Meaning, words: [Meaning], value: Fraction, kind: Kind) -> Bool {
   opaque
 
   match (kind, words) {
     (:decimal, _) => is_decimal_part(words, value)
-    // "A million and a half"
+    // "A million and three quarters"
+    (:fraction, [:conjunction, _, name])
+      if places_of(last) >= 6 and is_everyday_part(name) => any part: Fraction {
+        is_ratio(words[1..], part)
+          and part.is_below(1)
+          and value.equals_product(part, power(10, places_of(last)))
+      }
+    // "A thousand and a half"
     (:fraction, [:conjunction, :article, :portion(size)]) if places_of(last) >= 3 =>
       value.equals_ratio(power(10, places_of(last)), size)
     (:fraction, [:conjunction, ..]) => is_ratio(words[1..], value) and value.is_below(1)

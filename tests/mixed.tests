@@ -1,5 +1,5 @@
 import big { Integer, Nat }
-import spoken { Fraction, parse, scan, spell }
+import spoken { Fraction, Vocabulary, parse, scan, spell }
 import ./helpers { marked, parsed }
 
 test parsed {
@@ -116,6 +116,38 @@ test "a bare portion is part of a scale or a group just when it counts one" {
   expect marked("{before}half{gap}{unit}") == "{shown}[{size / 2}]"
   expect marked("{before}quarter{gap}{unit}") == "{shown}[{size / 4}]"
   expect marked("{before}quarter a {unit}") == "{shown}quarter [{size}]"
+}
+
+test "a fraction is part of the scale before it just where the rule says" {
+  exponent = each(2, 3, 5, 6, 7, 9, 63, 1000)
+  var vocabulary = Vocabulary.english()
+  vocabulary.add("zillion", :scale(exponent))
+  scale = Integer.from_int(10).pow(exponent)
+  (count, whole) = each(("a", 1), ("twenty-one", 21), ("3", 3))
+  for (name, plural, bottom) in [
+    ("half", "halves", 2),
+    ("third", "thirds", 3),
+    ("quarter", "quarters", 4),
+    ("fourth", "fourths", 4),
+    ("fifth", "fifths", 5),
+    ("eighth", "eighths", 8),
+    ("twenty-third", "twenty-thirds", 23),
+  ] {
+    for top in 1..min(bottom, 8) {
+      said = if top == 1 { name } else { plural }
+      var ways = List<Text>()
+      ways.extend(["{spell(top)} {said}", "{spell(top)}-{said}", "{top}/{bottom}"])
+      if top == 1 { ways.push("a {name}") }
+      for words in ways {
+        is_of_scale = (exponent >= 6 and bottom <= 4 and not words.has('/'))
+          or (exponent >= 3 and words is "a half" | "a quarter")
+        part = if is_of_scale { scale.mul_int(top) } else { Integer.from_int(top) }
+        expected = Fraction.of(scale.mul_int(whole * bottom).add(part), Nat.from_u64(u64(bottom)))
+        text = "{count} zillion and {words}"
+        expect (text, some(parse(text, vocabulary: vocabulary).value)) == (text, expected)
+      }
+    }
+  }
 }
 
 type Eighths = Int where 2 <= it <= 7

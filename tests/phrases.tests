@@ -159,7 +159,20 @@ fn Phrase.said(self, style: Style) -> Said {
     }
     :ratio(ratio) => ratio.said()
     :ratio_of(ratio, scale) => ratio.said().times(scale, " of a ")
-    :mixed(groups, tail) => tail.said(style).after(whole_of(groups), style.say(whole_of(groups)))
+    :mixed(groups, tail) => {
+      words = style.say(whole_of(groups))
+      var part = tail.said(style)
+
+      // "A million and three quarters" has three quarters of the million.
+      if tail is :ratio(ratio)
+          and ratio.bottom <= 4
+          and Scale.all.first_where(scale => words.ends_with(scale.name)) is some(last)
+          and last.size >= 1_000_000 {
+        part.top *= last.size
+      }
+
+      part.after(whole_of(groups), words)
+    }
     :mixed_scaled(whole, tail, scale) =>
       tail.said(style).after(whole, style.say(whole)).times(scale)
     :millions_and_mixed(millions, whole, tail) => {
