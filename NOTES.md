@@ -19,8 +19,6 @@
 - Should a hyphen to a noun split a number? It doesn't, so "twenty five-dollar bills" has 25,
   "twenty first-class tickets" has 21st, and "one third-party app" has 1/3.
 - Is "a third" a fraction in "a third more" or "a third are women"? It's 3rd, as in "a third party".
-- Should "a million and a third" add a third of the million, as a half or a quarter does? It adds
-  1/3, and "two million and three quarters" adds 3/4.
 - Should a number be skipped when its last word can't be read? The start is returned, so "five
   millions" has 5, "1 1/2in" has 1, and "sixteen" has 6 if a line ends after "six-".
 - Should other ways of writing figures be read, or skipped? "3,14" is 3 and 14, "1 000" is 1 and
@@ -67,6 +65,9 @@
 - "A third" is 1/3, unless a word other than "of" or a number word follows, as in "a third party".
 - "A million and a half" and "a dozen and a half" add half of the million or the dozen, and so on
   for "a quarter", and for any scale from thousand up. "A hundred and a half" is 100.5.
+- After a million or a larger scale, so does any fraction below one that's said in halves, thirds,
+  quarters or fourths: "a million and three quarters" is 1,750,000, and so is "a million and 3
+  quarters". Any other, such as "five tenths" or 3/4, is added as it stands.
 - After thousand or more, a fraction with a scale of its own is a new number, as in "between ten
   thousand and a quarter of a million".
 - A fraction or a decimal stands alone if the words after "of" would by themselves make a number that

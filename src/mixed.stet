@@ -66,7 +66,9 @@ fn read_mixed(tokens: Tokens, whole: Whole) -> Reading? {
       return whole.reading(:cardinal)
     }
 
-    if is_a_portion(tokens, start) { tail.value = tail.value.times(room) }
+    is_of_scale = is_a_portion(tokens, start)
+      or is_at_least(room, 1_000_000) and is_everyday_ratio(tokens, start, tail.end)
+    if is_of_scale { tail.value = tail.value.times(room) }
   }
 
   proof {
@@ -83,7 +85,16 @@ fn read_mixed(tokens: Tokens, whole: Whole) -> Reading? {
   with_tail(tokens, whole, tail)
 }
 
-// In "a million and a half", the half is half of a million.
+// Whether a ratio is in halves, thirds or quarters, as in "a million and three quarters".
+fn is_everyday_ratio(tokens: Tokens, start: Size, end: Size) -> Bool {
+  end == start + 2
+    and tokens.at(start + 1) is :portion(_)
+      | :portions(_)
+      | :ordinal(:small(3 | 4))
+      | :ordinals(:small(3 | 4))
+}
+
+// In "a thousand and a half", the half is half of a thousand.
 pub fn is_a_portion(tokens: Tokens, at: Size) -> Bool {
   tokens.at(at) is :article and tokens.at(at + 1) is :portion(_)
 }

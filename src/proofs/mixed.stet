@@ -2,7 +2,7 @@
 
 part of mixed
 
-import ../grammar { is_mixed, is_ratio, without_of_a }
+import ../grammar { is_everyday_part, is_mixed, is_ratio, without_of_a }
 import ../pieces { pieces_add_up, scale_merges_pieces }
 import ../sum { is_multiplied }
 import ../whole_grammar { cardinal_value, places_of }
@@ -79,7 +79,11 @@ proof fn ratio_is_tail(
     start == joint + 1 and words[joint] is :conjunction
   }
 
-  require if places_of(words[joint - 1]) >= 3 and words[start..end] is [:article, :portion(size)] {
+  require if places_of(words[joint - 1]) >= 6
+      and words[start..end] is [_, name]
+      and is_everyday_part(name) {
+    value.equals_product(ratio, power(10, places_of(words[joint - 1])))
+  } else if places_of(words[joint - 1]) >= 3 and words[start..end] is [:article, :portion(size)] {
     value.equals_ratio(power(10, places_of(words[joint - 1])), size)
   } else {
     value == ratio

@@ -37,6 +37,7 @@ pub proof fn Whole.has_room_of_last_word(self, tokens: Tokens) {
   claim (room >= 10) == (places >= 1)
     and (room >= 100) == (places >= 2)
     and (room >= 1000) == (places >= 3)
+    and (room >= 1_000_000) == (places >= 6)
   claim if places <= 1 { room == 1 + 9 * places }
 
   prove lemmas.is_piece(@sum.pieces[@sum.pieces.size - 1], tokens.words()[..@end], @end)
