@@ -54,6 +54,15 @@ test marked {
   "$3-$5, +/-2, or **3**-4" => "$[3]-$[5], +/-[2], or **[3]**-[4]"
 }
 
+// A sign reaches over the letters of a currency, as it does over its symbol.
+test marked {
+  "A loss of -A$2.5 million" => "A loss of [-2500000]"
+  "-US$5 or Minus US$5"      => "[-5] or [-5]"
+  "US$5-US$10"               => "US$[5]-US$[10]"
+  "non-US$5"                 => "non-US$[5]"
+  "-USDC$5 or -US $5"        => "-USDC$[5] or -US $[5]"
+}
+
 test "figures that aren't one number give no value" {
   text = each(
     "1.2.3",
