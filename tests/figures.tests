@@ -104,3 +104,19 @@ test "an amount in any currency has the sign that was written, and no other" {
     expect (text, values(text)) == (text, "-5 -1/2 1 2 3 4")
   }
 }
+
+test "a sign reaches over up to three letters before any currency's symbol, and no more" {
+  letters = each("A", "o", "US", "of", "Mex", "and", "May", "ДЕН", "USDC", "ДЕНА")
+  for mark in marks_in(:currency_symbol) {
+    unit = "{letters}{mark}"
+    text = "-{unit}5, minus {unit}.5, (−{unit}½), {unit}1-{unit}2, non-{unit}3"
+    expected = if letters.char_count() <= 3 { "-5 -1/2 -1/2 1 2 3" } else { "5 1/2 1/2 1 2 3" }
+    expect (text, values(text)) == (text, expected)
+  }
+}
+
+test "a sign never passes over a number word before a currency's symbol" {
+  text = "{each("-", "minus ")}{each("six", "Ten")}$5"
+  mode = each(spoken.Mode.all)
+  expect scan(text, mode) == scan(text.replace("$", ";"), mode)
+}
