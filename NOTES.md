@@ -22,7 +22,7 @@
 - Should a number be skipped when its last word can't be read? The start is returned, so "five
   millions" has 5, "1 1/2in" has 1, and "sixteen" has 6 if a line ends after "six-".
 - Should other ways of writing figures be read, or skipped? "3,14" is 3 and 14, "1 000" is 1 and
-  000, "10²" is 10, and "-US$5" is 5.
+  000, and "10²" is 10.
 - Does a decimal of a million digits have to be fast? It takes up to a minute, and the time grows
   with the square of its length. The alternative is a limit on digits, which the spec doesn't give.
 
@@ -87,7 +87,8 @@
   as 007 is a string of digits in every mode, unless it has a sign or is part of a longer number.
 - A dash or a point belongs to the figures after it, as in "p≤.05" and "¥-5", unless it comes
   straight after a word or a closing mark, as in "No.5", "3%-5%" and "5€-10€". "+/-5" has no sign.
-- A sign reaches over a currency's symbol, so "-$5" and "minus $5" are -5, and their spans have it.
+- A sign reaches over a currency's symbol, and up to three letters that are joined to its front, unless
+  they're a number word. So "-$5" and "minus US$5" are -5, and their spans have the currency.
 - A numeral is only added to a scale if another scale follows it, as in "3 million 200 thousand".
 - Figures that aren't clearly one number are skipped, as 1.2.3, 12/25/2020, 1,00,000, 1e-5, B12 and
   5k are. A suffix counts if the vocabulary has it as a scale. "1,2,3" is a list.

@@ -2,13 +2,15 @@
 
 part proofs/tokens
 
+import unicode
 import ./english { name_of }
 import ./meaning { Meaning }
 import ./numerals { is_list, numeral_meaning, split_figures }
 import ./standard { is_spelling }
 import ./vocabulary { Vocabulary }
 import ./words {
-  begins_price, char_at, is_all_space, is_minus_sign, is_plain_word, possessive_start, word_end,
+  begins_numeral, char_at, is_all_space, is_plain_word, may_be_sign, numeral_after_symbol,
+  possessive_start, word_end,
 }
 
 // The bytes of a text from `start` up to, but not including, `end`.
@@ -57,7 +59,10 @@ pub fn Tokens.new(text: Str, vocabulary: Vocabulary) -> Tokens {
 
     proof word_in_text(text, tokens.size())
     end = word_end(text, at)
-    if end > at {
+    if tokens.at(tokens.size() - 1) is :minus
+        and currency_end(text, at, vocabulary) is some(after) {
+      at = after  // The currency in "-$5" or "minus US$5" doesn't part the sign from its number.
+    } else if end > at {
       at = tokens.add_words(text, Span { start: at, end }, vocabulary)
     } else if c.is_space() {
       gap = Span { start: at, end: space_end(text, at) }
@@ -66,10 +71,7 @@ pub fn Tokens.new(text: Str, vocabulary: Vocabulary) -> Tokens {
       at = gap.end
     } else {
       mark = Span { start: at, end: at + c.utf8_size() }
-
-      // The symbol in "-$5" or "minus $5" doesn't part the sign from its number.
-      is_in_number = tokens.at(tokens.size() - 1) is :minus and begins_price(text, at)
-      if not is_in_number { tokens.add(mark_meaning(text, at, c), mark) }
+      tokens.add(mark_meaning(text, mark, c, vocabulary), mark)
       at = mark.end
     }
   }
@@ -78,10 +80,27 @@ pub fn Tokens.new(text: Str, vocabulary: Vocabulary) -> Tokens {
   tokens
 }
 
-fn mark_meaning(text: Str, at: Size, c: Char) -> Meaning {
-  require at < text.size
+fn mark_meaning(text: Str, mark: Span, c: Char, vocabulary: Vocabulary) -> Meaning {
+  if c == ',' { return :comma }
+  is_sign = may_be_sign(text, mark.start, c)
+    and (begins_numeral(text, mark.end) or currency_end(text, mark.end, vocabulary) is not none)
+  if is_sign { :minus } else { :boundary }
+}
 
-  if c == ',' { :comma } else if is_minus_sign(text, at, c) { :minus } else { :boundary }
+// If the "$" of "$5" or the "US$" of "US$5" begins here, returns where it ends.
+fn currency_end(text: Str, start: Size, vocabulary: Vocabulary) -> Size? {
+  claim if result is some(end) { start < end <= text.size }
+  claim every end in start..=text.size {
+    if is_plain_word(text, start, end) { result is none }
+  }
+
+  symbol = word_end(text, start)
+  end = try numeral_after_symbol(text, symbol)
+  letters = try text.slice(start, symbol)
+  if letters.char_count() > 3 or not letters.chars.all(c => unicode.is_letter(c)) { return none }
+
+  // To pass over the "six" of "minus six$5" would drop a number.
+  if vocabulary.meaning_of(letters) is :cardinal(_) | :ordinal(_) { none } else { end }
 }
 
 // Adds a word and those that hyphens tie to it, and returns where the last one ends.

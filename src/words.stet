@@ -94,24 +94,21 @@ fn is_leading_point(text: Str, at: Size) -> Bool {
     and (follows_opening(text, at) or char_before(text, at) is some(c) and is_dash(c))
 }
 
-// The dash of "-5" or "-$5" is, but not that of "3-5", "3%-5%" or "+/-5".
-pub fn is_minus_sign(text: Str, at: Size, c: Char) -> Bool {
-  require at < text.size
-
-  after = at + c.utf8_size()
-  is_dash(c)
-    and (begins_numeral(text, after) or begins_price(text, after))
-    and follows_opening(text, at)
-    and not follows_plus(text, at)
+// Whether this is a sign if figures follow it. The dash of "-5" is, but not that of "3-5", "3%-5%"
+// or "+/-5".
+pub fn may_be_sign(text: Str, at: Size, c: Char) -> Bool {
+  is_dash(c) and follows_opening(text, at) and not follows_plus(text, at)
 }
 
-fn begins_numeral(text: Str, at: Size) -> Bool {
+pub fn begins_numeral(text: Str, at: Size) -> Bool {
   char_at(text, at) is some('0'..='9' | '¼'..='¾' | '⅐'..='⅞') or is_leading_point(text, at)
 }
 
-// Whether a currency's symbol is here, and then a numeral.
-pub fn begins_price(text: Str, at: Size) -> Bool {
-  char_at(text, at) is some(c) and is_currency(c) and begins_numeral(text, at + c.utf8_size())
+// If a currency's symbol is here, and then a numeral, returns where that begins.
+pub fn numeral_after_symbol(text: Str, at: Size) -> Size? {
+  symbol = try char_at(text, at)
+  after = at + symbol.utf8_size()
+  if is_currency(symbol) and begins_numeral(text, after) { after } else { none }
 }
 
 fn is_currency(c: Char) -> Bool { unicode.category(c) == :currency_symbol }
