@@ -78,8 +78,23 @@ test "figures that aren't one number give no value" {
     "6.02E+23",
     "2.5th",
     "1/2in",
+    "2½in",
+    "1 1/2in",
+    "1-1/2in",
+    "2 ½in",
   )
   expect marked(text) == text
+}
+
+// Only figures that would be one mixed number are skipped together.
+test marked {
+  "1 1/2 in"           => "[3/2] in"
+  "1 1/2-inch"         => "[3/2]-inch"
+  "1 1/2million"       => "[1500000]"
+  "1 3/2in"            => "[1] 3/2in"
+  "2, 1/2in"           => "[2], 1/2in"
+  "two 1/2in bolts"    => "[2] 1/2in bolts"
+  "a third 1/2in bolt" => "a [3] 1/2in bolt"
 }
 
 test "each fraction sign has its value" {
