@@ -120,3 +120,18 @@ test "a sign never passes over a number word before a currency's symbol" {
   mode = each(spoken.Mode.all)
   expect scan(text, mode) == scan(text.replace("$", ";"), mode)
 }
+
+test "letters at the end of a mixed number hide all of it, and no other number" (whole: u32) {
+  before =
+    each("", "-", "minus $", "3 million ", "2.5 ") + each("{whole}", Int(whole).with_commas())
+  gap = each(" ", "-", "\n")
+  part = each("1/2", "15\u{2044}16", "⅞", "4/4", "3/2")
+  text = "{before}{gap}{part}{each("in", "X4", "µm", "'s")}"
+  mode = each(spoken.Mode.all)
+
+  // Without the letters, the last number may have the whole one in it. Then they both go.
+  plain = scan("{before}{gap}{part}", mode)
+  is_mixed = plain.last() is some(last) and last.span.start < before.size < last.span.end
+  expect (text, scan(text, mode))
+    == (text, if is_mixed { plain[..plain.size - 1] } else { scan(before, mode) })
+}
