@@ -20,7 +20,7 @@
   "twenty first-class tickets" has 21st, and "one third-party app" has 1/3.
 - Is "a third" a fraction in "a third more" or "a third are women"? It's 3rd, as in "a third party".
 - Should a number be skipped when its last word can't be read? The start is returned, so "five
-  millions" has 5, "1 1/2in" has 1, and "sixteen" has 6 if a line ends after "six-".
+  millions" has 5, and "sixteen" has 6 if a line ends after "six-".
 - Should other ways of writing figures be read, or skipped? "3,14" is 3 and 14, "1 000" is 1 and
   000, and "10²" is 10.
 - Does a decimal of a million digits have to be fast? It takes up to a minute, and the time grows
@@ -92,6 +92,8 @@
 - A numeral is only added to a scale if another scale follows it, as in "3 million 200 thousand".
 - Figures that aren't clearly one number are skipped, as 1.2.3, 12/25/2020, 1,00,000, 1e-5, B12 and
   5k are. A suffix counts if the vocabulary has it as a scale. "1,2,3" is a list.
+- Figures that would be a mixed number, but for letters stuck to their end, are skipped whole, as
+  "2½in" and "1 1/2in" are. As a string of digits, "1 1/2in" still has the 1.
 
 ### Years
 - A year is a number from 1 to 99, and then one from 10 to 99 or "oh" and a digit. Any other cardinal

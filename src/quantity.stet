@@ -30,6 +30,12 @@ fn read_counted(tokens: Tokens, start: Size) -> Reading? {
   claim is_within(result, tokens, start) and is_quantity_at(result, tokens, start)
   claim reads_back(result, tokens, start)
 
+  // "1 1/2in" is skipped whole, as "1½in" is.
+  if (tokens.at(start), tokens.at(start + 1)) is (:cardinal(:numeral(_)), :unread_ratio(part))
+      and is_proper(part) {
+    return none
+  }
+
   whole = read_whole(tokens, start, :ordinal)
   if read_unit_ratio(tokens, start) is some(ratio) and is_meant(ratio, whole, tokens, start) {
     return with_scales(tokens, ratio)

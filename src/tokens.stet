@@ -163,11 +163,12 @@ fn Tokens.add_word(edit self, text: Str, span: Span, is_hyphenated: Bool, vocabu
   (figures, suffix) = split_figures(word)
   if figures.is_empty() {
     meaning = vocabulary.meaning_of(word)
-    if meaning is :other_word {
-      return @add_unknown_word(text, span, is_hyphenated, vocabulary)
+    if meaning is not :other_word { return @add(meaning, span, is_hyphenated) }
+    if begins_numeral(word, 0) {
+      return @add(@unread_figures(word, vocabulary), span, is_hyphenated)
     }
 
-    return @add(meaning, span, is_hyphenated)
+    return @add_unknown_word(text, span, is_hyphenated, vocabulary)
   }
 
   if numeral_meaning(figures, suffix) is some(meaning) { return @add(meaning, span, is_hyphenated) }
@@ -182,8 +183,25 @@ fn Tokens.add_word(edit self, text: Str, span: Span, is_hyphenated: Bool, vocabu
     @add(first, Span { ..span, end: middle }, is_hyphenated)
     @add(second, Span { ..span, start: middle })
   } else {
-    @add(:other_word, span, is_hyphenated)
+    @add(@unread_figures(word, vocabulary), span, is_hyphenated)
   }
+}
+
+// Figures that aren't a number are like any other word, unless they may end a mixed number.
+fn Tokens.unread_figures(self, word: Str, vocabulary: Vocabulary) -> Meaning {
+  claim result is :other_word | :unread_ratio(_)
+
+  // A long decimal or ratio is slow to work out, so that's only done where it could matter.
+  (figures, suffix) = split_figures(word)
+  if @at(@size() - 1) is not :cardinal(:numeral(_)) or figures.has('.') { return :other_word }
+  if not suffix.chars.any(c => unicode.is_letter(c)) { return :other_word }
+
+  front = match char_at(word, 0) {
+    some(sign) if figures.is_empty() => vocabulary.meaning_of("{sign}")
+    else => numeral_meaning(figures, "") else :other_word
+  }
+
+  if front is :ratio_numeral(value) { :unread_ratio(value) } else { :other_word }
 }
 
 // The word may be a number word with "'s", and then "two million's" mustn't be left as two.

@@ -121,9 +121,9 @@ test "a sign never passes over a number word before a currency's symbol" {
   expect scan(text, mode) == scan(text.replace("$", ";"), mode)
 }
 
-test "letters at the end of a mixed number hide all of it, and no other number" (whole: u32) {
-  before =
-    each("", "-", "minus $", "3 million ", "2.5 ") + each("{whole}", Int(whole).with_commas())
+test "letters at the end of a mixed number hide all of it, and no other number" {
+  whole = each("0", "7", "007", "1,200", "4294967296")
+  before = each("", "-", "minus $", "3 million ", "2.5 ") + whole
   gap = each(" ", "-", "\n")
   part = each("1/2", "15\u{2044}16", "⅞", "4/4", "3/2")
   text = "{before}{gap}{part}{each("in", "X4", "µm", "'s")}"
