@@ -97,6 +97,13 @@ test marked {
   "a third 1/2in bolt" => "a [3] 1/2in bolt"
 }
 
+test "figures with raised digits give no value, in any mode" {
+  mode = each(spoken.Mode.all)
+  expect marked("10² or 10⁻³", mode) == "10² or 10⁻³"
+  expect marked("10 m², 10 ² and 10⁻", mode) == "[10] m², [10] ² and [10]⁻"
+  expect marked("ten² and 10.²", mode) == "[10]² and [10].²"
+}
+
 test "each fraction sign has its value" {
   expect marked("½ ⅓ ⅔ ¼ ¾ ⅕ ⅖ ⅗ ⅘") == "[1/2] [1/3] [2/3] [1/4] [3/4] [1/5] [2/5] [3/5] [4/5]"
   expect marked("⅙ ⅚ ⅐ ⅛ ⅜ ⅝ ⅞ ⅑ ⅒") == "[1/6] [5/6] [1/7] [1/8] [3/8] [5/8] [7/8] [1/9] [1/10]"
