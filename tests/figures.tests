@@ -77,6 +77,18 @@ test "no part of a figure with an exponent is read as a number" (whole: u32, pow
   expect (text, values(text)) == (text, "")
 }
 
+test "no part of a figure with raised digits is read as a number" {
+  figures = each("10", "007", "-1,200", "2.5", ".5", "-US$5", "3/4", "3\u{2044}4", "½", "2½", "1e5")
+  sign = each("", "⁺", "⁻")
+  mode = each(spoken.Mode.all)
+  for digit in "⁰¹²³⁴⁵⁶⁷⁸⁹".chars {
+    for more in ["", "³", "³5"] {
+      text = "{figures}{sign}{digit}{more}"
+      expect (text, scan(text, mode)) == (text, [])
+    }
+  }
+}
+
 // Every character below U+10000 that has this category.
 fn marks_in(category: unicode.Category) -> List<Char> {
   List
@@ -121,15 +133,15 @@ test "a sign never passes over a number word before a currency's symbol" {
   expect scan(text, mode) == scan(text.replace("$", ";"), mode)
 }
 
-test "letters at the end of a mixed number hide all of it, and no other number" {
+test "letters or raised digits after a mixed number hide all of it, and no other number" {
   whole = each("0", "7", "007", "1,200", "4294967296")
   before = each("", "-", "minus $", "3 million ", "2.5 ") + whole
   gap = each(" ", "-", "\n")
   part = each("1/2", "15\u{2044}16", "⅞", "4/4", "3/2")
-  text = "{before}{gap}{part}{each("in", "X4", "µm", "'s")}"
+  text = "{before}{gap}{part}{each("in", "X4", "µm", "'s", "²", "⁻¹")}"
   mode = each(spoken.Mode.all)
 
-  // Without the letters, the last number may have the whole one in it. Then they both go.
+  // Without those, the last number may have the whole one in it. Then they both go.
   plain = scan("{before}{gap}{part}", mode)
   is_mixed = plain.last() is some(last) and last.span.start < before.size < last.span.end
   expect (text, scan(text, mode))
