@@ -21,8 +21,8 @@
 - Is "a third" a fraction in "a third more" or "a third are women"? It's 3rd, as in "a third party".
 - Should a number be skipped when its last word can't be read? The start is returned, so "five
   millions" has 5, and "sixteen" has 6 if a line ends after "six-".
-- Should other ways of writing figures be read, or skipped? "3,14" is 3 and 14, "1 000" is 1 and
-  000, and "10²" is 10.
+- Should other ways of writing figures be read, or skipped? "3,14" is 3 and 14, and "1 000" is 1
+  and 000.
 - Does a decimal of a million digits have to be fast? It takes up to a minute, and the time grows
   with the square of its length. The alternative is a limit on digits, which the spec doesn't give.
 
@@ -92,8 +92,10 @@
 - A numeral is only added to a scale if another scale follows it, as in "3 million 200 thousand".
 - Figures that aren't clearly one number are skipped, as 1.2.3, 12/25/2020, 1,00,000, 1e-5, B12 and
   5k are. A suffix counts if the vocabulary has it as a scale. "1,2,3" is a list.
-- Figures that would be a mixed number, but for letters stuck to their end, are skipped whole, as
-  "2½in" and "1 1/2in" are. As a string of digits, "1 1/2in" still has the 1.
+- Figures with raised digits straight after them, with or without a raised sign, are skipped in every
+  mode, as 10² and 10⁻³ are.
+- Figures that would be a mixed number, but for letters or raised digits stuck to their end, are
+  skipped whole, as "2½in" and "1 1/2in" are. As a string of digits, "1 1/2in" still has the 1.
 
 ### Years
 - A year is a number from 1 to 99, and then one from 10 to 99 or "oh" and a digit. Any other cardinal

@@ -9,8 +9,8 @@ import ./numerals { is_list, numeral_meaning, split_figures }
 import ./standard { is_spelling }
 import ./vocabulary { Vocabulary }
 import ./words {
-  begins_numeral, char_at, is_all_space, is_plain_word, may_be_sign, numeral_after_symbol,
-  possessive_start, word_end,
+  begins_numeral, char_at, is_all_space, is_plain_word, is_raised_digit, may_be_sign,
+  numeral_after_symbol, possessive_start, word_end,
 }
 
 // The bytes of a text from `start` up to, but not including, `end`.
@@ -194,7 +194,7 @@ fn Tokens.unread_figures(self, word: Str, vocabulary: Vocabulary) -> Meaning {
   // A long decimal or ratio is slow to work out, so that's only done where it could matter.
   (figures, suffix) = split_figures(word)
   if @at(@size() - 1) is not :cardinal(:numeral(_)) or figures.has('.') { return :other_word }
-  if not suffix.chars.any(c => unicode.is_letter(c)) { return :other_word }
+  if not suffix.chars.any(c => unicode.is_letter(c) or is_raised_digit(c)) { return :other_word }
 
   front = match char_at(word, 0) {
     some(sign) if figures.is_empty() => vocabulary.meaning_of("{sign}")

@@ -63,7 +63,7 @@ pub fn word_end(text: Str, start: Size) -> Size {
   end
 }
 
-// Keeps "one's", "line_two", "1.2.3" and "1e-5" whole, so that a part of one isn't read alone.
+// Keeps "one's", "line_two", "1.2.3", "1e-5" and "10⁻⁵" whole, so that no part is read alone.
 fn is_inside_word(text: Str, start: Size, at: Size, c: Char) -> Bool {
   after = at + c.utf8_size()
   match c {
@@ -73,9 +73,19 @@ fn is_inside_word(text: Str, start: Size, at: Size, c: Char) -> Bool {
       and is_digit_at(text, at - 2)
       and text.get(at - 1) is some('e' | 'E')
       and is_digit_at(text, after)
-    else => false
+    '⁺' | '⁻' =>
+      follows_figures(text, at) and char_at(text, after) is some(next) and is_raised_digit(next)
+    else => is_raised_digit(c) and follows_figures(text, at)
   }
 }
+
+fn follows_figures(text: Str, at: Size) -> Bool {
+  char_before(text, at) is some(c) and (is_figure(c) or is_raised_digit(c) or c is '⁺' | '⁻')
+}
+
+fn is_figure(c: Char) -> Bool { c is '0'..='9' | '¼'..='¾' | '⅐'..='⅞' }
+
+pub fn is_raised_digit(c: Char) -> Bool { c is '⁰' | '¹' | '²' | '³' | '⁴'..='⁹' }
 
 // Returns where the word's "'s" begins. After just one letter, as in "two o's", that's a plural.
 pub fn possessive_start(text: Str, start: Size, end: Size) -> Size? {
@@ -101,7 +111,7 @@ pub fn may_be_sign(text: Str, at: Size, c: Char) -> Bool {
 }
 
 pub fn begins_numeral(text: Str, at: Size) -> Bool {
-  char_at(text, at) is some('0'..='9' | '¼'..='¾' | '⅐'..='⅞') or is_leading_point(text, at)
+  (char_at(text, at) is some(c) and is_figure(c)) or is_leading_point(text, at)
 }
 
 // If a currency's symbol is here, and then a numeral, returns where that begins.
