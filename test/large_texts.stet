@@ -50,6 +50,16 @@ fn main() {
   check("commas", "1,".repeat(250_000), :ordinary, 250_000)
   check("quotes before a sign", ("\"".repeat(1000) + "-$5 ").repeat(1000), :ordinary, 1000)
   check("ranges of years", "nineteen hundred and nineteen ten, ".repeat(30_000), :year, 60_000)
+  check("ranges", "between five hundred and one thousand, ".repeat(25_000), :year, 50_000)
+  check("dates", "June twenty nineteen eighty-four ".repeat(30_000), :year, 60_000)
+  check(
+    "fractions of more",
+    "half" + " of a hundred and five thousandths".repeat(30_000),
+    :ordinary,
+    30_001,
+  )
+  check("currencies", "-US$5 minus A$6 ".repeat(60_000), :ordinary, 120_000)
+  check("figures to skip", "1 1/2in 10⁻³ ".repeat(60_000) + "1" + "²".repeat(100_000), :ordinary, 0)
   check("years", "twelve ".repeat(150_000), :year, 75_000)
   check("digit words", "oh one ".repeat(150_000), :digits, 1)
   check("decimal words", "one point " + "one two ".repeat(25_000), :ordinary, 1)
