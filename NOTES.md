@@ -1,30 +1,7 @@
 # Notes
 
 ## Open questions
-- Is "two hundred and five thousandths" 0.205 or 200.005? It's read as 0.205, since the spec's own
-  numbers have an "and" in them. The "and" only begins a fraction if the whole phrase would otherwise
-  be improper, as in "one hundred and three quarters".
-- Is "one hundredth" an ordinal or a fraction? It's 100th, unless it has a hyphen or "of" follows.
-  "A hundredth" is 1/100.
-- Should "2.5 million" have a kind of its own? It's a decimal, and "three and a half thousand" is a
-  fraction.
-- How large a number should the package spell? English dictionaries stop at vigintillion, so it
-  refuses 10^66 and above. Reading has no limit.
-- Does a spelled negative number have to read back as a string of digits? Those have no sign, so in
-  that mode `parse` refuses "minus five", and `scan` finds the digit 5.
-- How large may an added scale be? The spec gives no limit, but without one "two huge" could take
-  hours. `add` refuses a scale above 10^1000, which leaves room for every scale in a dictionary.
-- Should "between" split a range at any other "and"? It doesn't, so "between ten and a quarter of a
-  million" has 10¼ and a million.
-- Should a hyphen to a noun split a number? It doesn't, so "twenty five-dollar bills" has 25,
-  "twenty first-class tickets" has 21st, and "one third-party app" has 1/3.
-- Is "a third" a fraction in "a third more" or "a third are women"? It's 3rd, as in "a third party".
-- Should a number be skipped when its last word can't be read? The start is returned, so "five
-  millions" has 5, and "sixteen" has 6 if a line ends after "six-".
-- Should other ways of writing figures be read, or skipped? "3,14" is 3 and 14, and "1 000" is 1
-  and 000.
-- Does a decimal of a million digits have to be fast? It takes up to a minute, and the time grows
-  with the square of its length. The alternative is a limit on digits, which the spec doesn't give.
+None.
 
 ## Rules that must always hold
 1. Words that can't form one number are never added together: "five six" is two numbers.
@@ -45,10 +22,15 @@
   any other punctuation ends it, apart from the commas and currency symbols below.
 - Words that can be one number are, unless a rule here cuts them: "one hundred and two thousand" is
   102,000.
-- A number straight after "between" is cut at the first "and" after "hundred" where the rest of it is
-  larger than what came before, signs aside. So "between five hundred and one thousand" is 500 and
-  1,000, each with the kind and span that it would have alone. It isn't cut if "and" and another
-  number already follow it, or if it's a string of digits.
+- A number straight after "between" is cut at the first "and" after "hundred" where the rest of it
+  is larger than what came before, signs aside. So "between five hundred and one thousand" is 500
+  and 1,000, each with the kind and span that it would have alone. It isn't cut if "and" and another
+  number already follow it, or if it's a string of digits. "Between" cuts at no other "and", so
+  "between ten and a quarter of a million" has 10¼ and a million.
+- A hyphen to a noun doesn't split a number, so "twenty five-dollar bills" has 25, "twenty
+  first-class tickets" has 21st, and "one third-party app" has 1/3.
+- If a number's last word can't be read, its start is returned. So "five millions" has 5, and
+  "sixteen" has 6 if a line ends after "six-".
 - When a scale can't join a number, the words before it may begin the next one. The cut is at an
   "and" after thousand or more if there is one, and otherwise where the two are closest in size.
 - A comma is inside a number only after thousand or more, and the first one has to lead to a scale.
@@ -62,7 +44,13 @@
 
 ### Fractions and decimals
 - Hyphens decide: "twenty-one hundredths" is 21/100, and "twenty one-hundredths" is 20/100.
-- "A third" is 1/3, unless a word other than "of" or a number word follows, as in "a third party".
+- "Two hundred and five thousandths" is 0.205. The "and" only begins a fraction if the whole phrase
+  would otherwise be improper, as in "one hundred and three quarters".
+- "One hundredth" is 100th, unless it has a hyphen or "of" follows. "A hundredth" is 1/100.
+- "A third" is 1/3, unless a word other than "of" or a number word follows. So it's 3rd in "a third
+  party", and in "a third more" too.
+- Scales don't change a number's kind: "2.5 million" is a decimal, and "three and a half thousand"
+  is a fraction.
 - "A million and a half" and "a dozen and a half" add half of the million or the dozen, and so on
   for "a quarter", and for any scale from thousand up. "A hundred and a half" is 100.5.
 - After a million or a larger scale, so does any fraction below one that's said in halves, thirds,
@@ -70,9 +58,9 @@
   quarters". Any other, such as "five tenths" or 3/4, is added as it stands.
 - After thousand or more, a fraction with a scale of its own is a new number, as in "between ten
   thousand and a quarter of a million".
-- A fraction or a decimal stands alone if the words after "of" would by themselves make a number that
-  adds something to its scale. That number is read whole, so "half of a hundred and fifty" is 1/2 and
-  150, and "quarter of a hundred and fifty" is 1/4 and 150. An "and" after thousand or more still
+- A fraction or a decimal stands alone if the words after "of" would by themselves make a number
+  that adds something to its scale. That number is read whole, so "half of a hundred and fifty" is
+  1/2 and 150, and "quarter of a hundred and fifty" is 1/4 and 150. An "and" after thousand or more
   ends the fraction's own scale, as in "a quarter of a million and five hundred thousand".
 - Nothing is added after a fraction's scale: "2.5 million three" is two numbers.
 - "Half" is a number by itself, and "quarter" isn't, even in "last quarter a million joined". Neither
@@ -87,8 +75,10 @@
   as 007 is a string of digits in every mode, unless it has a sign or is part of a longer number.
 - A dash or a point belongs to the figures after it, as in "p≤.05" and "¥-5", unless it comes
   straight after a word or a closing mark, as in "No.5", "3%-5%" and "5€-10€". "+/-5" has no sign.
-- A sign reaches over a currency's symbol, and up to three letters that are joined to its front, unless
-  they're a number word. So "-$5" and "minus US$5" are -5, and their spans have the currency.
+- A sign reaches over a currency's symbol, and up to three letters that are joined to its front,
+  unless they're a number word. So "-$5" and "minus US$5" are -5, and their spans have the currency.
+- A comma is never a decimal point, and a space never groups digits. So "3,14" is 3 and 14, and
+  "1 000" is 1 and 000.
 - A numeral is only added to a scale if another scale follows it, as in "3 million 200 thousand".
 - Figures that aren't clearly one number are skipped, as 1.2.3, 12/25/2020, 1,00,000, 1e-5, B12 and
   5k are. A suffix counts if the vocabulary has it as a scale. "1,2,3" is a list.
@@ -113,11 +103,19 @@
 ### Digits
 - "Oh", "o", "double", "triple", numerals and whole numbers such as "twelve" all give digits. Signs,
   ordinals and fraction words give none, and a comma ends the string.
+- A string has no sign, so `parse` refuses "minus five", and `scan` finds the digit 5.
 - "Eight hundred five" is 805, but "eight hundred five five five" is 800555.
 - "Oh" by itself is a digit only if it's the whole text.
 
 ### Added words
 - Only the form that's added is known, so adding "lakh" doesn't make "lakhs" or "lakhth" a number.
+- A caller may add "between" or a month's name. It then has just the meaning that it was given.
 
 ### Spelling
 - Numbers are spelled in the American style, with no "and" and no commas.
+
+### Limits
+- Spelling stops at vigintillion, so 10^66 and above are refused. Reading has no limit.
+- `add` refuses a scale above 10^1000.
+- A decimal may have any number of digits, and needn't be fast. Its time grows with the square of
+  its length, and README.md gives some times.

@@ -68,9 +68,44 @@ in "no one". [NOTES.md](NOTES.md) says how it settles phrases that could be read
 
 It scans about 20 MB of prose a second. Time grows in step with the text, except within one very
 long number: a decimal of 100,000 digits takes 0.1 s, and one of a million takes 9 s, or up to a
-minute with other number words around it. Memory is about 20 times the size of the text for prose
-with many numbers, and up to 180 times for a text such as "1,1,1". Each use of an added scale can
-also stand for up to 1,000 digits. So limit the size of a text that you don't trust.
+minute with other number words around it, and half as long again at the end of a range. Memory is
+about 20 times the size of the text for prose with many numbers, and up to 180 times for a text such
+as "1,1,1". Each use of an added scale can also stand for up to 1,000 digits. So limit the size of a
+text that you don't trust.
+
+## Misreadings that you may meet
+
+The words alone can't settle most of these, and nothing warns of them.
+
+| Text | What's found | Why |
+|-|-|-|
+| between about five hundred and one thousand | 501,000 | A range is only cut straight after "between". |
+| shared between two hundred and fifty thousand people | 200, 50,000 | It looks like a range. |
+| between five hundred and one thousand and ten thousand more | 501,000, 10,000 | With "and" and a number after it, it isn't cut. |
+| between ten and a quarter of a million | 10¼, 1,000,000 | A range is only cut after "hundred". |
+| between five hundred and a quarter of a million | 500¼, 1,000,000 | The quarter is smaller than the 500. |
+| in June twenty twenty fifty people came (`:year`) | 20, 2050 | It looks like a day and a year. |
+| Sept. twenty nineteen eighty-four (`:year`) | 2019, 84 | A day needs a month's full name straight before it. |
+| June twenty two thousand five (`:year`) | 22,005 | A day only stands apart from a paired year. |
+| half a hundred and fifty | 50, 50 | A fraction only stands alone before "of". |
+| half of a million and fifty | 500,000, 50 | An "and" after thousand or more ends a fraction's scale. |
+| we sold a million and two thirds came back | 1,666,666⅔ | The thirds are taken as parts of the million. |
+| a million and five tenths | 1,000,000½ | Only halves, thirds and quarters are parts of it. |
+| a million and 3/4 | 1,000,000¾ | They have to be in words. |
+| a thousand and three quarters | 1,000¾ | Only "a half" and "a quarter" are parts of a thousand. |
+| two hundred and five thousandths | 0.205 | The "and" is taken to be in the numerator. |
+| one hundredth as large | 100th | It's an ordinal unless it has a hyphen or "of" follows. |
+| a third more | 3rd | It looks like "a third party". |
+| twenty five-dollar bills | 25 | A hyphen to a noun doesn't split a number. |
+| ten minus five | 10, -5 | "Minus" is always a sign. |
+| five millions | 5 | "Millions" isn't a number word. |
+| sixteen, with a line that ends after "six-" | 6 | A broken word isn't joined up. |
+| 3,14 | 3, 14 | A comma isn't a decimal point. |
+| 1 000 | 1, "000" | A space doesn't group digits. |
+| -USD 5 | 5 | A sign only reaches over letters that are joined to a symbol. |
+| 1 and 1/2in | 1 | Only figures that stand side by side are skipped together. |
+| 3 × 10² | 3 | Only the figures with the raised digits are skipped. |
+| minus five (`:digits`) | "5" | A string of digits has no sign. |
 
 ## What's proved
 
@@ -84,8 +119,8 @@ These hold for every text and every vocabulary.
   fractions, decimals, scales, dozens, signs, years and strings of digits.
 - **Words that can't form one number aren't added.** In that grammar, a whole number is only added
   into the zeros of the word before it, or to some dozens if it's less than one more. A fraction
-  that's added is below one, except as in "a million and a half". No cardinal or ordinal contains
-  "five six", "twenty twelve" or "five and six".
+  that's added is below one, or is part of the scale or the dozen before it, as in "a million and
+  three quarters". No cardinal or ordinal contains "five six", "twenty twelve" or "five and six".
 - **Digits are kept.** A string has the digits of its words in order, with any leading zeros, and
   its value is that of those digits. In `:digits`, a text of nothing but single digits and numerals
   is one string that has them all.
@@ -114,6 +149,8 @@ src/digit_grammar.stet.
   its words. Generated phrases of each kind have to read as the value that was said, and random
   texts may not lose a cardinal.
 - Which reading is chosen when words could be read in two ways, and where one number ends and the
-  next begins. So is the order in which scales may follow a fraction or a dozen.
+  next begins. That includes the cuts after "between", a month or "of", that they drop no word, and
+  that a spelled number is found whole after "between". So is the order in which scales may follow a
+  fraction or a dozen.
 - How long a scan takes, which a script tries on texts of about a megabyte.
 - `to_float`, and the text of a printed value.
