@@ -49,7 +49,6 @@ pub fn Tokens.new(text: Str, vocabulary: Vocabulary) -> Tokens {
   }
 
   var tokens = Tokens { list: [] }, at: Size = 0
-  proof word_in_text(text, 0)
   while char_at(text, at) is some(c) {
     invariant every words: List<Meaning> {
       if is_spelling(text, words) {
