@@ -11,9 +11,13 @@ None.
 3. A value is exact. Nothing is rounded, and nothing overflows.
 4. A string of digits keeps every digit, including its leading zeros.
 5. A span points at the number's own words. Spans come in order, and never overlap.
-6. No text makes the parser crash or hang.
+6. No text makes reading or rewriting crash or hang.
 7. Adding a word to a vocabulary never changes what another word means.
 8. No cut drops a number word or uses one twice, and each number has the value of its own words.
+9. Rewriting never changes a number. A scan of the new text, in the same mode and vocabulary, finds
+   the same values in the same order, and the same digits in each string.
+10. Each change lies within one number's own words. All else is kept byte for byte, so undoing every
+    change gives back the old text.
 
 ## Other rules
 
@@ -113,6 +117,32 @@ None.
 
 ### Spelling
 - Numbers are spelled in the American style, with no "and" and no commas.
+
+### Writing in figures
+- Whole numbers and whole parts have commas from 1,000 up. A year, a numerator and a denominator have
+  none, and a string of digits is just its digits. An ordinal ends in st, nd, rd or th.
+- A decimal keeps the places that were said, unless a scale after them is multiplied out, which
+  leaves no zeros at its end. So "one thousand point five zero" is 1,000.50.
+- A fraction is written as it was said, unreduced. One that counts a scale, or is part of one, is
+  multiplied out, and stays in words unless it comes out whole.
+- A cardinal or a decimal keeps a last scale of a million or more, if it has no other above hundred.
+  That word, a sign and any currency after the sign are outside the change.
+
+### What rewriting leaves as it is
+"Cardinal" is the kind that a scan gives, so a year or a string of digits isn't one.
+- A cardinal, an ordinal or a fraction below the limit, signs aside. The limit is ten by default.
+- A number that has a figure or a group, or begins with a scale that has no count, as "hundred",
+  "minus hundred" and "hundredth" do.
+- Two cardinals on one line with only spaces or just a hyphen between them, unless the second has a
+  sign. "Ten - twenty" has both, and is rewritten.
+- A cardinal straight before "oh", "o", "hundreds", or "twenties" to "nineties", even over a hyphen
+  or one line break.
+- Two numbers that just "to", "or" or "and" joins, with spaces or hyphens around it, if the second
+  ends in a scale and is the larger even without that word, signs aside. Without its last word, "two
+  thousand five hundred" is 2,005, "a million" is 1, and "thirty thousandth" is 30.
+- A number with a space in it, even after its sign, and a hyphen straight after it.
+- A number whose figures would change how it or a neighbor is read, and that neighbor. That's judged
+  with the numbers around it in figures too, so "eleven,two hundred" stays whole.
 
 ### Limits
 - Spelling stops at vigintillion, so 10^66 and above are refused. Reading has no limit.
