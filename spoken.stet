@@ -9,11 +9,13 @@ part src/scanning
 
 import big
 import unicode
+import ./src/draft { Draft }
 import ./src/fraction
 import ./src/meaning
 import ./src/reading
 import ./src/spelling { in_words }
 import ./src/standard { is_spelling_of }
+import ./src/staying
 import ./src/tokens { Tokens, space_end }
 import ./src/vocabulary as lexicon
 import ./src/words { is_all_space }
@@ -114,6 +116,22 @@ pub fn scan(
   claim is_read_whole(result, Tokens(text, vocabulary), mode)
 
   numbers_in(Tokens(text, vocabulary), mode)
+}
+
+pub type Rewritten = draft.Rewritten
+pub type Change = draft.Change
+pub type Limit = staying.Limit
+
+// Writes a text's spoken numbers in figures, so "two hundred and five people" becomes "205 people".
+// A cardinal, an ordinal or a fraction that's below the limit stays in words, and so does any
+// number whose figures would read badly or mislead.
+pub fn rewrite(
+  text: Str,
+  mode: Mode = :ordinary,
+  vocabulary: Vocabulary = lexicon.standard,
+  limit: Limit = 10,
+) -> Rewritten {
+  Draft(text, mode, vocabulary, limit).write()
 }
 
 // Spells a number, as in "minus two hundred five". `parse` reads it back as the same number.

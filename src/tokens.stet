@@ -313,6 +313,21 @@ pub fn Tokens.only(self, start: Size, end: Size) -> Tokens {
   Tokens { list: copy @list[start..end] }
 }
 
+// The tokens that lie in these bytes, as if the text had no others.
+pub fn Tokens.inside(self, bytes: Span) -> Tokens {
+  rest = @list[@list.partition_point(token => token.span.start < bytes.start)..]
+  Tokens { list: copy rest[..rest.partition_point(token => token.span.end <= bytes.end)] }
+}
+
+// Whether any token from `start` up to, but not including, `end` passes the test.
+pub fn Tokens.has(self, start: Int, end: Int, test: fn(Meaning) -> Bool) -> Bool {
+  for at in start..end {
+    if test(@at(at)) { return true }
+  }
+
+  false
+}
+
 pub fn Tokens.is_hyphenated(self, position: Int) -> Bool {
   @list.get(position) is some(token) and token.is_hyphenated
 }

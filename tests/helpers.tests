@@ -41,3 +41,8 @@ pub fn extended() -> Vocabulary {
   vocabulary.add("dot", :same_as("point"))
   vocabulary
 }
+
+// Returns the text with its numbers in figures.
+pub fn rewritten(text: Str, mode: Mode = :ordinary, limit: spoken.Limit = 10) -> Text {
+  spoken.rewrite(text, mode, extended(), limit).text
+}

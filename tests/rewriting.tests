@@ -1,0 +1,49 @@
+// How a number is written in figures.
+
+import spoken { Change, Mode, Rewritten, Span, rewrite, spell }
+import ./helpers { rewritten }
+
+test "each change has its span in the old text and in the new" {
+  expect rewrite("Café: two hundred and five guests, minus twelve.") == Rewritten {
+    text: "Café: 205 guests, minus 12.",
+    changes: [
+      Change { old_span: Span { start: 7, end: 27 }, new_span: Span { start: 7, end: 10 } },
+      Change { old_span: Span { start: 42, end: 48 }, new_span: Span { start: 25, end: 27 } },
+    ],
+  }
+
+  expect rewrite("", each(Mode.all)) == Rewritten { text: "", changes: [] }
+}
+
+test "whole numbers have commas, and ordinals have a suffix" {
+  expect rewritten(
+    "twelve hundred; the twenty-first; the one hundred and twelfth; the one thousand and third; "
+      + "a hundred and one"
+  ) == "1,200; the 21st; the 112th; the 1,003rd; 101"
+}
+
+test rewritten {
+  "eleventh, twelfth, thirteenth"          => "11th, 12th, 13th"
+  "twentieth, twenty-second, ninety-third" => "20th, 22nd, 93rd"
+  "the two millionth"                      => "the 2,000,000th"
+  "one million, two thousand, and five"    => "1,002,005"
+  "the first twenty days"                  => "the first 20 days"
+  "a thirty-second ad"                     => "a 32nd ad"
+  "twenty-\r\nniner"                       => "29"
+  "Twenty minus twelve"                    => "20 minus 12"
+  "NEGATIVE\tforty, or minus-forty"        => "NEGATIVE\t40, or minus-40"
+}
+
+test rewritten {
+  "June twenty nineteen eighty-four, not two thousand five or twelve thousand", :year =>
+    "June 20 1984, not 2005 or 12,000"
+  "minus two thousand five", :year           => "minus 2,005"
+  "dial double oh seven, then five", :digits => "dial 007, then 5"
+  "twelve thousand", :digits                 => "12000"
+  "oh", :digits                              => "0"
+}
+
+test "a spelled number is written as its digits" (number: u32) {
+  if number >= 1_000_000 and number % 1_000_000 == 0 { return }  // This may keep its scale.
+  expect rewritten(spell(number), limit: 0) == Int(number).with_commas()
+}
