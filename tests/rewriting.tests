@@ -43,6 +43,36 @@ test rewritten {
   "oh", :digits                              => "0"
 }
 
+test "a decimal keeps the places that were said" {
+  expect rewritten("point five zero; one thousand point twenty-five") == "0.50; 1,000.25"
+  expect rewritten("oh point oh oh; two dot twenty; minus point ten") == "0.00; 2.20; minus 0.10"
+  expect rewritten("one thousand point five zero") == "1,000.50"
+}
+
+test "a last scale of a million or more is kept, unless there's another above hundred" {
+  expect rewritten(
+    "Two Point Five Million; a billion; two hundred fifty million; "
+      + "two million five hundred thousand; two point five zero thousand"
+  ) == "2.5 Million; 1 billion; 250 million; 2,500,000; 2,500"
+  expect rewritten("two point five lakh, or three crore") == "250,000, or 3 crore"
+  expect rewrite("minus twelve-million's").changes
+    == [Change { old_span: Span { start: 6, end: 12 }, new_span: Span { start: 6, end: 8 } }]
+}
+
+test rewritten {
+  "twelve hundred million"                        => "1,200 million"
+  "two point five zero bn"                        => "2.50 bn"
+  "one hundred point five zero million"           => "100.50 million"
+  "one point two three four zero hundred million" => "123.4 million"
+  "one point two three four five zero thousand"   => "1,234.5"
+  "point zero thousand"                           => "0"
+  "two thousand million"                          => "2,000,000,000"
+  "a million million"                             => "1,000,000,000,000"
+  "one billion two point five million"            => "1,002,500,000"
+}
+
+expect rewritten("two million", :digits) == "2000000"
+
 test "a spelled number is written as its digits" (number: u32) {
   if number >= 1_000_000 and number % 1_000_000 == 0 { return }  // This may keep its scale.
   expect rewritten(spell(number), limit: 0) == Int(number).with_commas()
