@@ -3,6 +3,7 @@
 import big { Nat }
 import ./meaning { Exponent }
 import ./phrase { Phrase }
+import ./said_fraction { fraction_as_said }
 import ./sum { power_of_ten }
 import ./tokens { Span, Tokens }
 import ./whole { is_scale }
@@ -27,7 +28,7 @@ pub fn figures_of(phrase: Phrase) -> Figures? {
     :year => count.digits()
     :digits(digits) => digits
     :decimal => decimal_figures(count, phrase.words, end)
-    :fraction => return none
+    :fraction => try fraction_figures(phrase)
   }
 
   Figures { text, span: phrase.words.span(phrase.start(), end) }
@@ -74,6 +75,16 @@ fn places_said(words: Tokens) -> Size {
   }
 
   places
+}
+
+fn fraction_figures(phrase: Phrase) -> Text? {
+  if fraction_as_said(phrase) is some(said) {
+    ratio = "{said.numerator}/{said.denominator}"
+    return if said.whole is some(whole) { "{whole.decimal().with_commas()} {ratio}" } else { ratio }
+  }
+
+  value = phrase.number.value
+  if value.is_whole() { value.numerator.magnitude.decimal().with_commas() } else { none }
 }
 
 fn with_ordinal_suffix(digits: Str) -> Text {

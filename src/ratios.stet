@@ -12,7 +12,7 @@ import ./sum { is_at_least }
 import ./tokens { Tokens }
 import ./whole { Form, Whole, read_whole }
 
-data Denominator { value: Nat, is_plural: Bool, end: Size }
+pub data Denominator { value: Nat, is_plural: Bool, end: Size }
 
 pub spec fn is_ratio_at(reading: Reading?, tokens: Tokens, start: Int) -> Bool {
   if reading is some(found) {
@@ -88,7 +88,7 @@ fn ratio(numerator: Nat, denominator: Denominator) -> Reading? {
   Reading { value, kind: :fraction, end: denominator.end }
 }
 
-fn read_denominator(tokens: Tokens, start: Size) -> Denominator? {
+pub fn read_denominator(tokens: Tokens, start: Size) -> Denominator? {
   claim if result is some(found) {
     start < found.end <= tokens.size()
       and denominator_value(tokens.words()[start..found.end]) == found.value.value()

@@ -73,6 +73,36 @@ test rewritten {
 
 expect rewritten("two million", :digits) == "2000000"
 
+test "a fraction is written as it was said" {
+  expect rewritten("twelve and two fourths; one hundred and a half") == "12 2/4; 100 1/2"
+  small = "five tenths; seven halves; two and a half; the third; zero"
+  expect rewritten(small, limit: 0) == "5/10; 7/2; 2 1/2; the 3rd; 0"
+  expect rewritten(small) == small
+}
+
+test rewritten {
+  "half; minus a third; one-hundredth", :ordinary, 0 => "1/2; minus 1/3; 1/100"
+  "twenty-one hundredths", :ordinary, 0              => "21/100"
+  "twenty one-hundredths", :ordinary, 0              => "20/100"
+  "two hundred and five thousandths", :ordinary, 0   => "205/1000"
+  "a hundred thousandths", :ordinary, 0              => "100/1000"
+  "two-hundred-five-hundredth", :ordinary, 0         => "200/500"
+  "zero and zero halves", :ordinary, 0               => "0 0/2"
+  "quarter of a hundred and fifty", :ordinary, 0     => "1/4 of 150"
+  "two thousand halves", :ordinary, 0                => "2000/2"
+  "one hundred and three quarters", :ordinary, 0     => "100 3/4"
+  "a thousand and one and two thirds", :ordinary, 0  => "1,001 2/3"
+  "a million and five tenths", :ordinary, 0          => "1,000,000 5/10"
+}
+
+test "a fraction of a scale is multiplied out if it comes out whole" {
+  expect rewritten("three and a half thousand; a million and three quarters; a third of a million")
+    == "3,500; 1,750,000; a third of a million"
+  expect rewritten("half a million; a thousand and a half; two and a half billion")
+    == "500,000; 1,500; 2,500,000,000"
+  expect rewritten("a million and two thirds") == "a million and two thirds"
+}
+
 test "a spelled number is written as its digits" (number: u32) {
   if number >= 1_000_000 and number % 1_000_000 == 0 { return }  // This may keep its scale.
   expect rewritten(spell(number), limit: 0) == Int(number).with_commas()
