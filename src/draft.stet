@@ -3,7 +3,7 @@
 import /spoken { Mode, Number, scan }
 import ./figures { Figures, figures_of }
 import ./phrase { Phrase }
-import ./staying { Limit, stays }
+import ./staying { Limit, stay_together, stays }
 import ./tokens { Span, Tokens }
 import ./vocabulary { Vocabulary }
 
@@ -21,10 +21,20 @@ pub type Draft { text: Str, entries: List<Entry> }
 
 pub fn Draft.new(text: Str, mode: Mode, vocabulary: Vocabulary, limit: Limit) -> Draft {
   tokens = Tokens(text, vocabulary)
-  entries = scan(text, mode, vocabulary).map(number => {
-    phrase = Phrase { number, words: tokens.inside(number.span) }
-    Entry { number, figures: if stays(phrase, limit) { none } else { figures_of(phrase) } }
-  })
+  phrases =
+    scan(text, mode, vocabulary).map(number => Phrase { number, words: tokens.inside(number.span) })
+  var entries = List<Entry>(), stays_with_last = false
+  for at, phrase in phrases {
+    stays_with_next =
+      phrases.get(at + 1) is some(next) and stay_together(phrase, next, text, vocabulary)
+    is_staying = stays_with_last or stays_with_next or stays(phrase, text, vocabulary, limit)
+    entries.push(Entry {
+      number: phrase.number,
+      figures: if is_staying { none } else { figures_of(phrase) },
+    })
+
+    stays_with_last = stays_with_next
+  }
 
   Draft { text, entries }
 }

@@ -9,7 +9,7 @@ import ./numerals { is_list, numeral_meaning, split_figures }
 import ./standard { is_spelling }
 import ./vocabulary { Vocabulary }
 import ./words {
-  begins_numeral, char_at, is_all_space, is_plain_word, is_raised_digit, may_be_sign,
+  begins_numeral, char_at, is_all_space, is_hyphen, is_plain_word, is_raised_digit, may_be_sign,
   numeral_after_symbol, possessive_start, word_end,
 }
 
@@ -253,13 +253,20 @@ fn word_after_hyphen(text: Str, at: Size) -> Span? {
   }
 
   hyphen = try char_at(text, at)
-  if hyphen is not '-' | '\u{2010}' | '\u{2011}' { return none }
+  if not is_hyphen(hyphen) { return none }
 
   after = at + hyphen.utf8_size()
   start = space_end(text, after)
   if start > after and line_breaks(text[after..start]) != 1 { return none }
   end = word_end(text, start)
   if end > start { Span { start, end } } else { none }
+}
+
+// Returns where the next word would begin, if a hyphen or spaces lead straight on to one.
+pub fn next_word_start(text: Str, at: Size) -> Size? {
+  if word_after_hyphen(text, at) is some(word) { return word.start }
+  end = space_end(text, at)
+  if end > at and not ends_paragraph(text[at..end]) { end } else { none }
 }
 
 pub fn space_end(text: Str, start: Size) -> Size {
@@ -278,7 +285,7 @@ pub fn space_end(text: Str, start: Size) -> Size {
 fn ends_paragraph(gap: Str) -> Bool { gap != " " and line_breaks(gap) > 1 }
 
 // CR LF is one break, and the paragraph separator is as good as two.
-fn line_breaks(gap: Str) -> Int {
+pub fn line_breaks(gap: Str) -> Int {
   max(gap.count("\n"), gap.count("\r"))
     + gap.count("\u{b}")
     + gap.count("\u{85}")

@@ -156,7 +156,7 @@ internal fn Vocabulary.meaning_of(self, word: Str) -> Meaning {
 }
 
 // Words are compared without their case, or the soft hyphens that typesetting leaves in them.
-fn key_of(word: Str) -> Text {
+pub fn key_of(word: Str) -> Text {
   claim if every letter in word.bytes { 'a' <= letter <= 'z' } { result == word }
 
   if word.is_ascii() { word.lower_ascii() } else { unicode.name_key(word.replace("\u{ad}", "")) }

@@ -123,6 +123,8 @@ pub fn numeral_after_symbol(text: Str, at: Size) -> Size? {
 
 fn is_currency(c: Char) -> Bool { unicode.category(c) == :currency_symbol }
 
+pub fn is_hyphen(c: Char) -> Bool { c is '-' | '\u{2010}' | '\u{2011}' }
+
 fn is_dash(c: Char) -> Bool { c is '-' | '\u{2010}'..='\u{2013}' | '\u{2212}' }
 
 fn follows_plus(text: Str, at: Size) -> Bool {
