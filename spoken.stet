@@ -13,6 +13,7 @@ import ./src/draft { Draft }
 import ./src/fraction
 import ./src/meaning
 import ./src/reading
+import ./src/rereading { settled }
 import ./src/spelling { in_words }
 import ./src/standard { is_spelling_of }
 import ./src/staying
@@ -131,7 +132,7 @@ pub fn rewrite(
   vocabulary: Vocabulary = lexicon.standard,
   limit: Limit = 10,
 ) -> Rewritten {
-  Draft(text, mode, vocabulary, limit).write()
+  settled(Draft(text, mode, vocabulary, limit))
 }
 
 // Spells a number, as in "minus two hundred five". `parse` reads it back as the same number.

@@ -14,10 +14,15 @@ pub data Change { old_span: Span, new_span: Span }
 pub data Rewritten { text: Text, changes: List<Change> }
 
 // A number, and its figures unless it stays as it is.
-data Entry { number: Number, figures: Figures? }
+pub data Entry { number: Number, figures: Figures? }
 
 // The old text, with an entry for each of its numbers.
-pub type Draft { text: Str, entries: List<Entry> }
+pub type Draft {
+  pub readonly text: Str,
+  pub readonly mode: Mode,
+  pub readonly vocabulary: read Vocabulary,
+  pub readonly entries: List<Entry>,
+}
 
 pub fn Draft.new(text: Str, mode: Mode, vocabulary: Vocabulary, limit: Limit) -> Draft {
   tokens = Tokens(text, vocabulary)
@@ -36,20 +41,49 @@ pub fn Draft.new(text: Str, mode: Mode, vocabulary: Vocabulary, limit: Limit) ->
     stays_with_last = stays_with_next
   }
 
-  Draft { text, entries }
+  Draft { text, mode, vocabulary, entries }
 }
 
-pub fn Draft.write(self) -> Rewritten {
-  var text = "", changes = List<Change>(), done: Size = 0
-  for entry in @entries {
-    figures = entry.figures else continue
-    text.add(@text[done..figures.span.start])
+pub fn Draft.has_figures(self, at: Int) -> Bool {
+  @entries.get(at) is some(entry) and entry.figures is not none
+}
+
+// Takes back a number's figures. Returns false if it had none.
+pub fn Draft.leave_in_words(edit self, at: Int) -> Bool {
+  if not @has_figures(at) { return false }
+  @entries[at].figures = none
+  true
+}
+
+// Some of the new text, and the span that each of its numbers has there.
+pub data Excerpt { rewritten: Rewritten, spans: List<Span> }
+
+// Writes the numbers from `first` up to, but not including, `end`, and the text on either side of
+// each. The one at `in_words` is written as if it had no figures.
+pub fn Draft.write(self, first: Size, end: Size, in_words: Int? = none) -> Excerpt {
+  require first <= end <= @entries.size
+
+  var text = "", changes = List<Change>(), spans = List<Span>()
+  var done = if first == 0 { 0 } else { @entries[first - 1].number.span.end }
+  for at in first..end {
+    span = @entries[at].number.span
+    text.add(@text[done..span.start])
     start = text.size
-    text.add(figures.text)
-    changes.push(Change { old_span: figures.span, new_span: Span { start, end: text.size } })
-    done = figures.span.end
+    done = span.start
+    if @entries[at].figures is some(figures) and in_words != at {
+      text.add(@text[done..figures.span.start])
+      new_start = text.size
+      text.add(figures.text)
+      new_span = Span { start: new_start, end: text.size }
+      changes.push(Change { old_span: figures.span, new_span })
+      done = figures.span.end
+    }
+
+    text.add(@text[done..span.end])
+    spans.push(Span { start, end: text.size })
+    done = span.end
   }
 
-  text.add(@text[done..])
-  Rewritten { text, changes }
+  text.add(@text[done..(@entries.get(end)?.number.span.start else @text.size)])
+  Excerpt { rewritten: Rewritten { text, changes }, spans }
 }

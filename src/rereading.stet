@@ -1,0 +1,122 @@
+// Scans a draft's new text, and takes back the figures that change how a number is read.
+//
+// Words that are put back may be misread beside the figures that are left, and so on down a whole
+// text. So only the numbers near them are scanned again, and time grows in step with the text.
+
+import /spoken { Number, scan }
+import ./draft { Draft, Excerpt, Rewritten }
+
+// How many numbers ahead a reader looks to decide on one. Paired years need the most.
+const reach = 4
+
+// Each has the position of one of the draft's numbers.
+type Fault =
+  | misread(Size)       // The number isn't found with its own span and value.
+  | extra_before(Size)  // Words that weren't a number have become one.
+
+fn Fault.position(self) -> Size {
+  match self {
+    :misread(at) | :extra_before(at) => at
+  }
+}
+
+// Returns the new text, once it reads as the old one does.
+pub fn settled(take draft: Draft) -> Rewritten {
+  for _ in 0..2 {
+    whole = draft.write(0, draft.entries.size)
+    faults = faults_of(whole, draft, 0)
+    if faults.is_empty() { return whole.rewritten }
+    mend(edit draft, faults)
+  }
+
+  Rewritten { text: draft.text, changes: [] }
+}
+
+// Takes back the figures that cause these faults, and then any that cause new ones.
+fn mend(edit draft: Draft, take faults: List<Fault>) {
+  loop {
+    var taken_back = List<Size>(), others = List<Fault>()
+    for fault in faults {
+      if fault is :misread(at) and draft.leave_in_words(at) {
+        taken_back.push(at)
+      } else {
+        others.push(fault)
+      }
+    }
+
+    for fault in others {
+      if cause_of(fault, draft) is some(at) and draft.leave_in_words(at) { taken_back.push(at) }
+    }
+
+    if taken_back.is_empty() { return }
+    faults = faults_near(taken_back.sorted(), draft)
+  }
+}
+
+// Finds the figures that spoil some words near them, as "quarter of 150" loses its quarter.
+fn cause_of(fault: Fault, draft: Draft) -> Size? {
+  at = fault.position()
+  if not faults_between(at, at, draft).has(fault) { return none }
+
+  // A reader only looks one word back.
+  for suspect in max(at - 1, 0)..=at + reach {
+    if draft.has_figures(suspect) and not faults_between(at, at, draft, suspect).has(fault) {
+      return suspect
+    }
+  }
+
+  none
+}
+
+// Returns the faults within reach of any of these numbers, which are in order.
+fn faults_near(positions: [Size], draft: Draft) -> List<Fault> {
+  var faults = List<Fault>(), first = positions[0]
+  for index, at in positions {
+    // Numbers that are close together are scanned together.
+    next = positions.get(index + 1)
+    if next is some(later) and later - at <= 4 * reach { continue }
+    faults.append(faults_between(first - reach, at + reach, draft))
+    first = next else break
+  }
+
+  faults
+}
+
+// Returns the faults from position `low` to `high`, by scanning those and some more on either side.
+fn faults_between(low: Int, high: Int, draft: Draft, in_words: Int? = none) -> List<Fault> {
+  first = max(low - reach, 0)
+  excerpt = draft.write(first, min(high + reach + 1, draft.entries.size), in_words)
+  faults_of(excerpt, draft, first).filter(fault => low <= fault.position() <= high)
+}
+
+// Scans an excerpt that begins with the draft's number at `first`.
+fn faults_of(excerpt: Excerpt, draft: Draft, first: Size) -> List<Fault> {
+  found = scan(excerpt.rewritten.text, draft.mode, draft.vocabulary)
+  var faults = List<Fault>(), next: Size = 0, was_misread = false
+  for index, span in excerpt.spans {
+    at = first + index
+    expected = next
+    while found.get(next) is some(earlier) and earlier.span.end <= span.start { next += 1 }
+
+    // What's left of a misread number is part of that fault.
+    if next > expected and not was_misread { faults.push(:extra_before(at)) }
+    was_misread = not (found.get(next) is some(number)
+      and number.span == span
+      and is_same(number, draft.entries[at].number))
+    if was_misread { faults.push(:misread(at)) } else { next += 1 }
+  }
+
+  if next < found.size and not was_misread {
+    faults.push(:extra_before(first + excerpt.spans.size))
+  }
+
+  faults
+}
+
+// Figures may have another kind than their words, as "2,500" does for "two point five thousand".
+fn is_same(a: Number, b: Number) -> Bool {
+  match (a.kind, b.kind) {
+    (:digits(_), _) | (_, :digits(_)) => a.kind == b.kind and a.value == b.value
+    else => a.value == b.value
+  }
+}
