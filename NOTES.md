@@ -142,7 +142,8 @@ None.
   thousand five hundred" is 2,005, "a million" is 1, and "thirty thousandth" is 30.
 - A number with a space in it, even after its sign, and a hyphen straight after it.
 - A number whose figures would change how it or a neighbor is read, and that neighbor. That's judged
-  with the numbers around it in figures too, so "eleven,two hundred" stays whole.
+  with the numbers around it in figures too, so "eleven,two hundred" stays whole. If the cause is more
+  than four numbers away, along a chain of hyphens, that whole run of number words stays.
 
 ### Limits
 - Spelling stops at vigintillion, so 10^66 and above are refused. Reading has no limit.

@@ -5,8 +5,9 @@
 
 import /spoken { Number, scan }
 import ./draft { Draft, Excerpt, Rewritten }
+import ./tokens { Span, Tokens }
 
-// How many numbers ahead a reader looks to decide on one. Paired years need the most.
+// How many numbers ahead a reader looks to decide on one, except along a chain of hyphens.
 const reach = 4
 
 // Each has the position of one of the draft's numbers.
@@ -22,13 +23,14 @@ fn Fault.position(self) -> Size {
 
 // Returns the new text, once it reads as the old one does.
 pub fn settled(take draft: Draft) -> Rewritten {
-  for _ in 0..2 {
+  for pass in 0..3 {
     whole = draft.write(0, draft.entries.size)
     faults = faults_of(whole, draft, 0)
     if faults.is_empty() { return whole.rewritten }
-    mend(edit draft, faults)
+    if pass == 0 { mend(edit draft, faults) } else { leave_passages(edit draft, faults) }
   }
 
+  // No text is known to get here, but a number must never change.
   Rewritten { text: draft.text, changes: [] }
 }
 
@@ -66,6 +68,39 @@ fn cause_of(fault: Fault, draft: Draft) -> Size? {
   }
 
   none
+}
+
+// Takes back all the figures in each passage of number words that has a fault. This is for a cause
+// that's out of reach, as "20/2" is from the start of "twenty one-one-one-one-one-twenty-halves".
+fn leave_passages(edit draft: Draft, faults: [Fault]) {
+  var faulty = Set<Int>()
+  for fault in faults {
+    faulty.add(fault.position())
+    if fault is :extra_before(at) { faulty.add(at - 1) }
+  }
+
+  tokens = Tokens(draft.text, draft.vocabulary)
+  var first: Size = 0, has_fault = false
+  for last in 0..draft.entries.size {
+    has_fault = has_fault or faulty.has(last)
+    if not ends_passage(last, draft, tokens) { continue }
+    if has_fault {
+      for at in first..=last { _ = draft.leave_in_words(at) }
+    }
+
+    first = last + 1
+    has_fault = false
+  }
+}
+
+fn ends_passage(at: Size, draft: Draft, tokens: Tokens) -> Bool {
+  next = draft.entries.get(at + 1) else return true
+  gap = tokens.inside(Span {
+    start: draft.entries[at].number.span.end,
+    end: next.number.span.start,
+  })
+
+  gap.has(0, gap.size(), word => word is :other_word | :boundary)
 }
 
 // Returns the faults within reach of any of these numbers, which are in order.

@@ -36,3 +36,9 @@ test "words that are put back may need the next number's words back too, and so 
   chain = "million and a quarter-".repeat(each(1, 2, 3, 30))
   expect rewritten("ten, {chain} or ten") == "10, {chain} or 10"
 }
+
+// The hyphens that lead to "halves" are all that keeps "twenty one" from being 21.
+test "figures stay if they would spoil words at the far end of a chain of hyphens" {
+  chain = "twenty {"one-".repeat(each(1..12))}twenty-halves"
+  expect rewritten("ten; {chain} or ten") == "10; {chain} or 10"
+}
