@@ -4,7 +4,7 @@
 
 import big { Integer }
 import spoken { Kind, parse, scan }
-import ./helpers { extended }
+import ./helpers { extended, rewritten }
 
 const cardinals: List<Text> = [
   "zero", "one", "two", "three", "four", "five", "six", "seven", "eight", "nine", "ten", "eleven",
@@ -297,6 +297,67 @@ test "no phrase takes the numerator of a hyphenated fraction after it" (
   found = scan(text, vocabulary: extended())
   expect (text, found is [first, second] and said.is_found_as(first) and "{second.value}" == value)
     == (text, true)
+}
+
+// The digits after the point, or the fraction, as they were said.
+fn Tail.figures(self) -> Text {
+  match self {
+    :ratio(ratio) => " {ratio.top()}/{ratio.bottom}"
+    :point(digits) => ".{digits.map(digit => "{digit}").join("")}"
+    :point_tens(top) => ".{top}"
+  }
+}
+
+// Returns the value by long division, or the words if it's a fraction that doesn't come out whole.
+fn Said.multiplied_out(self) -> Text {
+  var rest = @top % @bottom, figures = Int(@top / @bottom).with_commas()
+  if rest == 0 { return figures }
+  if @kind == :fraction { return @text }
+  figures.add(".")
+  while rest != 0 {
+    figures.add("{10 * rest / @bottom}")
+    rest = 10 * rest % @bottom
+  }
+
+  figures
+}
+
+// What the phrase should be rewritten as, with a limit of zero.
+fn Phrase.in_figures(self, style: Style) -> Text {
+  said = @said(style)
+  large = Scale.all.filter(scale => scale.size > 100)
+  kept = large.first_where(scale => {
+    scale.size >= 1_000_000
+      and said.text.ends_with(scale.name)
+      and large.sum(other => said.text.count(other.name)) == 1
+  })
+
+  match self {
+    :cardinal(groups) if kept is some(scale) =>
+      "{(whole_of(groups) / scale.size).with_commas()} {scale.name}"
+    :ordinal(_) => said.multiplied_out() + said.text.last_bytes(2)
+    :ratio(ratio) => Tail.ratio(ratio).figures().trim()
+    :mixed(groups, tail) => {
+      part = tail.said(style)
+      is_plain_sum = said.top == whole_of(groups) * part.bottom + part.top
+      if is_plain_sum {
+        whole_of(groups).with_commas() + tail.figures()
+      } else {
+        said.multiplied_out()
+      }
+    }
+    :mixed_scaled(whole, tail, scale) if kept is not none and said.kind == :decimal =>
+      "{whole}{tail.figures()} {scale.name}"
+    :cardinal(_) | :ratio_of(_, _) | :mixed_scaled(_, _, _) | :millions_and_mixed(_, _, _) =>
+      said.multiplied_out()
+    :scores(_, _) | :figures(_) | :figures_scaled(_, _, _) | :figures_mixed(_, _) => said.text
+  }
+}
+
+test "a phrase is rewritten as the figures that were meant" (phrase: Phrase, style: Style) {
+  sign = each("", "Minus ")
+  text = "({sign}{phrase.said(style).text})"
+  expect (text, rewritten(text, limit: 0)) == (text, "({sign}{phrase.in_figures(style)})")
 }
 
 type Century = Int where 15 <= it <= 20
