@@ -93,14 +93,14 @@ fn leave_passages(edit draft: Draft, faults: [Fault]) {
   }
 }
 
+// No reader looks past another word or a mark. There has to be a space too, or what's before the
+// mark could decide what it means, as in "half$-20" and "1/2$-20".
 fn ends_passage(at: Size, draft: Draft, tokens: Tokens) -> Bool {
   next = draft.entries.get(at + 1) else return true
-  gap = tokens.inside(Span {
-    start: draft.entries[at].number.span.end,
-    end: next.number.span.start,
-  })
-
-  gap.has(0, gap.size(), word => word is :other_word | :boundary)
+  gap = Span { start: draft.entries[at].number.span.end, end: next.number.span.start }
+  words = tokens.inside(gap)
+  words.has(0, words.size(), word => word is :other_word | :boundary)
+    and draft.text[gap.start..gap.end].chars.any(c => c.is_space())
 }
 
 // Returns the faults within reach of any of these numbers, which are in order.

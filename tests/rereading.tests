@@ -42,3 +42,9 @@ test "figures stay if they would spoil words at the far end of a chain of hyphen
   chain = "twenty {"one-".repeat(each(1..12))}twenty-halves"
   expect rewritten("ten; {chain} or ten") == "10; {chain} or 10"
 }
+
+// "1/2$-20" has no sign, but "half$-20" does.
+test "putting a passage back in words doesn't spoil the number after it" {
+  chain = "five hundred-twenty-nineteen-five-five-nineteen-twelve-five-half$-twenty"
+  expect rewritten("ten; {chain}; ten", limit: 0) == "10; {chain}; 10"
+}
