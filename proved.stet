@@ -5,7 +5,8 @@
 // slip in a reader.
 
 import big { Integer }
-import ./spoken { Mode, Span, Vocabulary, parse, scan, spell, spell_big }
+import ./spoken { Change, Limit, Mode, Span, Vocabulary, parse, rewrite, scan, spell, spell_big }
+import ./src/changes { differ_only_by }
 import ./src/digit_grammar { are_plain_digits, chunk_digits, is_digit_string, plain_digits }
 import ./src/fraction { Fraction }
 import ./src/grammar {
@@ -183,4 +184,45 @@ pub proof fn no_digit_is_lost(words: [Meaning], digits: [u8]) {
 
   own = plain_digits(words[last]) else []
   no_digit_is_lost(words[..last], digits[..digits.size - own.size])
+}
+
+// ## Undoing a rewrite
+
+// Puts back the words of each change, from the last to the first, as an editor would.
+spec fn undone(text: [u8], changes: [Change], old_text: [u8]) -> [u8]? {
+  last = changes.last() else return text
+  (words, figures) = (last.old_span, last.new_span)
+  if not (words.start <= words.end <= old_text.size and figures.start <= figures.end <= text.size) {
+    return none
+  }
+
+  restored = text[..figures.start] + old_text[words.start..words.end] + text[figures.end..]
+  undone(restored, changes[..changes.size - 1], old_text)
+}
+
+pub fn undoing_gives_old_text(
+  text: Str,
+  mode: Mode,
+  vocabulary: Vocabulary,
+  limit: Limit,
+) -> ProofOnly<Bool> {
+  claim result
+
+  new = rewrite(text, mode, vocabulary, limit)
+  proof undoes_start(new.changes, text, text.size, new.text)
+  proof_only(undone(new.text, new.changes, text) == text.bytes)
+}
+
+// If the old text's first `size` bytes became `start`, undoing that leaves the rest of it alone.
+proof fn undoes_start(changes: [Change], old_text: [u8], size: Int, start: [u8]) {
+  require 0 <= size <= old_text.size, differ_only_by(changes, old_text[..size], start)
+  decreases changes.size
+  claim undone(start + old_text[size..], changes, old_text) == old_text
+
+  last = changes.last() else return
+  (words, figures) = (last.old_span, last.new_span)
+  text = start + old_text[size..]
+  prove text[..figures.start] + old_text[words.start..words.end] + text[figures.end..]
+    == start[..figures.start] + old_text[words.start..]
+  undoes_start(changes[..changes.size - 1], old_text, words.start, start[..figures.start])
 }

@@ -9,11 +9,12 @@ part src/scanning
 
 import big
 import unicode
+import ./src/changes { differ_only_by }
 import ./src/draft { Draft }
 import ./src/fraction
 import ./src/meaning
 import ./src/reading
-import ./src/rereading { settled }
+import ./src/rereading { are_same, settled }
 import ./src/spelling { in_words }
 import ./src/standard { is_spelling_of }
 import ./src/staying
@@ -119,8 +120,8 @@ pub fn scan(
   numbers_in(Tokens(text, vocabulary), mode)
 }
 
-pub type Rewritten = draft.Rewritten
-pub type Change = draft.Change
+pub type Rewritten = changes.Rewritten
+pub type Change = changes.Change
 pub type Limit = staying.Limit
 
 // Writes a text's spoken numbers in figures, so "two hundred and five people" becomes "205 people".
@@ -132,6 +133,20 @@ pub fn rewrite(
   vocabulary: Vocabulary = lexicon.standard,
   limit: Limit = 10,
 ) -> Rewritten {
+  spec numbers = scan(text, mode, vocabulary)
+  claim terminates
+  claim never panics except ["deep recursion"]
+
+  // Rewriting never changes a number.
+  claim are_same(scan(result.text, mode, vocabulary), numbers)
+
+  // Each change lies within one number's own words, and all else is kept byte for byte.
+  claim every change in result.changes {
+    any number in numbers { number.span.holds(change.old_span) }
+  }
+
+  claim differ_only_by(result.changes, text, result.text)
+
   settled(Draft(text, mode, vocabulary, limit))
 }
 

@@ -4,7 +4,7 @@ import big { Nat }
 import ./meaning { Exponent }
 import ./phrase { Phrase }
 import ./said_fraction { fraction_as_said }
-import ./sum { power_of_ten }
+import ./sum { divide, power_of_ten }
 import ./tokens { Span, Tokens }
 import ./whole { is_scale }
 
@@ -14,20 +14,26 @@ pub data Figures { text: Text, span: Span }
 // Returns none if the number can't be written in figures. Its sign and any scale that it keeps are
 // left as they were written.
 pub fn figures_of(phrase: Phrase) -> Figures? {
-  kept = kept_scale(phrase)
-  end = if kept is none { phrase.end() } else { phrase.end() - 1 }
-  value = phrase.number.value
-  count = Ratio {
-    top: value.numerator.magnitude,
-    bottom: value.denominator.mul(power_of_ten(kept else 0)),
+  claim if result is some(figures) {
+    any end in phrase.start() + 1..=phrase.end() {
+      figures.span == phrase.words.span(phrase.start(), end)
+    }
   }
 
+  kept = kept_scale(phrase)
+  end = if kept is none { phrase.end() } else { phrase.end() - 1 }
+  if end <= phrase.start() { return none }  // A kept scale by itself leaves no words to replace.
+
+  value = phrase.number.value
+  unit = value.denominator.mul(power_of_ten(kept else 0))
+  count = divide(value.numerator.magnitude, unit)
+  whole = count.quotient.decimal()
   text = match phrase.number.kind {
-    :cardinal => count.digits().with_commas()
-    :ordinal => with_ordinal_suffix(count.digits().with_commas())
-    :year => count.digits()
+    :cardinal => whole.with_commas()
+    :ordinal => with_ordinal_suffix(whole.with_commas())
+    :year => whole
     :digits(digits) => digits
-    :decimal => decimal_figures(count, phrase.words, end)
+    :decimal => whole.with_commas() + decimals(count.remainder, unit, phrase.words, end - 1)
     :fraction => try fraction_figures(phrase)
   }
 
@@ -44,22 +50,15 @@ fn kept_scale(phrase: Phrase) -> Exponent? {
   if is_kept { exponent } else { none }
 }
 
-// A value with no sign, which needn't be in lowest terms.
-data Ratio { top: Nat, bottom: Nat }
+// Writes `part / unit`, which is below one, from the point on. `last` is the position of the last
+// word that the figures stand for.
+fn decimals(part: Nat, unit: Nat, words: Tokens, last: Size) -> Text {
+  require not unit.is_zero()
 
-// Returns the value's digits, up to this many places after the point.
-fn Ratio.digits(self, places: Size = 0) -> Text {
-  division = @top.mul(power_of_ten(places)).div_rem(@bottom) else panic("no value is over zero")
-  division.quotient.decimal()
-}
-
-// Writes the decimal whose words come before `end`.
-fn decimal_figures(value: Ratio, words: Tokens, end: Size) -> Text {
   places = places_said(words)
-  digits = value.digits(places).pad_start(places + 1, '0')
-  point = digits.size - places
-  figures = "{digits[..point].with_commas()}.{digits[point..]}"
-  if is_scale(words, end - 1) { figures.trim_end_chars("0").trim_suffix(".") } else { figures }
+  digits = divide(part.mul(power_of_ten(places)), unit).quotient.decimal()
+  figures = ".{digits.pad_start(places, '0')}"
+  if is_scale(words, last) { figures.trim_end_chars("0").trim_suffix(".") } else { figures }
 }
 
 // Each word after "point" is one place, unless they make a number from ten to ninety-nine.

@@ -5,6 +5,11 @@ import ./tokens { Tokens }
 
 pub data Phrase { number: Number, words: Tokens }
 
+// `tokens` are those of the whole text.
+pub fn Phrase.new(take number: Number, tokens: Tokens) -> Phrase {
+  Phrase { words: tokens.inside(number.span), number }
+}
+
 pub fn Phrase.has_sign(self) -> Bool { @words.at(0) is :minus }
 
 // The position of the first word after any sign.

@@ -4,7 +4,8 @@
 // text. So only the numbers near them are scanned again, and time grows in step with the text.
 
 import /spoken { Number, scan }
-import ./draft { Draft, Excerpt, Rewritten }
+import ./changes { Rewritten, differ_only_by }
+import ./draft { Draft, Excerpt }
 import ./tokens { Span, Tokens }
 
 // How many numbers ahead a reader looks to decide on one, except along a chain of hyphens.
@@ -23,7 +24,17 @@ fn Fault.position(self) -> Size {
 
 // Returns the new text, once it reads as the old one does.
 pub fn settled(take draft: Draft) -> Rewritten {
+  spec first = old draft
+  proved require draft.numbers() == scan(draft.text, draft.mode, draft.vocabulary)
+  claim are_same(scan(result.text, first.mode, first.vocabulary), first.numbers())
+  claim differ_only_by(result.changes, first.text, result.text)
+  claim every change in result.changes {
+    any number in first.numbers() { number.span.holds(change.old_span) }
+  }
+
   for pass in 0..3 {
+    invariant draft.is_version_of(first)
+
     whole = draft.write(0, draft.entries.size)
     faults = faults_of(whole, draft, 0)
     if faults.is_empty() { return whole.rewritten }
@@ -36,23 +47,44 @@ pub fn settled(take draft: Draft) -> Rewritten {
 
 // Takes back the figures that cause these faults, and then any that cause new ones.
 fn mend(edit draft: Draft, take faults: List<Fault>) {
+  claim draft.is_version_of(old draft)
+
   loop {
-    var taken_back = List<Size>(), others = List<Fault>()
-    for fault in faults {
-      if fault is :misread(at) and draft.leave_in_words(at) {
-        taken_back.push(at)
-      } else {
-        others.push(fault)
-      }
-    }
+    invariant draft.is_version_of(old draft)
+    decreases draft.figure_count()
 
-    for fault in others {
-      if cause_of(fault, draft) is some(at) and draft.leave_in_words(at) { taken_back.push(at) }
-    }
-
+    taken_back = take_back(edit draft, faults)
     if taken_back.is_empty() { return }
     faults = faults_near(taken_back.sorted(), draft)
   }
+}
+
+// Returns the positions of the numbers that lost their figures.
+fn take_back(edit draft: Draft, faults: [Fault]) -> List<Size> {
+  claim draft.is_version_of(old draft)
+  claim draft.figure_count() == (old draft).figure_count() - result.size
+
+  // Misread figures go first, since that mends most of the other faults too.
+  var taken_back = List<Size>(), others = List<Fault>()
+  for fault in faults {
+    invariant draft.is_version_of(old draft)
+    invariant draft.figure_count() == (old draft).figure_count() - taken_back.size
+
+    if fault is :misread(at) and draft.leave_in_words(at) {
+      taken_back.push(at)
+    } else {
+      others.push(fault)
+    }
+  }
+
+  for fault in others {
+    invariant draft.is_version_of(old draft)
+    invariant draft.figure_count() == (old draft).figure_count() - taken_back.size
+
+    if cause_of(fault, draft) is some(at) and draft.leave_in_words(at) { taken_back.push(at) }
+  }
+
+  taken_back
 }
 
 // Finds the figures that spoil some words near them, as "quarter of 150" loses its quarter.
@@ -73,6 +105,8 @@ fn cause_of(fault: Fault, draft: Draft) -> Size? {
 // Takes back all the figures in each passage of number words that has a fault. This is for a cause
 // that's out of reach, as "20/2" is from the start of "twenty one-one-one-one-one-twenty-halves".
 fn leave_passages(edit draft: Draft, faults: [Fault]) {
+  claim draft.is_version_of(old draft)
+
   var faulty = Set<Int>()
   for fault in faults {
     faulty.add(fault.position())
@@ -82,10 +116,16 @@ fn leave_passages(edit draft: Draft, faults: [Fault]) {
   tokens = Tokens(draft.text, draft.vocabulary)
   var first: Size = 0, has_fault = false
   for last in 0..draft.entries.size {
+    invariant draft.is_version_of(old draft)
+
     has_fault = has_fault or faulty.has(last)
     if not ends_passage(last, draft, tokens) { continue }
     if has_fault {
-      for at in first..=last { _ = draft.leave_in_words(at) }
+      for at in first..last + 1 {
+        invariant draft.is_version_of(old draft)
+
+        _ = draft.leave_in_words(at)
+      }
     }
 
     first = last + 1
@@ -105,6 +145,8 @@ fn ends_passage(at: Size, draft: Draft, tokens: Tokens) -> Bool {
 
 // Returns the faults within reach of any of these numbers, which are in order.
 fn faults_near(positions: [Size], draft: Draft) -> List<Fault> {
+  require not positions.is_empty()
+
   var faults = List<Fault>(), first = positions[0]
   for index, at in positions {
     // Numbers that are close together are scanned together.
@@ -119,16 +161,33 @@ fn faults_near(positions: [Size], draft: Draft) -> List<Fault> {
 
 // Returns the faults from position `low` to `high`, by scanning those and some more on either side.
 fn faults_between(low: Int, high: Int, draft: Draft, in_words: Int? = none) -> List<Fault> {
-  first = max(low - reach, 0)
-  excerpt = draft.write(first, min(high + reach + 1, draft.entries.size), in_words)
+  require -reach <= low and high <= Size.largest() + reach
+
+  // The margins stop at the ends of the text.
+  end = (high + reach + 1).clamp(0, draft.entries.size)
+  first = (low - reach).clamp(0, end)
+  excerpt = draft.write(first, end, in_words)
   faults_of(excerpt, draft, first).filter(fault => low <= fault.position() <= high)
 }
 
 // Scans an excerpt that begins with the draft's number at `first`.
 fn faults_of(excerpt: Excerpt, draft: Draft, first: Size) -> List<Fault> {
+  require first + excerpt.spans.size <= draft.entries.size
+  claim if result.is_empty() {
+    are_same(
+      scan(excerpt.rewritten.text, draft.mode, draft.vocabulary),
+      draft.numbers()[first..first + excerpt.spans.size],
+    )
+  }
+
   found = scan(excerpt.rewritten.text, draft.mode, draft.vocabulary)
   var faults = List<Fault>(), next: Size = 0, was_misread = false
   for index, span in excerpt.spans {
+    invariant next <= found.size
+    invariant if faults.is_empty() {
+      not was_misread and are_same(found[..next], draft.numbers()[first..first + index])
+    }
+
     at = first + index
     expected = next
     while found.get(next) is some(earlier) and earlier.span.end <= span.start { next += 1 }
@@ -146,6 +205,17 @@ fn faults_of(excerpt: Excerpt, draft: Draft, first: Size) -> List<Fault> {
   }
 
   faults
+}
+
+// Whether two scans found the same values in the same order, and the same digits in each string.
+pub spec fn are_same(a: [Number], b: [Number]) -> Bool {
+  a.size == b.size and every at in 0..a.size {
+    a[at].value == b[at].value and digits_of(a[at]) == digits_of(b[at])
+  }
+}
+
+spec fn digits_of(number: Number) -> [u8] {
+  if number.kind is :digits(digits) { digits.bytes } else { [] }
 }
 
 // Figures may have another kind than their words, as "2,500" does for "two point five thousand".

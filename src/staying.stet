@@ -1,10 +1,10 @@
 // Decides which numbers stay as they are, since figures would read badly or mislead.
 
-import big { Integer, Nat }
+import big { Integer }
 import ./fraction { Fraction }
 import ./meaning { Amount, Exponent, Meaning }
 import ./phrase { Phrase }
-import ./sum { power_of_ten }
+import ./sum { divide, power_of_ten }
 import ./tokens { Span, line_breaks, next_word_start }
 import ./vocabulary { Vocabulary, key_of }
 import ./words { char_at, is_hyphen, word_end }
@@ -23,7 +23,11 @@ pub fn stays(phrase: Phrase, text: Str, vocabulary: Vocabulary, limit: Limit) ->
 
 // Whether a number and the next one both stay.
 pub fn stay_together(first: Phrase, second: Phrase, text: Str, vocabulary: Vocabulary) -> Bool {
-  are_side_by_side(first, second, text) or may_share_scale(first, second, text, vocabulary)
+  proved require first.number.span.is_in(text) and second.number.span.is_in(text)
+  proved require first.number.span.end <= second.number.span.start
+
+  gap = text[first.number.span.end..second.number.span.start]
+  are_side_by_side(first, gap, second) or may_share_scale(first, second, text, vocabulary)
 }
 
 fn is_below(phrase: Phrase, limit: Limit) -> Bool {
@@ -62,9 +66,8 @@ fn may_have_hyphenated_end(phrase: Phrase, text: Str) -> Bool {
 }
 
 // "Ten thirty", or "fifty-fifty"
-fn are_side_by_side(first: Phrase, second: Phrase, text: Str) -> Bool {
+fn are_side_by_side(first: Phrase, gap: Str, second: Phrase) -> Bool {
   if (first.number.kind, second.number.kind) is not (:cardinal, :cardinal) { return false }
-  gap = text[first.number.span.end..second.number.span.start]
   is_joint = gap.chars.all(c => c.is_space()) or gap.char_list() is [mark] and is_hyphen(mark)
   is_joint and line_breaks(gap) == 0 and not second.has_sign()
 }
@@ -91,7 +94,7 @@ fn is_larger_without_scale(phrase: Phrase, exponent: Exponent, other: Fraction) 
   var unscaled = copy top  // This is over `bottom` times the scale.
   if last_scale_above(phrase, exponent) is some(larger) {
     room = bottom.mul(power_of_ten(larger))
-    parts = top.div_rem(room) else panic("no value is over zero")
+    parts = divide(top, room)
     unscaled = parts.quotient.mul(room).mul(scale).add(parts.remainder)
   }
 

@@ -1,7 +1,7 @@
 // A whole number as it's spoken: a run of pieces, each in the room that the one before it leaves.
 // "Two thousand three hundred and forty" has the pieces 2000, 300 and 40.
 
-import big { Nat }
+import big { Nat, NatDivision }
 
 // What comes between a piece and the one before it.
 pub type Joint = space | hyphen | conjunction | comma
@@ -129,6 +129,12 @@ fn is_within_a_thousand_times(large: Nat, small: Nat) -> Bool {
 }
 
 pub fn power_of_ten(exponent: Size) -> Nat { Nat.from_u64(10).pow(exponent) }
+
+pub fn divide(number: Nat, divisor: Nat) -> NatDivision {
+  require not divisor.is_zero()
+
+  number.div_rem(divisor) else panic("only zero can't divide a number")
+}
 
 // Returns none unless the text is one or more digits.
 pub fn from_digits(digits: Str) -> Nat? { Nat.parse_decimal(digits, max_digits: digits.size) }

@@ -21,6 +21,8 @@ pub spec fn Span.is_in(self, text: Str) -> Bool {
   @start < @end <= text.size and text.is_boundary(@start) and text.is_boundary(@end)
 }
 
+pub spec fn Span.holds(self, inner: Span) -> Bool { @start <= inner.start and inner.end <= @end }
+
 // A token is hyphenated if a hyphen ties it to the word before it.
 data Token { meaning: Meaning, span: Span, is_hyphenated: Bool }
 
@@ -322,6 +324,8 @@ pub fn Tokens.only(self, start: Size, end: Size) -> Tokens {
 
 // The tokens that lie in these bytes, as if the text had no others.
 pub fn Tokens.inside(self, bytes: Span) -> Tokens {
+  claim every token in result.list { bytes.holds(token.span) and @list.has(token) }
+
   rest = @list[@list.partition_point(token => token.span.start < bytes.start)..]
   Tokens { list: copy rest[..rest.partition_point(token => token.span.end <= bytes.end)] }
 }
