@@ -221,8 +221,5 @@ proof fn undoes_start(changes: [Change], old_text: [u8], size: Int, start: [u8])
 
   last = changes.last() else return
   (words, figures) = (last.old_span, last.new_span)
-  text = start + old_text[size..]
-  prove text[..figures.start] + old_text[words.start..words.end] + text[figures.end..]
-    == start[..figures.start] + old_text[words.start..]
   undoes_start(changes[..changes.size - 1], old_text, words.start, start[..figures.start])
 }

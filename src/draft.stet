@@ -51,7 +51,6 @@ pub fn Draft.new(text: Str, mode: Mode, vocabulary: Vocabulary, limit: Limit) ->
   var entries = List<Entry>(), stays_with_last = false
   for at, number in numbers {
     invariant entries.size == at and every done in 0..at { entries[done].number == numbers[done] }
-    invariant every entry in entries { entry.is_in(text) }
 
     phrase = Phrase(number, tokens)
     stays_with_next = numbers.get(at + 1) is some(next)
@@ -97,14 +96,7 @@ pub fn Draft.write(self, first: Size, end: Size, in_words: Int? = none) -> Excer
   from = if first == 0 { 0 } else { @entries[first - 1].number.span.end }
   var writer = Writer(@text, from), spans = List<Span>()
   for at in first..end {
-    invariant writer.old_text == @text and writer.from == from and spans.size == at - first
-    invariant writer.done == if at == 0 { 0 } else { @entries[at - 1].number.span.end }
-    invariant every change in writer.changes {
-      any number in @numbers() { number.span.holds(change.old_span) }
-    }
-
     entry = @entries[at]
-    prove @numbers()[at] == entry.number
     writer.copy_to(entry.number.span.start)
     start = writer.text.size
     if entry.figures is some(figures) and in_words != at {

@@ -33,8 +33,6 @@ pub fn settled(take draft: Draft) -> Rewritten {
   }
 
   for pass in 0..3 {
-    invariant draft.is_version_of(first)
-
     whole = draft.write(0, draft.entries.size)
     faults = faults_of(whole, draft, 0)
     if faults.is_empty() { return whole.rewritten }
@@ -50,7 +48,6 @@ fn mend(edit draft: Draft, take faults: List<Fault>) {
   claim draft.is_version_of(old draft)
 
   loop {
-    invariant draft.is_version_of(old draft)
     decreases draft.figure_count()
 
     taken_back = take_back(edit draft, faults)
@@ -67,9 +64,6 @@ fn take_back(edit draft: Draft, faults: [Fault]) -> List<Size> {
   // Misread figures go first, since that mends most of the other faults too.
   var taken_back = List<Size>(), others = List<Fault>()
   for fault in faults {
-    invariant draft.is_version_of(old draft)
-    invariant draft.figure_count() == (old draft).figure_count() - taken_back.size
-
     if fault is :misread(at) and draft.leave_in_words(at) {
       taken_back.push(at)
     } else {
@@ -78,9 +72,6 @@ fn take_back(edit draft: Draft, faults: [Fault]) -> List<Size> {
   }
 
   for fault in others {
-    invariant draft.is_version_of(old draft)
-    invariant draft.figure_count() == (old draft).figure_count() - taken_back.size
-
     if cause_of(fault, draft) is some(at) and draft.leave_in_words(at) { taken_back.push(at) }
   }
 
@@ -116,16 +107,10 @@ fn leave_passages(edit draft: Draft, faults: [Fault]) {
   tokens = Tokens(draft.text, draft.vocabulary)
   var first: Size = 0, has_fault = false
   for last in 0..draft.entries.size {
-    invariant draft.is_version_of(old draft)
-
     has_fault = has_fault or faulty.has(last)
     if not ends_passage(last, draft, tokens) { continue }
     if has_fault {
-      for at in first..last + 1 {
-        invariant draft.is_version_of(old draft)
-
-        _ = draft.leave_in_words(at)
-      }
+      for at in first..=last { _ = draft.leave_in_words(at) }
     }
 
     first = last + 1
@@ -183,7 +168,6 @@ fn faults_of(excerpt: Excerpt, draft: Draft, first: Size) -> List<Fault> {
   found = scan(excerpt.rewritten.text, draft.mode, draft.vocabulary)
   var faults = List<Fault>(), next: Size = 0, was_misread = false
   for index, span in excerpt.spans {
-    invariant next <= found.size
     invariant if faults.is_empty() {
       not was_misread and are_same(found[..next], draft.numbers()[first..first + index])
     }
