@@ -1,7 +1,9 @@
 # Notes
 
 ## Open questions
-None.
+- Rule 8 of the ticket on figures asks whether a number is the larger "even without" its last scale.
+  Is "two thousand five hundred" then 2,005 or 25? It's taken as 2,005, the words that are left, so
+  "one thousand to two thousand five hundred" stays in words.
 
 ## Rules that must always hold
 1. Words that can't form one number are never added together: "five six" is two numbers.
@@ -143,7 +145,8 @@ None.
 - A number with a space in it, even after its sign, and a hyphen straight after it.
 - A number whose figures would change how it or a neighbor is read, and that neighbor. That's judged
   with the numbers around it in figures too, so "eleven,two hundred" stays whole. If the cause is more
-  than four numbers away, along a chain of hyphens, that whole run of number words stays.
+  than four numbers away, along a chain of hyphens, that whole run of number words stays, as far as the
+  spaces and other words or marks on either side of it.
 
 ### Limits
 - Spelling stops at vigintillion, so 10^66 and above are refused. Reading has no limit.

@@ -2,7 +2,8 @@
 
 A Stet package that reads English numbers into exact fractions of any size, and decides where one
 spoken number ends and the next begins. It reads "two hundred and five", "twenty-first", "three and
-a half thousand" and "2.5 million", and it spells whole numbers too.
+a half thousand" and "2.5 million", and it spells whole numbers too. It can also rewrite a text,
+with its spoken numbers in figures.
 
 Add it to a program with `stet add PATH/TO/THIS/FOLDER local/spoken`.
 
@@ -29,13 +30,16 @@ fn main() {
   Console.print("{spoken.parse("2.5 lakh", vocabulary: vocabulary).value}")  // 250000
 
   Console.print(spoken.spell(-205))  // minus two hundred five
+  Console.print(spoken.rewrite("two hundred and five people").text)  // 205 people
 }
 ```
 
-The demo lists the numbers on its standard input, and takes a mode as its argument:
+The demo lists the numbers on its standard input, and takes a mode as its argument. After `rewrite`,
+it prints the text with its numbers in figures, and takes a mode, a limit or both:
 
     stet build demo/main.stet -o tmp/demo
     echo "Four score and seven years before nineteen oh five" | tmp/demo year
+    echo "Five came in nineteen oh five" | tmp/demo rewrite year 0
 
 ## Calls
 
@@ -43,6 +47,7 @@ The demo lists the numbers on its standard input, and takes a mode as its argume
 |-|-|
 | `parse(text, mode, vocabulary)` | Reads a text that is exactly one number. Otherwise it fails with `:no_number`, `:second_number(span)` or `:extra_text(span)`. |
 | `scan(text, mode, vocabulary)` | Lists the numbers in running text. |
+| `rewrite(text, mode, vocabulary, limit)` | Writes the numbers that `scan` finds in figures. It returns the new `text` and its `changes`. |
 | `spell(number)` | Spells an Int. |
 | `spell_big(number)` | Spells a `big.Integer` of up to 66 digits, and fails for a larger one. |
 | `vocabulary.add(word, definition)` | Adds a word as `:cardinal(n)`, `:ordinal(n)`, `:scale(exponent)`, `:group(size)` or `:same_as("word")`. It fails if the word already means something else, or is a scale above 10^1000. |
@@ -72,6 +77,49 @@ minute with other number words around it, and half as long again at the end of a
 about 20 times the size of the text for prose with many numbers, and up to 180 times for a text such
 as "1,1,1". Each use of an added scale can also stand for up to 1,000 digits. So limit the size of a
 text that you don't trust.
+
+## Writing numbers in figures
+
+```stet
+text = "No one saw two hundred and five guests, minus twelve."
+new = spoken.rewrite(text)
+Console.print(new.text)  // No one saw 205 guests, minus 12.
+
+// The changes are in order, and each has its span in both texts. This undoes the first.
+change = new.changes[0]
+words = text[change.old_span.start..change.old_span.end]
+Console.print(new.text[..change.new_span.start] + words + new.text[change.new_span.end..])
+
+Console.print(spoken.rewrite("two and a half cups", limit: 0).text)  // 2 1/2 cups
+```
+
+**A misreading is written just as it's read.** So "a thirty-second ad" becomes "a 32nd ad", and the
+misreadings below end up in the text too, unless they stay in words. Let a person see the changes.
+
+| Words | Figures |
+|-|-|
+| twelve hundred; the twenty-first | 1,200; the 21st |
+| point five zero; twelve and two fourths | 0.50; 12 2/4 |
+| two point five million; three and a half thousand | 2.5 million; 3,500 |
+| nineteen eighty-four (`:year`) | 1984 |
+| double oh seven (`:digits`) | 007 |
+
+These stay as they are. [NOTES.md](NOTES.md) has the exact rules.
+
+| Text | Why |
+|-|-|
+| no one; half the time | A cardinal, an ordinal or a fraction is below the limit, which is ten unless you give another. |
+| 2.5 thousand; two dozen; a few hundred | It has a figure or a group, or its scale has no count. |
+| a third of a million | It's a fraction of a scale, and doesn't come out whole. |
+| ten thirty; ten oh five; the nineteen eighties | It may be a time, a year or a decade. |
+| twenty to thirty thousand | The two may share the scale. |
+| twenty five-dollar bills | The last word may go with the noun. |
+| twelve/twenty; -fifteen | The figures would be read as another number. |
+
+Rewriting prose takes about four times as long as scanning it, and nearly twice the memory. Its time
+grows in step with the text, as a scan's does. The slowest text that was tried, in which each number
+that stays makes the next one stay, took about a second for each megabyte. One very long number is
+read at least twice, and more often if a number near it has to be put back in words.
 
 ## Misreadings that you may meet
 
@@ -130,6 +178,13 @@ These hold for every text and every vocabulary.
   adding, multiplying and negating them, `is_whole` and `to_int`.
 - **`scan` and `parse` always end, and nothing that reads or spells a number panics,** given enough
   memory and stack. Spans are in order, never overlap, and hold whole characters of the text.
+- **A rewrite can be undone.** Each change lies within the span of one number that `scan` finds. All
+  else is kept byte for byte, so undoing the changes, from last to first, gives back the old text.
+- **Rewriting never changes a number,** which is checked on every call: `rewrite` scans its new text,
+  and only returns one that has the same values in the same order, and the same digits in each
+  string. If it can't find one in three tries, it returns the old text with no changes. No text is
+  known to cause that.
+- **`rewrite` always ends, and never panics,** given enough memory and stack.
 - **An added word is stored with the meaning that it was given,** and every known word keeps its
   own. A refused word changes nothing. Finding an added word in a text is only tested.
 
@@ -152,5 +207,8 @@ src/digit_grammar.stet.
   next begins. That includes the cuts after "between", a month or "of", that they drop no word, and
   that a spelled number is found whole after "between". So is the order in which scales may follow a
   fraction or a dozen.
-- How long a scan takes, which a script tries on texts of about a megabyte.
+- Which numbers are rewritten, and the form of their figures. A `rewrite` that changed nothing would
+  meet the proofs. So generated phrases have to become the figures that were meant, and a random
+  sentence has to be rewritten as it would be alone.
+- How long a scan or a rewrite takes, which scripts try on texts of about a megabyte.
 - `to_float`, and the text of a printed value.

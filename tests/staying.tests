@@ -116,3 +116,6 @@ test "a number with a space in it and a hyphen after it stays" {
   expect rewritten("a twenty-{each("", "\n")}five-year lease") == "a 25-year lease"
   expect rewritten("twenty five - or so") == "25 - or so"
 }
+
+// NOTES.md asks the owner about this one.
+expect stays("one thousand to two thousand five hundred")
