@@ -1,10 +1,12 @@
 #!/bin/sh
-# Adds the package to a new program outside the project, by README.md's command, and runs README.md's
-# examples there. The other tests are inside the project, where code may do what a package can't.
+# Adds the package to a new program outside the project, by README.md's command. It then runs
+# README.md's examples there, and every_call.stet. The other tests are inside the project, where
+# code may do what a package can't.
 set -eu
 
 package=$PWD
 readme=$package/README.md
+every_call=$package/test/every_call.stet
 scratch=$(mktemp -d)
 trap 'rm -rf "$scratch"' EXIT
 
@@ -25,6 +27,15 @@ prints() {
   tmp/main > "$scratch/printed" || fail "$1 fails"
   diff -u "$scratch/expected" "$scratch/printed" || fail "$1 prints something else"
 }
+
+# The compiler lists what's public, so a new type or call can't be left out of every_call.stet.
+stet doc spoken.stet --quiet > "$scratch/interface"
+word='[[:alnum:]_]+'
+public=$(sed -nE "s/^pub (type|data|const|fn) ($word\.)?($word).*/\3/p" "$scratch/interface")
+[ -n "$public" ] || fail "stet doc lists no public names"
+for public_name in $public; do
+  grep -qE "\.$public_name\b" "$every_call" || fail "every_call.stet doesn't use $public_name"
+done
 
 stet new "$scratch/program" tool empty > /dev/null
 cd "$scratch/program"
@@ -59,3 +70,6 @@ No one saw two hundred and five guests, minus 12.
 END
 
 [ -z "$(example 3)" ] || fail "README.md has an example that this script doesn't run"
+
+sed "s|^import spoken\$|import $name|" "$every_call" > src/main.stet
+prints every_call.stet < /dev/null
