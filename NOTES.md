@@ -20,6 +20,9 @@
    the same values in the same order, and the same digits in each string.
 10. Each change lies within one number's own words. All else is kept byte for byte, so undoing every
     change gives back the old text.
+11. A program that adds the package as README.md says can build, and can use every public call and
+    type, with no edit to its copy and no permission granted. README.md's examples run there as
+    shown.
 
 ## Other rules
 

@@ -5,7 +5,7 @@ spoken number ends and the next begins. It reads "two hundred and five", "twenty
 a half thousand" and "2.5 million", and it spells whole numbers too. It can also rewrite a text,
 with its spoken numbers in figures.
 
-Add it to a program with `stet add PATH/TO/THIS/FOLDER local/spoken`.
+Add it to a program with `stet add PATH/TO/THIS/FOLDER local/spoken`. It needs no permissions.
 
 ```stet
 import local/spoken { Vocabulary }
@@ -212,3 +212,6 @@ src/digit_grammar.stet.
   sentence has to be rewritten as it would be alone.
 - How long a scan or a rewrite takes, which scripts try on texts of about a megabyte.
 - `to_float`, and the text of a printed value.
+- That another program can add the package, use every public call and type, and run the two Stet
+  examples above. `stet test --scripts` checks that with the other tests. To check it alone, run
+  `test/another_program.sh` from this folder.

@@ -1,6 +1,6 @@
 // The numbers of a text, each with the figures that it may be given.
 
-import /spoken { Mode, Number, scan }
+import ../spoken { Mode, Number, scan }
 import ./changes { Rewritten, Writer, differ_only_by }
 import ./figures { Figures, figures_of }
 import ./phrase { Phrase }

@@ -1,6 +1,6 @@
 // A number that a scan found, together with the words that it was said in.
 
-import /spoken { Number }
+import ../spoken { Number }
 import ./tokens { Tokens }
 
 pub data Phrase { number: Number, words: Tokens }

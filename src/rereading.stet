@@ -3,7 +3,7 @@
 // Words that are put back may be misread beside the figures that are left, and so on down a whole
 // text. So only the numbers near them are scanned again, and time grows in step with the text.
 
-import /spoken { Number, scan }
+import ../spoken { Number, scan }
 import ./changes { Rewritten, differ_only_by }
 import ./draft { Draft, Excerpt }
 import ./tokens { Span, Tokens }
