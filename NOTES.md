@@ -1,10 +1,5 @@
 # Notes
 
-## Open questions
-- Rule 8 of the ticket on figures asks whether a number is the larger "even without" its last scale.
-  Is "two thousand five hundred" then 2,005 or 25? It's taken as 2,005, the words that are left, so
-  "one thousand to two thousand five hundred" stays in words.
-
 ## Rules that must always hold
 1. Words that can't form one number are never added together: "five six" is two numbers.
 2. Every whole number that the package spells out reads back as exactly that number, in any
@@ -144,7 +139,8 @@
   or one line break.
 - Two numbers that just "to", "or" or "and" joins, with spaces or hyphens around it, if the second
   ends in a scale and is the larger even without that word, signs aside. Without its last word, "two
-  thousand five hundred" is 2,005, "a million" is 1, and "thirty thousandth" is 30.
+  thousand five hundred" is 2,005, "a million" is 1, and "thirty thousandth" is 30. So "one thousand
+  to two thousand five hundred" stays, and "three thousand to two thousand five hundred" doesn't.
 - A number with a space in it, even after its sign, and a hyphen straight after it.
 - A number whose figures would change how it or a neighbor is read, and that neighbor. That's judged
   with the numbers around it in figures too, so "eleven,two hundred" stays whole. If the cause is more

@@ -110,12 +110,14 @@ test rewritten {
   "two thousand and five or two thousand five hundred" => "2,005 or 2,500"
 }
 
+test "without its last word, \"two thousand five hundred\" is 2,005" {
+  expect stays("{each("one", "One")} thousand to two thousand five hundred")
+  expect rewritten("three thousand to two thousand five hundred") == "3,000 to 2,500"
+}
+
 test "a number with a space in it and a hyphen after it stays" {
   expect stays(each("twenty five-dollar bills", "a million first-time buyers", "minus ten-fold"))
   expect stays("two hundred\u{2011} and three hundred-page books", each(Mode.all))
   expect rewritten("a twenty-{each("", "\n")}five-year lease") == "a 25-year lease"
   expect rewritten("twenty five - or so") == "25 - or so"
 }
-
-// NOTES.md asks the owner about this one.
-expect stays("one thousand to two thousand five hundred")
