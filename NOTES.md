@@ -1,10 +1,16 @@
 # Notes
 
+## Open question
+Should the British 203,000 be "two hundred and three thousand", as people write it? For now it's "two
+hundred three thousand". With the "and", it's read as 200 and 3,000 after "between", which breaks
+rule 2, and the ticket lets no reading change. To have that "and", the owner would have to give up
+either the cut after "between", or that part of rule 2 for the British style.
+
 ## Rules that must always hold
 1. Words that can't form one number are never added together: "five six" is two numbers.
-2. Every whole number that the package spells out reads back as exactly that number, in any
-   vocabulary and any mode, and is found whole after "between". The one exception is a negative
-   number as a string of digits.
+2. Every whole number that the package spells out reads back as exactly that number, in either
+   style, any vocabulary and any mode, and is found whole after "between". The one exception is a
+   negative number as a string of digits.
 3. A value is exact. Nothing is rounded, and nothing overflows.
 4. A string of digits keeps every digit, including its leading zeros.
 5. A span points at the number's own words. Spans come in order, and never overlap.
@@ -18,6 +24,7 @@
 11. A program that adds the package as README.md says can build, and can use every public call and
     type, with no edit to its copy and no permission granted. README.md's examples run there as
     shown.
+12. With every "and" taken out, a number's British spelling is exactly its American one.
 
 ## Other rules
 
@@ -116,7 +123,12 @@
 - A caller may add "between" or a month's name. It then has just the meaning that it was given.
 
 ### Spelling
-- Numbers are spelled in the American style, with no "and" and no commas.
+- Neither style has commas. The American style is the default, and has no "and".
+- The British style has "and" before a number's last one to ninety-nine, if "hundred" or a larger
+  scale comes before it: "two hundred and five", "one million and forty".
+- Earlier in a number, it has "and" only between "hundred" and one to ninety-nine, as in "one million
+  two hundred and three thousand". That's left out before the number's first scale of a thousand or
+  more, to keep rule 2. So 123,456 is "one hundred twenty-three thousand four hundred and fifty-six".
 
 ### Writing in figures
 - Whole numbers and whole parts have commas from 1,000 up. A year, a numerator and a denominator have
