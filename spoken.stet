@@ -150,12 +150,16 @@ pub fn rewrite(
   settled(Draft(text, mode, vocabulary, limit))
 }
 
-// Spells a number, as in "minus two hundred five". `parse` reads it back as the same number.
-pub fn spell(number: Int) -> Text {
+pub type Style = spelling.Style
+
+// Spells a number, as in "minus two hundred five", or the British "minus two hundred and five".
+// `parse` reads it back as the same number. No "and" comes before the first scale of a thousand or
+// more, since "two hundred and three thousand" would be read as a range after "between".
+pub fn spell(number: Int, style: Style = :american) -> Text {
   claim is_spelling_of(result, number)
   claim never panics except ["deep recursion"]
 
-  in_words(big.Integer.from_int(number)) else panic("English has a scale for every Int")
+  in_words(big.Integer.from_int(number), style) else panic("English has a scale for every Int")
 }
 
 // English has no common name for a scale above vigintillion, which is 10^63.
@@ -166,10 +170,10 @@ pub TooLargeToSpell is Shown {
 }
 
 // Like `spell`, for a number of up to 66 digits.
-pub fn spell_big(number: big.Integer) -> Text fails TooLargeToSpell {
+pub fn spell_big(number: big.Integer, style: Style = :american) -> Text fails TooLargeToSpell {
   claim fails == (number.magnitude.value() >= big.power(10, 66))
   claim if succeeds { is_spelling_of(result, number.value()) }
   claim never panics except ["deep recursion"]
 
-  in_words(number) else fail TooLargeToSpell {}
+  in_words(number, style) else fail TooLargeToSpell {}
 }

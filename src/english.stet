@@ -50,6 +50,7 @@ pub fn name_of(word: Meaning) -> Str? {
 
   match word {
     :minus => "minus"
+    :conjunction => "and"
     :cardinal(:small(value)) if value < 20 => below_twenty[value]
     :cardinal(:small(value)) if value % 10 == 0 => tens[value / 10 - 2]
     :cardinal(:scale(2)) => "hundred"

@@ -1,4 +1,4 @@
-// Spells whole numbers, in the American style that has no "and".
+// Spells whole numbers, in the American or the British style.
 
 part proofs/spelling
 
@@ -7,17 +7,21 @@ import ./english
 import ./meaning { Meaning, Small }
 import ./standard { are_named, is_spelling_of, signed_value, text_for }
 
+pub type Style =
+  | american  // "two hundred five"
+  | british   // "two hundred and five"
+
 type Group = Int where 0 <= it <= 999
 
 // Returns none if the number is too large for English to have a name for its scale.
-pub fn in_words(number: Integer) -> Text? {
+pub fn in_words(number: Integer, style: Style) -> Text? {
   claim (result is none) == (number.magnitude.value() >= power(10, 66))
   claim if result is some(text) { is_spelling_of(text, number.value()) }
 
-  text_of(try words_for(number))
+  text_of(try words_for(number, style))
 }
 
-fn words_for(number: Integer) -> List<Meaning>? {
+fn words_for(number: Integer, style: Style) -> List<Meaning>? {
   claim (result is none) == (number.magnitude.value() >= power(10, 66))
   claim if result is some(words) { are_named(words) and signed_value(words) == number.value() }
 
@@ -33,7 +37,8 @@ fn words_for(number: Integer) -> List<Meaning>? {
 
     proof one_group_less(groups, place)
     if group == 0 { continue }
-    add_group(edit words, group)
+    is_first = place == groups.size - 1
+    add_group(edit words, group, style == :british and takes_and(group, place, is_first))
     if place > 0 { words.push(:cardinal(:scale(3 * place))) }
   }
 
@@ -62,11 +67,22 @@ fn groups_of(number: Nat) -> List<Group>? {
   none
 }
 
-fn add_group(edit words: List<Meaning>, group: Group) {
+// Whether the British style has "and" before this group's tens and units.
+fn takes_and(group: Group, place: Int, is_first: Bool) -> Bool {
+  if group % 100 == 0 { return false }
+  if place == 0 { return group > 100 or not is_first }
+
+  // A spelled number has to be found whole after "between". There "two hundred and three thousand"
+  // is a range, though "one million two hundred and three thousand" isn't.
+  group > 100 and not is_first
+}
+
+fn add_group(edit words: List<Meaning>, group: Group, has_and: Bool) {
   claim words == old words + group_words(group)
 
   (hundreds, tens, units) = (group / 100, group / 10 % 10, group % 10)
   if hundreds > 0 { words.extend([small(hundreds), :cardinal(:scale(2))]) }
+  if has_and { words.push(:conjunction) }
   if tens >= 2 {
     words.push(small(10 * tens))
     if units > 0 { words.push(small(units)) }

@@ -17,7 +17,7 @@ pub const standard = checked(english_meanings())
 
 // This runs when the package is built, and a missing name stops the build.
 fn checked(take meanings: Map<Text, Meaning>) -> Vocabulary {
-  require has_name(meanings, :minus)
+  require has_name(meanings, :minus), has_name(meanings, :conjunction)
   require every value in 0..100 { has_name(meanings, :cardinal(:small(value))) }
   require every exponent in 2..=largest_exponent { has_name(meanings, :cardinal(:scale(exponent))) }
 

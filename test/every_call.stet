@@ -41,6 +41,10 @@ fn check_spelling() {
   check(spoken.spell_big(ten.pow(63)), "one vigintillion")
   refusal = spoken.spell_big(ten.pow(66)) catch spoken.TooLargeToSpell(error) { "{error}" }
   check(refusal, "a number of more than 66 digits can't be spelled")
+
+  british: spoken.Style = :british
+  check(spoken.spell(-205, british), "minus two hundred and five")
+  check(spoken.spell_big(ten.pow(63).add_int(1), style: british), "one vigintillion and one")
 }
 
 fn check_added_words() {
