@@ -1,5 +1,5 @@
 import big { Integer }
-import spoken { Style, TooLargeToSpell, spell, spell_big }
+import spoken { Fraction, Mode, Span, Style, TooLargeToSpell, scan, spell, spell_big }
 
 fn british(number: Int) -> Text { spell(number, :british) }
 
@@ -44,3 +44,73 @@ test "both styles stop at 66 digits" {
   expect spell_big(ten.pow(65).add_int(1), :british) == "one hundred vigintillion and one"
   expect spell_big(each(ten.pow(66), ten.pow(66).neg()), each(Style.all)) fails TooLargeToSpell {}
 }
+
+// ## A plain model
+
+fn is_whole_after_between(spelling: Str, number: Integer) -> Bool {
+  text = "between {spelling}"
+  whole = (Fraction.from_integer(number), Span { start: "between ".size, end: text.size })
+  modes = Mode.all.filter(mode => mode != :digits or not number.negative)
+  modes.all(mode => scan(text, mode).map(found => (found.value, found.span)) == [whole])
+}
+
+fn is_large_scale(word: Str) -> Bool { word == "thousand" or word.ends_with("illion") }
+
+// Adds "and" to the American text. It asks `scan` whether an earlier "and" can stand, so it shows
+// that the speller leaves out no more of them than it has to.
+fn with_ands(number: Integer) -> Text {
+  var words = spell_big(number).words().map(word => "{word}")
+  last = words.size - 1
+  for at in reverse 0..last {
+    if at + 1 == last {
+      is_place = words[at] == "hundred" or is_large_scale(words[at])
+      if is_place and not is_large_scale(words[last]) { words[at].add(" and") }
+    } else if words[at] == "hundred" and not is_large_scale(words[at + 1]) {
+      words[at] = "hundred and"
+      if not is_whole_after_between(words.join(" "), number) { words[at] = "hundred" }
+    }
+  }
+
+  words.join(" ")
+}
+
+fn check(number: Integer) {
+  text = spell_big(number, :british)
+  expect text == with_ands(number)
+  expect text.replace(" and ", " ") == spell_big(number)
+  expect is_whole_after_between(text, number)
+  if number.to_int() is some(small) { expect british(small) == text }
+}
+
+type Group = Int where 0 <= it <= 999
+type Groups = List<Group> where it.size <= 22
+
+fn check_both_signs(groups: [Group]) {
+  var number = Integer.from_int(0)
+  for group in groups { number = number.mul_int(1000).add_int(group) }
+  check(number)
+  check(number.neg())
+}
+
+test "every number below ten thousand is spelled as the model says" {
+  thousands = each(0..10)
+  for rest in 0..=999 { check_both_signs([thousands, rest]) }
+}
+
+test "so is every first group, before the least and the most that can follow it" {
+  rest = each(0, 999)
+  for first in 1..=999 { check_both_signs([first, rest]) }
+}
+
+const shapes: List<Group> = [0, 1, 12, 20, 21, 100, 101, 112, 120, 999]
+
+test "so is each shape of group, in each of three places" {
+  first = each(shapes)
+  for second in shapes {
+    for third in shapes { check_both_signs([first, second, third]) }
+  }
+}
+
+test "so is the largest number of each scale" { check_both_signs(List.filled(each(1..=22), 999)) }
+
+test "so is any large number" (groups: Groups) { check_both_signs(groups) }

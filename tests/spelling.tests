@@ -1,5 +1,7 @@
 import big { Integer }
-import spoken { Fraction, Mode, Number, Span, TooLargeToSpell, parse, scan, spell, spell_big }
+import spoken {
+  Fraction, Mode, Number, Span, Style, TooLargeToSpell, parse, scan, spell, spell_big,
+}
 import ./helpers { extended }
 
 type Group = Int where 0 <= it <= 999
@@ -8,9 +10,11 @@ type Groups = List<Group> where it.size <= 22
 fn power_of_ten(exponent: Size) -> Integer { Integer.from_int(10).pow(exponent) }
 
 fn reads_back(number: Integer) -> Bool {
-  words = spell_big(number)
-  span = Span { start: 0, end: words.size }
-  parse(words) == Number { value: Fraction.from_integer(number), kind: :cardinal, span }
+  Style.all.all(style => {
+    words = spell_big(number, style)
+    span = Span { start: 0, end: words.size }
+    parse(words) == Number { value: Fraction.from_integer(number), kind: :cardinal, span }
+  })
 }
 
 test spell {
@@ -45,7 +49,8 @@ test "the largest numbers that English can name read back, and the next is refus
 }
 
 test "every number up to twenty thousand reads back" {
-  for number in 0..=20_000 { expect parse(spell(number)).value.to_int() == number }
+  style = each(Style.all)
+  for number in 0..=20_000 { expect parse(spell(number, style)).value.to_int() == number }
 }
 
 test "every group of three digits reads back at every scale" {
@@ -67,10 +72,12 @@ test "each shape of group reads back after each other, for every pair of scales"
 
 test "the ends of Int read back" {
   number = each(Int.min_value(), Int.max_value())
-  expect parse(spell(number)).value.to_int() == number
+  expect parse(spell(number, each(Style.all))).value.to_int() == number
 }
 
-test "any Int reads back" (number: Int) { expect parse(spell(number)).value.to_int() == number }
+test "any Int reads back" (number: Int) {
+  for style in Style.all { expect parse(spell(number, style)).value.to_int() == number }
+}
 
 test "any large number reads back" (groups: Groups, is_negative: Bool) {
   var number = Integer.from_int(0)
@@ -81,7 +88,9 @@ test "any large number reads back" (groups: Groups, is_negative: Bool) {
 test "numbers read back in every mode, with added words" (groups: Groups, mode: Mode) {
   var number = Integer.from_int(0)
   for group in groups { number = number.mul_int(1000).add_int(group) }
-  expect parse(spell_big(number), mode, extended()).value == Fraction.from_integer(number)
+  for style in Style.all {
+    expect parse(spell_big(number, style), mode, extended()).value == Fraction.from_integer(number)
+  }
 }
 
 test "a spelled number is found whole after \"between\"" (groups: Groups, mode: Mode) {
@@ -89,9 +98,11 @@ test "a spelled number is found whole after \"between\"" (groups: Groups, mode: 
   for group in groups { number = number.mul_int(1000).add_int(group) }
   if mode != :digits and each(false, true) { number = number.neg() }
 
-  text = "between {spell_big(number)}"
-  expect scan(text, mode).map(found => (found.value, found.span))
-    == [(Fraction.from_integer(number), Span { start: "between ".size, end: text.size })]
+  for style in Style.all {
+    text = "between {spell_big(number, style)}"
+    expect scan(text, mode).map(found => (found.value, found.span))
+      == [(Fraction.from_integer(number), Span { start: "between ".size, end: text.size })]
+  }
 }
 
 test "a string of digits refuses a sign, and doesn't drop it" {
