@@ -5,7 +5,9 @@
 // slip in a reader.
 
 import big { Integer }
-import ./spoken { Change, Limit, Mode, Span, Vocabulary, parse, rewrite, scan, spell, spell_big }
+import ./spoken {
+  Change, Limit, Mode, Span, Style, Vocabulary, parse, rewrite, scan, spell, spell_big,
+}
 import ./src/changes { differ_only_by }
 import ./src/digit_grammar { are_plain_digits, chunk_digits, is_digit_string, plain_digits }
 import ./src/fraction { Fraction }
@@ -22,11 +24,11 @@ import ./src/whole_grammar { amount_of, highest_word, joint_size, whole_value }
 // ## Spelled numbers read back
 
 // A string of digits has no sign, so that mode is left out for a number below zero.
-pub fn reads_back(number: Integer, mode: Mode, vocabulary: Vocabulary) -> Bool {
+pub fn reads_back(number: Integer, style: Style, mode: Mode, vocabulary: Vocabulary) -> Bool {
   require mode != :digits or not number.negative
   claim result == (number.magnitude.value() < big.power(10, 66))
 
-  text = spell_big(number) catch _ { return false }
+  text = spell_big(number, style) catch _ { return false }
   tokens = Tokens(text, vocabulary)
   prove tokens.are_all_of(text, tokens.words()) and signed_value(tokens.words()) == number.value()
   found = parse(text, mode, vocabulary) catch _ { return false }
@@ -36,11 +38,11 @@ pub fn reads_back(number: Integer, mode: Mode, vocabulary: Vocabulary) -> Bool {
     and (mode != :ordinary or found.kind == :cardinal)
 }
 
-pub fn int_reads_back(number: Int, mode: Mode, vocabulary: Vocabulary) -> Bool {
+pub fn int_reads_back(number: Int, style: Style, mode: Mode, vocabulary: Vocabulary) -> Bool {
   require mode != :digits or number >= 0
   claim result
 
-  text = spell(number)
+  text = spell(number, style)
   tokens = Tokens(text, vocabulary)
   prove tokens.are_all_of(text, tokens.words()) and signed_value(tokens.words()) == number
   found = parse(text, mode, vocabulary) catch _ { return false }

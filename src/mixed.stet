@@ -13,7 +13,7 @@ import ./ratios { is_proper, read_ratio }
 import ./reading { Reading, is_within }
 import ./sum { Piece, Sum, is_at_least, power_of_ten, total_of }
 import ./tokens { Tokens }
-import ./whole { Whole, is_scale, read_whole }
+import ./whole { Whole, is_scale, is_standard_from, only_cardinals_from, read_whole }
 
 // Whether a reading that began at `start` has a value and a kind that its words can have.
 pub spec fn is_quantity_at(reading: Reading?, tokens: Tokens, start: Int) -> Bool {
@@ -32,7 +32,7 @@ pub spec fn is_part_at(reading: Reading, tokens: Tokens, start: Int) -> Bool {
 pub fn read_with_tail(tokens: Tokens, whole: Whole) -> Reading? {
   proved require whole.is_read_from(tokens) and whole.ends_in(tokens, :cardinal)
   claim is_within(result, tokens, whole.start()) and is_quantity_at(result, tokens, whole.start())
-  claim if whole.end == tokens.size() and whole.has_no_pause() { result is none }
+  claim if whole.end == tokens.size() and is_standard_from(tokens, whole.start()) { result is none }
 
   if read_decimals(tokens, whole.end, follows_whole: true) is some(decimals) {
     return with_tail(tokens, whole, decimals)
@@ -47,6 +47,9 @@ fn read_mixed(tokens: Tokens, whole: Whole) -> Reading? {
   proved require whole.is_read_from(tokens) and whole.ends_in(tokens, :cardinal)
   claim is_within(result, tokens, whole.start()) and is_quantity_at(result, tokens, whole.start())
   claim if whole.end == tokens.size() { result is none }
+  claim if is_standard_from(tokens, whole.start()) { result is none } by {
+    only_cardinals_from(tokens, whole.start())
+  }
 
   start = match (tokens.at(whole.end - 1), tokens.at(whole.end)) {
     (_, :conjunction) => whole.end + 1
@@ -105,7 +108,7 @@ fn read_mixed_within(tokens: Tokens, take whole: Whole) -> Reading? {
   proved require whole.is_read_from(tokens)
   claim is_within(result, tokens, (old whole).start())
   claim is_quantity_at(result, tokens, (old whole).start())
-  claim if (old whole).has_no_pause() { result is none }
+  claim if is_standard_from(tokens, (old whole).start()) { result is none }
 
   cut = 1 + try whole.sum.pieces[1..].find_last_where(piece => piece.joint == :conjunction)
   spec longer = whole

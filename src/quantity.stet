@@ -8,7 +8,7 @@ import ./ratios { is_proper, read_ratio_of, read_unit_ratio }
 import ./reading { Reading, is_all_read, is_within, reads_back }
 import ./sum { total_of }
 import ./tokens { Tokens }
-import ./whole { Whole, read_whole }
+import ./whole { Whole, is_standard_from, read_whole }
 
 pub fn read_quantity(tokens: Tokens, start: Size) -> Reading? {
   claim is_within(result, tokens, start) and is_quantity_at(result, tokens, start)
@@ -79,7 +79,7 @@ fn read_from_whole(tokens: Tokens, whole: Whole) -> Reading {
   claim whole.start() < result.end <= tokens.size()
     and is_quantity_at(result, tokens, whole.start())
   claim if whole.end == tokens.size()
-      and whole.has_no_pause()
+      and is_standard_from(tokens, whole.start())
       and whole.ends_in(tokens, :cardinal) {
     is_all_read(result, tokens, total_of(whole.sum.pieces)) and result.kind == :cardinal
   }

@@ -22,6 +22,7 @@ pub spec fn is_ratio_at(reading: Reading?, tokens: Tokens, start: Int) -> Bool {
 
 pub fn read_ratio(tokens: Tokens, start: Size) -> Reading? {
   claim is_within(result, tokens, start) and is_ratio_at(result, tokens, start)
+  claim if result is some(found) { tokens.at(found.end - 1) is not :cardinal(_) | :conjunction }
   claim if result is some(found) and tokens.at(start) is :ratio_numeral(_) {
     found.end == start + 1
   }
@@ -44,7 +45,7 @@ pub fn read_ratio(tokens: Tokens, start: Size) -> Reading? {
 // Reads "a" or "one" before a singular denominator. Those words may be an ordinal too.
 pub fn read_unit_ratio(tokens: Tokens, start: Size) -> Reading? {
   claim is_within(result, tokens, start) and is_ratio_at(result, tokens, start)
-  claim if result is some(found) { tokens.at(found.end - 1) is not :cardinal(_) }
+  claim if result is some(found) { tokens.at(found.end - 1) is not :cardinal(_) | :conjunction }
   claim if result is some(found) and tokens.at(start + 1) is :portion(size) {
     found.end == start + 2 and found.value.equals_ratio(1, size)
   }

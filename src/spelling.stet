@@ -33,16 +33,17 @@ fn words_for(number: Integer, style: Style) -> List<Meaning>? {
   if number.negative { words.push(:minus) }
   spec sign = words
   for place, group in reverse groups {
-    invariant words + groups_words(groups[..place]) == sign + groups_words(groups)
+    invariant words + groups_words(groups[..place], style, groups.size)
+      == sign + groups_words(groups, style, groups.size)
 
-    proof one_group_less(groups, place)
+    proof one_group_less(groups, place, style)
     if group == 0 { continue }
-    is_first = place == groups.size - 1
-    add_group(edit words, group, style == :british and takes_and(group, place, is_first))
+    (is_first, is_last) = (place == groups.size - 1, place == 0)
+    add_group(edit words, group, style == :british and takes_and(group, is_first, is_last))
     if place > 0 { words.push(:cardinal(:scale(3 * place))) }
   }
 
-  proof groups_are_standard(groups)
+  proof groups_are_standard(groups, style, groups.size)
   words
 }
 
@@ -50,6 +51,7 @@ fn words_for(number: Integer, style: Style) -> List<Meaning>? {
 fn groups_of(number: Nat) -> List<Group>? {
   claim (result is none) == (number.value() >= power(10, 66))
   claim if result is some(groups) { groups.size <= 22 and groups_value(groups) == number.value() }
+  claim if result is some(groups) and number.value() > 0 { groups.last() is some(1..=999) }
 
   var groups = List<Group>(), rest = number
   for place in 0..english.scales.size + 1 {
@@ -68,9 +70,9 @@ fn groups_of(number: Nat) -> List<Group>? {
 }
 
 // Whether the British style has "and" before this group's tens and units.
-fn takes_and(group: Group, place: Int, is_first: Bool) -> Bool {
+fn takes_and(group: Group, is_first: Bool, is_last: Bool) -> Bool {
   if group % 100 == 0 { return false }
-  if place == 0 { return group > 100 or not is_first }
+  if is_last { return group > 100 or not is_first }
 
   // A spelled number has to be found whole after "between". There "two hundred and three thousand"
   // is a range, though "one million two hundred and three thousand" isn't.
@@ -78,7 +80,7 @@ fn takes_and(group: Group, place: Int, is_first: Bool) -> Bool {
 }
 
 fn add_group(edit words: List<Meaning>, group: Group, has_and: Bool) {
-  claim words == old words + group_words(group)
+  claim words == old words + group_words(group, has_and)
 
   (hundreds, tens, units) = (group / 100, group / 10 % 10, group % 10)
   if hundreds > 0 { words.extend([small(hundreds), :cardinal(:scale(2))]) }

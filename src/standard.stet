@@ -7,12 +7,13 @@ import ./meaning { Meaning }
 import ./whole_grammar { places_of, whole_value }
 
 // Whether the words are groups below a thousand, each before a smaller scale than the one before.
+// An "and" may stand between a scale and a number below a hundred.
 pub spec fn is_standard(words: [Meaning]) -> Bool {
   opaque
 
   claim if result { words.size > 0 and words[0] is :cardinal(:small(_)) }
   claim if result {
-    every word in words { word is :cardinal(:small(_) | :scale(_)) }
+    every word in words { word is :cardinal(:small(_) | :scale(_)) | :conjunction }
   }
 
   words is [:cardinal(:small(first)), ..]
@@ -24,7 +25,10 @@ pub spec fn is_standard_word(words: [Meaning], at: Int) -> Bool {
   require 0 < at < words.size
 
   match words[at] {
-    :cardinal(:small(value)) => 0 < value < power(10, places_of(words[at - 1]))
+    :conjunction =>
+      words[at - 1] is :cardinal(:scale(_)) and words.get(at + 1) is some(:cardinal(:small(_)))
+    :cardinal(:small(value)) =>
+      value > 0 and (words[at - 1] is :conjunction or value < power(10, places_of(words[at - 1])))
     :cardinal(:scale(2)) =>
       words[at - 1] is :cardinal(:small(1..=9)) and (at == 1 or places_of(words[at - 2]) >= 3)
     :cardinal(:scale(exponent)) => places_of(words[at - 1]) < 3 and every earlier in 0..at {

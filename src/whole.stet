@@ -64,11 +64,6 @@ pub spec fn is_standard_from(tokens: Tokens, start: Int) -> Bool {
   0 <= start < tokens.size() and is_standard(tokens.words()[start..])
 }
 
-// Whether the number has no "and" and no comma.
-pub spec fn Whole.has_no_pause(self) -> Bool {
-  every piece in @sum.pieces { piece.joint is :space | :hyphen }
-}
-
 spec fn small_value(meaning: Meaning) -> Int? {
   match meaning {
     :cardinal(:small(value)) | :ordinal(:small(value)) | :ordinals(:small(value)) => value
@@ -102,9 +97,7 @@ pub fn read_whole(tokens: Tokens, start: Size, ending: Form = :cardinal) -> Whol
   claim if result is some(found) { has_no_run_on(tokens, start, found.end) }
 
   // A number that the package spelled is read to its end.
-  claim if is_standard_from(tokens, start) {
-    result is some(found) and found.end == tokens.size() and found.has_no_pause()
-  }
+  claim if is_standard_from(tokens, start) { result is some(found) and found.end == tokens.size() }
 
   var whole = try read_first_piece(tokens, start, ending)
   while whole.ends_in(tokens, :cardinal) {

@@ -53,12 +53,28 @@ fn read_range_start(tokens: Tokens, start: Size) -> Reading? {
     else => return none
   }
 
+  proof if start == 0 and signed_value(tokens.words()) is not none {
+    little_follows_and(tokens.words())
+  }
+
   if not 1000 <= year < (try year_at(tokens, start + 3)) <= 2099 { return none }
   proof count_and_scale(tokens.words()[start..start + 2], count, exponent)
   Reading { value: Fraction.from_int(year), kind: :cardinal, end: start + 2 }
 }
 
 fn year_at(tokens: Tokens, start: Size) -> Int? {
+  claim if result is some(year)
+      and start < tokens.size()
+      and is_last_part(tokens.words()[start..]) {
+    year < 100
+  }
+
+  proof if start < tokens.size()
+      and is_last_part(tokens.words()[start..])
+      and read_ordinary(tokens, start) is some(found) {
+    small_words_are_cardinal(found.words(tokens, start), found.value, found.kind)
+  }
+
   pair = read_pair(tokens, start) else return (try read_ordinary(tokens, start)).value.to_int()
 
   // With one more half, "two thousand and twenty twenty twenty-one" is 2020 and 2021.

@@ -9,13 +9,15 @@ spec fn Whole.is_standard_so_far(self, tokens: Tokens) -> Bool {
   opaque
 
   0 < @end <= tokens.size()
-    and @has_no_pause()
+    and (every piece in @sum.pieces { piece.joint != :comma })
     and (@end == tokens.size() or every piece in @sum.pieces { piece.value.value() > 0 })
     and (every piece in @sum.pieces {
       piece.room.value() >= 1000 or piece.value.value() + piece.room.value() <= 1000
     })
     and if tokens.words()[@end - 1] is :cardinal(:small(value)) {
-      @sum.last().value.value() == value and @sum.last().start == @end - 1
+      @sum.last().value.value() == value
+        and (@sum.last().start == @end - 1
+          or @end - 2 > @start() and tokens.words()[@end - 2] is :conjunction)
     }
 }
 
@@ -95,11 +97,21 @@ proof fn Whole.next_word_fits(self, tokens: Tokens) {
   require @is_read_from(tokens), is_standard_from(tokens, @start()), @is_standard_so_far(tokens)
   require @end < tokens.size()
   claim match tokens.words()[@end] {
+    :conjunction => tokens.at(@end + 1) is :cardinal(:small(1..=99))
+      and @sum.last().room.value() >= 100
+      and @sum.last().value.value() > 0
     :cardinal(:small(value)) =>
       0 < value < @sum.last().room.value() and @sum.last().value.value() > 0
     :cardinal(:scale(exponent)) =>
       is_plain_count(@sum.pieces, @count_start(exponent), power(10, exponent))
     else => false
+  }
+
+  prove is_standard_word(tokens.words()[@start()..], @end - @start())
+
+  if tokens.words()[@end] is :conjunction {
+    prove is_standard_word(tokens.words()[@start()..], @end + 1 - @start())
+    @has_room_of_last_word(tokens)
   }
 
   if tokens.words()[@end] is :cardinal(:scale(exponent)) {
@@ -109,9 +121,10 @@ proof fn Whole.next_word_fits(self, tokens: Tokens) {
 
 proof fn Whole.stays_standard(self, shorter: Whole, tokens: Tokens) {
   require shorter.is_read_from(tokens), is_standard_from(tokens, shorter.start())
-  require shorter.is_standard_so_far(tokens), @end == shorter.end + 1 <= tokens.size()
+  require shorter.is_standard_so_far(tokens), @end <= tokens.size()
+  require @end == shorter.end + if tokens.words()[shorter.end] is :conjunction { 2 } else { 1 }
 
-  spec word = tokens.words()[shorter.end]
+  spec word = tokens.words()[@end - 1]
   spec piece = @sum.last()
 
   require match word {
@@ -119,9 +132,9 @@ proof fn Whole.stays_standard(self, shorter: Whole, tokens: Tokens) {
       and piece.value.value() == value > 0
       and piece.room.value() <= 10
       and piece.start == shorter.end
-      and not piece.is_set_off()
-    :cardinal(:scale(exponent)) =>
-      is_multiplied(shorter.sum.pieces, @sum.pieces, power(10, exponent))
+      and piece.joint != :comma
+    :cardinal(:scale(exponent)) => @end == shorter.end + 1
+      and is_multiplied(shorter.sum.pieces, @sum.pieces, power(10, exponent))
     else => false
   }
 
@@ -137,5 +150,7 @@ proof fn Whole.stays_standard(self, shorter: Whole, tokens: Tokens) {
 pub proof fn only_cardinals_from(tokens: Tokens, start: Int) {
   require is_standard_from(tokens, start)
   claim tokens.words()[start] is :cardinal(:small(_))
-  claim every at in start..tokens.size() { tokens.words()[at] is :cardinal(:small(_) | :scale(_)) }
+  claim every at in start..tokens.size() {
+    tokens.words()[at] is :cardinal(:small(_) | :scale(_)) | :conjunction
+  }
 }

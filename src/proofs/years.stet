@@ -6,6 +6,7 @@ import big { power }
 import ../grammar { is_mixed, is_ordinary, is_part, is_share }
 import ../meaning { Meaning }
 import ../reading { Kind }
+import ../standard { is_standard, is_standard_word }
 import ../whole_grammar { cardinal_value }
 
 proof fn small_words_are_cardinal(words: [Meaning], value: Fraction, kind: Kind) {
@@ -26,4 +27,20 @@ proof fn count_and_scale(words: [Meaning], count: Int, exponent: Int) {
     and first == count
     and second == exponent
   claim cardinal_value(words) == count * power(10, exponent)
+}
+
+// Whether the words could be the "nineteen" or the "twenty-one" that a spelling ends with.
+spec fn is_last_part(words: [Meaning]) -> Bool {
+  words is [:cardinal(:small(_))] | [:cardinal(:small(_)), :cardinal(:small(1..=9))]
+}
+
+// A spelling never has "nineteen hundred and", and has no room for a year after "two thousand and".
+proof fn little_follows_and(words: [Meaning]) {
+  require is_standard(words), words is [_, _, :conjunction, ..]
+  claim if words[1] is :cardinal(:scale(2)) { words[0] is :cardinal(:small(1..=9)) }
+  claim if words[1] is :cardinal(:scale(3)) { is_last_part(words[3..]) }
+
+  prove is_standard_word(words, 1) and is_standard_word(words, 2)
+  prove if words.size > 4 { is_standard_word(words, 4) }
+  prove if words.size > 5 { is_standard_word(words, 5) }
 }
