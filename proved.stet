@@ -17,6 +17,7 @@ import ./src/grammar {
 import ./src/meaning { Meaning }
 import ./src/mixed { only_scales }
 import ./src/reading { Kind, Reading }
+import ./src/spelling { styles_differ_by_and }
 import ./src/standard { signed_value }
 import ./src/tokens { Tokens }
 import ./src/whole_grammar { amount_of, highest_word, joint_size, whole_value }
@@ -47,6 +48,25 @@ pub fn int_reads_back(number: Int, style: Style, mode: Mode, vocabulary: Vocabul
   prove tokens.are_all_of(text, tokens.words()) and signed_value(tokens.words()) == number
   found = parse(text, mode, vocabulary) catch _ { return false }
   found.value.to_int() == number
+}
+
+// ## The styles differ only by "and"
+
+// For the American style, this says that there's no "and" to take out.
+pub fn is_american_without_and(number: Integer, style: Style) -> Bool {
+  claim result == (number.magnitude.value() < big.power(10, 66))
+
+  text = spell_big(number, style) catch _ { return false }
+  american = spell_big(number) catch _ { return false }
+  proof styles_differ_by_and(number, style)
+  text.replace(" and", "") == american
+}
+
+pub fn int_is_american_without_and(number: Int, style: Style) -> Bool {
+  claim result
+
+  proof styles_differ_by_and(Integer.from_int(number), style)
+  spell(number, style).replace(" and", "") == spell(number)
 }
 
 // ## Words that can't form one number

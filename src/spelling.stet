@@ -1,6 +1,6 @@
 // Spells whole numbers, in the American or the British style.
 
-part proofs/spelling
+part proofs/spelling, proofs/styles
 
 import big { Integer, Nat, power }
 import ./english
@@ -24,6 +24,11 @@ pub fn in_words(number: Integer, style: Style) -> Text? {
 fn words_for(number: Integer, style: Style) -> List<Meaning>? {
   claim (result is none) == (number.magnitude.value() >= power(10, 66))
   claim if result is some(words) { are_named(words) and signed_value(words) == number.value() }
+  claim if result is some(words) and number.is_zero() { words == [small(0)] }
+  claim if result is some(words) and not number.is_zero() {
+    groups_of(number.magnitude) is some(groups)
+      and words == sign_words(number) + groups_words(groups, style, groups.size)
+  }
 
   if number.is_zero() { return [small(0)] }
 

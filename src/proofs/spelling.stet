@@ -13,6 +13,10 @@ spec fn groups_value(groups: [Group]) -> Int {
   groups_value(groups[..groups.size - 1]) + last * power(10, 3 * (groups.size - 1))
 }
 
+spec fn sign_words(number: Integer) -> [Meaning] {
+  if number.negative { [:minus] } else { [] }
+}
+
 spec fn tens_words(value: Int) -> [Meaning] {
   require 0 <= value <= 99
 
