@@ -53,6 +53,7 @@ fn read_range_start(tokens: Tokens, start: Size) -> Reading? {
     else => return none
   }
 
+  // A British spelling such as "two thousand and nineteen" is never taken for two years.
   proof if start == 0 and signed_value(tokens.words()) is not none {
     little_follows_and(tokens.words())
   }

@@ -140,7 +140,6 @@ proof fn rest_is_spelled(head: [Meaning], value: Int, exponent: Int, after: [Mea
   prove every at in 1..words.size { is_standard_word(words, at) } by {
     if at < head.size { prove is_standard_word(head, at) }
     if at >= head.size { prove words[at] == after[at - head.size] }
-    if at > head.size + skip { prove is_standard_word(body, at - head.size - skip) }
   }
 }
 

@@ -74,7 +74,6 @@ proof fn Whole.large_scale_fits(self, tokens: Tokens, exponent: Int) {
   (own, first, scale) = (tokens.words()[@start()..], @count_start(exponent), power(10, exponent))
   prove is_standard_word(own, @end - @start())
   unfold @is_standard_so_far(tokens)
-  @has_room_of_last_word(tokens)
   lemmas.first_powers(exponent)
   prove every at in first..@sum.pieces.size { 0 < @sum.pieces[at].room.value() < 1000 } by {
     @rooms_shrink(tokens, first, at)
@@ -140,7 +139,6 @@ proof fn Whole.stays_standard(self, shorter: Whole, tokens: Tokens) {
 
   claim @is_standard_so_far(tokens)
 
-  unfold shorter.is_standard_so_far(tokens)
   if word is :cardinal(:scale(exponent)) {
     lemmas.first_powers(exponent)
     if exponent == 2 { shorter.hundred_fits(tokens) }

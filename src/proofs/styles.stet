@@ -47,15 +47,9 @@ proof fn one_more_name(text: [u8], gap: u8, name: [u8]) {
 
   longer = text + added
   if text.find_bytes(" and") is some(at) {
-    prove appears_at(longer, " and", at)
-    prove longer.find_bytes(" and") == at
-    prove longer[at + 4..] == text[at + 4..] + added
     one_more_name(text[at + 4..], gap, name)
   } else if name[0] == 'a' {
     prove appears_at(longer, " and", text.size)
-    prove longer.find_bytes(" and") == text.size
-  } else {
-    prove longer.find_bytes(" and") is none
   }
 }
 
@@ -69,14 +63,6 @@ spec fn has_and_only_after_scales(words: [Meaning]) -> Bool {
 proof fn and_follows_scales(words: [Meaning]) {
   require signed_value(words) is not none
   claim has_and_only_after_scales(words)
-
-  start = if words is [:minus, ..] { 1 } else { 0 }
-  prove is_standard(words[start..])
-  prove every at in start + 1..words.size {
-    if words[at] is :conjunction { words[at - 1] is :cardinal(:scale(_)) }
-  } by {
-    prove is_standard_word(words[start..], at - start)
-  }
 }
 
 proof fn text_differs_by_and(words: [Meaning]) {
@@ -92,14 +78,10 @@ proof fn text_differs_by_and(words: [Meaning]) {
   prove (name[0] == 'a') == (words[last] is :conjunction)
   if last == 0 {
     prove name.find_bytes(" and") is none
-    prove words_without_and(words) == words
     return
   }
 
   text_differs_by_and(words[..last])
-  prove words_without_and(words)
-    == words_without_and(words[..last])
-      + if words[last] is :conjunction { [] } else { [words[last]] }
   one_more_name(text_for(words[..last]), english.separator(words[last - 1], words[last]), name)
 }
 
@@ -111,8 +93,6 @@ pub proof fn styles_differ_by_and(number: Integer, style: Style) {
   words = words_for(number, style) else return
   groups = groups_of(number.magnitude) else return
   groups_differ_by_and(groups, style, groups.size)
-  prove words_without_and(sign_words(number)) == sign_words(number)
-  prove words_for(number, :american) is some(fewer) and fewer == words_without_and(words)
   and_follows_scales(words)
   text_differs_by_and(words)
 }
