@@ -2,8 +2,8 @@
 
 A Stet package that reads English numbers into exact fractions of any size, and decides where one
 spoken number ends and the next begins. It reads "two hundred and five", "twenty-first", "three and
-a half thousand" and "2.5 million", and it spells whole numbers too. It can also rewrite a text,
-with its spoken numbers in figures.
+a half thousand" and "2.5 million", and it spells whole numbers too, in the American or the British
+style. It can also rewrite a text, with its spoken numbers in figures.
 
 Add it to a program with `stet add PATH/TO/THIS/FOLDER local/spoken`. It needs no permissions.
 
@@ -30,6 +30,7 @@ fn main() {
   Console.print("{spoken.parse("2.5 lakh", vocabulary: vocabulary).value}")  // 250000
 
   Console.print(spoken.spell(-205))  // minus two hundred five
+  Console.print(spoken.spell(2005, :british))  // two thousand and five
   Console.print(spoken.rewrite("two hundred and five people").text)  // 205 people
 }
 ```
@@ -48,11 +49,11 @@ it prints the text with its numbers in figures, and takes a mode, a limit or bot
 | `parse(text, mode, vocabulary)` | Reads a text that is exactly one number. Otherwise it fails with `:no_number`, `:second_number(span)` or `:extra_text(span)`. |
 | `scan(text, mode, vocabulary)` | Lists the numbers in running text. |
 | `rewrite(text, mode, vocabulary, limit)` | Writes the numbers that `scan` finds in figures. It returns the new `text` and its `changes`. |
-| `spell(number)` | Spells an Int. |
-| `spell_big(number)` | Spells a `big.Integer` of up to 66 digits, and fails for a larger one. |
+| `spell(number, style)` | Spells an Int, in the `:american` style, which is the default, or the `:british`. |
+| `spell_big(number, style)` | Spells a `big.Integer` of up to 66 digits, and fails for a larger one. |
 | `vocabulary.add(word, definition)` | Adds a word as `:cardinal(n)`, `:ordinal(n)`, `:scale(exponent)`, `:group(size)` or `:same_as("word")`. It fails if the word already means something else, or is a scale above 10^1000. |
 
-The mode and the vocabulary are optional. A `Number` has three fields:
+The mode, the vocabulary and the style are optional. A `Number` has three fields:
 
 - `value` is a `Fraction` in lowest terms, with `numerator`, `denominator`, `to_int()` and
   `to_float()`.
@@ -77,6 +78,22 @@ minute with other number words around it, and half as long again at the end of a
 about 20 times the size of the text for prose with many numbers, and up to 180 times for a text such
 as "1,1,1". Each use of an added scale can also stand for up to 1,000 digits. So limit the size of a
 text that you don't trust.
+
+## Spelling in the British style
+
+`:british` adds "and" to the American words, and changes nothing else.
+
+| Number | `:british` |
+|-|-|
+| 205 | two hundred and five |
+| 1,000,040 | one million and forty |
+| 1,203,000 | one million two hundred and three thousand |
+| 203,000 | two hundred three thousand |
+| 123,456 | one hundred twenty-three thousand four hundred and fifty-six |
+
+**No "and" comes before a number's first scale of a thousand or more,** as the last two show, though
+people would write one there. A spelled number has to be found whole after "between", and `scan`
+reads "between two hundred and three thousand" as 200 and 3,000.
 
 ## Writing numbers in figures
 
@@ -160,8 +177,10 @@ The words alone can't settle most of these, and nothing warns of them.
 These hold for every text and every vocabulary.
 
 - **Spelled numbers read back.** `parse` reads the text from `spell` or `spell_big` as exactly that
-  number. That holds in every mode, except for a negative number in `:digits`, which has no signs.
-  `spell_big` refuses just the numbers of more than 66 digits.
+  number. That holds in both styles and every mode, except for a negative number in `:digits`, which
+  has no signs. In both styles, `spell_big` refuses just the numbers of more than 66 digits.
+- **The styles differ only by "and".** With every "and" taken out, a number's British spelling is
+  exactly its American one, which has none. Where the "and"s go is only tested.
 - **A number has the value of its words.** Each number from `scan` or `parse` has a value and a kind
   that a separate grammar allows for the words in its span. That covers cardinals, ordinals,
   fractions, decimals, scales, dozens, signs, years and strings of digits.
@@ -207,6 +226,9 @@ src/digit_grammar.stet.
   next begins. That includes the cuts after "between", a month or "of", that they drop no word, and
   that a spelled number is found whole after "between". So is the order in which scales may follow a
   fraction or a dozen.
+- Where the British style puts "and". A speller that added none would meet the proofs. So its text is
+  compared with a plain model, which adds the last "and", and each earlier one that leaves the number
+  whole after "between". That a British spelling is found whole there is only tested too.
 - Which numbers are rewritten, and the form of their figures. A `rewrite` that changed nothing would
   meet the proofs. So generated phrases have to become the figures that were meant, and a random
   sentence has to be rewritten as it would be alone.

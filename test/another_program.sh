@@ -55,6 +55,7 @@ two thirds = 2/3
 007
 250000
 minus two hundred five
+two thousand and five
 205 people
 END
 
