@@ -235,5 +235,5 @@ src/digit_grammar.stet.
 - How long a scan or a rewrite takes, which scripts try on texts of about a megabyte.
 - `to_float`, and the text of a printed value.
 - That another program can add the package, use every public call and type, and run the two Stet
-  examples above. `stet test --scripts` checks that with the other tests. To check it alone, run
-  `test/another_program.sh` from this folder.
+  examples above. That can take over a minute, so `stet test --scripts` leaves it out. To check it,
+  run `slow/another_program.sh` from this folder.
