@@ -182,12 +182,13 @@ These hold for every text and every vocabulary.
 - **The styles differ only by "and".** With every "and" taken out, a number's British spelling is
   exactly its American one, which has none. Where the "and"s go is only tested.
 - **A number has the value of its words.** Each number from `scan` or `parse` has a value and a kind
-  that a separate grammar allows for the words in its span. That covers cardinals, ordinals,
-  fractions, decimals, scales, dozens, signs, years and strings of digits.
-- **Words that can't form one number aren't added.** In that grammar, a whole number is only added
-  into the zeros of the word before it, or to some dozens if it's less than one more. A fraction
-  that's added is below one, or is part of the scale or the dozen before it, as in "a million and
-  three quarters". No cardinal or ordinal contains "five six", "twenty twelve" or "five and six".
+  that its words can have, by a grammar that's written apart from the parser. That covers cardinals,
+  ordinals, fractions, decimals, scales, dozens, signs, years and strings of digits. If the words
+  can be read in two ways, the choice is only tested.
+- **Words that can't form one number aren't added.** No cardinal or ordinal contains "five six",
+  "twenty twelve" or "five and six". Only something smaller is added to a scale or a dozen, as in
+  "two hundred five". Keeping two numbers apart when the second has a scale is only tested: the
+  proofs would let "five hundred thousand and one million" be read as 500,001 million.
 - **Digits are kept.** A string has the digits of its words in order, with any leading zeros, and
   its value is that of those digits. In `:digits`, a text of nothing but single digits and numerals
   is one string that has them all.
@@ -199,20 +200,22 @@ These hold for every text and every vocabulary.
   memory and stack. Spans are in order, never overlap, and hold whole characters of the text.
 - **A rewrite can be undone.** Each change lies within the span of one number that `scan` finds. All
   else is kept byte for byte, so undoing the changes, from last to first, gives back the old text.
-- **Rewriting never changes a number,** which is checked on every call: `rewrite` scans its new text,
-  and only returns one that has the same values in the same order, and the same digits in each
-  string. If it can't find one in three tries, it returns the old text with no changes. No text is
-  known to cause that.
+- **Rewriting never changes a number, as `scan` reads it.** That's checked on every call: `rewrite`
+  scans its new text, and only returns one that has the same values in the same order, and the same
+  digits in each string. If it can't find one in three tries, it returns the old text with no
+  changes. No text is known to cause that. The check can't catch a misreading of the old text.
 - **`rewrite` always ends, and never panics,** given enough memory and stack.
 - **An added word is stored with the meaning that it was given,** and every known word keeps its
   own. A refused word changes nothing. Finding an added word in a text is only tested.
 
-The proofs about a number's words begin after the text has been split into words, and those have
-been looked up. Only the round trip is proved from the text itself. They also say nothing of the
-words outside a span, so they wouldn't notice a number that was cut short, or a sign that was left
-out. The proofs assume the claims of `big`, `unicode` and std. The laws are in
-[proved.stet](proved.stet), and the grammar is in src/whole_grammar.stet, src/grammar.stet and
-src/digit_grammar.stet.
+Only a spelled number is proved to be read correctly from the text itself. For any other text, the
+proofs take on trust how it was split into words, what each word means, and what figures such as 2.5
+are worth. They also say nothing of the words outside a number's span, so they wouldn't notice a
+number that was missed, was cut in the wrong place, or lost its sign.
+
+The proofs assume the claims of `big`, `unicode` and std. The claims are in
+[spoken.stet](spoken.stet) and [proved.stet](proved.stet), or beside the code in src/. The grammar is
+in src/whole_grammar.stet, src/grammar.stet and src/digit_grammar.stet.
 
 ## What's only tested
 
@@ -224,8 +227,8 @@ src/digit_grammar.stet.
   texts may not lose a cardinal.
 - Which reading is chosen when words could be read in two ways, and where one number ends and the
   next begins. That includes the cuts after "between", a month or "of", that they drop no word, and
-  that a spelled number is found whole after "between". So is the order in which scales may follow a
-  fraction or a dozen.
+  that a spelled number is found whole after "between".
+- Which scales may follow each other in one number, as in "two thousand five hundred million".
 - Where the British style puts "and". A speller that added none would meet the proofs. So its text is
   compared with a plain model, which adds the last "and", and each earlier one that leaves the number
   whole after "between". That a British spelling is found whole there is only tested too.
