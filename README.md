@@ -237,6 +237,7 @@ in src/whole_grammar.stet, src/grammar.stet and src/digit_grammar.stet.
   sentence has to be rewritten as it would be alone.
 - How long a scan or a rewrite takes, which scripts try on texts of about a megabyte.
 - `to_float`, and the text of a printed value.
-- That another program can add the package, use every public call and type, and run the two Stet
-  examples above. That can take over a minute, so `stet test --scripts` leaves it out. To check it,
-  run `slow/another_program.sh` from this folder.
+- That the two Stet examples above run, and that every public call and type can be used.
+  `stet test --scripts` checks both inside the project.
+- That another program can add the package and do the same. That can take over a minute, so
+  `stet test --scripts` leaves it out. To check it, run `slow/another_program.sh` from this folder.
