@@ -1,11 +1,5 @@
 # Notes
 
-## Open question
-Should the British 203,000 be "two hundred and three thousand", as people write it? For now it's "two
-hundred three thousand". With the "and", it's read as 200 and 3,000 after "between", which breaks
-rule 2, and the ticket lets no reading change. To have that "and", the owner would have to give up
-either the cut after "between", or that part of rule 2 for the British style.
-
 ## Rules that must always hold
 1. Words that can't form one number are never added together: "five six" is two numbers.
 2. Every whole number that the package spells out reads back as exactly that number, in either
@@ -128,7 +122,8 @@ either the cut after "between", or that part of rule 2 for the British style.
   scale comes before it: "two hundred and five", "one million and forty".
 - Earlier in a number, it has "and" only between "hundred" and one to ninety-nine, as in "one million
   two hundred and three thousand". That's left out before the number's first scale of a thousand or
-  more, to keep rule 2. So 123,456 is "one hundred twenty-three thousand four hundred and fifty-six".
+  more, because a spelled amount must never be read as two. So 203,000 is "two hundred three
+  thousand", and 123,456 is "one hundred twenty-three thousand four hundred and fifty-six".
 
 ### Writing in figures
 - Whole numbers and whole parts have commas from 1,000 up. A year, a numerator and a denominator have
