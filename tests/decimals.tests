@@ -1,6 +1,6 @@
 import big { Integer, Nat }
 import spoken { Fraction, parse, spell }
-import ./helpers { marked, parsed }
+import ./helpers { listed, marked, parsed, rewritten }
 
 test parsed {
   "three point one four"                => "157/50 decimal"
@@ -27,6 +27,35 @@ test marked {
   "a five point plan"                     => "a [5] point plan"
   "at that point five people left"        => "at that point [5] people left"
   "oh five"                               => "oh [5]"
+}
+
+// The count of a "hundred" begins the next number.
+test marked {
+  "Ninety-eight point six one hundred point four"         => "[493/5] [502/5]"
+  "Ninety-eight point six\none hundred point four"        => "[493/5]\n[502/5]"
+  "One hundred one point five one hundred two point five" => "[203/2] [205/2]"
+  "boiling point one hundred degrees"                     => "boiling point [100] degrees"
+  "two point five hundred"                                => "[2] point [500]"
+  "at one point twenty-five hundred people"               => "at [1] point [2500] people"
+  "two point oh hundred"                                  => "[2] point oh [100]"
+}
+
+test "a number whose places all go to a \"hundred\" is a cardinal" {
+  expect listed("At one point two hundred people") == "one = 1 cardinal; two hundred = 200 cardinal"
+}
+
+test rewritten {
+  "Ninety-eight point six one hundred point four" => "98.6 100.4"
+  "At one point two hundred people"               => "At one point two hundred people"
+}
+
+// Figures, and the places before any other word, stay in the decimal.
+test marked {
+  "2.5 hundred"                              => "[250]"
+  "2 point 5 hundred"                        => "[250]"
+  "two point five thousand"                  => "[2500]"
+  "one point two five million"               => "[1250000]"
+  "inflation stood at one point two percent" => "inflation stood at [6/5] percent"
 }
 
 type Digit = Int where 0 <= it <= 9
