@@ -1,5 +1,5 @@
 import big { Integer, Nat }
-import spoken { Fraction, parse, spell }
+import spoken { Fraction, Mode, Style, parse, spell }
 import ./helpers { listed, marked, parsed, rewritten }
 
 test parsed {
@@ -68,4 +68,23 @@ test "every digit after the point counts" (whole: u32, first: Digit, others: Lis
   }
 
   expect parse(words).value == Fraction.of(numerator, Nat.from_u64(10).pow(others.size + 1))
+}
+
+type Rest = Int where 0 <= it <= 99
+
+test "a decimal and some hundreds after it are each read as they would be alone" (
+  places: List<Digit>,
+  rest: Rest,
+  style: Style,
+) {
+  mode = each(Mode.ordinary, :year)
+  point = each("point", "oh point", "minus ninety-eight point", "7 point")
+  first =
+    point + each("", " twelve", " forty five", places.map(digit => " {spell(digit)}").join(""))
+  for count in [1, 9, 10, 19, 20, 21, 99] {
+    hundreds = spell(count) + spell(100 + rest, style).trim_prefix("one")
+    for second in [hundreds, "{hundreds.replace("-", " ")} point four", "{hundreds} thousand"] {
+      expect listed("{first} {second}", mode) == listed("{first}; {second}", mode)
+    }
+  }
 }
