@@ -74,6 +74,9 @@
   or a dozen, as in "his first half million"), "seconds" outside "thirty-seconds" and the like, and
   "point" after this, that, which, some or any.
 - After "point" come single digits, or one number from ten to ninety-nine.
+- The digit, or the number from ten to ninety-nine, that's said in words straight before "hundred" is
+  never a decimal's places. It begins the next number, so "two point five hundred" is 2 and 500, but
+  "2.5 hundred" is 250. No whole number begins with "oh", so "two point oh hundred" is 2 and 100.
 
 ### Figures
 - 1,200, -2.5, .5, 3/4 (with either kind of slash), 1 1/2, 2½ and 21st are numbers. A numeral such

@@ -27,11 +27,13 @@ pub fn read_decimals(tokens: Tokens, point: Size, follows_whole: Bool) -> Readin
     if digit_at(tokens, start + 1) is some(units)
         and 0 < units < room_after(value)
         and not begins_hyphenated_ratio(tokens, start + 1) {
+      if is_before_hundred(tokens, start + 1) { return none }
       proof two_digits(value + units)
       proof small_words(tokens.words()[start..start + 2])
       return decimal("{value + units}", start + 2)
     }
 
+    if is_before_hundred(tokens, start) { return none }
     proof two_digits(value)
     proof small_words(tokens.words()[start..start + 1])
     return decimal("{value}", start + 1)
@@ -45,12 +47,16 @@ pub fn read_decimals(tokens: Tokens, point: Size, follows_whole: Bool) -> Readin
     // In "one point five two point five", the "two" begins the next number.
     if follows_whole and end > start and is_decimal_point(tokens, end + 1) { break }
     if end > start and begins_hyphenated_ratio(tokens, end) { break }
+    if is_before_hundred(tokens, end) { break }
     digits.add_int(digit)
     end += 1
   }
 
   decimal(digits, end)
 }
+
+// The count of a "hundred" begins the next number, as in "at one point two hundred people".
+fn is_before_hundred(tokens: Tokens, at: Size) -> Bool { tokens.at(at + 1) is :cardinal(:scale(2)) }
 
 fn is_decimal_point(tokens: Tokens, at: Size) -> Bool {
   tokens.at(at) is :point and tokens.at(at + 1) is :oh | :cardinal(:small(_))

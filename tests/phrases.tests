@@ -173,6 +173,9 @@ fn Phrase.said(self, style: Style) -> Said {
 
       part.after(whole_of(groups), words)
     }
+    // A decimal in words never counts hundreds, which decimals.tests checks.
+    :mixed_scaled(whole, tail, :hundred) if tail is not :ratio(_) =>
+      Phrase.mixed_scaled(whole, tail, :thousand).said(style)
     :mixed_scaled(whole, tail, scale) =>
       tail.said(style).after(whole, style.say(whole)).times(scale)
     :millions_and_mixed(millions, whole, tail) => {

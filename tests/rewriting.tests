@@ -63,7 +63,7 @@ test rewritten {
   "twelve hundred million"                        => "1,200 million"
   "two point five zero bn"                        => "2.50 bn"
   "one hundred point five zero million"           => "100.50 million"
-  "one point two three four zero hundred million" => "123.4 million"
+  "one point two three four zero hundred million" => "1.234 zero hundred million"
   "one point two three four five zero thousand"   => "1,234.5"
   "point zero thousand"                           => "0"
   "two thousand million"                          => "2,000,000,000"
