@@ -1,4 +1,5 @@
-import ./helpers { marked }
+import spoken { Mode }
+import ./helpers { marked, rewritten }
 
 // Each second number begins with words that the first could have taken.
 test marked {
@@ -32,4 +33,31 @@ test marked {
   "ten thousand and three quarter million"             => "[10000] and [750000]"
   "one million, five hundred thousand and two million" => "[1500000] and [2000000]"
   "two million five hundred thousand and one million"  => "[2500000] and [1000000]"
+}
+
+// A list is cut at the last comma or line break that can part it, unless an "and" settles it.
+test marked {
+  "One hundred thousand, two hundred and fifty thousand"    => "[100000], [250000]"
+  "Fifty million, one hundred and fifty million"            => "[50000000], [150000000]"
+  "Fifty thousand\none hundred and fifty thousand"          => "[50000]\n[150000]"
+  "Fifty thousand\none hundred fifty thousand"              => "[50000]\n[150000]"
+  "Twelve thousand, five hundred and fifteen thousand"      => "[12000], [515000]"
+  "one million\ntwo thousand\nfive hundred million"         => "[1002000]\n[500000000]"
+  "fifty thousand, one hundred and two point five thousand" => "[50000], [102500]"
+  "One million, two hundred and fifty thousand"             => "[1250000]"
+  "One million, two hundred thousand, two million"          => "[1200000], [2000000]"
+  "one million and two thousand\nfive hundred million"      => "[1000000] and [2500000000]"
+  "Twelve thousand five hundred and fifteen thousand"       => "[12500] and [15000]"
+}
+
+test "a list of amounts is rewritten amount by amount" {
+  text = "One hundred thousand, two hundred and fifty thousand or five hundred thousand pounds"
+  expect rewritten(text) == "100,000, 250,000 or 500,000 pounds"
+}
+
+test "a comma or a line break doesn't settle the cut straight after \"between\"" {
+  mode = each(Mode.all)
+  range = "twelve thousand{each(", ", "\n")}five hundred and fifteen thousand"
+  expect marked("between {range}", mode) == "between [12500] and [15000]"
+  expect marked("between minus {range}") == "between [-12500] and [15000]"
 }
