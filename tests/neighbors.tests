@@ -1,5 +1,5 @@
-import spoken { Mode }
-import ./helpers { marked, rewritten }
+import spoken { Mode, Style, spell }
+import ./helpers { extended, marked, rewritten }
 
 // Each second number begins with words that the first could have taken.
 test marked {
@@ -60,4 +60,21 @@ test "a comma or a line break doesn't settle the cut straight after \"between\""
   range = "twelve thousand{each(", ", "\n")}five hundred and fifteen thousand"
   expect marked("between {range}", mode) == "between [12500] and [15000]"
   expect marked("between minus {range}") == "between [-12500] and [15000]"
+}
+
+type Count = Int where 1 <= it <= 999
+
+test "a list of round amounts is read amount by amount" (counts: List<(Count, Style)>, mode: Mode) {
+  (scale, size) = each(("thousand", 1000), ("lakh", 100_000), ("billion", 1_000_000_000))
+  gap = each(", ", ",\n", ", and ", " and ", "\n", " \r\n\t", "\u{2028}")
+  hyphen = each("-", " ")
+  text = counts.map(((count, style)) => "{spell(count, style)} {scale}").join(gap)
+  var expected = counts.map(((count, _)) => "[{count * size}]").join(gap)
+
+  // A string of digits carries on over a line break.
+  if mode == :digits and not gap.has(',') and gap != " and " {
+    expected = expected.replace("]{gap}[", "")
+  }
+
+  expect marked(text.replace("-", hyphen), mode, extended()) == expected
 }
