@@ -37,7 +37,12 @@
 - If a number's last word can't be read, its start is returned. So "five millions" has 5, and
   "sixteen" has 6 if a line ends after "six-".
 - When a scale can't join a number, the words before it may begin the next one. The cut is at an
-  "and" after thousand or more if there is one, and otherwise where the two are closest in size.
+  "and" after thousand or more if there is one. Failing that, it's at the last comma or line break
+  straight after thousand or more that leaves one number on each side. Otherwise it's where the two
+  are closest in size. That holds in every mode.
+- For a number straight after "between", with or without a sign, a comma or a line break doesn't
+  settle that cut. So "between twelve thousand, five hundred and fifteen thousand" is 12,500 and
+  15,000.
 - A comma is inside a number only after thousand or more, and the first one has to lead to a scale.
   "Two thousand, five hundred" is one number, and "two thousand, five" is two.
 - Scales stack in "two thousand five hundred million" and "a million million", but "five hundred

@@ -176,7 +176,7 @@ fn take_scales(edit whole: Whole, tokens: Tokens, first: Size) -> Nat {
     decreases tokens.size() - whole.end
 
     spec before = whole
-    if not whole.take_scale(exponent) { break }
+    if not whole.take_scale(tokens, exponent) { break }
     proof one_more_scale(whole, before, head, tokens, first)
     factor = factor.mul(power_of_ten(exponent))
   }

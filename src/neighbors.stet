@@ -10,12 +10,13 @@ import ./sum { Sum, can_multiply, is_at_least, total }
 data Pair { larger: Nat, smaller: Nat }
 
 // Given a scale that the sum has refused, returns the first piece that belongs to the next number.
-// Returns none if the next number begins with the scale itself.
-pub fn find_cut(sum: Sum, scale: Nat) -> Size? {
+// Returns none if the next number begins with the scale itself. `is_range` says that the sum comes
+// straight after "between".
+pub fn find_cut(sum: Sum, scale: Nat, is_range: Bool) -> Size? {
   claim if result is some(cut) { 0 < cut < sum.pieces.size }
 
   // People mostly say numbers of a similar size side by side, as the ends of a range or in a list.
-  cuts = possible_cuts(sum, scale)
+  cuts = possible_cuts(sum, scale, is_range)
   var best = try cuts.first()
   for cut in cuts[1..] {
     if pair_at(sum, scale, cut).is_closer_than(pair_at(sum, scale, best)) { best = cut }
@@ -24,17 +25,23 @@ pub fn find_cut(sum: Sum, scale: Nat) -> Size? {
   best
 }
 
-fn possible_cuts(sum: Sum, scale: Nat) -> List<Size> {
+// Returns the cuts that size has to choose among, which is just one if something else settles it.
+fn possible_cuts(sum: Sum, scale: Nat, is_range: Bool) -> List<Size> {
   claim every cut in result { 0 < cut < sum.pieces.size }
 
-  var cuts = List<Size>(), has_paused = false
+  var cuts = List<Size>(), list_cut: Size? = none, has_paused = false
   for at in max(sum.multiplier_start(scale), 1)..sum.pieces.size {
     if not can_multiply(sum.pieces[at..], scale) { continue }
     before = sum.pieces[at - 1]
     piece = sum.pieces[at]
 
-    // In "between ten thousand and twenty thousand", the "and" settles it.
-    if piece.joint == :conjunction and is_at_least(before.room, 1000) { return [at] }
+    if is_at_least(before.room, 1000) {
+      // In "between ten thousand and twenty thousand", the "and" settles it.
+      if piece.joint == :conjunction { return [at] }
+
+      // Failing that, the last of these does, as in "fifty thousand, two hundred fifty thousand".
+      if piece.joint is :comma | :line_break and not is_range { list_cut = at }
+    }
 
     // A cut never parts "twenty-five", and never passes over an "and" or a comma for a mere space.
     if piece.joint == :hyphen and not is_at_least(before.room, 100) { continue }
@@ -42,7 +49,7 @@ fn possible_cuts(sum: Sum, scale: Nat) -> List<Size> {
     if piece.is_set_off() { has_paused = true }
   }
 
-  cuts
+  if list_cut is some(cut) { [cut] } else { cuts }
 }
 
 fn pair_at(sum: Sum, scale: Nat, cut: Size) -> Pair {

@@ -4,7 +4,7 @@
 import big { Nat, NatDivision }
 
 // What comes between a piece and the one before it.
-pub type Joint = space | hyphen | conjunction | comma
+pub type Joint = space | line_break | hyphen | conjunction | comma
 
 pub data Piece {
   value: Nat,

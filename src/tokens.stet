@@ -24,7 +24,7 @@ pub spec fn Span.is_in(self, text: Str) -> Bool {
 pub spec fn Span.holds(self, inner: Span) -> Bool { @start <= inner.start and inner.end <= @end }
 
 // A token is hyphenated if a hyphen ties it to the word before it.
-data Token { meaning: Meaning, span: Span, is_hyphenated: Bool }
+data Token { meaning: Meaning, span: Span, is_hyphenated: Bool, ends_line: Bool = false }
 
 pub type Tokens { list: List<Token> }
   claim every token in @list { token.span.start < token.span.end }
@@ -68,7 +68,9 @@ pub fn Tokens.new(text: Str, vocabulary: Vocabulary) -> Tokens {
     } else if c.is_space() {
       gap = Span { start: at, end: space_end(text, at) }
       is_inner = gap.start > 0 and gap.end < text.size
-      if is_inner and ends_paragraph(text[gap.start..gap.end]) { tokens.add(:boundary, gap) }
+      breaks = if is_inner { line_breaks(text[gap.start..gap.end]) } else { 0 }
+      if breaks == 1 { tokens.end_line() }
+      if breaks > 1 { tokens.add(:boundary, gap) }
       at = gap.end
     } else {
       mark = Span { start: at, end: at + c.utf8_size() }
@@ -244,6 +246,10 @@ fn Tokens.add(edit self, take meaning: Meaning, span: Span, is_hyphenated: Bool 
   @list.push(Token { meaning, span, is_hyphenated })
 }
 
+fn Tokens.end_line(edit self) {
+  if @size() > 0 { @list[@size() - 1].ends_line = true }
+}
+
 // A line may be wrapped after the hyphen.
 fn word_after_hyphen(text: Str, at: Size) -> Span? {
   claim if result is some(word) { at < word.start and word.is_in(text) }
@@ -268,7 +274,7 @@ fn word_after_hyphen(text: Str, at: Size) -> Span? {
 pub fn next_word_start(text: Str, at: Size) -> Size? {
   if word_after_hyphen(text, at) is some(word) { return word.start }
   end = space_end(text, at)
-  if end > at and not ends_paragraph(text[at..end]) { end } else { none }
+  if end > at and line_breaks(text[at..end]) <= 1 { end } else { none }
 }
 
 pub fn space_end(text: Str, start: Size) -> Size {
@@ -283,11 +289,10 @@ pub fn space_end(text: Str, start: Size) -> Size {
   end
 }
 
-// A single line break is only wrapping, so a number carries on over it.
-fn ends_paragraph(gap: Str) -> Bool { gap != " " and line_breaks(gap) > 1 }
-
-// CR LF is one break, and the paragraph separator is as good as two.
+// A single line break may be only wrapping, so a number carries on over it. CR LF is one break, and
+// the paragraph separator is as good as two.
 pub fn line_breaks(gap: Str) -> Int {
+  if gap == " " { return 0 }
   max(gap.count("\n"), gap.count("\r"))
     + gap.count("\u{b}")
     + gap.count("\u{85}")
@@ -341,6 +346,11 @@ pub fn Tokens.has(self, start: Int, end: Int, test: fn(Meaning) -> Bool) -> Bool
 
 pub fn Tokens.is_hyphenated(self, position: Int) -> Bool {
   @list.get(position) is some(token) and token.is_hyphenated
+}
+
+// Whether a line break comes after this token, with no hyphen before it.
+pub fn Tokens.ends_line(self, position: Int) -> Bool {
+  @list.get(position) is some(token) and token.ends_line
 }
 
 // Returns the span of the tokens from `start` up to, but not including, `end`.

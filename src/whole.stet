@@ -204,7 +204,7 @@ fn Whole.take_next_word(edit self, tokens: Tokens, ending: Form) -> Bool {
   if ending != :plural and begins_hyphenated_ratio(tokens, at) { return false }
   amount = amount_at(tokens, at, ending) else return false
   is_taken = match amount {
-    :scale(exponent) => at == @end and @take_scale(exponent)
+    :scale(exponent) => at == @end and @take_scale(tokens, exponent)
     :small(value) => @take_piece(small_piece(value, joint, @end), at + 1)
     :numeral(digits) => {
       may_join = is_at_least(@sum.last().room, 100) and not digits.starts_with("0")
@@ -254,7 +254,7 @@ pub fn begins_hyphenated_ratio(tokens: Tokens, start: Size) -> Bool {
 }
 
 // Returns false if the scale belongs to the next number, and gives back any words that go with it.
-pub fn Whole.take_scale(edit self, exponent: Exponent) -> Bool {
+pub fn Whole.take_scale(edit self, tokens: Tokens, exponent: Exponent) -> Bool {
   require @end < Size.largest()
   claim if result {
     is_multiplied(old @sum.pieces, @sum.pieces, power(10, exponent)) and @end == old @end + 1
@@ -272,8 +272,13 @@ pub fn Whole.take_scale(edit self, exponent: Exponent) -> Bool {
     return true
   }
 
-  if find_cut(@sum, scale) is some(cut) { @end_before_piece(cut) }
+  is_range = follows_between(tokens, @sum.pieces[0].start)
+  if find_cut(@sum, scale, is_range) is some(cut) { @end_before_piece(cut) }
   false
+}
+
+fn follows_between(tokens: Tokens, start: Size) -> Bool {
+  (tokens.at(start - 2), tokens.at(start - 1)) is (_, :between) | (:between, :minus)
 }
 
 pub fn Whole.end_before_piece(edit self, cut: Size) {
@@ -289,7 +294,9 @@ fn Whole.next_joint(self, tokens: Tokens) -> (Joint, Size)? {
   match tokens.at(@end) {
     :conjunction => if is_at_least(room, 100) { (:conjunction, @end + 1) } else { none }
     :comma => if is_at_least(room, 1000) { (:comma, @word_after_comma(tokens)) } else { none }
-    else => (if tokens.is_hyphenated(@end) { :hyphen } else { :space }, @end)
+    _ if tokens.is_hyphenated(@end) => (:hyphen, @end)
+    _ if tokens.ends_line(@end - 1) => (:line_break, @end)
+    else => (:space, @end)
   }
 }
 

@@ -135,8 +135,17 @@ test "an added word reads as the word that it stands for" (phrase: Phrase, mode:
 }
 
 test "case and the kind of space make no difference" (phrase: Phrase, mode: Mode) {
-  text = text_of(phrase)
-  other = text.upper_ascii().replace(" ", each("\t", "\n", " \r\n ", "\u{a0}"))
+  var text = text_of(phrase)
+  space = each("\t", "\n", " \r\n ", "\u{a0}")
+  other = text.upper_ascii().replace(" ", space)
+
+  // A line break after thousand or more may settle a cut, so both texts have those.
+  if space.has('\n') {
+    for scale in ["thousand", "million", "lakh", "crore", "googol", "bn"] {
+      text = text.replace("{scale} ", "{scale}\n")
+    }
+  }
+
   expect scan(other, mode, extended()).map(number => (number.value, number.kind))
     == scan(text, mode, extended()).map(number => (number.value, number.kind))
 }
