@@ -1,4 +1,4 @@
-import spoken { Mode, Style, spell }
+import spoken { Mode, Style, parse, spell }
 import ./helpers { extended, marked, rewritten }
 
 // Each second number begins with words that the first could have taken.
@@ -60,6 +60,23 @@ test "a comma or a line break doesn't settle the cut straight after \"between\""
   range = "twelve thousand{each(", ", "\n")}five hundred and fifteen thousand"
   expect marked("between {range}", mode) == "between [12500] and [15000]"
   expect marked("between minus {range}") == "between [-12500] and [15000]"
+}
+
+// An "and" after "hundred" doesn't settle the cut, except straight after "between".
+test marked {
+  "Two hundred and fifty three hundred"                     => "[250] [300]"
+  "two hundred and fifty-three hundred"                     => "[200] and [5300]"
+  "between nine hundred and twenty five hundred"            => "between [900] and [2500]"
+  "between minus nine hundred and twenty five hundred"      => "between [-900] and [2500]"
+  "between nine hundred and twenty five and a half hundred" => "between [900] and [2550]"
+  "between ten and two hundred and fifty three hundred"     => "between [10] and [250] [300]"
+}
+
+test "the same holds for a string of digits, and for a rewrite" {
+  expect parse("Two hundred and fifty three hundred", :digits).kind == :digits("250300")
+  expect marked("between nine hundred and twenty five hundred", :digits)
+    == "between [900] and [2500]"
+  expect rewritten("One hundred and twenty\none hundred and thirty") == "120\n130"
 }
 
 type Count = Int where 1 <= it <= 999
