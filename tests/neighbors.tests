@@ -1,4 +1,4 @@
-import spoken { Mode, Style, parse, spell }
+import spoken { Mode, Style, parse, scan, spell }
 import ./helpers { extended, marked, rewritten }
 
 // Each second number begins with words that the first could have taken.
@@ -94,4 +94,41 @@ test "a list of round amounts is read amount by amount" (counts: List<(Count, St
   }
 
   expect marked(text.replace("-", hyphen), mode, extended()) == expected
+}
+
+fn value_alone(words: Str) -> Int? {
+  (parse(words) catch _ { return none }).value.to_int()
+}
+
+// A plain model of the rule. It tries every space, and keeps the pair with the smallest ratio.
+fn closest_pair(text: Str) -> (Int, Int)? {
+  var pairs = List<(Int, Int)>()
+  for at in 0..text.size {
+    if text[at] == ' '
+        and value_alone(text[..at]) is some(first)
+        and value_alone(text[at..].trim_prefix(" and")) is some(second) {
+      pairs.push((first, second))
+    }
+  }
+
+  pairs.min_by(((a, b)) => F64(max(a, b)) / F64(min(a, b)))
+}
+
+type Digit = Int where 1 <= it <= 9
+type Tens = Int where 2 <= it <= 9
+
+test "numbers side by side are cut where they're closest in size, with or without \"and\"" (
+  hundreds: Digit,
+  tens: Tens,
+  count: Digit,
+  style: Style,
+) {
+  (thousands, scale) = each((0, "hundred"), (1000, "thousand"), (40_000, "thousand"))
+  first = spell(thousands + 100 * hundreds + 10 * tens, style)
+
+  // The last hyphen keeps the model from parting the scale from its count.
+  text = "{first}{each(" ", "-")}{spell(count)}-{scale}"
+  (a, b) = closest_pair(text) else panic("\"{text}\" can't be cut")
+  found = scan(text, each(Mode.ordinary, :year)).map(number => "{number.value}")
+  expect (text, found.join(" ")) == (text, "{a} {b}")
 }
