@@ -39,10 +39,13 @@
 - When a scale can't join a number, the words before it may begin the next one. The cut is at an
   "and" after thousand or more if there is one. Failing that, it's at the last comma or line break
   straight after thousand or more that leaves one number on each side. Otherwise it's where the two
-  are closest in size. That holds in every mode.
+  are closest in size, with or without an "and" after "hundred". That holds in every mode.
+- Sizes are compared by their ratio, and the second number only counts as far as the scale that
+  couldn't join. A hyphenated number such as "fifty-three" is never split.
 - For a number straight after "between", with or without a sign, a comma or a line break doesn't
-  settle that cut. So "between twelve thousand, five hundred and fifteen thousand" is 12,500 and
-  15,000.
+  settle that cut, and size never passes over an "and" or a comma for a later space. So "between
+  twelve thousand, five hundred and fifteen thousand" is 12,500 and 15,000, and "between nine hundred
+  and twenty five hundred" is 900 and 2,500.
 - A comma is inside a number only after thousand or more, and the first one has to lead to a scale.
   "Two thousand, five hundred" is one number, and "two thousand, five" is two.
 - Scales stack in "two thousand five hundred million" and "a million million", but "five hundred

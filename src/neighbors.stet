@@ -43,10 +43,12 @@ fn possible_cuts(sum: Sum, scale: Nat, is_range: Bool) -> List<Size> {
       if piece.joint is :comma | :line_break and not is_range { list_cut = at }
     }
 
-    // A cut never parts "twenty-five", and never passes over an "and" or a comma for a mere space.
+    // A cut never parts "twenty-five".
     if piece.joint == :hyphen and not is_at_least(before.room, 100) { continue }
+
+    // A range's cut never passes over an "and" or a comma for a mere space.
     if piece.is_set_off() or not has_paused { cuts.push(at) }
-    if piece.is_set_off() { has_paused = true }
+    if piece.is_set_off() and is_range { has_paused = true }
   }
 
   if list_cut is some(cut) { [cut] } else { cuts }

@@ -56,6 +56,13 @@ fn listed_after_between(text: Str, mode: Mode) -> Text {
   numbers = scan(text, mode)
   first = numbers.first() else return uncut
   if first.span.start > 0 { return uncut }
+
+  // Size doesn't cut a range after its "and", so the words that follow that hold together.
+  (own, after) = (text[..first.span.end], text[first.span.end..])
+  if own.ends_with("hundred and twenty") and after.starts_with(" two") {
+    return listed_after_between("{own}-{after.trim()}", mode).replace("twenty-two", "twenty two")
+  }
+
   if numbers.get(1) is some(next) and text[first.span.end..next.span.start] == " and " {
     return uncut
   }

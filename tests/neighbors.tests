@@ -24,7 +24,7 @@ test marked {
   "one hundred and two hundred"                        => "[100] and [200]"
   "ten thousand and twenty five thousand"              => "[10000] and [25000]"
   "one thousand five hundred and two thousand"         => "[1500] and [2000]"
-  "one thousand five hundred and twenty five thousand" => "[1500] and [25000]"
+  "one thousand five hundred and twenty-five thousand" => "[1500] and [25000]"
   "five thousand and two hundred and fifty thousand"   => "[5000] and [250000]"
   "five hundred thousand and one million"              => "[500000] and [1000000]"
   "five hundred thousand and two hundred million"      => "[500000] and [200000000]"
@@ -64,12 +64,14 @@ test "a comma or a line break doesn't settle the cut straight after \"between\""
 
 // An "and" after "hundred" doesn't settle the cut, except straight after "between".
 test marked {
-  "Two hundred and fifty three hundred"                     => "[250] [300]"
-  "two hundred and fifty-three hundred"                     => "[200] and [5300]"
-  "between nine hundred and twenty five hundred"            => "between [900] and [2500]"
-  "between minus nine hundred and twenty five hundred"      => "between [-900] and [2500]"
-  "between nine hundred and twenty five and a half hundred" => "between [900] and [2550]"
-  "between ten and two hundred and fifty three hundred"     => "between [10] and [250] [300]"
+  "Two hundred and fifty three hundred"                        => "[250] [300]"
+  "two hundred and fifty-three hundred"                        => "[200] and [5300]"
+  "one thousand five hundred and twenty five thousand"         => "[1520] [5000]"
+  "between one thousand five hundred and twenty five thousand" => "between [1500] and [25000]"
+  "between nine hundred and twenty five hundred"               => "between [900] and [2500]"
+  "between minus nine hundred and twenty five hundred"         => "between [-900] and [2500]"
+  "between nine hundred and twenty five and a half hundred"    => "between [900] and [2550]"
+  "between ten and two hundred and fifty three hundred"        => "between [10] and [250] [300]"
 }
 
 test "the same holds for a string of digits, and for a rewrite" {
