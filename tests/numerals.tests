@@ -63,6 +63,27 @@ test marked {
   "-USDC$5 or -US $5"        => "-USDC$[5] or -US $[5]"
 }
 
+// The end of a range keeps its sign.
+test marked {
+  "95% CI −0.8–−0.2" => "[95]% CI [-4/5]–[-1/5]"
+  "−10–−5 or -10–-5" => "[-10]–[-5] or [-10]–[-5]"
+  "−10-−5 or -10--5" => "[-10]-[-5] or [-10]-[-5]"
+  "−$10–−$5"         => "[-10]–[-5]"
+  "−10°C–−5°C"       => "[-10]°C–[-5]°C"
+  "**−10**–**−5**"   => "**[-10]**–**[-5]**"
+}
+
+// These dashes aren't signs.
+test marked {
+  "−10–5"                  => "[-10]–[5]"
+  "pages 10--15"           => "pages [10]--[15]"
+  "it was cold--5 degrees" => "it was cold--[5] degrees"
+  "3-10--15"               => "[3]-[10]--[15]"
+  "-10---5 or -10 --5"     => "[-10]---[5] or [-10] --[5]"
+  "-10––5 or -10-–5"       => "[-10]––[5] or [-10]-–[5]"
+  "-1 3/2--5"              => "[-1] [3/2]--[5]"
+}
+
 test "figures that aren't one number give no value" {
   text = each(
     "1.2.3",
