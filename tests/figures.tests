@@ -110,6 +110,24 @@ test "no mark that can stand before a number hides its sign or its point" {
   }
 }
 
+const amounts: List<Text> = ["7", "1,200", "0.8", ".5", "3/4", "½", "2½", "1 1/2", "$5", "US$2.50"]
+
+test "each end of a range has the sign that was written, whatever its dash" {
+  hyphens = ["-", "\u{2010}", "\u{2011}"]
+  dash = each("-", "\u{2010}", "\u{2011}", "\u{2012}", "–", "–\u{2060}", " –", "—", "−")
+  first_sign = each("", "-", "−", "minus ")
+  sign = each("-", "\u{2010}", "\u{2011}", "−")
+
+  // After figures with no sign, two hyphens are just one long dash.
+  meant = if first_sign.is_empty() and hyphens.has(dash) and hyphens.has(sign) { "" } else { sign }
+  for low in amounts {
+    for high in amounts {
+      text = "{first_sign}{low}{dash}{sign}{high}"
+      expect (text, values(text)) == (text, values("{first_sign}{low} to {meant}{high}"))
+    }
+  }
+}
+
 test "an amount in any currency has the sign that was written, and no other" {
   for mark in marks_in(:currency_symbol) {
     text = "-{mark}5, minus {mark}.5, {mark}1-{mark}2, 3{mark}-4{mark}"
