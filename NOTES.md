@@ -91,6 +91,9 @@
   as 007 is a string of digits in every mode, unless it has a sign or is part of a longer number.
 - A dash or a point belongs to the figures after it, as in "p≤.05" and "¥-5", unless it comes
   straight after a word or a closing mark, as in "No.5", "3%-5%" and "5€-10€". "+/-5" has no sign.
+- A minus sign or a hyphen after a range's dash is the sign of the figures after it, so "−10–−5" is
+  -10 and -5. Two hyphens are a dash and a sign only straight after negative figures, so "-10--5" has
+  -5, and "pages 10--15" has 15.
 - A sign reaches over a currency's symbol, and up to three letters that are joined to its front,
   unless they're a number word. So "-$5" and "minus US$5" are -5, and their spans have the currency.
 - A comma is never a decimal point, and a space never groups digits. So "3,14" is 3 and 14, and

@@ -6,6 +6,7 @@ import unicode
 import ./english { name_of }
 import ./meaning { Meaning }
 import ./numerals { is_list, numeral_meaning, split_figures }
+import ./ratios { is_proper }
 import ./standard { is_spelling }
 import ./vocabulary { Vocabulary }
 import ./words {
@@ -74,7 +75,7 @@ pub fn Tokens.new(text: Str, vocabulary: Vocabulary) -> Tokens {
       at = gap.end
     } else {
       mark = Span { start: at, end: at + c.utf8_size() }
-      tokens.add(mark_meaning(text, mark, c, vocabulary), mark)
+      tokens.add(tokens.mark_meaning(text, mark, c, vocabulary), mark)
       at = mark.end
     }
   }
@@ -83,11 +84,24 @@ pub fn Tokens.new(text: Str, vocabulary: Vocabulary) -> Tokens {
   tokens
 }
 
-fn mark_meaning(text: Str, mark: Span, c: Char, vocabulary: Vocabulary) -> Meaning {
+fn Tokens.mark_meaning(self, text: Str, mark: Span, c: Char, vocabulary: Vocabulary) -> Meaning {
   if c == ',' { return :comma }
-  is_sign = may_be_sign(text, mark.start, c)
+  is_sign = (may_be_sign(text, mark.start, c)
+      or is_hyphen(c) and @has_negative_range_at(text, mark.start))
     and (begins_numeral(text, mark.end) or currency_end(text, mark.end, vocabulary) is not none)
   if is_sign { :minus } else { :boundary }
+}
+
+// Whether negative figures and one hyphen come straight before this byte, as in "-10--5".
+fn Tokens.has_negative_range_at(self, text: Str, byte: Size) -> Bool {
+  [.., figures, _] = @list else return false
+  dash = char_at(text, figures.span.end) else return false
+  if not is_hyphen(dash) or figures.span.end + dash.utf8_size() != byte { return false }
+  match (@at(@size() - 4), @at(@size() - 3), figures.meaning) {
+    (_, :minus, :cardinal(:numeral(_)) | :decimal_numeral(_) | :ratio_numeral(_)) => true
+    (:minus, :cardinal(:numeral(_)), :ratio_numeral(part)) => is_proper(part)  // "-1 1/2"
+    else => false
+  }
 }
 
 // If the "$" of "$5" or the "US$" of "US$5" begins here, returns where it ends.

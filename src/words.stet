@@ -104,10 +104,24 @@ fn is_leading_point(text: Str, at: Size) -> Bool {
     and (follows_opening(text, at) or char_before(text, at) is some(c) and is_dash(c))
 }
 
-// Whether this is a sign if figures follow it. The dash of "-5" is, but not that of "3-5", "3%-5%"
-// or "+/-5".
+// Whether this is a sign if figures follow it. The last dash of "-5" or "3–-5" is, but not that of
+// "3-5", "3%-5%" or "+/-5".
 pub fn may_be_sign(text: Str, at: Size, c: Char) -> Bool {
-  is_dash(c) and follows_opening(text, at) and not follows_plus(text, at)
+  if not is_dash(c) or follows_plus(text, at) { return false }
+  follows_opening(text, at) or is_sign_after_dash(text, at, c)
+}
+
+// Two hyphens don't count, since they're mostly one long dash, as in "pages 10--15".
+fn is_sign_after_dash(text: Str, at: Size, sign: Char) -> Bool {
+  var before = text.slice(0, at) else return false
+  while before.next_back() is some(c) {
+    decreases before.size
+
+    if may_open_or_close(c) { continue }
+    return is_dash(c) and (sign == '\u{2212}' or is_hyphen(sign) and not is_hyphen(c))
+  }
+
+  false
 }
 
 pub fn begins_numeral(text: Str, at: Size) -> Bool {

@@ -19,6 +19,7 @@ fn main() {
   check("pairs that run together", "twelve/twenty; ".repeat(70_000), :ordinary, 0)
   check("one word that runs together", "twelve/".repeat(150_000), :digits, 0)
   check("signs", "-fifteen ".repeat(100_000), :ordinary, 0)
+  check("a chain of signs", "minus ten" + "--5".repeat(100_000), :ordinary, 0)
   check("spoiled words", "quarter of a hundred and fifty, ten; ".repeat(30_000), :ordinary, 30_000)
   check("new numbers", "ten point five second ".repeat(50_000), :ordinary, 0)
   check("each spoils the next", "thousand twelve hundredths ".repeat(40_000), :ordinary, 0)

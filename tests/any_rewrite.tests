@@ -11,10 +11,10 @@ const words: List<Text> = [
 ]
 
 // The first is the usual one, and most of the others mean more beside figures than beside words.
-const gaps: List<Text> = [" ", "\n", "-", ", ", ",", "/", ".", " -", "€", "'s "]
+const gaps: List<Text> = [" ", "\n", "-", ", ", ",", "/", ".", " -", "€", "'s ", "--", "–-"]
 
 type Word = Int where 0 <= it < 36
-type Gap = Int where 0 <= it < 20
+type Gap = Int where 0 <= it < 22
 type Phrase = List<(Word, Gap)>
 
 fn text_of(phrase: Phrase) -> Text {

@@ -14,6 +14,8 @@ test rewritten {
   "ten; minus $twelve; ten"           => "10; minus $twelve; 10"
   "ten; the twenty's; ten"            => "10; the twenty's; 10"
   "ten; twelve 1/2; twelve ½in; ten"  => "10; twelve 1/2; twelve ½in; 10"
+  "ten; ten–-twelve; ten"             => "10; 10–-twelve; 10"
+  "ten; minus twelve--5; ten"         => "10; minus twelve--5; 10"
   "ten,eleven,twelve"                 => "10,11,12"
 }
 
