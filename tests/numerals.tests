@@ -1,5 +1,5 @@
 import spoken { parse }
-import ./helpers { marked, parsed }
+import ./helpers { extended, marked, parsed }
 
 test parsed {
   "42"                     => "42 cardinal"
@@ -105,6 +105,33 @@ test "figures that aren't one number give no value" {
     "2 ½in",
   )
   expect marked(text) == text
+}
+
+test "the scales of skipped figures give no value" {
+  text = each(
+    "A loss of R2.5 million",
+    "-USD5 million",
+    "a R2.5-million loss",
+    "R3 hundred thousand",
+    "Rs5 lakh",
+    "Rs 1,20,000 lakh",
+    "R3hundred thousand",
+    "R2 million's worth",
+    "the R5 millionth",
+  )
+  expect marked(text, each(spoken.Mode.all), extended()) == text
+}
+
+// No skipped figures count these scales.
+test marked {
+  "US$2.5 million"             => "US$[2500000]"
+  "USD 5 million"              => "USD [5000000]"
+  "a few hundred"              => "a few [100]"
+  "form B12 two hundred times" => "form B12 [200] times"
+  "B12 for a few hundred"      => "B12 for a few [100]"
+  "B12, hundred"               => "B12, [100]"
+  "B12\n\nHundred"             => "B12\n\n[100]"
+  "a B2B million-dollar deal"  => "a B2B [1000000]-dollar deal"
 }
 
 // Only figures that would be one mixed number are skipped together.
