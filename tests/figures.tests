@@ -4,6 +4,7 @@
 import big { Integer, Nat }
 import spoken { Fraction, parse, scan }
 import unicode
+import ./helpers { extended, marked }
 
 fn digits_of(figures: Str) -> Text? {
   if figures.is_empty() or figures.bytes.any(byte => not byte.is_digit()) { none } else { figures }
@@ -164,4 +165,31 @@ test "letters or raised digits after a mixed number hide all of it, and no other
   is_mixed = plain.last() is some(last) and last.span.start < before.size < last.span.end
   expect (text, scan(text, mode))
     == (text, if is_mixed { plain[..plain.size - 1] } else { scan(before, mode) })
+}
+
+type Follower = hundred | thousand | million | lakh | bn | five | people
+
+// The words that "7" takes show which ones the skipped figures would have had.
+test "skipped figures hide the scales that would multiply them, and no other word" (
+  followers: List<Follower>,
+  mode: spoken.Mode,
+) {
+  vocabulary = extended()
+  gap = each(" ", "-", "\n", "-\n")
+  var hidden = each("", "{gap}dozen"), rest = ""
+  for follower in followers {
+    word = gap + follower.name
+    multiplies = rest.is_empty()
+      and follower is not :five | :people
+      and scan("7{hidden}{word}", vocabulary: vocabulary).size == 1
+    if multiplies { hidden.add(word) } else { rest.add(word) }
+  }
+
+  for figures in [
+    "R2.5", "-USD5", "B12", "R½", "R५", "1.2.3", "1,20,000", "1/0", "1e-5", "5k", "10²", "2½in",
+    "½in", "an R1,200",
+  ] {
+    expect marked(figures + hidden + rest, mode, vocabulary)
+      == figures + hidden + marked("word{rest}", mode, vocabulary).trim_prefix("word")
+  }
 }
