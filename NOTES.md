@@ -105,6 +105,9 @@
   mode, as 10² and 10⁻³ are.
 - Figures that would be a mixed number, but for letters or raised digits stuck to their end, are
   skipped whole, as "2½in" and "1 1/2in" are. As a string of digits, "1 1/2in" still has the 1.
+- When figures are skipped, so are the scales that would have multiplied them, added ones included.
+  So "R2.5 million", "R3 hundred thousand" and "5k million" have no number, in any mode. Figures in
+  the middle of a word count no scale, so "a B2B million-dollar deal" has 1,000,000.
 
 ### Years
 - A year is a number from 1 to 99, and then one from 10 to 99 or "oh" and a digit. Any other cardinal

@@ -5,9 +5,9 @@ import ./fraction { Fraction }
 import ./meaning { Amount, Exponent, Meaning }
 import ./phrase { Phrase }
 import ./sum { divide, power_of_ten }
-import ./tokens { Span, line_breaks, next_word_start }
+import ./tokens { line_breaks, next_word_start, word_after }
 import ./vocabulary { Vocabulary, key_of }
-import ./words { char_at, is_hyphen, word_end }
+import ./words { char_at, is_hyphen }
 
 // A number below this stays in words.
 pub type Limit = Int where it >= 0
@@ -107,10 +107,4 @@ fn last_scale_above(phrase: Phrase, exponent: Exponent) -> Exponent? {
   }
 
   none
-}
-
-fn word_after(text: Str, at: Size) -> Span? {
-  start = try next_word_start(text, at)
-  end = word_end(text, start)
-  if start < end { Span { start, end } } else { none }
 }

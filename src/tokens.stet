@@ -7,6 +7,7 @@ import ./english { name_of }
 import ./meaning { Meaning }
 import ./numerals { is_list, numeral_meaning, split_figures }
 import ./ratios { is_proper }
+import ./skipped { skipped_scales_end }
 import ./standard { is_spelling }
 import ./vocabulary { Vocabulary }
 import ./words {
@@ -148,7 +149,9 @@ fn Tokens.add_words(edit self, text: Str, first: Span, vocabulary: Vocabulary) -
     }
 
     proof word_in_text(text, @size())
-    word = word_after_hyphen(text, word.end) else return word.end
+    is_unread = @at(@size() - 1) is :other_word | :unread_ratio(_)
+    end = if is_unread { skipped_scales_end(text, word, vocabulary) } else { word.end }
+    word = word_after_hyphen(text, end) else return end
   }
 }
 
@@ -289,6 +292,14 @@ pub fn next_word_start(text: Str, at: Size) -> Size? {
   if word_after_hyphen(text, at) is some(word) { return word.start }
   end = space_end(text, at)
   if end > at and line_breaks(text[at..end]) <= 1 { end } else { none }
+}
+
+pub fn word_after(text: Str, at: Size) -> Span? {
+  claim if result is some(word) { at < word.start and word.is_in(text) }
+
+  start = try next_word_start(text, at)
+  end = word_end(text, start)
+  if start < end { Span { start, end } } else { none }
 }
 
 pub fn space_end(text: Str, start: Size) -> Size {

@@ -87,6 +87,20 @@ fn is_figure(c: Char) -> Bool { c is '0'..='9' | '¼'..='¾' | '⅐'..='⅞' }
 
 pub fn is_raised_digit(c: Char) -> Bool { c is '⁰' | '¹' | '²' | '³' | '⁴'..='⁹' }
 
+// Returns the "bn" of "R2.5bn", or none if the word has no figure of any script.
+pub fn after_last_figure(word: Str) -> Str? {
+  var before = word
+  while before.next_back() is some(c) {
+    decreases before.size
+
+    if is_figure(c) or Int(c) >= 128 and (is_raised_digit(c) or unicode.is_digit(c)) {
+      return word.slice(before.size + c.utf8_size(), word.size)
+    }
+  }
+
+  none
+}
+
 // Returns where the word's "'s" begins. After just one letter, as in "two o's", that's a plural.
 pub fn possessive_start(text: Str, start: Size, end: Size) -> Size? {
   claim if result is some(at) { start < at < end and text.is_boundary(at) }

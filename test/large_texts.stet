@@ -60,6 +60,9 @@ fn main() {
   )
   check("currencies", "-US$5 minus A$6 ".repeat(60_000), :ordinary, 120_000)
   check("figures to skip", "1 1/2in 10⁻³ ".repeat(60_000) + "1" + "²".repeat(100_000), :ordinary, 0)
+  check("scales to skip", "R2.5 hundred-million million ".repeat(40_000), :ordinary, 0)
+  check("lists", "two hundred and fifty thousand,\n".repeat(30_000), :ordinary, 30_000)
+  check("negative ranges", "-1-".repeat(150_000) + "−1–".repeat(80_000), :ordinary, 230_000)
   check("years", "twelve ".repeat(150_000), :year, 75_000)
   check("digit words", "oh one ".repeat(150_000), :digits, 1)
   check("decimal words", "one point " + "one two ".repeat(25_000), :ordinary, 1)
