@@ -89,11 +89,14 @@ pub fn is_raised_digit(c: Char) -> Bool { c is '⁰' | '¹' | '²' | '³' | '⁴
 
 // Returns the "bn" of "R2.5bn", or none if the word has no figure of any script.
 pub fn after_last_figure(word: Str) -> Str? {
+  // This is quick, and settles most words.
+  if word.bytes.all(byte => byte.is_letter()) { return none }
+
   var before = word
   while before.next_back() is some(c) {
     decreases before.size
 
-    if is_figure(c) or Int(c) >= 128 and (is_raised_digit(c) or unicode.is_digit(c)) {
+    if is_figure(c) or is_raised_digit(c) or unicode.is_digit(c) {
       return word.slice(before.size + c.utf8_size(), word.size)
     }
   }
