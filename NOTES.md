@@ -45,20 +45,26 @@
 - For a number straight after "between", with or without a sign, a comma or a line break doesn't
   settle that cut, and size never passes over an "and" or a comma for a later space. So "between
   twelve thousand, five hundred and fifteen thousand" is 12,500 and 15,000, and "between nine hundred
-  and twenty five hundred" is 900 and 2,500.
+  and twenty five hundred" is 900 and 2,500. That's only for the whole number that comes first, and
+  not for one later in a string of digits, or after "half of".
 - A comma is inside a number only after thousand or more, and the first one has to lead to a scale.
   "Two thousand, five hundred" is one number, and "two thousand, five" is two.
 - Scales stack in "two thousand five hundred million" and "a million million", but "five hundred
   thousand one million" is two numbers. A billion is 10^9.
+- A scale's count is split if it's 1 to 19 above a round thousand, or has an "and" or a comma after
+  thousand or more. So "two thousand nineteen million" and "one thousand and fifty million" are each
+  two numbers.
 - A scale by itself, as in "a few hundred", counts as one of it. "Dozen" and "hundreds" don't count.
 - A number's last word may have "'s", as in "two million's worth". "One's" by itself isn't a number.
 - "Minus" or "negative" before a number is always its sign, so "ten minus five" is 10 and -5. An
   ordinal has no sign.
 
 ### Fractions and decimals
-- Hyphens decide: "twenty-one hundredths" is 21/100, and "twenty one-hundredths" is 20/100.
+- Hyphens decide: "twenty-one hundredths" is 21/100, and "twenty one-hundredths" is 20/100. But a
+  hyphen before a singular ordinal doesn't keep its numerator from a round number, so "fifty
+  one-tenth" is 51 and 10th, and "one hundred and one-thousandth" is 1/101,000.
 - "Two hundred and five thousandths" is 0.205. The "and" only begins a fraction if the whole phrase
-  would otherwise be improper, as in "one hundred and three quarters".
+  would otherwise be improper, as in "one hundred and three quarters", or if a hyphen decides.
 - "One hundredth" is 100th, unless it has a hyphen or "of" follows. "A hundredth" is 1/100.
 - "A third" is 1/3, unless a word other than "of" or a number word follows. So it's 3rd in "a third
   party", and in "a third more" too.
@@ -81,7 +87,8 @@
 - These aren't numbers: "second" after a cardinal, "half" after an ordinal (unless it counts a scale
   or a dozen, as in "his first half million"), "seconds" outside "thirty-seconds" and the like, and
   "point" after this, that, which, some or any.
-- After "point" come single digits, or one number from ten to ninety-nine.
+- After "point" come single digits, or one number from ten to ninety-nine. With a whole number before
+  it, so may one numeral, so "one point 1,200" is 1.12.
 - The digit, or the number from ten to ninety-nine, that's said in words straight before "hundred" is
   never a decimal's places. It begins the next number, so "two point five hundred" is 2 and 500, but
   "2.5 hundred" is 250. No whole number begins with "oh", so "two point oh hundred" is 2 and 100.
@@ -96,11 +103,13 @@
   -5, and "pages 10--15" has 15.
 - A sign reaches over a currency's symbol, and up to three letters that are joined to its front,
   unless they're a number word. So "-$5" and "minus US$5" are -5, and their spans have the currency.
+  The figures have to come straight after the symbol, so "-$ 5" is 5.
 - A comma is never a decimal point, and a space never groups digits. So "3,14" is 3 and 14, and
   "1 000" is 1 and 000.
 - A numeral is only added to a scale if another scale follows it, as in "3 million 200 thousand".
 - Figures that aren't clearly one number are skipped, as 1.2.3, 12/25/2020, 1,00,000, 1e-5, B12 and
-  5k are. A suffix counts if the vocabulary has it as a scale. "1,2,3" is a list.
+  5k are. A suffix counts if the vocabulary has it as a scale. "1,2,3" is a list. Some are split,
+  and not skipped: "1·5" has 1 and 5, "5.e-3" has 5 and 3, and "1.234.567,89" has 89.
 - Figures with raised digits straight after them, with or without a raised sign, are skipped in every
   mode, as 10² and 10⁻³ are.
 - Figures that would be a mixed number, but for letters or raised digits stuck to their end, are
@@ -124,13 +133,15 @@
 
 ### Digits
 - "Oh", "o", "double", "triple", numerals and whole numbers such as "twelve" all give digits. Signs,
-  ordinals and fraction words give none, and a comma ends the string.
+  ordinals and fraction words give none, and a comma ends the string, unless it's inside a whole
+  number. But "one-third" has the digit 1, and "half a million" has the digits of a million.
 - A string has no sign, so `parse` refuses "minus five", and `scan` finds the digit 5.
 - "Eight hundred five" is 805, but "eight hundred five five five" is 800555.
 - "Oh" by itself is a digit only if it's the whole text.
 
 ### Added words
 - Only the form that's added is known, so adding "lakh" doesn't make "lakhs" or "lakhth" a number.
+- `add` refuses a word that a scan would split, and README.md says which those are.
 - A caller may add "between" or a month's name. It then has just the meaning that it was given.
 
 ### Spelling

@@ -51,7 +51,12 @@ it prints the text with its numbers in figures, and takes a mode, a limit or bot
 | `rewrite(text, mode, vocabulary, limit)` | Writes the numbers that `scan` finds in figures. It returns the new `text` and its `changes`. |
 | `spell(number, style)` | Spells an Int, in the `:american` style, which is the default, or the `:british`. |
 | `spell_big(number, style)` | Spells a `big.Integer` of up to 66 digits, and fails for a larger one. |
-| `vocabulary.add(word, definition)` | Adds a word as `:cardinal(n)`, `:ordinal(n)`, `:scale(exponent)`, `:group(size)` or `:same_as("word")`. It fails if the word already means something else, or is a scale above 10^1000. |
+| `vocabulary.add(word, definition)` | Adds a word as `:cardinal(n)`, `:ordinal(n)`, `:scale(exponent)`, `:group(size)` or `:same_as("word")`. It fails if the word already means something else, is a scale above 10^1000, or is one of those below. |
+
+**Some words can't be added,** and fail with `:not_a_word`. Those are any that begin with a digit
+from 0 to 9, such as "2k", and any with a space, a hyphen or a symbol, such as "baker's dozen" or
+"%". Nor can a word with a spacing vowel sign or a zero-width joiner, which rules out many in Indian
+scripts, such as "लाख", "करोड़", "লাখ" and "கோடி". "एक", "万" and "zwölf" can be added.
 
 The mode, the vocabulary and the style are optional. A `Number` has three fields:
 
@@ -171,6 +176,49 @@ The words alone can't settle most of these, and nothing warns of them.
 | 1 and 1/2in | 1 | Only figures that stand side by side are skipped together. |
 | 3 × 10² | 3 | Only the figures with the raised digits are skipped. |
 | minus five (`:digits`) | "5" | A string of digits has no sign. |
+| two thousand nineteen million | 2,000, 19,000,000 | A scale's count is split if it's 1 to 19 above a round thousand. |
+| one thousand and fifty million | 1,000, 50,000,000 | It's also split at an "and" after thousand or more. |
+| between one hundred and fifty thousand pounds and two hundred thousand pounds | 100, 50,000, 200,000 | The unit hides the range's second end. |
+| between 0 and 1/2 | 1/2 | It looks like a mixed number. |
+| in two thousand nineteen and two thirds of stores (`:year`) | 2019⅔ | Only a paired year ends before "and". |
+| 1 million, 500 thousand and 250 thousand | 1,500,000, 250,000 | A falling list looks like one number. |
+| "twenty" and "five" on two lines | 25 | A number carries on over one line break. |
+| twenty thousand-two hundred fifty thousand | 20,200, 50,000 | A hyphen doesn't settle a cut. |
+| ten–twenty thousand | 10, 20,000 | A scale isn't shared. It's rewritten as "10–20,000", since no "to", "or" or "and" joins the two. |
+| twenty, thirty or forty thousand | 20, 30, 40,000 | Only the last two stay in words, so the first is rewritten as "20". |
+| fifteen or twenty dozen | 15, 240 | A dozen isn't shared either, and the first is rewritten as "15". |
+| two hundred first editions | 201st | An ordinal joins the number before it. |
+| fifty one-tenth ounce coins | 51, 10th | The "one" of "one-tenth" or "one-third" joins a round number. |
+| one hundred and one-thousandth | 1/101,000 | The whole ordinal is taken as a denominator. |
+| ten dollars a thousand | 10, 1,000 | An "a" that means "per" is read as one, and a rewrite loses it. |
+| at one point 1,200 people | 1.12 | Figures after "point" are a decimal's places. |
+| zero point three seventy-five | 0.3, 75 | Places are single digits or one number below 100, and not both. |
+| two point five thousandths | 2.5 | A decimal isn't a numerator. |
+| an HIV-negative 25-year-old | -25 | "Negative" is always a sign. |
+| -$ 5 | 5 | A sign doesn't reach over a space after the symbol. |
+| 1·5 million | 1, 5,000,000 | Figures are split at a mark that isn't known there. |
+| one-third (`:digits`) | "1" | It looks like a digit and an ordinal. |
+| half a million (`:digits`) | "1000000" | The fraction gives no digits, but "a million" does. |
+| oh, two, oh, seven (`:digits`) | "2", "7" | A comma ends a string, and "oh" by itself isn't a digit. |
+| one eight hundred twenty two forty four (`:digits`) | "182244" | Hundreds only keep their zeros before single digits. |
+
+The rules for decimals, lists, ranges and skipped figures each have their limits too.
+
+| Text | What's found | Why |
+|-|-|-|
+| two point five hundred | 2, 500 | The count of a "hundred" begins the next number. |
+| twelve point one hundred twenty-five | 12, 125 | That holds even if the hundreds were meant as places. |
+| ninety-eight point twenty one hundred | 98, 2,100 | All of "twenty one" is the count. |
+| at one point two thousand people | 1,200 | A larger scale multiplies the decimal. |
+| twelve thousand, five hundred and fifteen thousand | 12,000, 515,000 | The comma settles the cut, and so would a line that wraps there. |
+| "fifty thousand" and "two hundred million" on two lines | 50,200,000,000 | A line break only cuts words that can't be one number. |
+| between fifty thousand, one hundred and fifty thousand | 50,100, 50,000 | A comma doesn't settle the cut straight after "between". |
+| nine hundred and twenty five hundred | 920, 500 | With no "between" or hyphen, size decides, and not the "and". |
+| nine hundred and twenty one hundred and ten | 900, 2,110 | Those are closer in size than 920 and 110. |
+| 10--5 | 10, 5 | Two hyphens are a dash and a sign only after negative figures. |
+| -10%--5% | -10, 5 | They have to come straight after those figures. |
+| R2 million five hundred thousand | 500,000 | Only the scales straight after skipped figures are skipped. |
+| the B12 hundred-day trial | nothing | It looks like "R3 hundred". |
 
 ## What's proved
 
@@ -220,14 +268,15 @@ in src/whole_grammar.stet, src/grammar.stet and src/digit_grammar.stet.
 ## What's only tested
 
 - Splitting any other text into words, and what each word means. That includes the English
-  spellings, punctuation, whether a dash is a sign, and the values of figures such as 1,200, 2.5 and
-  3/4, which are compared with a plain model.
+  spellings, punctuation, whether a dash is a sign, which figures and scales are skipped, and the
+  values of figures such as 1,200, 2.5 and 3/4, which are compared with a plain model.
 - That a number is found at all, apart from the two kinds of text above, and that it takes all of
   its words. Generated phrases of each kind have to read as the value that was said, and random
   texts may not lose a cardinal.
 - Which reading is chosen when words could be read in two ways, and where one number ends and the
-  next begins. That includes the cuts after "between", a month or "of", that they drop no word, and
-  that a spelled number is found whole after "between".
+  next begins. That includes the cuts in a list, between a decimal and some hundreds, and after
+  "between", a month or "of". It also includes that they drop no word, and that a spelled number is
+  found whole after "between".
 - Which scales may follow each other in one number, as in "two thousand five hundred million".
 - Where the British style puts "and". A speller that added none would meet the proofs. So its text is
   compared with a plain model, which adds the last "and", and each earlier one that leaves the number

@@ -1,5 +1,9 @@
 # Reviews
 
+Since these reviews, the first one's bugs 1 to 3 and the second one's bugs 1 and 2 have been fixed.
+That also changed how "at one point two hundred people" and "twelve point one hundred twenty-five"
+are read. The owner has decided that the rest stay as they are, and README.md lists them.
+
 ## 2027-01-07, at 454a6e4
 
 I tried about 500 phrases by hand, and phrases built from known answers: cardinals, ordinals,

@@ -44,6 +44,16 @@ test "a word that couldn't be found in a text is refused" {
   expect vocabulary.add(word, :group(13)) fails :not_a_word(_)
 }
 
+test "a word in any script can be added, unless it has a spacing vowel sign or a joiner" {
+  var vocabulary = Vocabulary.english()
+  refused = each("लाख", "करोड़", "লাখ", "கோடி", "ए\u{200d}क")
+  expect vocabulary.add(refused, :scale(5)) fails :not_a_word(_)
+
+  word = each("एक", "万", "zwölf")
+  vocabulary.add(word, :cardinal(12))
+  expect marked(word, vocabulary: vocabulary) == "[12]"
+}
+
 test "a word has one meaning" {
   var vocabulary = extended()
   vocabulary.add("LAKH", :scale(5))
