@@ -27,3 +27,16 @@ test "the demo rewrites its input, and adds nothing to it" {
   expect run(each(["rewrite", "-1"], ["rewrite", "roman"], ["rewrite", "year", "x"]), "ten")
     == (2, "")
 }
+
+test "the demo refuses input that isn't UTF-8" {
+  var stdout = FakeStdout.new(), log = FakeLog.new()
+  code = with Stdout, Console = edit stdout,
+      Log = edit log,
+      Env = FakeEnv { arguments: [] },
+      Stdin = FakeStdin.new([0xFF]) {
+    main()
+  }
+
+  expect code == 1 and stdout.out.is_empty()
+  expect log.lines == ["the input isn't UTF-8"]
+}

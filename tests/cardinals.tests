@@ -43,6 +43,7 @@ test marked {
   "one hundred, five"                 => "[100], [5]"
   "in two thousand, five people left" => "in [2000], [5] people left"
   "twenty\u{2028}\u{2028}five"        => "[20]\u{2028}\u{2028}[5]"
+  "Twenty\u{2029}five"                => "[20]\u{2029}[5]"
   "Twenty. Five."                     => "[20]. [5]."
   "a twenty-five-year-old café"       => "a [25]-year-old café"
 }

@@ -29,6 +29,12 @@ test marked {
   "oh five"                               => "oh [5]"
 }
 
+test "\"point\" is a noun after this, that, which, some or any" {
+  word = each("this", "that", "which", "some", "any")
+  expect listed("At {word} point five left") == "five = 5 cardinal"
+  expect listed("At the point five left") == "point five = 1/2 decimal"
+}
+
 // The count of a "hundred" begins the next number.
 test marked {
   "Ninety-eight point six one hundred point four"         => "[493/5] [502/5]"

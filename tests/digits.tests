@@ -18,6 +18,7 @@ test strings {
   "oh\n\n"                            => "0"
   "...oh"                             => ""
   "double oh seven"                   => "007"
+  "treble five o one"                 => "55501"
   "triple 0 nine"                     => "0009"
   "020 7946-0018"                     => "02079460018"
   "five five five twelve thirty-four" => "5551234"

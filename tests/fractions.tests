@@ -1,6 +1,6 @@
 import big { Integer, Nat }
 import spoken { Fraction, parse, spell }
-import ./helpers { marked, parsed }
+import ./helpers { listed, marked, parsed }
 
 test parsed {
   "half"                                    => "1/2 fraction"
@@ -43,6 +43,12 @@ test marked {
   "one hundred twenty-seconds"        => "[120]-seconds"
   "two zeroths and three firsts"      => "[2] zeroths and [3] firsts"
   "in sixty-fourths"                  => "in sixty-fourths"
+}
+
+test "\"an\" is read as \"a\" is" {
+  expect parsed("An eighth") == "1/8 fraction"
+  expect parsed("two and an eighth") == "17/8 fraction"
+  expect listed("An eighth grader") == "eighth = 8 ordinal"
 }
 
 test "any whole number can be a numerator" (numerator: u32) {

@@ -107,6 +107,12 @@ test "figures that aren't one number give no value" {
   expect marked(text) == text
 }
 
+// These are split, and not skipped whole.
+test marked {
+  "5.e-3"        => "[5].e-[3]"
+  "1.234.567,89" => "1.234.567,[89]"
+}
+
 test "the scales of skipped figures give no value" {
   text = each(
     "A loss of R2.5 million",

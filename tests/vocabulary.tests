@@ -1,4 +1,4 @@
-import spoken { Definition, Mode, Vocabulary, parse, spell }
+import spoken { Definition, Mode, Vocabulary, parse, rewrite, spell }
 import ./helpers { extended, marked }
 
 fn marked_with_more_words(text: Str) -> Text { marked(text, vocabulary: extended()) }
@@ -33,6 +33,24 @@ test "added words work in every mode" {
   expect parse("zéro niner", :digits, extended()).kind == :digits("09")
 }
 
+test "a month that's been given a meaning is no longer a month, but the others are" {
+  var vocabulary = Vocabulary.english()
+  vocabulary.add("June", :group(20))
+  expect marked("June twenty nineteen eighty-four", :year, vocabulary) == "June [2019] [84]"
+  expect marked("May twenty nineteen eighty-four", :year, vocabulary) == "May [20] [1984]"
+}
+
+test "an added sign is read, and a rewrite keeps it" {
+  var vocabulary = Vocabulary.english()
+  vocabulary.add("less", :same_as("minus"))
+  expect marked("less five", vocabulary: vocabulary) == "[-5]"
+  expect rewrite("less twelve", vocabulary: vocabulary).text == "less 12"
+}
+
+test "only the form that's added is known" {
+  expect marked_with_more_words("two lakhs") == "[2] lakhs"
+}
+
 test "adding a word leaves the standard vocabulary alone" {
   _ = extended()
   expect marked("two lakh") == "[2] lakh"
@@ -60,6 +78,18 @@ test "a word has one meaning" {
   expect vocabulary.add("Billion", :scale(12)) fails :already_defined("Billion")
   expect vocabulary.add("lac", :same_as("lack")) fails :unknown_word("lack")
   expect marked("a billion lac", vocabulary: vocabulary) == "[1000000000] lac"
+}
+
+fn refusal(word: Str, definition: Definition) -> Text {
+  var vocabulary = Vocabulary.english()
+  vocabulary.add(word, definition) catch e { return "{e}" }
+  "it was added"
+}
+
+test refusal {
+  "2k", :scale(3)         => `"2k" isn't a single word`
+  "Billion", :scale(12)   => `"Billion" already has another meaning`
+  "lac", :same_as("lack") => `"lack" isn't in the vocabulary`
 }
 
 test "spelled numbers read back whatever is added" (
