@@ -15,17 +15,18 @@ import ./src/fraction
 import ./src/meaning
 import ./src/reading
 import ./src/rereading { are_same, settled }
+import ./src/spaces { is_all_space, space_end }
+import ./src/span
 import ./src/spelling { in_words }
 import ./src/standard { is_spelling_of }
 import ./src/staying
-import ./src/tokens { Tokens, space_end }
+import ./src/tokens { Tokens }
 import ./src/vocabulary as lexicon
-import ./src/words { is_all_space }
 
 pub type Fraction = fraction.Fraction
 pub type Kind = reading.Kind
 pub type Digits = meaning.Digits
-pub type Span = tokens.Span
+pub type Span = span.Span
 
 pub type Vocabulary = lexicon.Vocabulary
 pub type Definition = lexicon.Definition

@@ -1,6 +1,6 @@
 // Puts figures in place of words, and records each change.
 
-import ./tokens { Span }
+import ./span { Span }
 
 // The words at `old_span` in the old text became the figures at `new_span` in the new one.
 pub data Change { old_span: Span, new_span: Span }

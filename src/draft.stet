@@ -4,8 +4,9 @@ import ../spoken { Mode, Number, scan }
 import ./changes { Rewritten, Writer, differ_only_by }
 import ./figures { Figures, figures_of }
 import ./phrase { Phrase }
+import ./span { Span }
 import ./staying { Limit, stay_together, stays }
-import ./tokens { Span, Tokens }
+import ./tokens { Tokens }
 import ./vocabulary { Vocabulary }
 
 // A number, and its figures unless it stays as it is.

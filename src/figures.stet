@@ -4,8 +4,9 @@ import big { Nat }
 import ./meaning { Exponent }
 import ./phrase { Phrase }
 import ./said_fraction { fraction_as_said }
+import ./span { Span }
 import ./sum { divide, power_of_ten }
-import ./tokens { Span, Tokens }
+import ./tokens { Tokens }
 import ./whole { is_scale }
 
 // Some figures, and the span of the words that they stand for.

@@ -6,7 +6,8 @@
 import ../spoken { Number, scan }
 import ./changes { Rewritten, differ_only_by }
 import ./draft { Draft, Excerpt }
-import ./tokens { Span, Tokens }
+import ./span { Span }
+import ./tokens { Tokens }
 
 // How many numbers ahead a reader looks to decide on one, except along a chain of hyphens.
 const reach = 4

@@ -1,13 +1,14 @@
 // Decides which numbers stay as they are, since figures would read badly or mislead.
 
 import big { Integer }
+import ./characters { char_at, is_hyphen }
 import ./fraction { Fraction }
 import ./meaning { Amount, Exponent, Meaning }
 import ./phrase { Phrase }
+import ./spaces { line_breaks }
 import ./sum { divide, power_of_ten }
-import ./tokens { line_breaks, next_word_start, word_after }
 import ./vocabulary { Vocabulary, key_of }
-import ./words { char_at, is_hyphen }
+import ./words { next_word_start, word_after }
 
 // A number below this stays in words.
 pub type Limit = Int where it >= 0

@@ -3,27 +3,20 @@
 part proofs/tokens
 
 import unicode
+import ./characters { char_at, is_hyphen, is_raised_digit }
 import ./english { name_of }
 import ./meaning { Meaning }
 import ./numerals { is_list, numeral_meaning, split_figures }
 import ./ratios { is_proper }
 import ./skipped { skipped_scales_end }
+import ./spaces { line_breaks, space_end }
+import ./span { Span }
 import ./standard { is_spelling }
 import ./vocabulary { Vocabulary }
 import ./words {
-  begins_numeral, char_at, is_all_space, is_hyphen, is_plain_word, is_raised_digit, may_be_sign,
-  numeral_after_symbol, possessive_start, word_end,
+  begins_numeral, is_plain_word, may_be_sign, numeral_after_symbol, possessive_start,
+  word_after_hyphen, word_end,
 }
-
-// The bytes of a text from `start` up to, but not including, `end`.
-pub data Span { start: Size, end: Size }
-
-// Whether the span has one or more whole characters of the text.
-pub spec fn Span.is_in(self, text: Str) -> Bool {
-  @start < @end <= text.size and text.is_boundary(@start) and text.is_boundary(@end)
-}
-
-pub spec fn Span.holds(self, inner: Span) -> Bool { @start <= inner.start and inner.end <= @end }
 
 // A token is hyphenated if a hyphen ties it to the word before it.
 data Token { meaning: Meaning, span: Span, is_hyphenated: Bool, ends_line: Bool = false }
@@ -163,6 +156,7 @@ fn Tokens.add_list(edit self, text: Str, list: Span, vocabulary: Vocabulary) {
   for at in list.start..list.end {
     if text[at] != ',' { continue }
     if start < at { @add_word(text, Span { start, end: at }, false, vocabulary) }
+
     start = at + 1
     @add(:comma, Span { start: at, end: start })
   }
@@ -265,64 +259,6 @@ fn Tokens.add(edit self, take meaning: Meaning, span: Span, is_hyphenated: Bool 
 
 fn Tokens.end_line(edit self) {
   if @size() > 0 { @list[@size() - 1].ends_line = true }
-}
-
-// A line may be wrapped after the hyphen.
-fn word_after_hyphen(text: Str, at: Size) -> Span? {
-  claim if result is some(word) { at < word.start and word.is_in(text) }
-  claim if text.get(at) is none | some(' ') { result is none }
-  claim every end in at + 2..=text.size {
-    if text[at] == '-' and is_plain_word(text, at + 1, end) {
-      result == Span { start: at + 1, end }
-    }
-  }
-
-  hyphen = try char_at(text, at)
-  if not is_hyphen(hyphen) { return none }
-
-  after = at + hyphen.utf8_size()
-  start = space_end(text, after)
-  if start > after and line_breaks(text[after..start]) != 1 { return none }
-  end = word_end(text, start)
-  if end > start { Span { start, end } } else { none }
-}
-
-// Returns where the next word would begin, if a hyphen or spaces lead straight on to one.
-pub fn next_word_start(text: Str, at: Size) -> Size? {
-  if word_after_hyphen(text, at) is some(word) { return word.start }
-  end = space_end(text, at)
-  if end > at and line_breaks(text[at..end]) <= 1 { end } else { none }
-}
-
-pub fn word_after(text: Str, at: Size) -> Span? {
-  claim if result is some(word) { at < word.start and word.is_in(text) }
-
-  start = try next_word_start(text, at)
-  end = word_end(text, start)
-  if start < end { Span { start, end } } else { none }
-}
-
-pub fn space_end(text: Str, start: Size) -> Size {
-  claim start <= result and (result == start or Span { start, end: result }.is_in(text))
-  claim is_all_space(text, start, result)
-  claim if char_at(text, result) is some(c) { not c.is_space() }
-  claim if text.get(start) is some('a'..='z') { result == start }
-  claim if text.get(start) == ' ' and text.get(start + 1) is some('a'..='z') { result == start + 1 }
-
-  var end = start
-  while char_at(text, end) is some(c) and c.is_space() { end += c.utf8_size() }
-  end
-}
-
-// A single line break may be only wrapping, so a number carries on over it. CR LF is one break, and
-// the paragraph separator is as good as two.
-pub fn line_breaks(gap: Str) -> Int {
-  if gap == " " { return 0 }
-  max(gap.count("\n"), gap.count("\r"))
-    + gap.count("\u{b}")
-    + gap.count("\u{85}")
-    + gap.count("\u{2028}")
-    + 2 * gap.count("\u{2029}")
 }
 
 pub fn Tokens.size(self) -> Size { @list.size }

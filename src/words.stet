@@ -1,33 +1,12 @@
-// Finds where a word begins and ends. A numeral counts as a word.
+// Finds where a word begins and ends, and which word comes next. A numeral counts as a word.
 
 import unicode
-
-// Returns the character that starts at this byte, or none at the end of the text.
-pub fn char_at(text: Str, at: Int) -> Char? {
-  claim if result is some(c) {
-    0 <= at
-      and at + c.utf8_size() <= text.size
-      and text.is_boundary(at)
-      and text.is_boundary(at + c.utf8_size())
-  }
-
-  claim (result is not none) == (at < text.size and text.is_boundary(at))
-  claim if result is some(c) {
-    utf8_whole(text, at)
-      and Int(c) == utf8_point(text, at)
-      and c.utf8_size() == utf8_width(text[at])
-  }
-
-  var rest = try text.slice(at, text.size)
-  rest.next_char()
+import ./characters {
+  char_at, char_before, follows_opening, is_currency, is_dash, is_digit_at, is_figure, is_hyphen,
+  is_raised_digit, may_open_or_close,
 }
-
-// Whether every character that begins in these bytes is whitespace.
-pub spec fn is_all_space(text: Str, start: Int, end: Int) -> Bool {
-  every at in max(start, 0)..min(end, text.size) {
-    if text.is_boundary(at) { char_at(text, at) is some(c) and c.is_space() }
-  }
-}
+import ./spaces { line_breaks, space_end }
+import ./span { Span }
 
 fn is_word_char(c: Char) -> Bool {
   if Int(c) < 128 { return c is 'a'..='z' | 'A'..='Z' | '0'..='9' }
@@ -82,10 +61,6 @@ fn is_inside_word(text: Str, start: Size, at: Size, c: Char) -> Bool {
 fn follows_figures(text: Str, at: Size) -> Bool {
   char_before(text, at) is some(c) and (is_figure(c) or is_raised_digit(c) or c is '⁺' | '⁻')
 }
-
-fn is_figure(c: Char) -> Bool { c is '0'..='9' | '¼'..='¾' | '⅐'..='⅞' }
-
-pub fn is_raised_digit(c: Char) -> Bool { c is '⁰' | '¹' | '²' | '³' | '⁴'..='⁹' }
 
 // Returns the "bn" of "R2.5bn", or none if the word has no figure of any script.
 pub fn after_last_figure(word: Str) -> Str? {
@@ -152,48 +127,41 @@ pub fn numeral_after_symbol(text: Str, at: Size) -> Size? {
   if is_currency(symbol) and begins_numeral(text, after) { after } else { none }
 }
 
-fn is_currency(c: Char) -> Bool { unicode.category(c) == :currency_symbol }
-
-pub fn is_hyphen(c: Char) -> Bool { c is '-' | '\u{2010}' | '\u{2011}' }
-
-fn is_dash(c: Char) -> Bool { c is '-' | '\u{2010}'..='\u{2013}' | '\u{2212}' }
-
 fn follows_plus(text: Str, at: Size) -> Bool {
   text.get(at - 1) == '+' or text.get(at - 2) == '+' and text.get(at - 1) == '/'
 }
 
-// Whether something new begins here. If not, a dash or a point goes with what's before it.
-fn follows_opening(text: Str, at: Size) -> Bool {
-  var before = text.slice(0, at) else return false
-  var is_after_currency = false
-  while before.next_back() is some(c) {
-    decreases before.size
-
-    if is_currency(c) {
-      is_after_currency = true
-    } else if not may_open_or_close(c) {
-      // The symbol opens "US$-5", but closes the first half of "5€-10€".
-      return if is_after_currency { not c.is_digit() } else { is_opening(c) }
+// A line may be wrapped after the hyphen.
+pub fn word_after_hyphen(text: Str, at: Size) -> Span? {
+  claim if result is some(word) { at < word.start and word.is_in(text) }
+  claim if text.get(at) is none | some(' ') { result is none }
+  claim every end in at + 2..=text.size {
+    if text[at] == '-' and is_plain_word(text, at + 1, end) {
+      result == Span { start: at + 1, end }
     }
   }
 
-  true
+  hyphen = try char_at(text, at)
+  if not is_hyphen(hyphen) { return none }
+
+  after = at + hyphen.utf8_size()
+  start = space_end(text, after)
+  if start > after and line_breaks(text[after..start]) != 1 { return none }
+  end = word_end(text, start)
+  if end > start { Span { start, end } } else { none }
 }
 
-// Only what's before one of these shows which it does. The format characters are invisible.
-fn may_open_or_close(c: Char) -> Bool {
-  c is '"' | '\'' | '`' | '*' | '_' or unicode.category(c) == :format
+// Returns where the next word would begin, if a hyphen or spaces lead straight on to one.
+pub fn next_word_start(text: Str, at: Size) -> Size? {
+  if word_after_hyphen(text, at) is some(word) { return word.start }
+  end = space_end(text, at)
+  if end > at and line_breaks(text[at..end]) <= 1 { end } else { none }
 }
 
-fn is_opening(c: Char) -> Bool {
-  c.is_space()
-    or c is ':' | ';' | ',' | '/' | '^' | '—'
-    or unicode.category(c) is :open_punctuation | :initial_punctuation | :math_symbol
-}
+pub fn word_after(text: Str, at: Size) -> Span? {
+  claim if result is some(word) { at < word.start and word.is_in(text) }
 
-fn char_before(text: Str, at: Size) -> Char? {
-  var before = try text.slice(0, at)
-  before.next_back()
+  start = try next_word_start(text, at)
+  end = word_end(text, start)
+  if start < end { Span { start, end } } else { none }
 }
-
-fn is_digit_at(text: Str, at: Int) -> Bool { text.get(at) is some('0'..='9') }
