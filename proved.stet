@@ -18,8 +18,8 @@ import ./src/meaning { Meaning }
 import ./src/mixed { only_scales }
 import ./src/reading { Kind, Reading }
 import ./src/spelling { styles_differ_by_and }
+import ./src/splitting { tokens_of }
 import ./src/standard { signed_value }
-import ./src/tokens { Tokens }
 import ./src/whole_grammar { amount_of, highest_word, joint_size, whole_value }
 
 // ## Spelled numbers read back
@@ -30,7 +30,7 @@ pub fn reads_back(number: Integer, style: Style, mode: Mode, vocabulary: Vocabul
   claim result == (number.magnitude.value() < big.power(10, 66))
 
   text = spell_big(number, style) catch _ { return false }
-  tokens = Tokens(text, vocabulary)
+  tokens = tokens_of(text, vocabulary)
   prove tokens.are_all_of(text, tokens.words()) and signed_value(tokens.words()) == number.value()
   found = parse(text, mode, vocabulary) catch _ { return false }
   proof found.value.equals_by_value(Fraction.from_integer(number))
@@ -44,7 +44,7 @@ pub fn int_reads_back(number: Int, style: Style, mode: Mode, vocabulary: Vocabul
   claim result
 
   text = spell(number, style)
-  tokens = Tokens(text, vocabulary)
+  tokens = tokens_of(text, vocabulary)
   prove tokens.are_all_of(text, tokens.words()) and signed_value(tokens.words()) == number
   found = parse(text, mode, vocabulary) catch _ { return false }
   found.value.to_int() == number
@@ -177,7 +177,7 @@ spec fn all_digits(words: [Meaning]) -> [u8] { words.flat_map(word => plain_digi
 pub fn digits_are_kept(text: Str, vocabulary: Vocabulary) -> ProofOnly<Bool> {
   claim result
 
-  tokens = Tokens(text, vocabulary)
+  tokens = tokens_of(text, vocabulary)
   found = scan(text, :digits, vocabulary)
   proof if tokens.size() > 0
       and are_plain_digits(tokens.words())

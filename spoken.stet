@@ -18,6 +18,7 @@ import ./src/rereading { are_same, settled }
 import ./src/spaces { is_all_space, space_end }
 import ./src/span
 import ./src/spelling { in_words }
+import ./src/splitting { tokens_of }
 import ./src/standard { is_spelling_of }
 import ./src/staying
 import ./src/tokens { Tokens }
@@ -70,7 +71,7 @@ pub fn parse(text: Str, mode: Mode = :ordinary, vocabulary: Vocabulary = lexicon
   claim never panics except ["deep recursion"]
   claim succeeds == (found is [only] and is_alone(only.span, text))
   claim if succeeds {
-    found == [result] and result.is_said_in(Tokens(text, vocabulary), mode)
+    found == [result] and result.is_said_in(tokens_of(text, vocabulary), mode)
   }
 
   claim match found {
@@ -113,12 +114,12 @@ pub fn scan(
   claim every at in 1..result.size { result[at - 1].span.end <= result[at].span.start }
 
   // Words that can't form one number are never added together, and each value is that of its words.
-  claim every number in result { number.is_said_in(Tokens(text, vocabulary), mode) }
+  claim every number in result { number.is_said_in(tokens_of(text, vocabulary), mode) }
 
   // A number as `spell` spells it, or a text that's all digits, is found as one number.
-  claim is_read_whole(result, Tokens(text, vocabulary), mode)
+  claim is_read_whole(result, tokens_of(text, vocabulary), mode)
 
-  numbers_in(Tokens(text, vocabulary), mode)
+  numbers_in(tokens_of(text, vocabulary), mode)
 }
 
 pub type Rewritten = changes.Rewritten

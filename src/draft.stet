@@ -5,8 +5,8 @@ import ./changes { Rewritten, Writer, differ_only_by }
 import ./figures { Figures, figures_of }
 import ./phrase { Phrase }
 import ./span { Span }
+import ./splitting { tokens_of }
 import ./staying { Limit, stay_together, stays }
-import ./tokens { Tokens }
 import ./vocabulary { Vocabulary }
 
 // A number, and its figures unless it stays as it is.
@@ -47,7 +47,7 @@ pub fn Draft.new(text: Str, mode: Mode, vocabulary: Vocabulary, limit: Limit) ->
   claim result.text == text and result.mode == mode and identical(result.vocabulary, vocabulary)
   claim result.numbers() == scan(text, mode, vocabulary)
 
-  tokens = Tokens(text, vocabulary)
+  tokens = tokens_of(text, vocabulary)
   numbers = scan(text, mode, vocabulary)
   var entries = List<Entry>(), stays_with_last = false
   for at, number in numbers {

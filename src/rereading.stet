@@ -7,6 +7,7 @@ import ../spoken { Number, scan }
 import ./changes { Rewritten, differ_only_by }
 import ./draft { Draft, Excerpt }
 import ./span { Span }
+import ./splitting { tokens_of }
 import ./tokens { Tokens }
 
 // How many numbers ahead a reader looks to decide on one, except along a chain of hyphens.
@@ -105,7 +106,7 @@ fn leave_passages(edit draft: Draft, faults: [Fault]) {
     if fault is :extra_before(at) { faulty.add(at - 1) }
   }
 
-  tokens = Tokens(draft.text, draft.vocabulary)
+  tokens = tokens_of(draft.text, draft.vocabulary)
   var first: Size = 0, has_fault = false
   for last in 0..draft.entries.size {
     has_fault = has_fault or faulty.has(last)

@@ -1,6 +1,6 @@
 // Lemmas that a spelled number is split into the words that it was spelled with.
 
-part of tokens
+part of splitting
 
 import ../standard { text_for }
 
@@ -16,25 +16,31 @@ spec fn start_of(words: [Meaning], at: Int) -> Int {
 }
 
 // Whether the tokens are the first words of this spelling.
-spec fn Tokens.begin(self, words: [Meaning]) -> Bool {
-  @list.size <= words.size
-    and (every at in 0..@list.size { @list[at].meaning == words[at] })
-    and (@list.size == 0
-      or @list[0].span.start == 0 and @list[@list.size - 1].span.end == end_of(words, @list.size))
+spec fn are_start_of(tokens: Tokens, words: [Meaning]) -> Bool {
+  tokens.list.size <= words.size
+    and (every at in 0..tokens.list.size { tokens.list[at].meaning == words[at] })
+    and (tokens.list.size == 0
+      or tokens.list[0].span.start == 0
+        and tokens.list[tokens.list.size - 1].span.end == end_of(words, tokens.list.size))
 }
 
 // Whether the spelling's next word begins at this byte.
-spec fn Tokens.are_before(self, words: [Meaning], byte: Int) -> Bool {
-  @begin(words) and @list.size < words.size and byte == start_of(words, @list.size)
+spec fn are_before(tokens: Tokens, words: [Meaning], byte: Int) -> Bool {
+  are_start_of(tokens, words)
+    and tokens.list.size < words.size
+    and byte == start_of(words, tokens.list.size)
 }
 
-spec fn Tokens.are_before_word(self, words: [Meaning], word: Span) -> Bool {
-  @are_before(words, word.start) and word.end == end_of(words, @list.size + 1)
+spec fn are_before_word(tokens: Tokens, words: [Meaning], word: Span) -> Bool {
+  are_before(tokens, words, word.start) and word.end == end_of(words, tokens.list.size + 1)
 }
 
 // Whether the last token ends at this byte, and no hyphen comes next.
-spec fn Tokens.stop_at(self, text: Str, words: [Meaning], byte: Int) -> Bool {
-  @begin(words) and @list.size > 0 and byte == end_of(words, @list.size) and text.get(byte) != '-'
+spec fn stop_at(tokens: Tokens, text: Str, words: [Meaning], byte: Int) -> Bool {
+  are_start_of(tokens, words)
+    and tokens.list.size > 0
+    and byte == end_of(words, tokens.list.size)
+    and text.get(byte) != '-'
 }
 
 proof fn spelling_begins_with(words: [Meaning], count: Int) {

@@ -4,7 +4,7 @@ const five = Meaning.cardinal(:small(5))
 const twenty = Meaning.cardinal(:small(20))
 
 fn meanings(text: Str) -> List<Meaning> {
-  Tokens(text, vocabulary.standard).list.map(token => token.meaning)
+  tokens_of(text, vocabulary.standard).list.map(token => token.meaning)
 }
 
 test meanings {
@@ -27,11 +27,12 @@ test "part of a word isn't a number" {
 }
 
 test "a hyphen ties two words, even at the end of a line" {
-  tokens = Tokens(each("twenty-five", "twenty\u{2011}five", "twenty-\n five"), vocabulary.standard)
+  tokens =
+    tokens_of(each("twenty-five", "twenty\u{2011}five", "twenty-\n five"), vocabulary.standard)
   expect tokens.at(0) == twenty and tokens.at(1) == five
   expect tokens.is_hyphenated(1) and not tokens.is_hyphenated(0)
 }
 
 test "a span counts bytes" {
-  expect Tokens("é twenty-five", vocabulary.standard).span(1, 3) == Span { start: 3, end: 14 }
+  expect tokens_of("é twenty-five", vocabulary.standard).span(1, 3) == Span { start: 3, end: 14 }
 }
