@@ -3,21 +3,18 @@
 part proofs/splitting
 
 import unicode
-import ./characters { char_at, is_hyphen, is_raised_digit }
+import ./characters { char_at, is_raised_digit }
 import ./english { name_of }
 import ./meaning { Meaning }
 import ./numerals { is_list, numeral_meaning, split_figures }
-import ./ratios { is_proper }
+import ./signs { currency_end, is_sign }
 import ./skipped { skipped_scales_end }
 import ./spaces { line_breaks, space_end }
 import ./span { Span }
 import ./standard { is_spelling }
 import ./tokens { Token, Tokens }
 import ./vocabulary { Vocabulary }
-import ./words {
-  begins_numeral, is_plain_word, may_be_sign, numeral_after_symbol, possessive_start,
-  word_after_hyphen, word_end,
-}
+import ./words { begins_numeral, is_plain_word, possessive_start, word_after_hyphen, word_end }
 
 pub fn tokens_of(text: Str, vocabulary: Vocabulary) -> Tokens {
   claim result.end_by(text, text.size)
@@ -37,8 +34,7 @@ pub fn tokens_of(text: Str, vocabulary: Vocabulary) -> Tokens {
 
     proof word_in_text(text, tokens.size())
     end = word_end(text, at)
-    if tokens.at(tokens.size() - 1) is :minus
-        and currency_end(text, at, vocabulary) is some(after) {
+    if tokens.from_end(1) is :minus and currency_end(text, at, vocabulary) is some(after) {
       at = after  // The currency in "-$5" or "minus US$5" doesn't part the sign from its number.
     } else if end > at {
       at = add_words(edit tokens, text, Span { start: at, end }, vocabulary)
@@ -62,38 +58,7 @@ pub fn tokens_of(text: Str, vocabulary: Vocabulary) -> Tokens {
 
 fn mark_meaning(tokens: Tokens, text: Str, mark: Span, c: Char, vocabulary: Vocabulary) -> Meaning {
   if c == ',' { return :comma }
-  is_sign = (may_be_sign(text, mark.start, c)
-      or is_hyphen(c) and has_negative_range_at(tokens, text, mark.start))
-    and (begins_numeral(text, mark.end) or currency_end(text, mark.end, vocabulary) is not none)
-  if is_sign { :minus } else { :boundary }
-}
-
-// Whether negative figures and one hyphen come straight before this byte, as in "-10--5".
-fn has_negative_range_at(tokens: Tokens, text: Str, byte: Size) -> Bool {
-  [.., figures, _] = tokens.list else return false
-  dash = char_at(text, figures.span.end) else return false
-  if not is_hyphen(dash) or figures.span.end + dash.utf8_size() != byte { return false }
-  match (tokens.at(tokens.size() - 4), tokens.at(tokens.size() - 3), figures.meaning) {
-    (_, :minus, :cardinal(:numeral(_)) | :decimal_numeral(_) | :ratio_numeral(_)) => true
-    (:minus, :cardinal(:numeral(_)), :ratio_numeral(part)) => is_proper(part)  // "-1 1/2"
-    else => false
-  }
-}
-
-// If the "$" of "$5" or the "US$" of "US$5" begins here, returns where it ends.
-fn currency_end(text: Str, start: Size, vocabulary: Vocabulary) -> Size? {
-  claim if result is some(end) { start < end <= text.size }
-  claim every end in start..=text.size {
-    if is_plain_word(text, start, end) { result is none }
-  }
-
-  symbol = word_end(text, start)
-  end = try numeral_after_symbol(text, symbol)
-  letters = try text.slice(start, symbol)
-  if letters.char_count() > 3 or not letters.chars.all(c => unicode.is_letter(c)) { return none }
-
-  // To pass over the "six" of "minus six$5" would drop a number.
-  if vocabulary.meaning_of(letters) is :cardinal(_) | :ordinal(_) { none } else { end }
+  if is_sign(text, mark, c, tokens, vocabulary) { :minus } else { :boundary }
 }
 
 // Adds a word and those that hyphens tie to it, and returns where the last one ends.
@@ -124,7 +89,7 @@ fn add_words(edit tokens: Tokens, text: Str, first: Span, vocabulary: Vocabulary
     }
 
     proof word_in_text(text, tokens.size())
-    is_unread = tokens.at(tokens.size() - 1) is :other_word | :unread_ratio(_)
+    is_unread = tokens.from_end(1) is :other_word | :unread_ratio(_)
     end = if is_unread { skipped_scales_end(text, word, vocabulary) } else { word.end }
     word = word_after_hyphen(text, end) else return end
   }
@@ -201,9 +166,7 @@ fn unread_figures(tokens: Tokens, word: Str, vocabulary: Vocabulary) -> Meaning 
 
   // A long decimal or ratio is slow to work out, so that's only done where it could matter.
   (figures, suffix) = split_figures(word)
-  if tokens.at(tokens.size() - 1) is not :cardinal(:numeral(_)) or figures.has('.') {
-    return :other_word
-  }
+  if tokens.from_end(1) is not :cardinal(:numeral(_)) or figures.has('.') { return :other_word }
 
   if not suffix.chars.any(c => unicode.is_letter(c) or is_raised_digit(c)) { return :other_word }
 
@@ -242,6 +205,6 @@ fn add_unknown_word(
 
 // Whether a number has begun that the next word could carry on.
 fn ends_inside_number(tokens: Tokens) -> Bool {
-  (tokens.at(tokens.size() - 2), tokens.at(tokens.size() - 1)) is (_, :cardinal(_) | :oh)
+  (tokens.from_end(2), tokens.from_end(1)) is (_, :cardinal(_) | :oh)
     | (:cardinal(_) | :group(_), :conjunction | :point)
 }

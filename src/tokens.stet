@@ -55,6 +55,9 @@ pub fn Tokens.at(self, position: Int) -> Meaning {
   @list.get(position)?.meaning else :boundary
 }
 
+// Counts back from the end, so `from_end(1)` is what the last token means.
+pub fn Tokens.from_end(self, count: Size) -> Meaning { @at(@size() - count) }
+
 // The tokens from `start` up to, but not including, `end`, as if the text had no others.
 pub fn Tokens.only(self, start: Size, end: Size) -> Tokens {
   require start <= end <= @size()

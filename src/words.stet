@@ -2,8 +2,8 @@
 
 import unicode
 import ./characters {
-  char_at, char_before, follows_opening, is_currency, is_dash, is_digit_at, is_figure, is_hyphen,
-  is_raised_digit, may_open_or_close,
+  char_at, char_before, follows_opening, is_dash, is_digit_at, is_figure, is_hyphen,
+  is_raised_digit,
 }
 import ./spaces { line_breaks, space_end }
 import ./span { Span }
@@ -96,39 +96,8 @@ fn is_leading_point(text: Str, at: Size) -> Bool {
     and (follows_opening(text, at) or char_before(text, at) is some(c) and is_dash(c))
 }
 
-// Whether this is a sign if figures follow it. The last dash of "-5" or "3–-5" is, but not that of
-// "3-5", "3%-5%" or "+/-5".
-pub fn may_be_sign(text: Str, at: Size, c: Char) -> Bool {
-  if not is_dash(c) or follows_plus(text, at) { return false }
-  follows_opening(text, at) or is_sign_after_dash(text, at, c)
-}
-
-// Two hyphens don't count, since they're mostly one long dash, as in "pages 10--15".
-fn is_sign_after_dash(text: Str, at: Size, sign: Char) -> Bool {
-  var before = text.slice(0, at) else return false
-  while before.next_back() is some(c) {
-    decreases before.size
-
-    if may_open_or_close(c) { continue }
-    return is_dash(c) and (sign == '\u{2212}' or is_hyphen(sign) and not is_hyphen(c))
-  }
-
-  false
-}
-
 pub fn begins_numeral(text: Str, at: Size) -> Bool {
   (char_at(text, at) is some(c) and is_figure(c)) or is_leading_point(text, at)
-}
-
-// If a currency's symbol is here, and then a numeral, returns where that begins.
-pub fn numeral_after_symbol(text: Str, at: Size) -> Size? {
-  symbol = try char_at(text, at)
-  after = at + symbol.utf8_size()
-  if is_currency(symbol) and begins_numeral(text, after) { after } else { none }
-}
-
-fn follows_plus(text: Str, at: Size) -> Bool {
-  text.get(at - 1) == '+' or text.get(at - 2) == '+' and text.get(at - 1) == '/'
 }
 
 // A line may be wrapped after the hyphen.
