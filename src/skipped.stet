@@ -1,10 +1,11 @@
 // Passes over the scales of figures that aren't read, so that "R2.5 million" isn't one million.
 
 import big { Nat }
+import ./possessives { possessive_start }
 import ./span { Span }
 import ./sum { Piece, Sum, power_of_ten }
 import ./vocabulary { Vocabulary }
-import ./words { after_last_figure, begins_numeral, possessive_start, word_after }
+import ./words { after_last_figure, begins_numeral, word_after }
 
 // Given a word that isn't a number, returns where the scales that would have multiplied it end.
 // That's the word's own end if there are none.

@@ -7,6 +7,7 @@ import ./characters { char_at, is_raised_digit }
 import ./english { name_of }
 import ./meaning { Meaning }
 import ./numerals { is_list, numeral_meaning, split_figures }
+import ./possessives { is_number_before_possessive, possessive_start }
 import ./signs { currency_end, is_sign }
 import ./skipped { skipped_scales_end }
 import ./spaces { line_breaks, space_end }
@@ -14,7 +15,7 @@ import ./span { Span }
 import ./standard { is_spelling }
 import ./tokens { Token, Tokens }
 import ./vocabulary { Vocabulary }
-import ./words { begins_numeral, is_plain_word, possessive_start, word_after_hyphen, word_end }
+import ./words { begins_numeral, is_plain_word, word_after_hyphen, word_end }
 
 pub fn tokens_of(text: Str, vocabulary: Vocabulary) -> Tokens {
   claim result.end_by(text, text.size)
@@ -192,19 +193,10 @@ fn add_unknown_word(
   end = possessive_start(text, span.start, span.end)
     else return tokens.add(:other_word, span, is_hyphenated)
   meaning = vocabulary.meaning_of(text[span.start..end])
-  is_number = match meaning {
-    :cardinal(:small(1)) => ends_inside_number(tokens)  // By itself, "one's" is a pronoun.
-    :cardinal(_) | :ordinal(_) | :ordinals(_) | :portion(_) | :portions(_) | :group(_) | :oh => true
-    else => false
+  if not is_number_before_possessive(meaning, tokens) {
+    return tokens.add(:other_word, span, is_hyphenated)
   }
 
-  if not is_number { return tokens.add(:other_word, span, is_hyphenated) }
   tokens.add(meaning, Span { ..span, end }, is_hyphenated)
   tokens.add(:other_word, Span { ..span, start: end })
-}
-
-// Whether a number has begun that the next word could carry on.
-fn ends_inside_number(tokens: Tokens) -> Bool {
-  (tokens.from_end(2), tokens.from_end(1)) is (_, :cardinal(_) | :oh)
-    | (:cardinal(_) | :group(_), :conjunction | :point)
 }

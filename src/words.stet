@@ -79,16 +79,6 @@ pub fn after_last_figure(word: Str) -> Str? {
   none
 }
 
-// Returns where the word's "'s" begins. After just one letter, as in "two o's", that's a plural.
-pub fn possessive_start(text: Str, start: Size, end: Size) -> Size? {
-  claim if result is some(at) { start < at < end and text.is_boundary(at) }
-
-  if text.get(end - 1) is not some('s' | 'S') { return none }
-  mark = try char_before(text, try Size.of(end - 1))
-  at = end - 1 - mark.utf8_size()
-  if mark is '\'' | '’' and start + 1 < at and text.is_boundary(at) { at } else { none }
-}
-
 // The point of ".5" is, but not that of "No.5".
 fn is_leading_point(text: Str, at: Size) -> Bool {
   text.get(at) == '.'
