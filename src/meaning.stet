@@ -27,7 +27,7 @@ pub type Meaning =
   | portions(u64)              // "halves", "quarters"
   | decimal_numeral(Fraction)  // "2.5"
   | ratio_numeral(Fraction)    // "3/4", "½"
-  | unread_ratio(Fraction)     // The "3/4in" of "1 3/4in", which isn't a number
+  | skipped_ratio(Fraction)    // The "3/4in" of "1 3/4in", which isn't a number
   | group(GroupSize)           // "dozen"
   | of
   | conjunction  // "and"

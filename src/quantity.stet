@@ -6,6 +6,7 @@ import ./fraction { Fraction }
 import ./mixed { is_quantity_at, after_of_a, read_with_tail, with_scales }
 import ./ratios { is_proper, read_ratio_of, read_unit_ratio }
 import ./reading { Reading, is_all_read, is_within, reads_back }
+import ./skipped { begins_skipped_mixed }
 import ./sum { total_of }
 import ./tokens { Tokens }
 import ./whole { Whole, is_standard_from, read_whole }
@@ -21,6 +22,7 @@ pub fn read_quantity(tokens: Tokens, start: Size) -> Reading? {
       with_scales(tokens, Reading { value, kind: :decimal, end: start + 1 })
     :point => with_scales(tokens, try read_decimals(tokens, start, follows_whole: false))
     :oh => with_scales(tokens, try read_decimals(tokens, start + 1, follows_whole: true))
+    _ if begins_skipped_mixed(tokens, start) => none
     else => read_counted(tokens, start)
   }
 }
@@ -29,12 +31,6 @@ pub fn read_quantity(tokens: Tokens, start: Size) -> Reading? {
 fn read_counted(tokens: Tokens, start: Size) -> Reading? {
   claim is_within(result, tokens, start) and is_quantity_at(result, tokens, start)
   claim reads_back(result, tokens, start)
-
-  // "1 1/2in" is skipped whole, as "1½in" is.
-  if (tokens.at(start), tokens.at(start + 1)) is (:cardinal(:numeral(_)), :unread_ratio(part))
-      and is_proper(part) {
-    return none
-  }
 
   whole = read_whole(tokens, start, :ordinal)
   if read_unit_ratio(tokens, start) is some(ratio) and is_meant(ratio, whole, tokens, start) {

@@ -2,14 +2,13 @@
 
 part proofs/splitting
 
-import unicode
-import ./characters { char_at, is_raised_digit }
+import ./characters { char_at }
 import ./english { name_of }
 import ./meaning { Meaning }
 import ./numerals { is_list, numeral_meaning, split_figures }
 import ./possessives { is_number_before_possessive, possessive_start }
 import ./signs { currency_end, is_sign }
-import ./skipped { skipped_scales_end }
+import ./skipped { is_skipped_count, skipped_meaning, skipped_scales_end }
 import ./spaces { line_breaks, space_end }
 import ./span { Span }
 import ./standard { is_spelling }
@@ -62,7 +61,8 @@ fn mark_meaning(tokens: Tokens, text: Str, mark: Span, c: Char, vocabulary: Voca
   if is_sign(text, mark, c, tokens, vocabulary) { :minus } else { :boundary }
 }
 
-// Adds a word and those that hyphens tie to it, and returns where the last one ends.
+// Adds a word and those that hyphens tie to it, and returns where the last one ends. The scales of
+// skipped figures are passed over, and get no tokens.
 fn add_words(edit tokens: Tokens, text: Str, first: Span, vocabulary: Vocabulary) -> Size {
   proved require tokens.end_by(text, first.start) and first.is_in(text)
   claim tokens.end_by(text, result) and first.start < result <= text.size
@@ -90,8 +90,8 @@ fn add_words(edit tokens: Tokens, text: Str, first: Span, vocabulary: Vocabulary
     }
 
     proof word_in_text(text, tokens.size())
-    is_unread = tokens.from_end(1) is :other_word | :unread_ratio(_)
-    end = if is_unread { skipped_scales_end(text, word, vocabulary) } else { word.end }
+    is_skipped = is_skipped_count(text[word.start..word.end], tokens.from_end(1), vocabulary)
+    end = if is_skipped { skipped_scales_end(text, word.end, vocabulary) } else { word.end }
     word = word_after_hyphen(text, end) else return end
   }
 }
@@ -137,7 +137,7 @@ fn add_word(
     meaning = vocabulary.meaning_of(word)
     if meaning is not :other_word { return tokens.add(meaning, span, is_hyphenated) }
     if begins_numeral(word, 0) {
-      return tokens.add(unread_figures(tokens, word, vocabulary), span, is_hyphenated)
+      return tokens.add(skipped_meaning(word, tokens, vocabulary), span, is_hyphenated)
     }
 
     return add_unknown_word(edit tokens, text, span, is_hyphenated, vocabulary)
@@ -157,26 +157,8 @@ fn add_word(
     tokens.add(first, Span { ..span, end: middle }, is_hyphenated)
     tokens.add(second, Span { ..span, start: middle })
   } else {
-    tokens.add(unread_figures(tokens, word, vocabulary), span, is_hyphenated)
+    tokens.add(skipped_meaning(word, tokens, vocabulary), span, is_hyphenated)
   }
-}
-
-// Figures that aren't a number are like any other word, unless they may end a mixed number.
-fn unread_figures(tokens: Tokens, word: Str, vocabulary: Vocabulary) -> Meaning {
-  claim result is :other_word | :unread_ratio(_)
-
-  // A long decimal or ratio is slow to work out, so that's only done where it could matter.
-  (figures, suffix) = split_figures(word)
-  if tokens.from_end(1) is not :cardinal(:numeral(_)) or figures.has('.') { return :other_word }
-
-  if not suffix.chars.any(c => unicode.is_letter(c) or is_raised_digit(c)) { return :other_word }
-
-  front = match char_at(word, 0) {
-    some(sign) if figures.is_empty() => vocabulary.meaning_of("{sign}")
-    else => numeral_meaning(figures, "") else :other_word
-  }
-
-  if front is :ratio_numeral(value) { :unread_ratio(value) } else { :other_word }
 }
 
 // The word may be a number word with "'s", and then "two million's" mustn't be left as two.

@@ -62,23 +62,6 @@ fn follows_figures(text: Str, at: Size) -> Bool {
   char_before(text, at) is some(c) and (is_figure(c) or is_raised_digit(c) or c is '⁺' | '⁻')
 }
 
-// Returns the "bn" of "R2.5bn", or none if the word has no figure of any script.
-pub fn after_last_figure(word: Str) -> Str? {
-  // This is quick, and settles most words.
-  if word.bytes.all(byte => byte.is_letter()) { return none }
-
-  var before = word
-  while before.next_back() is some(c) {
-    decreases before.size
-
-    if is_figure(c) or is_raised_digit(c) or unicode.is_digit(c) {
-      return word.slice(before.size + c.utf8_size(), word.size)
-    }
-  }
-
-  none
-}
-
 // The point of ".5" is, but not that of "No.5".
 fn is_leading_point(text: Str, at: Size) -> Bool {
   text.get(at) == '.'

@@ -151,6 +151,11 @@ test marked {
   "a third 1/2in bolt" => "a [3] 1/2in bolt"
 }
 
+test "the whole number of a skipped mixed number is still a digit, or a decimal's places" {
+  expect marked("1 1/2in", :digits) == "[1] 1/2in"
+  expect marked("two point 1 1/2in") == "[21/10] 1/2in"
+}
+
 test "figures with raised digits give no value, in any mode" {
   mode = each(spoken.Mode.all)
   expect marked("10² or 10⁻³", mode) == "10² or 10⁻³"
