@@ -11,7 +11,8 @@ import ./meaning { Meaning }
 import ./pieces { are_pieces }
 import ./ratios { is_proper, read_ratio }
 import ./reading { Reading, is_within }
-import ./sum { Piece, Sum, is_at_least, power_of_ten, total_of }
+import ./scales { Scales }
+import ./sum { is_at_least, power_of_ten, total_of }
 import ./tokens { Tokens }
 import ./whole { Whole, is_scale, is_standard_from, only_cardinals_from, read_whole }
 
@@ -166,13 +167,10 @@ fn take_scales(edit whole: Whole, tokens: Tokens, first: Size) -> Nat {
       and scales_value(tokens.words()[first..whole.end]) == result.value()
   }
 
-  claim if is_placeholder(head) and is_scale(tokens, first) { whole.end > first }
-
   var factor = Nat.from_u64(1)
   whole.end = first
   while tokens.at(whole.end) is :cardinal(:scale(exponent)) {
     invariant whole.start() == head.start() and whole.is_in_order(tokens) and first <= whole.end
-    invariant whole.end > first or whole.sum == head.sum
     decreases tokens.size() - whole.end
 
     spec before = whole
@@ -197,34 +195,46 @@ pub fn with_scales(tokens: Tokens, take share: Reading) -> Reading {
 
   after = after_of_a(tokens, share.end)
   first = if is_scale(tokens, after) { after } else { share.end }
-
-  // The scales have to stack as they would after a whole number.
-  zero = Piece { value: Nat.zero(), room: Nat.from_u64(1), joint: :space, start: first - 1 }
-  var whole = Whole { sum: Sum(zero), end: first }
-  factor = take_scales(edit whole, tokens, first)
+  (scales, end) = read_scales(tokens, first)
+  if end == first { return share }
 
   // "Half of a hundred and fifty" is two numbers, as "half of two hundred and fifty" is.
-  if tokens.at(share.end) is :of and whole.end > first and adds_to(whole, tokens, share.end + 1) {
-    return share
-  }
+  if tokens.at(share.end) is :of and adds_to(scales, end, tokens, share.end + 1) { return share }
 
-  if whole.end > first { share.value = share.value.times(factor) }
-  proof scales_after_of_a(tokens.words(), share.end, first, whole.end)
-  Reading { ..share, end: whole.end }
+  proof scales_after_of_a(tokens.words(), share.end, first, end)
+  Reading { ..share, value: share.value.times(scales.product), end }
 }
 
-// Whether the number that begins at `start` adds something to these scales, which come first in it.
-fn adds_to(scales: Whole, tokens: Tokens, start: Size) -> Bool {
-  match tokens.at(scales.end) {
+// Returns the scales that begin at `first`, and the position of the token after them.
+fn read_scales(tokens: Tokens, first: Size) -> (Scales, Size) {
+  proved require first <= tokens.size()
+  claim first <= result.1 <= tokens.size()
+  claim scales_value(tokens.words()[first..result.1]) == result.0.product.value()
+  claim if is_scale(tokens, first) { result.1 > first }
+
+  var scales = Scales(), end = first
+  while tokens.at(end) is :cardinal(:scale(exponent)) and scales.stack(power_of_ten(exponent)) {
+    decreases tokens.size() - end
+
+    end += 1
+  }
+
+  (scales, end)
+}
+
+// Whether the number that begins at `start` adds something to these scales, which come first in it,
+// and stop at `end`.
+fn adds_to(scales: Scales, end: Size, tokens: Tokens, start: Size) -> Bool {
+  match tokens.at(end) {
     // "A quarter of a million and five hundred thousand" is the two ends of a range.
-    :conjunction if is_at_least(scales.sum.last().room, 1000) => return false
+    :conjunction if is_at_least(scales.last, 1000) => return false
     :ordinal(:scale(_)) => return false  // This multiplies them.
     else => {}
   }
 
   whole = read_whole(tokens, start, :ordinal) else return false
   longer = if whole.ends_in(tokens, :cardinal) { read_with_tail(tokens, whole) } else { none }
-  (longer?.end else whole.end) > scales.end
+  (longer?.end else whole.end) > end
 }
 
 // Skips "of a", or the "a" of "half a million". In "2.50 a hundred", the "a" means "per".

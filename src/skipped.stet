@@ -1,14 +1,14 @@
 // Figures that aren't clearly one number, such as "R2.5", "5k" and "1/2in", are skipped. So is the
 // rest of their number, or "R2.5 million" would be a million, and "1 1/2in" would be one.
 
-import big { Nat }
 import unicode
 import ./characters { char_at, is_figure, is_raised_digit }
 import ./meaning { Meaning }
 import ./numerals { numeral_meaning, split_figures }
 import ./possessives { possessive_start }
 import ./ratios { is_proper }
-import ./sum { Piece, Sum, power_of_ten }
+import ./scales { Scales }
+import ./sum { power_of_ten }
 import ./tokens { Tokens }
 import ./vocabulary { Vocabulary }
 import ./words { begins_numeral, word_after }
@@ -77,9 +77,7 @@ pub fn skipped_scales_end(text: Str, figures_end: Size, vocabulary: Vocabulary) 
   proved require figures_end <= text.size
   claim figures_end <= result <= text.size
 
-  // The scales have to stack as they would after a numeral.
-  one = Nat.from_u64(1)
-  var sum = Sum(Piece { value: one, room: one, joint: :space, start: 0 }), end = figures_end
+  var scales = Scales(), end = figures_end
   while word_after(text, end) is some(next) {
     decreases text.size - end
 
@@ -87,7 +85,7 @@ pub fn skipped_scales_end(text: Str, figures_end: Size, vocabulary: Vocabulary) 
     meaning = vocabulary.meaning_of(text[next.start..stem_end])
     multiplies = match meaning {
       :cardinal(:scale(exponent)) | :ordinal(:scale(exponent)) =>
-        sum.multiply(power_of_ten(exponent))
+        scales.stack(power_of_ten(exponent))
       :group(_) => end == figures_end  // "R2 dozen million"
       else => false
     }

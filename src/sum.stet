@@ -90,10 +90,15 @@ pub fn Sum.multiplier_start(self, scale: Nat) -> Size {
 // Whether people say these pieces before this scale, as one number.
 pub fn can_multiply(pieces: [Piece], scale: Nat) -> Bool {
   first = pieces.first() else return false
-  match first.room.compare(scale) {
-    -1 => every_gap_is_short(pieces)
+  can_stack(first.room, first.is_squared, scale) and every_gap_is_short(pieces)
+}
+
+// Whether a scale may multiply what already ends in the scale `last`.
+pub fn can_stack(last: Nat, is_squared: Bool, scale: Nat) -> Bool {
+  match last.compare(scale) {
+    -1 => true
     // "A million million" is a number, but "a hundred hundred" and a third "million" aren't.
-    0 => is_at_least(scale, 1000) and not first.is_squared
+    0 => is_at_least(scale, 1000) and not is_squared
     else => false
   }
 }

@@ -7,11 +7,6 @@ import ../pieces { pieces_add_up, scale_merges_pieces }
 import ../sum { is_multiplied }
 import ../whole_grammar { cardinal_value, places_of }
 
-// Whether this is the placeholder that `with_scales` begins with.
-spec fn is_placeholder(whole: Whole) -> Bool {
-  whole.sum.pieces.size == 1 and whole.sum.pieces[0].room.value() == 1
-}
-
 // Whether this is `head` with the scales from `first` on, as if no fraction came between them.
 spec fn has_scales_after(whole: Whole, head: Whole, tokens: Tokens, first: Int) -> Bool {
   last = whole.sum.pieces.size - 1
