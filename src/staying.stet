@@ -16,7 +16,7 @@ pub type Limit = Int where it >= 0
 // Whether a number stays, whatever the numbers around it are.
 pub fn stays(phrase: Phrase, text: Str, vocabulary: Vocabulary, limit: Limit) -> Bool {
   is_below(phrase, limit)
-    or phrase.words.has(0, phrase.end(), word => is_figure(word) or word is :group(_))
+    or phrase.words.has(0, phrase.end(), word => is_numeral(word) or word is :group(_))
     or amount_of(phrase.words.at(phrase.start())) is some(:scale(_))  // "a few hundred"
     or begins_time_or_decade(phrase, text, vocabulary)
     or may_have_hyphenated_end(phrase, text)
@@ -38,7 +38,7 @@ fn is_below(phrase: Phrase, limit: Limit) -> Bool {
     and value.numerator.magnitude.compare(bound) < 0
 }
 
-fn is_figure(word: Meaning) -> Bool {
+fn is_numeral(word: Meaning) -> Bool {
   word is :decimal_numeral(_) | :ratio_numeral(_) or amount_of(word) is some(:numeral(_))
 }
 
