@@ -130,5 +130,5 @@ fn begins_chunk(tokens: Tokens, at: Size) -> Bool {
 
 fn ends_in_loose_digit(whole: Whole) -> Bool {
   [.., before, last] = whole.sum.pieces else return false
-  is_at_least(before.room, 100) and not is_at_least(last.value, 10) and not last.is_set_off()
+  before.ends_in_scale() and not is_at_least(last.value, 10) and not last.is_set_off()
 }

@@ -12,7 +12,7 @@ import ./pieces { are_pieces }
 import ./ratios { is_proper, read_ratio }
 import ./reading { Reading, is_within }
 import ./scales { Scales }
-import ./sum { is_at_least, power_of_ten, total_of }
+import ./sum { power_of_ten, total_of }
 import ./tokens { Tokens }
 import ./whole { Whole, is_scale, is_standard_from, only_cardinals_from, read_whole }
 
@@ -62,8 +62,8 @@ fn read_mixed(tokens: Tokens, whole: Whole) -> Reading? {
   if not is_proper(tail.value) { return none }
 
   spec ratio = tail.value
-  room = whole.sum.last().room
-  if is_at_least(room, 1000) {
+  last = whole.sum.last()
+  if last.ends_in_thousand_or_more() {
     // "A million and a half million" and "ten thousand and a third of a million" are two numbers.
     if is_scale(tokens, after_of_a(tokens, tail.end)) {
       proof whole_is_quantity(whole, whole.reading(:cardinal), tokens)
@@ -71,16 +71,16 @@ fn read_mixed(tokens: Tokens, whole: Whole) -> Reading? {
     }
 
     is_of_scale = is_a_portion(tokens, start)
-      or is_at_least(room, 1_000_000) and is_everyday_ratio(tokens, start, tail.end)
-    if is_of_scale { tail.value = tail.value.times(room) }
+      or last.ends_in_million_or_more() and is_everyday_ratio(tokens, start, tail.end)
+    if is_of_scale { tail.value = tail.value.times(last.room) }
   }
 
   proof {
     whole.has_room_of_last_word(tokens)
-    if room.value() >= 1000
+    if last.room.value() >= 1000
         and tokens.at(start) is :article
         and tokens.at(start + 1) is :portion(size) {
-      tail.value.portion_in_steps(ratio, size, room.value())
+      tail.value.portion_in_steps(ratio, size, last.room.value())
     }
 
     ratio_is_tail(tokens.words(), whole.end, start, tail.end, ratio, tail.value)
@@ -227,7 +227,7 @@ fn read_scales(tokens: Tokens, first: Size) -> (Scales, Size) {
 fn adds_to(scales: Scales, end: Size, tokens: Tokens, start: Size) -> Bool {
   match tokens.at(end) {
     // "A quarter of a million and five hundred thousand" is the two ends of a range.
-    :conjunction if is_at_least(scales.last, 1000) => return false
+    :conjunction if scales.end_in_thousand_or_more() => return false
     :ordinal(:scale(_)) => return false  // This multiplies them.
     else => {}
   }

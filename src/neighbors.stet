@@ -4,7 +4,7 @@
 // it, so the "two" must have begun a second number, and has to be given back.
 
 import big { Nat }
-import ./sum { Sum, can_multiply, is_at_least, total }
+import ./sum { Sum, can_multiply, total }
 
 // The sizes of the two numbers that a cut would leave.
 data Pair { larger: Nat, smaller: Nat }
@@ -35,7 +35,7 @@ fn possible_cuts(sum: Sum, scale: Nat, is_range: Bool) -> List<Size> {
     before = sum.pieces[at - 1]
     piece = sum.pieces[at]
 
-    if is_at_least(before.room, 1000) {
+    if before.ends_in_thousand_or_more() {
       // In "between ten thousand and twenty thousand", the "and" settles it.
       if piece.joint == :conjunction { return [at] }
 
@@ -44,7 +44,7 @@ fn possible_cuts(sum: Sum, scale: Nat, is_range: Bool) -> List<Size> {
     }
 
     // A cut never parts "twenty-five".
-    if piece.joint == :hyphen and not is_at_least(before.room, 100) { continue }
+    if piece.joint == :hyphen and not before.ends_in_scale() { continue }
 
     // A range's cut never passes over an "and" or a comma for a mere space.
     if piece.is_set_off() or not has_paused { cuts.push(at) }

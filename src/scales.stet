@@ -2,10 +2,10 @@
 // thousand". They stack as they would after one.
 
 import big { Nat }
-import ./sum { can_stack }
+import ./sum { can_stack, is_at_least }
 
 // Both numbers are one until there's a scale.
-pub type Scales { pub readonly product: Nat, pub readonly last: Nat, is_squared: Bool }
+pub type Scales { pub readonly product: Nat, last: Nat, is_squared: Bool }
 
 pub fn Scales.new() -> Scales {
   Scales { product: Nat.from_u64(1), last: Nat.from_u64(1), is_squared: false }
@@ -19,3 +19,5 @@ pub fn Scales.stack(edit self, take scale: Nat) -> Bool {
   @last = scale
   true
 }
+
+pub fn Scales.end_in_thousand_or_more(self) -> Bool { is_at_least(@last, 1000) }

@@ -109,13 +109,18 @@ fn every_gap_is_short(pieces: [Piece]) -> Bool {
   claim if every piece in pieces { 0 < piece.room.value() < 1000 } { result }
 
   for at in 1..pieces.size {
-    room = pieces[at - 1].room
-    if is_at_least(room, 1000) and pieces[at].is_set_off() { return false }
-    if not is_within_a_thousand_times(room, pieces[at].room) { return false }
+    before = pieces[at - 1]
+    if before.ends_in_thousand_or_more() and pieces[at].is_set_off() { return false }
+    if not is_within_a_thousand_times(before.room, pieces[at].room) { return false }
   }
 
   true
 }
+
+// A piece that ends in a scale leaves that scale as its room. Any other leaves ten at most.
+pub fn Piece.ends_in_scale(self) -> Bool { is_at_least(@room, 100) }
+pub fn Piece.ends_in_thousand_or_more(self) -> Bool { is_at_least(@room, 1000) }
+pub fn Piece.ends_in_million_or_more(self) -> Bool { is_at_least(@room, 1_000_000) }
 
 pub fn Piece.is_set_off(self) -> Bool { @joint is :conjunction | :comma }
 

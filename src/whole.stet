@@ -10,8 +10,7 @@ import ./pieces { are_pieces }
 import ./reading { Kind, Reading }
 import ./standard { is_standard }
 import ./sum {
-  Joint, Piece, Sum, from_digits, is_at_least, is_multiplied, is_plain_count, power_of_ten,
-  total_of,
+  Joint, Piece, Sum, from_digits, is_multiplied, is_plain_count, power_of_ten, total_of,
 }
 import ./tokens { Tokens }
 import ./whole_grammar { amount_of, cardinal_value, ordinal_value, places_of }
@@ -123,7 +122,7 @@ pub fn read_whole(tokens: Tokens, start: Size, ending: Form = :cardinal) -> Whol
 fn Whole.unscaled_piece(self, tokens: Tokens) -> Size? {
   // "Two thousand, five hundred" is one number, but "in two thousand, five people left" has two.
   first_comma = @sum.pieces.find_where(piece => piece.joint == :comma)
-  if first_comma is some(at) and at > 0 and not is_at_least(@sum.pieces[at].room, 100) { return at }
+  if first_comma is some(at) and at > 0 and not @sum.pieces[at].ends_in_scale() { return at }
 
   // So is "3 million 200 thousand", but not "3 million 20 years ago".
   ends_in_numeral = tokens.at(@end - 1) is :cardinal(:numeral(_)) | :ordinal(:numeral(_))
@@ -207,7 +206,7 @@ fn Whole.take_next_word(edit self, tokens: Tokens, ending: Form) -> Bool {
     :scale(exponent) => at == @end and @take_scale(tokens, exponent)
     :small(value) => @take_piece(small_piece(value, joint, @end), at + 1)
     :numeral(digits) => {
-      may_join = is_at_least(@sum.last().room, 100) and not digits.starts_with("0")
+      may_join = @sum.last().ends_in_scale() and not digits.starts_with("0")
       may_join and @take_piece(numeral_piece(digits, joint, @end), at + 1)
     }
   }
@@ -290,10 +289,11 @@ pub fn Whole.end_before_piece(edit self, cut: Size) {
 
 // Returns how another piece would be joined on, and the position of its first word.
 fn Whole.next_joint(self, tokens: Tokens) -> (Joint, Size)? {
-  room = @sum.last().room
+  last = @sum.last()
   match tokens.at(@end) {
-    :conjunction => if is_at_least(room, 100) { (:conjunction, @end + 1) } else { none }
-    :comma => if is_at_least(room, 1000) { (:comma, @word_after_comma(tokens)) } else { none }
+    :conjunction if last.ends_in_scale() => (:conjunction, @end + 1)
+    :comma if last.ends_in_thousand_or_more() => (:comma, @word_after_comma(tokens))
+    :conjunction | :comma => none
     _ if tokens.is_hyphenated(@end) => (:hyphen, @end)
     _ if tokens.ends_line(@end - 1) => (:line_break, @end)
     else => (:space, @end)

@@ -9,7 +9,6 @@ import ./meaning { Small }
 import ./ordinary { read_ordinary }
 import ./reading { Reading, is_all_read, is_within }
 import ./standard { signed_value }
-import ./sum { is_at_least }
 import ./tokens { Tokens }
 import ./whole { read_whole, room_after }
 
@@ -150,7 +149,7 @@ fn read_half(tokens: Tokens, start: Size) -> Half? {
 
   // A number with a scale is refused before the rest of it is read, which may be slow.
   whole = try read_whole(tokens, start)
-  if is_at_least(whole.sum.pieces[0].room, 100) { return none }
+  if whole.sum.pieces[0].ends_in_scale() { return none }
 
   // A fraction isn't added to half of a year, as in "nineteen eighty-four and a third of them".
   is_before_and = tokens.at(whole.end) is :conjunction
