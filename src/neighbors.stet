@@ -5,9 +5,14 @@
 
 import big { Nat }
 import ./sum { Sum, can_multiply, total }
+import ./tokens { Tokens }
 
 // The sizes of the two numbers that a cut would leave.
 data Pair { larger: Nat, smaller: Nat }
+
+// Whether the number that begins at `start`, with any sign, comes straight after "between". If so,
+// it's probably both ends of a range, with an "and" between them.
+pub fn follows_between(tokens: Tokens, start: Int) -> Bool { tokens.at(start - 1) is :between }
 
 // Given a scale that the sum has refused, returns the first piece that belongs to the next number.
 // Returns none if the next number begins with the scale itself. `is_range` says that the sum comes
@@ -15,8 +20,61 @@ data Pair { larger: Nat, smaller: Nat }
 pub fn find_cut(sum: Sum, scale: Nat, is_range: Bool) -> Size? {
   claim if result is some(cut) { 0 < cut < sum.pieces.size }
 
-  // People mostly say numbers of a similar size side by side, as the ends of a range or in a list.
-  cuts = possible_cuts(sum, scale, is_range)
+  // The first rule that finds a cut settles it. A range isn't a list, so it skips the second.
+  cuts = possible_cuts(sum, scale)
+  if cut_at_and(sum, cuts) is some(cut) { return cut }
+  if is_range { return closest_cut(sum, scale, range_cuts(sum, cuts)) }
+  list_cut(sum, cuts) else closest_cut(sum, scale, cuts)
+}
+
+// Whether each cut leaves the sum a piece on either side.
+spec fn are_inside(cuts: [Size], sum: Sum) -> Bool {
+  every cut in cuts { 0 < cut < sum.pieces.size }
+}
+
+// Returns each cut that leaves the scale a count, and doesn't part "twenty-five".
+fn possible_cuts(sum: Sum, scale: Nat) -> List<Size> {
+  claim are_inside(result, sum)
+
+  var cuts = List<Size>()
+  for at in max(sum.multiplier_start(scale), 1)..sum.pieces.size {
+    if sum.pieces[at].joint == :hyphen and not sum.pieces[at - 1].ends_in_scale() { continue }
+    if can_multiply(sum.pieces[at..], scale) { cuts.push(at) }
+  }
+
+  cuts
+}
+
+// The first "and" after thousand or more, as in "ten thousand and twenty thousand".
+fn cut_at_and(sum: Sum, cuts: [Size]) -> Size? {
+  proved require are_inside(cuts, sum)
+
+  for cut in cuts {
+    is_at_and = sum.pieces[cut].joint == :conjunction
+    if is_at_and and sum.pieces[cut - 1].ends_in_thousand_or_more() { return cut }
+  }
+
+  none
+}
+
+// The last comma or line break after thousand or more, as in "fifty thousand, two hundred fifty
+// thousand".
+fn list_cut(sum: Sum, cuts: [Size]) -> Size? {
+  proved require are_inside(cuts, sum)
+
+  for cut in reverse cuts {
+    is_at_break = sum.pieces[cut].joint is :comma | :line_break
+    if is_at_break and sum.pieces[cut - 1].ends_in_thousand_or_more() { return cut }
+  }
+
+  none
+}
+
+// People mostly say numbers of a similar size side by side. The earliest cut wins a tie.
+fn closest_cut(sum: Sum, scale: Nat, cuts: [Size]) -> Size? {
+  proved require are_inside(cuts, sum)
+  claim if result is some(cut) { 0 < cut < sum.pieces.size }
+
   var best = try cuts.first()
   for cut in cuts[1..] {
     if pair_at(sum, scale, cut).is_closer_than(pair_at(sum, scale, best)) { best = cut }
@@ -25,33 +83,14 @@ pub fn find_cut(sum: Sum, scale: Nat, is_range: Bool) -> Size? {
   best
 }
 
-// Returns the cuts that size has to choose among, which is just one if something else settles it.
-fn possible_cuts(sum: Sum, scale: Nat, is_range: Bool) -> List<Size> {
-  claim every cut in result { 0 < cut < sum.pieces.size }
+// Once it has passed an "and" or a comma, a range is only cut at another of those. So "between nine
+// hundred and twenty five hundred" is 900 and 2,500, though 920 and 500 are closer in size.
+fn range_cuts(sum: Sum, take cuts: List<Size>) -> List<Size> {
+  proved require are_inside(cuts, sum)
+  claim are_inside(result, sum)
 
-  var cuts = List<Size>(), list_cut: Size? = none, has_paused = false
-  for at in max(sum.multiplier_start(scale), 1)..sum.pieces.size {
-    if not can_multiply(sum.pieces[at..], scale) { continue }
-    before = sum.pieces[at - 1]
-    piece = sum.pieces[at]
-
-    if before.ends_in_thousand_or_more() {
-      // In "between ten thousand and twenty thousand", the "and" settles it.
-      if piece.joint == :conjunction { return [at] }
-
-      // Failing that, the last of these does, as in "fifty thousand, two hundred fifty thousand".
-      if piece.joint is :comma | :line_break and not is_range { list_cut = at }
-    }
-
-    // A cut never parts "twenty-five".
-    if piece.joint == :hyphen and not before.ends_in_scale() { continue }
-
-    // A range's cut never passes over an "and" or a comma for a mere space.
-    if piece.is_set_off() or not has_paused { cuts.push(at) }
-    if piece.is_set_off() and is_range { has_paused = true }
-  }
-
-  if list_cut is some(cut) { [cut] } else { cuts }
+  first = cuts.find_where(cut => sum.pieces[cut].is_set_off()) else return cuts
+  cuts[..first] + cuts[first..].filter(cut => sum.pieces[cut].is_set_off())
 }
 
 fn pair_at(sum: Sum, scale: Nat, cut: Size) -> Pair {

@@ -4,6 +4,7 @@ import ./digit_strings { digit_string, one_more_chunk }
 import ./fraction { Fraction }
 import ./grammar { is_ordinary }
 import ./groups { read_grouped }
+import ./neighbors { follows_between }
 import ./reading { Reading, is_all_read, is_within, reads_back }
 import ./standard { signed_value }
 import ./tokens { Tokens }
@@ -19,7 +20,9 @@ pub fn read_ordinary(tokens: Tokens, start: Size) -> Reading? {
   }
 
   reading = try read_signed(tokens, start)
-  if tokens.at(start - 1) is not :between { return reading }
+  if not follows_between(tokens, start) { return reading }
+
+  // Both ends of a range may have fitted into one number, and then nothing has cut them yet.
   read_lower_end(tokens, start, reading.end) else reading
 }
 

@@ -5,7 +5,7 @@ part proofs/whole, proofs/standard_whole
 import big { Nat, power }
 import ./fraction { Fraction }
 import ./meaning { Amount, Digits, Exponent, Meaning, Small }
-import ./neighbors { find_cut }
+import ./neighbors { find_cut, follows_between }
 import ./pieces { are_pieces }
 import ./reading { Kind, Reading }
 import ./standard { is_standard }
@@ -271,13 +271,14 @@ pub fn Whole.take_scale(edit self, tokens: Tokens, exponent: Exponent) -> Bool {
     return true
   }
 
-  is_range = follows_between(tokens, @sum.pieces[0].start)
-  if find_cut(@sum, scale, is_range) is some(cut) { @end_before_piece(cut) }
+  if find_cut(@sum, scale, @begins_range(tokens)) is some(cut) { @end_before_piece(cut) }
   false
 }
 
-fn follows_between(tokens: Tokens, start: Size) -> Bool {
-  (tokens.at(start - 2), tokens.at(start - 1)) is (_, :between) | (:between, :minus)
+// A whole number is read after its sign, so this steps back over that.
+fn Whole.begins_range(self, tokens: Tokens) -> Bool {
+  start = @sum.pieces[0].start
+  follows_between(tokens, if tokens.at(start - 1) is :minus { start - 1 } else { start })
 }
 
 pub fn Whole.end_before_piece(edit self, cut: Size) {

@@ -23,6 +23,7 @@ test marked {
   "between ten hundred and one thousand"                          => "between [1001000]"
   "between about five hundred and one thousand"                   => "between about [501000]"
   "between, five hundred and one thousand"                        => "between, [501000]"
+  "between minus five hundred and one thousandth"                 => "between minus [501000]"
   "between five hundred and a quarter of a million"               => "between [2001/4] of [1000000]"
   "Between one hundred and two thousand and two hundred thousand" => "Between [102000] and [200000]"
 }
