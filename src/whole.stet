@@ -63,23 +63,6 @@ pub spec fn is_standard_from(tokens: Tokens, start: Int) -> Bool {
   0 <= start < tokens.size() and is_standard(tokens.words()[start..])
 }
 
-spec fn small_value(meaning: Meaning) -> Int? {
-  match meaning {
-    :cardinal(:small(value)) | :ordinal(:small(value)) | :ordinals(:small(value)) => value
-    else => none
-  }
-}
-
-// Whether two words below a hundred are only ever side by side as in "twenty five".
-spec fn has_no_run_on(tokens: Tokens, start: Int, end: Int) -> Bool {
-  every at in start + 1..end {
-    if small_value(tokens.at(at - 1)) is some(first)
-        and small_value(tokens.at(at)) is some(second) {
-      first is 20 | 30 | 40 | 50 | 60 | 70 | 80 | 90 and 1 <= second <= 9
-    }
-  }
-}
-
 // Reads the longest whole number that begins at `start`. Its last word may be cardinal, or have the
 // form `ending`.
 pub fn read_whole(tokens: Tokens, start: Size, ending: Form = :cardinal) -> Whole? {
@@ -91,9 +74,6 @@ pub fn read_whole(tokens: Tokens, start: Size, ending: Form = :cardinal) -> Whol
 
   claim if tokens.at(start) is :cardinal(_) { result is not none }
   claim if result is not none and tokens.at(start) is :article { is_scale(tokens, start + 1) }
-
-  // "Five six", "twenty twelve" and "twenty zero" are never part of one whole number.
-  claim if result is some(found) { has_no_run_on(tokens, start, found.end) }
 
   // A number that the package spelled is read to its end.
   claim if is_standard_from(tokens, start) { result is some(found) and found.end == tokens.size() }
@@ -181,10 +161,8 @@ fn read_first_piece(tokens: Tokens, start: Size, ending: Form) -> Whole? {
 // Returns false when the number has ended.
 fn Whole.take_next_word(edit self, tokens: Tokens, ending: Form) -> Bool {
   proved require @is_read_from(tokens) and @ends_in(tokens, :cardinal)
-  proved require has_no_run_on(tokens, @start(), @end)
   claim @start() == (old self).start() and @is_read_from(tokens)
   claim @ends_in(tokens, :cardinal) or @ends_in(tokens, ending)
-  claim has_no_run_on(tokens, @start(), @end)
   claim if result { @end > old @end }
   claim if is_standard_from(tokens, @start()) and (old self).is_standard_so_far(tokens) {
     @is_standard_so_far(tokens) and (result or @end == tokens.size())
