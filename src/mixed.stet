@@ -8,7 +8,7 @@ import ./decimals { read_decimals }
 import ./fraction { Fraction }
 import ./grammar { is_part, is_quantity, is_scaled, is_tail, scales_value }
 import ./meaning { Meaning }
-import ./pieces { are_pieces }
+import ./pieces { are_pieces, powers_grow }
 import ./ratios { is_proper, read_ratio }
 import ./reading { Reading, is_within }
 import ./scales { Scales }
@@ -213,9 +213,12 @@ fn read_scales(tokens: Tokens, first: Size) -> (Scales, Size) {
   claim if is_scale(tokens, first) { result.1 > first }
 
   var scales = Scales(), end = first
-  while tokens.at(end) is :cardinal(:scale(exponent)) and scales.stack(power_of_ten(exponent)) {
+  while tokens.at(end) is :cardinal(:scale(exponent)) {
+    invariant end > first or scales.last.value() == 1
     decreases tokens.size() - end
 
+    proof powers_grow(0, exponent)
+    if not scales.stack(power_of_ten(exponent)) { break }
     end += 1
   }
 

@@ -12,7 +12,7 @@ data Pair { larger: Nat, smaller: Nat }
 
 // Whether the number that begins at `start`, with any sign, comes straight after "between". If so,
 // it's probably both ends of a range, with an "and" between them.
-pub fn follows_between(tokens: Tokens, start: Int) -> Bool { tokens.at(start - 1) is :between }
+pub fn follows_between(tokens: Tokens, start: Size) -> Bool { tokens.at(start - 1) is :between }
 
 // Given a scale that the sum has refused, returns the first piece that belongs to the next number.
 // Returns none if the next number begins with the scale itself. `is_range` says that the sum comes

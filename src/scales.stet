@@ -5,7 +5,7 @@ import big { Nat }
 import ./sum { can_stack, is_at_least }
 
 // Both numbers are one until there's a scale.
-pub type Scales { pub readonly product: Nat, last: Nat, is_squared: Bool }
+pub type Scales { pub readonly product: Nat, pub readonly last: Nat, is_squared: Bool }
 
 pub fn Scales.new() -> Scales {
   Scales { product: Nat.from_u64(1), last: Nat.from_u64(1), is_squared: false }
