@@ -10,35 +10,50 @@ import ./reading { Reading, is_within }
 import ./tokens { Tokens }
 import ./whole { begins_hyphenated_ratio, room_after }
 
-// Reads "point one four" or "point twenty-five", which is always below one.
+// Reads "point" and the places after it, which are always below one.
 pub fn read_decimals(tokens: Tokens, point: Size, follows_whole: Bool) -> Reading? {
-  claim is_within(result, tokens, point)
-  claim if result is some(found) {
-    found.kind == :decimal and is_decimal_part(found.words(tokens, point), found.value)
-  }
+  claim is_within(result, tokens, point) and are_places_after(result, tokens, point)
 
   if tokens.at(point) is not :point { return none }
+  match tokens.at(point + 1) {
+    :cardinal(:numeral(figures)) if follows_whole => decimal(figures, point + 2)
+    :cardinal(:small(value)) if value >= 10 => read_two_places(tokens, point, value)
+    else => read_single_digits(tokens, point, follows_whole)
+  }
+}
+
+spec fn are_places_after(reading: Reading?, tokens: Tokens, point: Int) -> Bool {
+  if reading is some(found) {
+    found.kind == :decimal and is_decimal_part(found.words(tokens, point), found.value)
+  }
+}
+
+// Reads "point twelve" or "point twenty-five", given the value of the word after "point".
+fn read_two_places(tokens: Tokens, point: Size, first: Small) -> Reading? {
+  proved require tokens.at(point) is :point and tokens.at(point + 1) == :cardinal(:small(first))
+  proved require first >= 10
+  claim is_within(result, tokens, point) and are_places_after(result, tokens, point)
+
+  var value: Int = first, end = point + 2
+  if digit_at(tokens, end) is some(units)
+      and 0 < units < room_after(first)
+      and not begins_hyphenated_ratio(tokens, end) {
+    value += units
+    end += 1
+  }
+
+  if is_before_hundred(tokens, end - 1) { return none }
+  proof two_digits(value)
+  proof small_words(tokens.words()[point + 1..end])
+  decimal("{value}", end)
+}
+
+// Reads "point one four" or "point oh five".
+fn read_single_digits(tokens: Tokens, point: Size, follows_whole: Bool) -> Reading? {
+  proved require tokens.at(point) is :point
+  claim is_within(result, tokens, point) and are_places_after(result, tokens, point)
+
   start = point + 1
-  if follows_whole and tokens.at(start) is :cardinal(:numeral(figures)) {
-    return decimal(figures, start + 1)
-  }
-
-  if tokens.at(start) is :cardinal(:small(value)) and value >= 10 {
-    if digit_at(tokens, start + 1) is some(units)
-        and 0 < units < room_after(value)
-        and not begins_hyphenated_ratio(tokens, start + 1) {
-      if is_before_hundred(tokens, start + 1) { return none }
-      proof two_digits(value + units)
-      proof small_words(tokens.words()[start..start + 2])
-      return decimal("{value + units}", start + 2)
-    }
-
-    if is_before_hundred(tokens, start) { return none }
-    proof two_digits(value)
-    proof small_words(tokens.words()[start..start + 1])
-    return decimal("{value}", start + 1)
-  }
-
   var digits = "", end = start
   while digit_at(tokens, end) is some(digit) {
     invariant start <= end <= tokens.size() and digits.size == end - start
@@ -55,7 +70,8 @@ pub fn read_decimals(tokens: Tokens, point: Size, follows_whole: Bool) -> Readin
   decimal(digits, end)
 }
 
-// The count of a "hundred" begins the next number, as in "at one point two hundred people".
+// The count of a "hundred" begins the next number, as in "at one point two hundred people". That's
+// the last single digit, or both of two places.
 fn is_before_hundred(tokens: Tokens, at: Size) -> Bool { tokens.at(at + 1) is :cardinal(:scale(2)) }
 
 fn is_decimal_point(tokens: Tokens, at: Size) -> Bool {
