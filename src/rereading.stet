@@ -13,6 +13,10 @@ import ./tokens { Tokens }
 // How many numbers ahead a reader looks to decide on one, except along a chain of hyphens.
 const reach = 4
 
+// An excerpt has this many more numbers on either side of those that it checks, so that they're
+// read as in the whole text.
+const margin = reach
+
 // Each has the position of one of the draft's numbers.
 type Fault =
   | misread(Size)       // The number isn't found with its own span and value.
@@ -24,6 +28,9 @@ fn Fault.position(self) -> Size {
   }
 }
 
+// What a scan of the whole new text shows.
+type Verdict = reads_right(Rewritten) | has_faults(List<Fault>)
+
 // Returns the new text, once it reads as the old one does.
 pub fn settled(take draft: Draft) -> Rewritten {
   spec first = old draft
@@ -34,15 +41,37 @@ pub fn settled(take draft: Draft) -> Rewritten {
     any number in first.numbers() { number.span.holds(change.old_span) }
   }
 
-  for pass in 0..3 {
-    whole = draft.write(0, draft.entries.size)
-    faults = faults_of(whole, draft, 0)
-    if faults.is_empty() { return whole.rewritten }
-    if pass == 0 { mend(edit draft, faults) } else { leave_passages(edit draft, faults) }
+  // Most texts read right at once. In the others, the cause of a fault is nearly always near it.
+  match verdict_on(draft) {
+    :reads_right(rewritten) => return rewritten
+    :has_faults(faults) => mend(edit draft, faults)
   }
 
-  // No text is known to get here, but a number must never change.
-  Rewritten { text: draft.text, changes: [] }
+  // Mending only scans excerpts, so a fault that's left has a cause that's out of their reach.
+  match verdict_on(draft) {
+    :reads_right(rewritten) => return rewritten
+    :has_faults(faults) => leave_passages(edit draft, faults)
+  }
+
+  // No text is known to have a fault by now, but a number must never change.
+  match verdict_on(draft) {
+    :reads_right(rewritten) => rewritten
+    :has_faults(_) => Rewritten { text: draft.text, changes: [] }
+  }
+}
+
+fn verdict_on(draft: Draft) -> Verdict {
+  claim if result is :reads_right(rewritten) {
+    are_same(scan(rewritten.text, draft.mode, draft.vocabulary), draft.numbers())
+      and differ_only_by(rewritten.changes, draft.text, rewritten.text)
+      and every change in rewritten.changes {
+        any number in draft.numbers() { number.span.holds(change.old_span) }
+      }
+  }
+
+  whole = draft.write(0, draft.entries.size)
+  faults = faults_of(whole, draft, 0)
+  if faults.is_empty() { :reads_right(whole.rewritten) } else { :has_faults(faults) }
 }
 
 // Takes back the figures that cause these faults, and then any that cause new ones.
@@ -136,9 +165,9 @@ fn faults_near(positions: [Size], draft: Draft) -> List<Fault> {
 
   var faults = List<Fault>(), first = positions[0]
   for index, at in positions {
-    // Numbers that are close together are scanned together.
+    // Each excerpt runs for `reach + margin` on either side. Two that overlap are scanned as one.
     next = positions.get(index + 1)
-    if next is some(later) and later - at <= 4 * reach { continue }
+    if next is some(later) and later - at <= 2 * (reach + margin) { continue }
     faults.append(faults_between(first - reach, at + reach, draft))
     first = next else break
   }
@@ -146,13 +175,13 @@ fn faults_near(positions: [Size], draft: Draft) -> List<Fault> {
   faults
 }
 
-// Returns the faults from position `low` to `high`, by scanning those and some more on either side.
+// Returns the faults from position `low` to `high`, by scanning those and their margins.
 fn faults_between(low: Int, high: Int, draft: Draft, in_words: Int? = none) -> List<Fault> {
   require -reach <= low and high <= Size.largest() + reach
 
   // The margins stop at the ends of the text.
-  end = (high + reach + 1).clamp(0, draft.entries.size)
-  first = (low - reach).clamp(0, end)
+  end = (high + margin + 1).clamp(0, draft.entries.size)
+  first = (low - margin).clamp(0, end)
   excerpt = draft.write(first, end, in_words)
   faults_of(excerpt, draft, first).filter(fault => low <= fault.position() <= high)
 }
