@@ -2,9 +2,9 @@
 // from the tokens, so they don't cover this.
 
 import big { Integer, Nat }
-import spoken { Fraction, parse, scan }
+import spoken { Fraction, scan }
 import unicode
-import ./helpers { extended, marked }
+import ./helpers { extended, marked, value_alone }
 
 fn digits_of(figures: Str) -> Text? {
   if figures.is_empty() or figures.bytes.any(byte => not byte.is_digit()) { none } else { figures }
@@ -38,17 +38,13 @@ fn value_of(figures: Str) -> Fraction? {
   over(try whole_digits(figures), "1")
 }
 
-fn parsed_value(text: Str) -> Fraction? {
-  (parse(text) catch _ { return none }).value
-}
-
 fn check(figures: Str) {
-  expect (figures, parsed_value(figures)) == (figures, value_of(figures))
-  expect (figures, parsed_value("-{figures}"))
+  expect (figures, value_alone(figures)) == (figures, value_of(figures))
+  expect (figures, value_alone("-{figures}"))
     == (figures, value_of(figures).map(value => value.neg()))
 
   // The slash that Unicode has for fractions is as good as the plain one.
-  expect (figures, parsed_value(figures.replace("/", "\u{2044}"))) == (figures, value_of(figures))
+  expect (figures, value_alone(figures.replace("/", "\u{2044}"))) == (figures, value_of(figures))
 }
 
 const marks = "03,./"

@@ -1,5 +1,5 @@
-import spoken { Mode, Vocabulary, parse, scan }
-import ./helpers { listed, marked }
+import spoken { Mode, Vocabulary, scan }
+import ./helpers { listed, marked, value_alone }
 
 test listed {
   "between five hundred and one thousand"            => "five hundred = 500 cardinal; one thousand = 1000 cardinal"
@@ -47,10 +47,6 @@ test "\"between\" is otherwise a word like any other" {
   expect marked("a hundred between one", vocabulary: vocabulary) == "[101]"
 }
 
-fn size_alone(words: Str) -> F64? {
-  (try (parse(words) catch _ { return none }).value.to_float()).abs()
-}
-
 // A plain model of the rule. It begins from what's found after a word that has no rule.
 fn listed_after_between(text: Str, mode: Mode) -> Text {
   uncut = listed("near {text}", mode)
@@ -72,9 +68,9 @@ fn listed_after_between(text: Str, mode: Mode) -> Text {
     before = text[..at]
     rest = text[at..first.span.end].strip_prefix(" and ") else continue
     if before.ends_with("hundred")
-        and size_alone(before) is some(low)
-        and size_alone(rest) is some(high)
-        and high > low {
+        and value_alone(before)?.to_float() is some(low)
+        and value_alone(rest)?.to_float() is some(high)
+        and high.abs() > low.abs() {
       return "{listed(before, mode)}; {listed(text[at + " and ".size..], mode)}"
     }
   }

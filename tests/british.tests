@@ -1,5 +1,6 @@
 import big { Integer }
-import spoken { Fraction, Mode, Span, Style, TooLargeToSpell, scan, spell, spell_big }
+import spoken { Style, TooLargeToSpell, spell, spell_big }
+import ./helpers { Group, Groups, integer_of, is_whole_after_between }
 
 fn british(number: Int) -> Text { spell(number, :british) }
 
@@ -47,13 +48,6 @@ test "both styles stop at 66 digits" {
 
 // ## A plain model
 
-fn is_whole_after_between(spelling: Str, number: Integer) -> Bool {
-  text = "between {spelling}"
-  whole = (Fraction.from_integer(number), Span { start: "between ".size, end: text.size })
-  modes = Mode.all.filter(mode => mode != :digits or not number.negative)
-  modes.all(mode => scan(text, mode).map(found => (found.value, found.span)) == [whole])
-}
-
 fn is_large_scale(word: Str) -> Bool { word == "thousand" or word.ends_with("illion") }
 
 // Adds "and" to the American text. It asks `scan` whether an earlier "and" can stand, so it shows
@@ -82,12 +76,8 @@ fn check(number: Integer) {
   if number.to_int() is some(small) { expect british(small) == text }
 }
 
-type Group = Int where 0 <= it <= 999
-type Groups = List<Group> where it.size <= 22
-
 fn check_both_signs(groups: [Group]) {
-  var number = Integer.from_int(0)
-  for group in groups { number = number.mul_int(1000).add_int(group) }
+  number = integer_of(groups)
   check(number)
   check(number.neg())
 }

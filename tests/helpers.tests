@@ -1,9 +1,15 @@
-import spoken { Mode, Vocabulary }
+import big { Integer }
+import spoken { Fraction, Mode, Span, Vocabulary }
 
 // Returns the value and kind of a text that is one number, as in "205 cardinal".
 pub fn parsed(text: Str, mode: Mode = :ordinary) -> Text {
   number = spoken.parse(text, mode) catch e { return "{e}" }
   "{number.value} {number.kind}"
+}
+
+// Returns none unless the text is just one number.
+pub fn value_alone(text: Str) -> Fraction? {
+  (spoken.parse(text) catch _ { return none }).value
 }
 
 // Returns the text with each number's words replaced by its value in brackets.
@@ -45,4 +51,24 @@ pub fn extended() -> Vocabulary {
 // Returns the text with its numbers in figures.
 pub fn rewritten(text: Str, mode: Mode = :ordinary, limit: spoken.Limit = 10) -> Text {
   spoken.rewrite(text, mode, extended(), limit).text
+}
+
+// ## Spelled numbers
+
+// A number's digits in threes, from the highest. The longest that can be spelled has 66 digits.
+pub type Group = Int where 0 <= it <= 999
+pub type Groups = List<Group> where it.size <= 22
+
+pub fn integer_of(groups: [Group]) -> Integer {
+  var number = Integer.from_int(0)
+  for group in groups { number = number.mul_int(1000).add_int(group) }
+  number
+}
+
+// Whether all the words are found as this number, in each mode that can have its sign.
+pub fn is_whole_after_between(spelling: Str, number: Integer) -> Bool {
+  text = "between {spelling}"
+  whole = (Fraction.from_integer(number), Span { start: "between ".size, end: text.size })
+  modes = Mode.all.filter(mode => mode != :digits or not number.negative)
+  modes.all(mode => spoken.scan(text, mode).map(found => (found.value, found.span)) == [whole])
 }

@@ -1,5 +1,5 @@
 import spoken { Mode, Style, parse, scan, spell }
-import ./helpers { extended, marked, rewritten }
+import ./helpers { extended, marked, rewritten, value_alone }
 
 // Each second number begins with words that the first could have taken.
 test marked {
@@ -98,17 +98,13 @@ test "a list of round amounts is read amount by amount" (counts: List<(Count, St
   expect marked(text.replace("-", hyphen), mode, extended()) == expected
 }
 
-fn value_alone(words: Str) -> Int? {
-  (parse(words) catch _ { return none }).value.to_int()
-}
-
 // A plain model of the rule. It tries every space, and keeps the pair with the smallest ratio.
 fn closest_pair(text: Str) -> (Int, Int)? {
   var pairs = List<(Int, Int)>()
   for at in 0..text.size {
     if text[at] == ' '
-        and value_alone(text[..at]) is some(first)
-        and value_alone(text[at..].trim_prefix(" and")) is some(second) {
+        and value_alone(text[..at])?.to_int() is some(first)
+        and value_alone(text[at..].trim_prefix(" and"))?.to_int() is some(second) {
       pairs.push((first, second))
     }
   }

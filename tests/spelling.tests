@@ -1,11 +1,6 @@
 import big { Integer }
-import spoken {
-  Fraction, Mode, Number, Span, Style, TooLargeToSpell, parse, scan, spell, spell_big,
-}
-import ./helpers { extended }
-
-type Group = Int where 0 <= it <= 999
-type Groups = List<Group> where it.size <= 22
+import spoken { Fraction, Mode, Number, Span, Style, TooLargeToSpell, parse, spell, spell_big }
+import ./helpers { Groups, extended, integer_of, is_whole_after_between }
 
 fn power_of_ten(exponent: Size) -> Integer { Integer.from_int(10).pow(exponent) }
 
@@ -80,28 +75,21 @@ test "any Int reads back" (number: Int) {
 }
 
 test "any large number reads back" (groups: Groups, is_negative: Bool) {
-  var number = Integer.from_int(0)
-  for group in groups { number = number.mul_int(1000).add_int(group) }
+  number = integer_of(groups)
   expect reads_back(if is_negative { number.neg() } else { number })
 }
 
 test "numbers read back in every mode, with added words" (groups: Groups, mode: Mode) {
-  var number = Integer.from_int(0)
-  for group in groups { number = number.mul_int(1000).add_int(group) }
+  number = integer_of(groups)
   for style in Style.all {
     expect parse(spell_big(number, style), mode, extended()).value == Fraction.from_integer(number)
   }
 }
 
-test "a spelled number is found whole after \"between\"" (groups: Groups, mode: Mode) {
-  var number = Integer.from_int(0)
-  for group in groups { number = number.mul_int(1000).add_int(group) }
-  if mode != :digits and each(false, true) { number = number.neg() }
-
+test "a spelled number is found whole after \"between\"" (groups: Groups) {
+  number = each(integer_of(groups), integer_of(groups).neg())
   for style in Style.all {
-    text = "between {spell_big(number, style)}"
-    expect scan(text, mode).map(found => (found.value, found.span))
-      == [(Fraction.from_integer(number), Span { start: "between ".size, end: text.size })]
+    expect is_whole_after_between(spell_big(number, style), number)
   }
 }
 
