@@ -47,22 +47,26 @@ fn check(figures: Str) {
   expect (figures, value_alone(figures.replace("/", "\u{2044}"))) == (figures, value_of(figures))
 }
 
-const marks = "03,./"
+const separators = ",./"
+const marks = "03" + separators
 
 test "any six figures are one number just when the model says so" {
   size = each(1..=6)
-  for code in 0..Int(5).pow(size) {
-    check(List.filled_by(size, at => "{Char(marks[code / Int(5).pow(at) % 5])}").join(""))
+  for code in 0..marks.size.pow(size) {
+    check(
+      List.filled_by(size, at => "{Char(marks[code / marks.size.pow(at) % marks.size])}").join("")
+    )
   }
 }
 
 type Run = Int where 0 <= it <= 1200
-type Mark = Int where 2 <= it <= 4
+type Mark = Int where 0 <= it < separators.size
 
 test "the same holds for longer ones" (first: Run, others: List<(Mark, Run)>) {
   width = each(1, 3)
   check(
-    "{first}" + others.map(((mark, run)) => "{Char(marks[mark])}{run.zero_pad(width)}").join("")
+    "{first}"
+      + others.map(((mark, run)) => "{Char(separators[mark])}{run.zero_pad(width)}").join("")
   )
 }
 

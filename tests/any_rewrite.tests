@@ -13,12 +13,15 @@ const words: List<Text> = [
 // The first is the usual one, and most of the others mean more beside figures than beside words.
 const gaps: List<Text> = [" ", "\n", "-", ", ", ",", "/", ".", " -", "€", "'s ", "--", "–-"]
 
-type Word = Int where 0 <= it < 36
-type Gap = Int where 0 <= it < 22
+// A random phrase draws from these, so about half of its gaps are spaces, and words often join up.
+const drawn_gaps: List<Text> = gaps + List.filled(10, Text(" "))
+
+type Word = Int where 0 <= it < words.size
+type Gap = Int where 0 <= it < drawn_gaps.size
 type Phrase = List<(Word, Gap)>
 
 fn text_of(phrase: Phrase) -> Text {
-  phrase.map(((word, gap)) => words[word] + (gaps.get(gap) else gaps[0])).join("")
+  phrase.map(((word, gap)) => words[word] + drawn_gaps[gap]).join("")
 }
 
 fn value_of(number: Number) -> Text {
@@ -78,7 +81,7 @@ test "the same holds when a few words are said again and again" (phrase: Phrase,
 test "the same holds for every two words, with every gap" {
   set_time_limit(120s)
   mode = each(Mode.all)
-  first = words[each(0..36)]
+  first = each(words)
   vocabulary = extended()
   for gap in gaps {
     text = words.map(second => "{first}{gap}{second}! ").join("") + "Ninety"

@@ -15,20 +15,15 @@ const words: List<Text> = [
 const more_words: List<Text> =
   words + ["lakh", "crore", "googol", "score", "niner", "ZÉRO", "nineth", "bn", "dot", "2.5bn"]
 
-type Word = Int where 0 <= it < 56
-type Gap = Int where 0 <= it < 10
+// Four gaps in five are spaces, so that most words can join up.
+const gaps: List<Text> = List.filled(8, Text(" ")) + ["-", ", "]
+
+type Word = Int where 0 <= it < more_words.size
+type Gap = Int where 0 <= it < gaps.size
 type Phrase = List<(Word, Gap)>
 
 fn text_of(phrase: Phrase) -> Text {
-  phrase
-    .map(
-      ((word, gap)) => more_words[word] + match gap {
-        9 => ", "
-        8 => "-"
-        else => " "
-      }
-    )
-    .join("")
+  phrase.map(((word, gap)) => more_words[word] + gaps[gap]).join("")
 }
 
 fn vocabulary_of(is_extended: Bool) -> Vocabulary {
@@ -82,7 +77,7 @@ test "the same holds for a fraction that stands alone before \"of a\"" {
 test "the same holds for every three words" {
   set_time_limit(120s)
   mode = each(Mode.all)
-  first = words[each(0..46)]
+  first = each(words)
   vocabulary = Vocabulary.english()
   for second in words {
     for third in words { check_alone("{first} {second} {third}", mode, vocabulary) }
@@ -163,7 +158,7 @@ test "no cardinal or numeral is passed over" (phrase: Phrase) {
 
     // "In twenty-thirds" names a unit.
     is_unit = said is "twenty" | "thirty"
-      and gap == 8
+      and gaps[gap] == "-"
       and phrase.get(at + 1) is some((next, _))
       and more_words[next] == "thirds"
     if (cardinals.has(said) or said.bytes.any(byte => byte.is_digit())) and not is_unit {

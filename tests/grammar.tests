@@ -58,13 +58,15 @@ fn check(words: [Str]) {
 }
 
 test "in any five words, each number is well formed and no word is lost" {
-  first = each(0..8)
-  for code in 0..4096 {
-    check([first, code % 8, code / 8 % 8, code / 64 % 8, code / 512].map(at => alphabet[at][..]))
+  first = each(0..alphabet.size)
+  for code in 0..alphabet.size.pow(4) {
+    others = List.filled_by(4, at => code / alphabet.size.pow(at) % alphabet.size)
+    check(([first] + others).map(at => alphabet[at][..]))
   }
 }
 
-type Pick = Int where 1 <= it <= 7
+// This leaves out "zero", which would end most numbers early.
+type Pick = Int where 1 <= it < alphabet.size
 
 test "the same holds for longer runs of words" (picks: List<Pick>) {
   check(picks.map(at => alphabet[at][..]))

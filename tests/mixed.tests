@@ -98,7 +98,7 @@ fn adds_to_scale(number: Str) -> Bool {
 
 test "the number after \"of\" is read whole just when it adds to its scale" {
   scale = each("a hundred", "a thousand", "a million")
-  first = endings[each(0..14)]
+  first = each(endings)
   for code in 0..endings.size.pow(3) {
     words = List.filled_by(3, at => endings[code / endings.size.pow(at) % endings.size])
     text = "{scale} {first} {words.join(" ")}"
