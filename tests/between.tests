@@ -1,5 +1,5 @@
 import spoken { Mode, Vocabulary, scan }
-import ./helpers { listed, marked, value_alone }
+import ./helpers { listed, marked, parsed, value_alone }
 
 test listed {
   "between five hundred and one thousand"            => "five hundred = 500 cardinal; one thousand = 1000 cardinal"
@@ -47,6 +47,19 @@ test "\"between\" is otherwise a word like any other" {
   expect marked("a hundred between one", vocabulary: vocabulary) == "[101]"
 }
 
+// Size never passes over a range's "and" for a later space. Given where the first number would
+// otherwise end, returns its last "and" if the whole number after that reads on past there.
+fn cut_kept_at_and(text: Str, end: Size) -> Size? {
+  for at in reverse 0..end {
+    said = text[at..end].strip_prefix(" and ") else continue
+    is_whole = parsed(said).ends_with("cardinal")
+    reads_on = scan(text[end - said.size..]).first() is some(next) and next.span.end > said.size
+    return if is_whole and reads_on { at } else { none }
+  }
+
+  none
+}
+
 // A plain model of the rule. It begins from what's found after a word that has no rule.
 fn listed_after_between(text: Str, mode: Mode) -> Text {
   uncut = listed("near {text}", mode)
@@ -54,10 +67,8 @@ fn listed_after_between(text: Str, mode: Mode) -> Text {
   first = numbers.first() else return uncut
   if first.span.start > 0 { return uncut }
 
-  // Size doesn't cut a range after its "and", so the words that follow that hold together.
-  (own, after) = (text[..first.span.end], text[first.span.end..])
-  if own.ends_with("hundred and twenty") and after.starts_with(" two") {
-    return listed_after_between("{own}-{after.trim()}", mode).replace("twenty-two", "twenty two")
+  if cut_kept_at_and(text, first.span.end) is some(at) {
+    return "{listed(text[..at], mode)}; {listed(text[at + " and ".size..], mode)}"
   }
 
   if numbers.get(1) is some(next) and text[first.span.end..next.span.start] == " and " {
