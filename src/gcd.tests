@@ -1,6 +1,10 @@
 // The proofs cover the answer. These cover the long numbers that no other test has.
 
-test "it agrees with big's" (a: List<u64>, b: List<u64>, common: List<u64>) {
+test "the greatest common divisor agrees with the one in big" (
+  a: List<u64>,
+  b: List<u64>,
+  common: List<u64>,
+) {
   factor = Nat.from_limbs(common + [1])
   (x, y) = (Nat.from_limbs(a).mul(factor), Nat.from_limbs(b + [1]).mul(factor))
   expect gcd(x, y) == x.gcd(y)

@@ -62,7 +62,10 @@ test "any six figures are one number just when the model says so" {
 type Run = Int where 0 <= it <= 1200
 type Mark = Int where 0 <= it < separators.size
 
-test "the same holds for longer ones" (first: Run, others: List<(Mark, Run)>) {
+test "longer figures are one number just when the model says so" (
+  first: Run,
+  others: List<(Mark, Run)>,
+) {
   width = each(1, 3)
   check(
     "{first}"

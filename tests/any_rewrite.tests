@@ -72,13 +72,16 @@ test "each sentence is rewritten as it would be alone" (first: Phrase, second: P
     == "{rewritten(a, mode, limit)}90! {rewritten(b, mode, limit)}"
 }
 
-test "the same holds when a few words are said again and again" (phrase: Phrase, mode: Mode) {
+test "a few words that are said again and again keep their numbers, and don't stop a rewrite" (
+  phrase: Phrase,
+  mode: Mode,
+) {
   text = text_of(phrase.first_items(each(2..6))).repeat(12) + "! Ninety"
   check(text, mode, 0)
   expect rewritten(text, mode, 0).ends_with("! 90")
 }
 
-test "the same holds for every two words, with every gap" {
+test "every two words, with every gap, keep their numbers, and don't stop a rewrite" {
   set_time_limit(120s)
   mode = each(Mode.all)
   first = each(words)

@@ -69,12 +69,12 @@ test "a number's own words read as the same number" (phrase: Phrase, mode: Mode)
   check_alone(text_of(phrase), mode, vocabulary_of(each(false, true)))
 }
 
-test "the same holds for a fraction that stands alone before \"of a\"" {
+test "a fraction that stands alone before \"of a\" reads as the same number by itself" {
   fraction = each("half", "quarter", "minus quarter", "a third", "one hundredth", "2.5")
   check_alone("{fraction} of a hundred and five", each(Mode.all), Vocabulary.english())
 }
 
-test "the same holds for every three words" {
+test "in every three words, a number's own words read as the same number" {
   set_time_limit(120s)
   mode = each(Mode.all)
   first = each(words)

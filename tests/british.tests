@@ -87,20 +87,22 @@ test "every number below ten thousand is spelled as the model says" {
   for rest in 0..=999 { check_both_signs([thousands, rest]) }
 }
 
-test "so is every first group, before the least and the most that can follow it" {
+test "every first group is spelled as the model says, before the least and the most after it" {
   rest = each(0, 999)
   for first in 1..=999 { check_both_signs([first, rest]) }
 }
 
 const shapes: List<Group> = [0, 1, 12, 20, 21, 100, 101, 112, 120, 999]
 
-test "so is each shape of group, in each of three places" {
+test "each shape of group is spelled as the model says, in each of three places" {
   first = each(shapes)
   for second in shapes {
     for third in shapes { check_both_signs([first, second, third]) }
   }
 }
 
-test "so is the largest number of each scale" { check_both_signs(List.filled(each(1..=22), 999)) }
+test "the largest number of each scale is spelled as the model says" {
+  check_both_signs(List.filled(each(1..=22), 999))
+}
 
-test "so is any large number" (groups: Groups) { check_both_signs(groups) }
+test "any large number is spelled as the model says" (groups: Groups) { check_both_signs(groups) }

@@ -68,6 +68,8 @@ test "in any five words, each number is well formed and no word is lost" {
 // This leaves out "zero", which would end most numbers early.
 type Pick = Int where 1 <= it < alphabet.size
 
-test "the same holds for longer runs of words" (picks: List<Pick>) {
+test "in a longer run of words, each number is well formed and no word is lost" (
+  picks: List<Pick>,
+) {
   check(picks.map(at => alphabet[at][..]))
 }

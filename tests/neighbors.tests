@@ -74,7 +74,7 @@ test marked {
   "between ten and two hundred and fifty three hundred"        => "between [10] and [250] [300]"
 }
 
-test "the same holds for a string of digits, and for a rewrite" {
+test "an \"and\" after \"hundred\" only settles a range's cut, in digits and in a rewrite too" {
   expect parse("Two hundred and fifty three hundred", :digits).kind == :digits("250300")
   expect marked("between nine hundred and twenty five hundred", :digits)
     == "between [900] and [2500]"
