@@ -1,6 +1,6 @@
 #!/bin/sh
-# Runs README.md's examples, and checks what they print. They run inside the project, unless the
-# argument is the folder of a program that has added the package.
+# Runs README.md's examples, and checks that they print what it shows. They run inside the project,
+# unless the argument is the folder of a program that has added the package.
 set -eu
 
 readme=$PWD/README.md
@@ -22,42 +22,30 @@ fail() {
   exit 1
 }
 
-# Prints README.md's Stet example with this number.
-example() {
-  awk -v wanted="$1" '/^```/ { is_in = /^```stet/ && ++count == wanted; next } is_in' "$readme"
+# Prints one of README.md's fenced blocks, given its language and its number among those.
+block() {
+  awk -v fence="\`\`\`$1" -v wanted="$2" \
+    '/^```/ { is_in = $0 == fence && ++count == wanted; next } is_in' "$readme"
 }
 
-# Builds and runs the main file, which has to print just what's on standard input.
-prints() {
-  cat > "$scratch/expected"
-  stet build "$main" --dev --quiet -o "$scratch/example" || fail "$1 doesn't build"
-  "$scratch/example" > "$scratch/printed" || fail "$1 fails"
-  diff -u "$scratch/expected" "$scratch/printed" || fail "$1 prints something else"
-}
+# Each Stet example is followed by the text that it prints.
+count=$(grep -c '^```stet$' "$readme") || fail "README.md has no examples"
+for at in $(seq "$count"); do
+  example="README.md's example $at"
+  block stet "$at" | sed "s|^import local/spoken|import $name|" > "$main"
+  stet build "$main" --dev --quiet -o "$scratch/example" || fail "$example doesn't build"
+  "$scratch/example" > "$scratch/printed" || fail "$example fails"
+  block text "$at" | diff -u - "$scratch/printed" || fail "$example prints something else"
+done
 
-example 1 | sed "s|^import local/spoken|import $name|" > "$main"
-prints "README.md's first example" <<'END'
-3500 fraction
-one hundred = 100
-two hundred = 200
-two thirds = 2/3
-1984
-007
-250000
-minus two hundred five
-two thousand and five
-205 people
-END
-
-{
-  printf 'import %s\n\nfn main() {\n' "$name"
-  example 2 | sed 's/^./  &/'
-  echo '}'
-} > "$main"
-prints "README.md's example of rewriting" <<'END'
-No one saw 205 guests, minus 12.
-No one saw two hundred and five guests, minus 12.
-2 1/2 cups
-END
-
-[ -z "$(example 3)" ] || fail "README.md has an example that this script doesn't run"
+# The demo is only in the project.
+[ $# -eq 0 ] || exit 0
+stet build demo/main.stet --dev --quiet -o "$scratch/tmp/demo" || fail "the demo doesn't build"
+cd "$scratch"
+block console 1 > shown
+grep '^\$ ' shown > commands || fail "README.md has no commands for the demo"
+while read -r line; do
+  printf '%s\n' "$line"
+  sh -c "${line#\$ }" || fail "this fails: $line"
+done < commands > printed
+diff -u shown printed || fail "the demo prints something else"
