@@ -8,7 +8,7 @@ import ./decimals { read_decimals }
 import ./fraction { Fraction }
 import ./grammar { is_part, is_quantity, is_scaled, is_tail, scales_value }
 import ./meaning { Meaning }
-import ./pieces { are_pieces, powers_grow }
+import ./pieces { are_pieces }
 import ./ratios { is_proper, read_ratio }
 import ./reading { Reading, is_within }
 import ./scales { Scales }
@@ -217,7 +217,6 @@ fn read_scales(tokens: Tokens, first: Size) -> (Scales, Size) {
     invariant end > first or scales.last.value() == 1
     decreases tokens.size() - end
 
-    proof powers_grow(0, exponent)
     if not scales.stack(power_of_ten(exponent)) { break }
     end += 1
   }

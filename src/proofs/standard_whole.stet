@@ -73,7 +73,6 @@ proof fn Whole.large_scale_fits(self, tokens: Tokens, exponent: Int) {
 
   (own, first, scale) = (tokens.words()[@start()..], @count_start(exponent), power(10, exponent))
   prove is_standard_word(own, @end - @start())
-  unfold @is_standard_so_far(tokens)
   lemmas.first_powers(exponent)
   prove every at in first..@sum.pieces.size { 0 < @sum.pieces[at].room.value() < 1000 } by {
     @rooms_shrink(tokens, first, at)

@@ -39,8 +39,4 @@ proof fn little_follows_and(words: [Meaning]) {
   require is_standard(words), words is [_, _, :conjunction, ..]
   claim if words[1] is :cardinal(:scale(2)) { words[0] is :cardinal(:small(1..=9)) }
   claim if words[1] is :cardinal(:scale(3)) { is_last_part(words[3..]) }
-
-  prove is_standard_word(words, 1) and is_standard_word(words, 2)
-  prove if words.size > 4 { is_standard_word(words, 4) }
-  prove if words.size > 5 { is_standard_word(words, 5) }
 }
